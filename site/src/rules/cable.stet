@@ -1,0 +1,82 @@
+// Which cable goes on which ground, and what it costs. The prices are made up.
+import ./chart { Chart, HazardKind }
+import ./grid { Square }
+import ./step { Hectometers }
+
+pub type Dollars = Int
+
+pub const shelf_depth = 200
+pub const plow_depth = 1500
+
+pub table Terrain | label: Str {
+  shelf           | "Shelf"
+  slope           | "Gentle slope"
+  steep           | "Steep slope"
+  deep            | "Deep water"
+}
+
+pub table Armor | label: Str     | dollars_per_km: Int {
+  lightweight   | "Lightweight"  | 18_000
+  light         | "Light armor"  | 26_000
+  single        | "Single armor" | 36_000
+  double        | "Double armor" | 55_000
+  rock          | "Rock armor"   | 85_000
+}
+
+pub table Burial | label: Str   | dollars_per_km: Int {
+  surface        | "Not buried" | 0
+  plowed         | "Buried 1 m" | 16_000
+  deep           | "Buried 3 m" | 45_000
+}
+
+pub data Ground { terrain: Terrain, hazard: HazardKind? }
+pub data Cable { armor: Armor, burial: Burial }
+
+pub table cable_for(terrain: Terrain, hazard: HazardKind?) -> Cable {
+  :shelf           | none             => Cable { armor: :single, burial: :plowed }
+  :slope           | none             => Cable { armor: :light, burial: :surface }
+  :shelf or :slope | some(:anchorage) => Cable { armor: :double, burial: :deep }
+  :shelf or :slope | _                => Cable { armor: :double, burial: :plowed }
+  :steep           | none             => Cable { armor: :double, burial: :surface }
+  :steep           | _                => Cable { armor: :rock, burial: :surface }
+  :deep            | none             => Cable { armor: :lightweight, burial: :surface }
+  :deep            | _                => Cable { armor: :single, burial: :surface }
+}
+
+// A hazard always calls for heavier armor, and never makes a route cheaper.
+claim every terrain: Terrain {
+  every kind: HazardKind {
+    (safe, exposed) = (cable_for(terrain, none), cable_for(terrain, kind))
+    Int(exposed.armor) > Int(safe.armor) and exposed.dollars_per_km() > safe.dollars_per_km()
+  }
+}
+
+// A cable on the shelf is always buried, and none is buried where a plow can't work.
+claim every hazard: HazardKind? {
+  cable_for(:shelf, hazard).burial != :surface
+    and cable_for(:steep, hazard).burial == :surface
+    and cable_for(:deep, hazard).burial == :surface
+}
+
+pub fn Ground.cable(self) -> Cable { cable_for(@terrain, @hazard) }
+
+pub fn Cable.dollars_per_km(self) -> Dollars { @armor.dollars_per_km + @burial.dollars_per_km }
+
+pub fn Cable.price(self, length: Hectometers) -> Dollars {
+  // No price has to be rounded.
+  claim result * 10 == @dollars_per_km() * length
+
+  @dollars_per_km() / 10 * length
+}
+
+pub fn terrain_at(sea: Chart, square: Square) -> Terrain {
+  if sea.is_steep(square) { return :steep }
+  depth = sea.depth(square)
+  if depth <= shelf_depth { :shelf } else if depth <= plow_depth { :slope } else { :deep }
+}
+
+// Where hazards overlap, an anchorage counts first, since it needs the most protection.
+pub fn ground_at(sea: Chart, square: Square) -> Ground {
+  kinds = sea.hazards.filter_map(it => if it.area.has(square) { some(it.kind) } else { none })
+  Ground { terrain: terrain_at(sea, square), hazard: kinds.min_by(kind => Int(kind)) }
+}

@@ -1,0 +1,69 @@
+// Everything that the planner has painted and placed.
+import json { Json }
+import ./grid { Square }
+
+// Meters below sea level. Land is at zero or less.
+pub type Depth = Int where highest_land <= it <= deepest_sea
+pub type Depths = List<Depth> where it.size == grid.square_count, "must have one for each square"
+
+pub const highest_land = -400
+pub const deepest_sea = 6000
+
+// A square is a steep slope if a neighbor's depth differs from its own by this many meters.
+pub const steep_drop = 500
+
+// The two cables share their landings, so they can't be kept apart this close to one.
+pub type ApproachKm = Int where 20 <= it <= 80
+
+pub table HazardKind | label: Str     | accident: Str {
+  anchorage          | "Anchorage"    | "A ship drags its anchor"
+  trawling           | "Trawl ground" | "A trawler snags its gear"
+  landslide          | "Landslide"    | "The slope gives way"
+  fault              | "Fault"        | "An earthquake strikes"
+}
+
+// One accident can cut every cable that touches a hazard's area. Hazards may overlap.
+pub data Hazard { name: Text, kind: HazardKind, area: Set<Square> }
+
+pub data Landing { name: Text, square: Square }
+
+pub type End = start | finish
+
+pub data Chart {
+  name: Text,
+  depths: Depths,
+  protected: Set<Square> = Set(),
+  hazards: List<Hazard> = [],
+  start: Landing,
+  finish: Landing,
+  approach_km: ApproachKm = 40,
+}
+
+pub Chart is Json
+
+pub fn Chart.depth(self, square: Square) -> Depth { @depths[square.index()] }
+
+pub fn Chart.is_land(self, square: Square) -> Bool { @depth(square) <= 0 }
+
+pub fn Chart.is_forbidden(self, square: Square) -> Bool {
+  claim result == (@depths[square.y * grid.columns + square.x] <= 0 or @protected.has(square))
+
+  @is_land(square) or @protected.has(square)
+}
+
+// Whether a cable could come ashore from this square.
+pub fn Chart.is_shore(self, square: Square) -> Bool {
+  not @is_forbidden(square) and square.neighbors().any(next => @is_land(next))
+}
+
+pub fn Chart.is_steep(self, square: Square) -> Bool {
+  depth = @depth(square)
+  depth > 0 and square.neighbors().any(next => (max(@depth(next), 0) - depth).abs() >= steep_drop)
+}
+
+pub fn Chart.landing(self, end: End) -> edit Landing {
+  match end {
+    :start => @start
+    :finish => @finish
+  }
+}

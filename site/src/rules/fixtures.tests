@@ -1,0 +1,33 @@
+// Seas that are simple enough to work out by hand.
+import ./chart { Chart, Depth, Hazard, HazardKind, Landing }
+import ./grid { Square }
+
+pub fn at(x: Int, y: Int) -> Square { Square { x, y } }
+
+// The squares from one corner to another, including both.
+pub fn block(left: Int, top: Int, right: Int, bottom: Int) -> Set<Square> {
+  Set.of(grid.every_square().filter(it => left <= it.x <= right and top <= it.y <= bottom))
+}
+
+pub fn hazard(name: Str, kind: HazardKind, area: Set<Square>) -> Hazard {
+  Hazard { name, kind, area }
+}
+
+// A flat shelf between two straight coasts, with its landings 375 km apart on row 30.
+pub fn strait() -> Chart {
+  Chart {
+    name: "Test Strait",
+    depths: grid.every_square().map(it => if 10 <= it.x <= 85 { 100 } else { -50 }),
+    start: Landing { name: "West", square: at(10, 30) },
+    finish: Landing { name: "East", square: at(85, 30) },
+  }
+}
+
+pub fn set_depth(edit sea: Chart, area: Set<Square>, depth: Depth) {
+  for square in area { sea.depths[square.index()] = depth }
+}
+
+// A path along a row, from one column to a later one.
+pub fn along(y: Int, from: Int, to: Int) -> List<Square> {
+  List.filled_by(to - from + 1, i => at(from + i, y))
+}
