@@ -1,0 +1,158 @@
+// One cable from landing to landing. `lay` is the only way to make a Route.
+import ./cable { Cable, Dollars, Ground }
+import ./chart { Chart }
+import ./grid { Square }
+import ./step { Hectometers, Piece }
+
+// A stretch of one kind of ground, and so of one kind of cable.
+pub data Section { ground: Ground, length: Hectometers }
+
+pub fn Section.price(self) -> Dollars { @ground.cable().price(@length) }
+
+// How much of one kind of cable a route needs in all.
+pub data Order { cable: Cable, length: Hectometers }
+
+pub type Route {
+  pub readonly path: List<Square>,
+  pub readonly touched: Set<Square>,
+  pub readonly length: Hectometers,
+  pub readonly sections: List<Section>,
+}
+  // The length is that of the line on the chart, and the sections add up to it exactly.
+  claim @length == path_length(@path)
+  claim @sections.sum(section => section.length) == @length
+  claim every section in @sections { section.length > 0 }
+  claim every square: Square { @touched.has(square) == passes(@path, square) }
+
+spec fn path_length(path: [Square]) -> Int {
+  if path.size < 2 { return 0 }
+  path_length(path[..path.size - 1]) + step.length(path[path.size - 2], path[path.size - 1])
+}
+
+// Whether the line through a path's squares meets this square anywhere.
+pub spec fn passes(path: [Square], square: Square) -> Bool {
+  any i in 1..path.size { step.meets(path[i - 1], path[i], square) }
+}
+
+// Whether a path is an unbroken line from one shore landing to the other.
+pub spec fn joins_landings(sea: Chart, path: [Square]) -> Bool {
+  path.size >= 2
+    and path[0] == sea.start.square
+    and path[path.size - 1] == sea.finish.square
+    and sea.is_shore(sea.start.square)
+    and sea.is_shore(sea.finish.square)
+    and every i in 1..path.size { step.is_step(path[i - 1], path[i]) }
+}
+
+pub spec fn stays_off_forbidden_ground(sea: Chart, path: [Square]) -> Bool {
+  every square: Square {
+    if passes(path, square) { not sea.is_forbidden(square) }
+  }
+}
+
+// Surveys a path that anyone may have proposed. Returns none if no cable may be laid along it.
+pub fn lay(sea: Chart, path: [Square]) -> Route? {
+  claim (result is not none)
+    == (joins_landings(sea, path) and stays_off_forbidden_ground(sea, path))
+  claim if result is some(route) { route.path == path }
+
+  if path.size < 2 or path.first() != sea.start.square or path.last() != sea.finish.square {
+    return none
+  }
+
+  if not sea.is_shore(sea.start.square) or not sea.is_shore(sea.finish.square) { return none }
+  for i in 1..path.size {
+    if not step.is_step(path[i - 1], path[i]) { return none }
+  }
+
+  touched = touched_squares(path)
+  for square in touched {
+    if sea.is_forbidden(square) { return none }
+  }
+
+  some(Route { path, touched, length: measure(path), sections: divide(sea, path) })
+}
+
+fn touched_squares(path: [Square]) -> Set<Square> {
+  proved require every i in 1..path.size { step.is_step(path[i - 1], path[i]) }
+  claim every square: Square { result.has(square) == passes(path, square) }
+
+  var touched = Set<Square>()
+  for i in 1..path.size {
+    for square in step.touched(path[i - 1], path[i]) { touched.add(square) }
+  }
+
+  touched
+}
+
+fn measure(path: [Square]) -> Hectometers {
+  proved require not path.is_empty()
+  claim result == path_length(path)
+
+  var length = 0
+  for i in 1..path.size {
+    invariant length == path_length(path[..i])
+
+    length += step.length(path[i - 1], path[i])
+  }
+
+  length
+}
+
+fn divide(sea: Chart, path: [Square]) -> List<Section> {
+  proved require not path.is_empty()
+  proved require every i in 1..path.size { step.is_step(path[i - 1], path[i]) }
+  claim result.sum(section => section.length) == path_length(path)
+  claim every section in result { section.length > 0 }
+
+  var sections = List<Section>()
+  for i in 1..path.size {
+    invariant sections.sum(section => section.length) == path_length(path[..i])
+    invariant every section in sections { section.length > 0 }
+
+    extend(edit sections, sea, step.pieces(path[i - 1], path[i]))
+  }
+
+  sections
+}
+
+fn extend(edit sections: List<Section>, sea: Chart, pieces: [Piece]) {
+  proved require every piece in pieces { piece.length > 0 }
+  proved require every section in sections { section.length > 0 }
+  spec length_before = old sections.sum(section => section.length)
+  claim sections.sum(section => section.length) == length_before + pieces.sum(piece => piece.length)
+  claim every section in sections { section.length > 0 }
+
+  for i, piece in pieces {
+    invariant sections.sum(it => it.length) == length_before + pieces[..i].sum(it => it.length)
+    invariant every section in sections { section.length > 0 }
+
+    ground = cable.ground_at(sea, piece.square)
+    if sections.last()?.ground == ground {
+      sections[sections.size - 1].length += piece.length
+    } else {
+      sections.push(Section { ground, length: piece.length })
+    }
+  }
+}
+
+pub fn Route.price(self) -> Dollars { @sections.sum(section => section.price()) }
+
+// One order for each kind of cable that the route uses, as they're first met.
+pub fn Route.orders(self) -> List<Order> {
+  claim result.sum(order => order.length) == @length
+
+  var orders = List<Order>()
+  for i, section in @sections {
+    invariant orders.sum(order => order.length) == @sections[..i].sum(it => it.length)
+
+    needed = section.ground.cable()
+    if orders.find_where(order => order.cable == needed) is some(at) {
+      orders[at].length += section.length
+    } else {
+      orders.push(Order { cable: needed, length: section.length })
+    }
+  }
+
+  orders
+}
