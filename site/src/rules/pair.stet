@@ -1,0 +1,146 @@
+// A main route and its backup, judged against the chart. The search only proposes paths, and all
+// that the page shows comes through `judge`.
+import ./cable { Dollars }
+import ./chart { Chart, Hazard }
+import ./grid { Square }
+import ./route { Route, passes }
+import ./separation { Gap, clearance_km_squared, is_offshore }
+
+pub data Proposal { first: List<Square>, second: List<Square> }
+
+// Which of the two routes a hazard touches.
+pub type Exposure = neither | main | backup | both
+
+pub type Pair {
+  pub readonly main: Route,
+  pub readonly backup: Route,
+  // There's one for each of the chart's hazards, in the chart's order.
+  pub readonly exposures: List<Exposure>,
+  // This is none if a route never leaves the shore approaches.
+  pub readonly gap: Gap?,
+}
+
+pub fn Pair.price(self) -> Dollars { @main.price() + @backup.price() }
+
+pub fn Pair.shared_count(self) -> Int { @exposures.count(it => it == :both) }
+
+pub fn Pair.is_independent(self) -> Bool { not @exposures.has(:both) }
+
+// Whether the routes are at least this far apart everywhere outside the shore approaches. A pair
+// with no gap to measure gets no credit for one.
+pub fn Pair.keeps(self, km: u8) -> Bool {
+  km == 0 or (@gap is some(gap) and gap.km_squared() >= Int(km) * km)
+}
+
+spec fn cuts(hazard: Hazard, path: [Square]) -> Bool {
+  any square: Square { hazard.area.has(square) and passes(path, square) }
+}
+
+spec fn may_be_laid(sea: Chart, path: [Square]) -> Bool {
+  route.joins_landings(sea, path) and route.stays_off_forbidden_ground(sea, path)
+}
+
+// All that the page promises about a pair, in terms of the two lines that it draws.
+pub spec fn is_true_to(pair: Pair, sea: Chart) -> Bool {
+  (main, backup) = (pair.main.path, pair.backup.path)
+  may_be_laid(sea, main)
+    and may_be_laid(sea, backup)
+    and pair.exposures.size == sea.hazards.size
+    and (every i, hazard in sea.hazards {
+      (pair.exposures[i] is :main | :both) == cuts(hazard, main)
+        and (pair.exposures[i] is :backup | :both) == cuts(hazard, backup)
+    })
+    and (if pair.gap is some(gap) {
+      every a: Square {
+        every b: Square {
+          if passes(main, a) and passes(backup, b) and is_offshore(sea, a) and is_offshore(sea, b) {
+            gap.km_squared() <= clearance_km_squared(a, b)
+          }
+        }
+      }
+    })
+}
+
+// Returns none unless both paths may be laid. The cheaper one becomes the main route.
+pub fn judge(sea: Chart, proposal: Proposal) -> Pair? {
+  claim (result is not none)
+    == (may_be_laid(sea, proposal.first) and may_be_laid(sea, proposal.second))
+  claim if result is some(pair) { is_true_to(pair, sea) }
+
+  // No one accident cuts both routes of a pair that's called independent, and every such pair is.
+  claim if result is some(pair) {
+    pair.is_independent() == (every hazard in sea.hazards {
+      not (cuts(hazard, pair.main.path) and cuts(hazard, pair.backup.path))
+    })
+  }
+
+  first = try route.lay(sea, proposal.first)
+  second = try route.lay(sea, proposal.second)
+  if second.price() < first.price() { join(sea, second, first) } else { join(sea, first, second) }
+}
+
+fn join(sea: Chart, take main: Route, take backup: Route) -> Pair {
+  proved require may_be_laid(sea, main.path) and may_be_laid(sea, backup.path)
+  claim is_true_to(result, sea)
+
+  exposures = sea.hazards.map(hazard => exposure(touches(hazard, main), touches(hazard, backup)))
+  gap = separation.narrowest_gap(
+    separation.offshore_squares(sea, main.touched),
+    separation.offshore_squares(sea, backup.touched),
+  )
+  Pair { main, backup, exposures, gap }
+}
+
+pub fn touches(hazard: Hazard, laid: Route) -> Bool {
+  claim result == cuts(hazard, laid.path)
+
+  for square in laid.touched {
+    if hazard.area.has(square) { return true }
+  }
+
+  false
+}
+
+table exposure(touches_main: Bool, touches_backup: Bool) -> Exposure {
+  true  | true  => :both
+  true  | false => :main
+  false | true  => :backup
+  false | false => :neither
+}
+
+pub fn judge_all(sea: Chart, proposals: [Proposal]) -> List<Pair> {
+  claim every pair in result { is_true_to(pair, sea) }
+
+  proposals.filter_map(proposal => judge(sea, proposal))
+}
+
+// No saving is worth a shared hazard, so the price only decides between pairs that share as few.
+pub fn Pair.is_better_than(self, other: Pair) -> Bool {
+  (@shared_count(), @price()) < (other.shared_count(), other.price())
+}
+
+// The position of the best pair that stays this far apart.
+pub fn best(pairs: [Pair], km: u8) -> Size? {
+  claim (result is none) == (every pair in pairs { not pair.keeps(km) })
+  claim if result is some(at) {
+    at < pairs.size and pairs[at].keeps(km) and every pair in pairs {
+      if pair.keeps(km) { not pair.is_better_than(pairs[at]) }
+    }
+  }
+
+  // An independent pair is never passed over for one that isn't.
+  claim if result is some(at) {
+    every pair in pairs {
+      if pair.keeps(km) and pair.is_independent() { pairs[at].is_independent() }
+    }
+  }
+
+  var found: Size? = none
+  for i, pair in pairs {
+    if not pair.keeps(km) { continue }
+    if found is some(at) and not pair.is_better_than(pairs[at]) { continue }
+    found = i
+  }
+
+  found
+}

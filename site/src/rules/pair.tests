@@ -1,0 +1,59 @@
+import ./fixtures { along, at, block, hazard, strait }
+
+// Goes diagonally out from row 30 by `offset` rows, along that row, and back.
+fn detour(offset: Int) -> List<Square> {
+  (reach, sign) = (offset.abs(), if offset < 0 { -1 } else { 1 })
+  List.filled_by(76, i => at(10 + i, 30 + sign * min(reach, min(i, 75 - i))))
+}
+
+fn judged(sea: Chart, first: Int, second: Int) -> Pair {
+  judge(sea, Proposal { first: detour(first), second: detour(second) }) else panic("it was refused")
+}
+
+test "the cheaper route is the main one" {
+  expect judged(strait(), 5, 0).main.path == along(30, 10, 85)
+}
+
+test "a hazard is shared even if it touches the routes in different places" {
+  var sea = strait()
+  sea.hazards = [
+    hazard("Clear", :fault, block(40, 0, 45, 5)),
+    hazard("North", :trawling, block(40, 27, 40, 27)),
+    hazard("South", :anchorage, block(40, 35, 40, 35)),
+  ]
+  expect judged(sea, -3, 5).exposures == [:neither, :main, :backup]
+  expect judged(sea, -3, 5).is_independent()
+
+  sea.hazards[1].area.add(at(70, 35))
+  expect judged(sea, -3, 5).exposures == [:neither, :both, :backup]
+  expect not judged(sea, -3, 5).is_independent()
+}
+
+test "a hazard in a shore approach counts like any other" {
+  var sea = strait()
+  sea.hazards = [hazard("Harbor", :anchorage, block(10, 30, 10, 30))]
+  expect not judged(sea, -5, 5).is_independent()
+}
+
+test "the gap is between the edges of the squares, outside the approaches" {
+  pair = judged(strait(), -2, 3)
+  expect pair.gap?.km_squared() == 20 * 20
+  expect pair.keeps(20) and not pair.keeps(21)
+}
+
+test "a crossing that's all shore approach has no gap, and gets no credit for one" {
+  var sea = strait()
+  sea.finish.square = at(10, 32)
+  path = [at(10, 30), at(10, 31), at(10, 32)]
+  pair = judge(sea, Proposal { first: path, second: path }) else panic("it was refused")
+  expect pair.gap is none and pair.keeps(0) and not pair.keeps(10)
+}
+
+test "the best pair is the cheapest of those that share the fewest hazards" {
+  var sea = strait()
+  pairs = [judged(sea, -5, 5), judged(sea, 0, 1), judged(sea, 0, 4)]
+  expect [0, 15, 20, 50].map(km => best(pairs, u8(km))) == [some(1), some(2), some(0), none]
+
+  sea.hazards = [hazard("Slide", :landslide, block(50, 30, 50, 31))]
+  expect best([judged(sea, 0, 1), judged(sea, -20, 20)], 0) == 1
+}
