@@ -31,3 +31,31 @@ pub fn set_depth(edit sea: Chart, area: Set<Square>, depth: Depth) {
 pub fn along(y: Int, from: Int, to: Int) -> List<Square> {
   List.filled_by(to - from + 1, i => at(from + i, y))
 }
+
+// A rectangle of paint, for tests to generate. It stays clear of the strait's landings.
+pub type Paint = land | deep | protected | hazard(HazardKind)
+pub type PatchColumn = Int where 12 <= it <= 75
+pub type PatchWidth = Int where 0 <= it <= 8
+
+pub data Patch {
+  paint: Paint,
+  left: PatchColumn,
+  width: PatchWidth,
+  top: grid.Row,
+  bottom: grid.Row,
+}
+
+pub fn patched_strait(patches: [Patch]) -> Chart {
+  var sea = strait()
+  for it in patches {
+    area = block(it.left, min(it.top, it.bottom), it.left + it.width, max(it.top, it.bottom))
+    match it.paint {
+      :land => set_depth(edit sea, area, -10)
+      :deep => set_depth(edit sea, area, 3000)
+      :protected => for square in area { sea.protected.add(square) }
+      :hazard(kind) => sea.hazards.push(hazard("Hazard {sea.hazards.size}", kind, area))
+    }
+  }
+
+  sea
+}
