@@ -1,0 +1,115 @@
+// Seeks a good pair of routes for each separation. Finding the very best is a hard problem, so this
+// starts from a spread of first routes, finds each one's best partner, and then has the best pairs
+// take turns to give way. It only proposes, and rules/pair decides what may be shown.
+import ../rules/cable { Dollars }
+import ../rules/chart { Chart, Hazard }
+import ../rules/pair { Pair, Proposal }
+import ../rules/route { Route }
+import ./network { Network }
+import ./tolls
+
+// The separations that the page offers, in kilometers.
+pub const separations: List<u8> = [0, 10, 20, 30, 40, 50, 60]
+
+const gates: List<F64> = [-24.0, -16.0, -8.0, 0.0, 8.0, 16.0, 24.0]
+const pairs_to_refine = 3
+const most_turns = 3
+
+pub data Findings {
+  proposals: List<Proposal> = [],
+  // The positions of the hazards that every possible route touches.
+  unavoidable: List<Size> = [],
+}
+
+type Search { sea: Chart, network: Network, avoidable: List<Hazard> = [] }
+
+pub fn seek(sea: Chart) -> Findings {
+  var search = Search { sea, network: Network(sea) }, findings = Findings {}
+  cheapest = search.route(network.no_tolls()) else return findings
+  for i, hazard in sea.hazards {
+    if search.network.cheapest(tolls.closing(hazard.area)) is none {
+      findings.unavoidable.push(i)
+    } else {
+      search.avoidable.push(hazard)
+    }
+  }
+
+  found = search.pairs_around(cheapest)
+  for km in separations {
+    best = found[pair.best(found, km) else continue]
+    proposal = Proposal { first: best.main.path, second: best.backup.path }
+    if not findings.proposals.has(proposal) { findings.proposals.push(proposal) }
+  }
+
+  findings
+}
+
+fn Search.pairs_around(self, cheapest: Route) -> List<Pair> {
+  seeds = @seeds(cheapest)
+  var found = List<Pair>()
+  for km in separations {
+    var pairs = seeds.filter_map(seed => @complete(seed, km))
+
+    // A route that suited a narrower separation often suits this one too.
+    if pair.best(found, km - min(km, 10)) is some(at) {
+      pairs.append([found[at].main, found[at].backup].filter_map(it => @complete(it, km)))
+    }
+
+    pairs.sort_with((a, b) => a.is_better_than(b))
+    pairs.truncate(pairs_to_refine)
+    for candidate in take pairs { found.push(@refine(candidate, km)) }
+  }
+
+  found
+}
+
+// First routes that differ in useful ways: the cheapest, the safest, some that have moved aside to
+// leave room, and one through each lane of the sea.
+fn Search.seeds(self, cheapest: Route) -> List<Route> {
+  var steers: List<List<Dollars>> = [tolls.avoiding(network.no_tolls(), @avoidable)]
+  for km in [5, 15, 25] {
+    steers.push(tolls.keeping_away(@sea, cheapest.touched, u8(km)))
+  }
+
+  for aside in gates { steers.push(tolls.through_gate(@sea, aside)) }
+  for hazard in @hazards_on(cheapest) { steers.push(tolls.closing(hazard.area)) }
+
+  var seeds: List<Route> = [cheapest]
+  for steer in steers {
+    seed = @route(steer) else continue
+    if not seeds.any(it => it.path == seed.path) { seeds.push(seed) }
+  }
+
+  seeds
+}
+
+// Lays each route again to suit the other, for as long as that improves the pair.
+fn Search.refine(self, take first_try: Pair, km: u8) -> Pair {
+  var best = first_try
+  for _ in 0..most_turns {
+    tries = [best.backup, best.main].filter_map(it => @complete(it, km))
+    at = pair.best(tries, km) else break
+    if not tries[at].is_better_than(best) { break }
+    best = tries[at]
+  }
+
+  best
+}
+
+// Pairs a route with a partner that stays `km` away, and keeps out of its hazards if it can.
+fn Search.complete(self, fixed: Route, km: u8) -> Pair? {
+  apart = tolls.keeping_away(@sea, fixed.touched, km)
+  hazards = @hazards_on(fixed)
+  var partner = try @route(tolls.avoiding(apart, hazards))
+
+  // Once a hazard has to be shared, it's a waste to pay for crossing less of it.
+  avoided = hazards.filter(hazard => not pair.touches(hazard, partner))
+  if avoided.size < hazards.size { partner = try @route(tolls.avoiding(apart, avoided)) }
+  pair.judge(@sea, Proposal { first: fixed.path, second: partner.path })
+}
+
+fn Search.hazards_on(self, laid: Route) -> List<Hazard> {
+  @avoidable.filter(hazard => pair.touches(hazard, laid))
+}
+
+fn Search.route(self, steer: [Dollars]) -> Route? { route.lay(@sea, try @network.cheapest(steer)) }

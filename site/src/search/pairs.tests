@@ -1,0 +1,70 @@
+import ../rules/fixtures { Patch, at, block, hazard, patched_strait, set_depth, strait }
+
+fn offers(sea: Chart) -> List<Pair?> {
+  pairs = pair.judge_all(sea, seek(sea).proposals)
+  separations.map(km => pair.best(pairs, km).map(i => pairs[i]))
+}
+
+fn offer(sea: Chart, km: u8) -> Pair { offers(sea)[km / 10] else panic("no pair was found") }
+
+test "in open water, every separation is found, and costs little more than two straight cables" {
+  prices = offers(strait()).map(it => it?.price() else panic("no pair was found"))
+  two_straight_cables = 2 * 375 * 52_000
+  expect prices == prices.sorted()
+  expect two_straight_cables < prices[0] < two_straight_cables * 101 / 100
+  expect prices[6] < two_straight_cables * 110 / 100
+}
+
+test "a backup goes the long way round sooner than share a hazard" {
+  var sea = strait()
+  set_depth(edit sea, block(20, 20, 75, 40), 450)
+  sea.hazards = [hazard("Slide", :landslide, block(47, 3, 47, 59))]
+  expect offer(sea, 0).exposures == [:main]
+  expect offer(sea, 0).backup.path.any(square => square.y < 3)
+}
+
+test "where each route must cross a hazard, they take one each" {
+  var sea = strait()
+  sea.hazards = [
+    hazard("North", :trawling, block(47, 0, 48, 50)),
+    hazard("South", :trawling, block(47, 51, 48, 59)),
+  ]
+  expect offer(sea, 20).exposures == [:main, :backup]
+}
+
+test "a hazard from edge to edge is unavoidable, and isn't worth a detour" {
+  var sea = strait()
+  sea.hazards = [
+    hazard("Aside", :anchorage, block(30, 0, 35, 5)),
+    hazard("Rift", :fault, block(47, 0, 50, 59)),
+  ]
+  for square in block(48, 0, 50, 3) { sea.hazards[1].area.swap_remove(square) }
+  expect seek(sea).unavoidable == [1]
+  expect offer(sea, 0).exposures == [:neither, :both]
+  expect offer(sea, 0).main.length == 3750
+}
+
+test "a channel allows only the separations that fit in it" {
+  var sea = strait()
+  set_depth(edit sea, block(45, 0, 50, 26), -10)
+  set_depth(edit sea, block(45, 33, 50, 59), -10)
+  expect offers(sea).map(it => it is not none) == [true, true, true, false, false, false, false]
+}
+
+test "nothing is proposed if the way is blocked, or a landing isn't on a shore" {
+  var blocked = strait(), adrift = strait(), doubled = strait()
+  blocked.protected = block(47, 0, 47, 59)
+  adrift.start.square = at(20, 30)
+  doubled.start.square = doubled.finish.square
+  for sea in [blocked, adrift, doubled] { expect seek(sea) == Findings {} }
+}
+
+test "whenever there's a route, there's a pair, and every proposal may be laid" (
+  patches: [Patch; 8],
+) {
+  set_time_limit(120s)
+  sea = patched_strait(patches)
+  proposals = seek(sea).proposals
+  expect proposals.is_empty() == (Network(sea).cheapest(network.no_tolls()) is none)
+  expect pair.judge_all(sea, proposals).size == proposals.size
+}
