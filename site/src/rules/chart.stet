@@ -67,3 +67,12 @@ pub fn Chart.landing(self, end: End) -> edit Landing {
     :finish => @finish
   }
 }
+
+// Moves a landing to the nearest shore that the other one isn't on, if there is one.
+pub fn Chart.settle(edit self, end: End) {
+  here = @landing(end).square
+  taken = if end == :start { @finish.square } else { @start.square }
+  if here != taken and @is_shore(here) { return }
+  shores = grid.every_square().filter(square => square != taken and @is_shore(square))
+  @landing(end).square = shores.min_by(square => square.distance_squared(here)) else return
+}

@@ -17,3 +17,13 @@ test "a chart reads back from JSON, unless a depth is missing" {
   expect json.try_decode<Chart>(text) == sea
   expect json.try_decode<Chart>(text.replace("[-50,", "[")) is none
 }
+
+test "a landing settles on the nearest shore that's free" {
+  var sea = strait()
+  sea.start.square = at(30, 7)
+  sea.settle(:start)
+  expect sea.start.square == at(10, 7)
+  sea.finish.square = at(10, 7)
+  sea.settle(:finish)
+  expect sea.finish.square == at(10, 6)
+}

@@ -1,0 +1,4 @@
+.shadow { fill: #020a18; opacity: 0.2; translate: 0.6px 0.9px }
+.layer { stroke: #fff; stroke-opacity: 0.1; stroke-width: 0.3 }
+.coast { stroke: #fff8e1; stroke-opacity: 0.9; stroke-width: 0.7 }
+.steep { opacity: 0.5 }
