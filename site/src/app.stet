@@ -1,14 +1,28 @@
 import ./geometry
-import ./map/seabed { Seabed }
-import ./seas/examples
-
-var sea = examples.marrow_sea()
+import ./map/picture { Picture }
+import ./report/verdict { Verdict }
+import ./state/board
 
 view Page() {
-  <main>
-    <h1>"Two Cables Apart"</h1>
-    <svg viewBox="0 0 {geometry.width} {geometry.height}" role="img" aria-label={@sea.name}>
-      <Seabed sea={@sea}/>
-    </svg>
-  </main>
+  <div class="page dark">
+    <header class="masthead">
+      <hgroup>
+        <h1>"Two Cables Apart"</h1>
+        <p>"Cross the sea twice, so that no one accident cuts both cables."</p>
+      </hgroup>
+    </header>
+    <main>
+      <div class="chart-room">
+        <svg
+          id="chart"
+          viewBox="0 0 {geometry.width} {geometry.height}"
+          role="img"
+          aria-label={board.sea.name}
+        >
+          <Picture/>
+        </svg>
+      </div>
+      <aside><Verdict/></aside>
+    </main>
+  </div>
 }

@@ -1,9 +1,52 @@
-import test_tabs { css, open_tab }
+import test_tabs { css }
+import ./pages { open_example, open_with, verdict }
+import ./rules/fixtures { along, block, hazard, set_depth, strait }
 
 with test_tabs
 
-test "the page opens on an example sea" {
-  tab = open_tab("/")
-  expect tab.attribute(css("svg"), "aria-label") == "The Marrow Sea"
-  expect tab.count(css(".coast")) == 1
+test "the page opens on an example sea, with an independent pair" {
+  tab = open_example()
+  expect tab.attribute(css("#chart"), "aria-label") == "The Marrow Sea"
+  expect verdict(tab) == ["Independent", "No single painted hazard touches both routes."]
+  expect tab.count(css(".core")) == 2 and tab.count(css("path.hazard")) == 5
+}
+
+test "hazards that touch both routes are named, and marked on the chart" {
+  var sea = strait()
+  sea.hazards = [
+    hazard("Rift", :fault, block(47, 0, 47, 59)),
+    hazard("Aside", :trawling, block(30, 0, 35, 3)),
+    hazard("Harbor", :anchorage, block(10, 30, 10, 30)),
+  ]
+  tab = open_with(sea)
+  expect verdict(tab) == ["Not independent", "Rift and Harbor could each cut both routes."]
+  expect tab.count(css(".shared")) == 2 and tab.count(css(".shared.kind-trawling")) == 0
+}
+
+// With one channel a square wide, there's only one way to go.
+test "the figures and the line are those of the route, and a narrow channel is owned up to" {
+  var sea = strait()
+  sea.protected = block(10, 0, 85, 59)
+  for square in along(30, 10, 85) { sea.protected.swap_remove(square) }
+  tab = open_with(sea)
+  expect tab.texts(css(".figures dd"))
+    == ["375.0 km", "$19,500,000", "375.0 km", "$19,500,000", "750.0 km", "$39,000,000"]
+  expect tab.attribute(css(".main .core"), "points")
+    == List.filled_by(76, i => "{52 + 5 * i}.5 152.5").join(" ")
+  expect tab.texts(css(".apart"))
+    == ["No pair 20 km apart was found. These run side by side in places, even offshore."]
+}
+
+test "a sea with no way across says why, and draws no cable" {
+  var sea = strait()
+  sea.protected = block(47, 0, 47, 59)
+  tab = open_with(sea)
+  expect verdict(tab)[0] == "No route" and verdict(tab)[1].contains("every way from West to East")
+  expect tab.count(css(".core")) == 0
+}
+
+test "a sea with no land says that there's no shore" {
+  var sea = strait()
+  set_depth(edit sea, block(0, 0, 95, 59), 100)
+  expect verdict(open_with(sea))[1].starts_with("West has no open shore")
 }

@@ -1,0 +1,13 @@
+polyline { fill: none; stroke-linecap: round; stroke-linejoin: round }
+.casing { stroke: #04101f; stroke-opacity: 0.75; stroke-width: 3.2 }
+.core { stroke: var(--route); stroke-width: 1.7 }
+
+.gap polyline { stroke: #fff; stroke-width: 0.5; stroke-dasharray: 0.6 1.4 }
+.gap text { fill: #fff; font-size: calc(var(--label-size) * 0.85) }
+
+.approach { fill: none; stroke: #fff; stroke-opacity: 0.55; stroke-width: 0.45; stroke-dasharray: 2 2 }
+
+.landing circle { fill: #fff; stroke: #04101f; stroke-width: 0.9 }
+.landing .dot { fill: #04101f; stroke: none }
+.landing text { fill: #fff; font-size: calc(var(--label-size) * 1.15); font-weight: 650; text-anchor: start }
+.landing text.left { text-anchor: end }

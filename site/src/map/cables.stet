@@ -1,0 +1,52 @@
+// The two routes and their landings.
+import ../geometry { center }
+import ../rules/chart { Landing }
+import ../rules/grid { Square }
+import ../rules/pair { Pair }
+import ../rules/separation { Gap }
+import ../wording
+
+pub fn line(path: [Square]) -> Text { path.map(square => center(square).written()).join(" ") }
+
+pub view Cables(pair: Pair) {
+  <g class="cable backup">
+    <polyline class="casing" points={line(pair.backup.path)}/>
+    <polyline class="core" points={line(pair.backup.path)}/>
+  </g>
+  <g class="cable main">
+    <polyline class="casing" points={line(pair.main.path)}/>
+    <polyline class="core" points={line(pair.main.path)}/>
+  </g>
+}
+
+pub view NarrowestGap(gap: Gap) {
+  live middle = center(gap.main).toward(center(gap.backup), 0.5)
+
+  <g class="gap">
+    <polyline points={line([gap.main, gap.backup])}/>
+    <text x={@middle.x} y={@middle.y + 2.0}>"{wording.gap_km(gap)} km"</text>
+  </g>
+}
+
+pub view Approach(landing: Landing, km: Int) {
+  <circle class="approach" cx={center(landing.square).x} cy={center(landing.square).y} r={km}/>
+}
+
+pub view LandingMark(landing: Landing) {
+  live point = center(landing.square)
+
+  // The name goes on the side that faces away from the middle of the sea, unless it wouldn't fit.
+  live is_on_left = if @point.x < geometry.width / 2.0 {
+    @point.x > 55.0
+  } else {
+    @point.x > geometry.width - 55.0
+  }
+
+  <g class="landing" transform="translate({@point.written()})">
+    <circle r="4"/>
+    <circle class="dot" r="1.6"/>
+    <text class.left={@is_on_left} x={if @is_on_left { -6.5 } else { 6.5 }} y="2.3">
+      {landing.name}
+    </text>
+  </g>
+}

@@ -1,0 +1,24 @@
+// Everything on the chart, from the bottom up.
+import ../rules/chart { End }
+import ../state/board
+import ../state/planning
+import ./cables { Approach, Cables, LandingMark, NarrowestGap }
+import ./seabed { Seabed }
+import ./zones { HazardLabel, HazardZone, ProtectedAreas }
+
+pub view Picture() {
+  <Seabed sea={board.sea}/>
+  <ProtectedAreas area={board.sea.protected}/>
+  for i, hazard in board.sea.hazards key i {
+    <HazardZone hazard={hazard} is_shared={planning.shown?.exposures.get(i) == :both}/>
+  }
+  for end in End.all {
+    <Approach landing={board.sea.landing(end)} km={board.sea.approach_km}/>
+  }
+  if planning.shown is some(pair) {
+    <Cables pair={pair}/>
+    if pair.gap is some(gap) { <NarrowestGap gap={gap}/> }
+  }
+  for i, hazard in board.sea.hazards key i { <HazardLabel hazard={hazard}/> }
+  for end in End.all { <LandingMark landing={board.sea.landing(end)}/> }
+}

@@ -1,0 +1,106 @@
+// Says whether the pair is independent and what it costs, or else why there's no pair.
+import icons { Icon }
+import ../rules/chart { End }
+import ../rules/pair { Pair }
+import ../state/board
+import ../state/planning
+import ../wording
+
+pub view Verdict() {
+  <section class="verdict" aria-label="Verdict" data-seeking={planning.is_seeking}>
+    if planning.shown is some(pair) {
+      <Independence pair={pair}/>
+      <Figures pair={pair}/>
+      <Shortfall pair={pair}/>
+    } else if planning.is_seeking {
+      <div class="headline" role="status">
+        <h2><Icon name={icons.radar}/>"Seeking routes…"</h2>
+      </div>
+    } else {
+      <div class="headline bad" role="status">
+        <h2><Icon name={icons.ban}/>"No route"</h2>
+        <p>{why_no_route()}</p>
+      </div>
+    }
+  </section>
+}
+
+fn why_no_route() -> Text {
+  sea = board.sea
+  for end in End.all {
+    landing = sea.landing(end)
+    if not sea.is_shore(landing.square) or sea.start.square == sea.finish.square {
+      return "{landing.name} has no open shore to land on. Paint some land with water beside it."
+    }
+  }
+
+  "Land or protected areas close every way from {sea.start.name} to {sea.finish.name}. Open a "
+    + "passage, or move a landing."
+}
+
+view Independence(pair: Pair) {
+  <div
+    class="headline"
+    class.good={pair.is_independent()}
+    class.bad={not pair.is_independent()}
+    role="status"
+  >
+    if pair.is_independent() {
+      <h2><Icon name={icons.shield_check}/>"Independent"</h2>
+      if board.sea.hazards.is_empty() {
+        <p>"But no hazards are painted yet. Add some to put the pair to the test."</p>
+      } else {
+        <p>"No single painted hazard touches both routes."</p>
+      }
+    } else {
+      <h2><Icon name={icons.triangle_alert}/>"Not independent"</h2>
+      <p>
+        "{wording.list(shared_names(pair))} could {if pair.shared_count() > 1 { "each " } else { "" }}cut both routes."
+      </p>
+    }
+  </div>
+}
+
+fn shared_names(pair: Pair) -> List<Text> {
+  var names = List<Text>()
+  for i, hazard in board.sea.hazards {
+    if pair.exposures.get(i) == :both { names.push(hazard.name) }
+  }
+
+  names
+}
+
+view Figures(pair: Pair) {
+  <dl class="figures">
+    <div class="main">
+      <dt>"Main"</dt>
+      <dd>{wording.km(pair.main.length)}</dd>
+      <dd>{wording.dollars(pair.main.price())}</dd>
+    </div>
+    <div class="backup">
+      <dt>"Backup"</dt>
+      <dd>{wording.km(pair.backup.length)}</dd>
+      <dd>{wording.dollars(pair.backup.price())}</dd>
+    </div>
+    <div class="sum">
+      <dt>"Both"</dt>
+      <dd>{wording.km(pair.main.length + pair.backup.length)}</dd>
+      <dd>{wording.dollars(pair.price())}</dd>
+    </div>
+  </dl>
+}
+
+view Shortfall(pair: Pair) {
+  <p class="apart" class.warning={not pair.keeps(planning.wanted_km)}>
+    if pair.gap is some(gap) {
+      if not pair.keeps(planning.wanted_km) { "No pair {planning.wanted_km} km apart was found. " }
+      if wording.gap_km(gap) == 0 {
+        "These run side by side in places, even offshore."
+      } else {
+        "Offshore, these stay at least {wording.gap_km(gap)} km apart."
+      }
+    } else {
+      "The landings are too close for both routes to leave the shore approaches, so nothing keeps them apart."
+    }
+  </p>
+}

@@ -1,0 +1,42 @@
+// Keeps the search going, and chooses the pair to show.
+import storage
+import worker
+import ../rules/chart { Chart }
+import ../rules/pair { Pair }
+import ../search/pairs { Findings, separations }
+import ./board
+
+var findings = Findings {}
+var searched: Chart? = none
+
+live saved_km = storage.slot("separation", u8(20))
+
+pub live wanted_km: u8 = @saved_km.value
+pub live is_seeking = @searched != board.sea
+
+// The findings may be for a chart that has since been painted on. They're judged against the one
+// that's on the screen, so even then nothing false is shown.
+live judged = pair.judge_all(board.sea, @findings.proposals)
+
+// The best pair for one of the separations, if any was found.
+pub data Offer { key km: u8, pair: Pair? }
+
+pub live offers =
+  separations.map(km => Offer { km, pair: pair.best(@judged, km).map(at => @judged[at]) })
+
+// If the separation that's wanted can't be had, this is the widest that can.
+pub live shown: Pair? = @offers.last_where(it => it.km <= @wanted_km and it.pair is not none)?.pair
+
+pub live unavoidable: List<Size> = if @is_seeking { [] } else { @findings.unavoidable }
+
+pub fn want(km: u8) { @saved_km.set(km) }
+
+// A search isn't stopped by a change, so that routes keep arriving during a long stroke.
+task keep_seeking {
+  loop {
+    await until @is_seeking
+    sea = board.sea
+    @findings = await worker.run(() => pairs.seek(sea)) else pairs.seek(sea)
+    @searched = sea
+  }
+}

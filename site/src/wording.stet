@@ -1,0 +1,31 @@
+// How figures are written. Lengths and prices are shown exactly, so those on the page add up.
+import ./rules/cable { Dollars }
+import ./rules/separation { Gap }
+import ./rules/step { Hectometers }
+
+pub fn km(length: Hectometers) -> Text { "{length / 10}.{length % 10} km" }
+
+pub fn dollars(price: Dollars) -> Text { "${price.with_commas()}" }
+
+pub fn difference(price: Dollars) -> Text {
+  if price == 0 {
+    "same price"
+  } else if price > 0 {
+    "+{dollars(price)}"
+  } else {
+    "−{dollars(-price)}"
+  }
+}
+
+// This rounds down, so that a gap is never overstated.
+pub fn gap_km(gap: Gap) -> Int { F64(gap.km_squared()).sqrt().floor().to_int_clamped() }
+
+// As in "A, B and C".
+pub fn list(names: [Text]) -> Text {
+  if names.size < 2 { return names.join("") }
+  "{names[..names.size - 1].join(", ")} and {names[names.size - 1]}"
+}
+
+expect [0, 5, 3750, 12_345].map(it => km(it)) == ["0.0 km", "0.5 km", "375.0 km", "1234.5 km"]
+expect [0, 1200, -1200].map(it => difference(it)) == ["same price", "+$1,200", "−$1,200"]
+expect list(["A"]) == "A" and list(["A", "B", "C"]) == "A, B and C"
