@@ -32,6 +32,8 @@
 main { display: grid; grid-template-columns: minmax(0, 1fr) 23rem; gap: 1rem; align-items: start }
 aside { display: grid; gap: 0.75rem; grid-template-columns: minmax(0, 1fr) }
 aside > section, .panel { padding: 0.85rem 1rem; border: 1px solid var(--border); border-radius: 10px; background: var(--card) }
+h2 { font-size: 1.08rem; letter-spacing: 0 }
+.page svg:not(#chart, #chart *, .profile) { width: 1.1em; height: 1.1em; flex: none }
 
 #chart { --label-size: 6px; text-anchor: middle; display: block; width: 100%; user-select: none }
 #chart text { paint-order: stroke; stroke: #04101f; stroke-opacity: 0.8; stroke-width: 1.5; stroke-linejoin: round }

@@ -1,5 +1,8 @@
+import widgets/tooltips { Tooltips }
 import ./geometry
 import ./map/picture { Picture }
+import ./report/hazards { Hazards }
+import ./report/ladder { Ladder }
 import ./report/verdict { Verdict }
 import ./state/board
 
@@ -22,7 +25,8 @@ view Page() {
           <Picture/>
         </svg>
       </div>
-      <aside><Verdict/></aside>
+      <aside><Verdict/><Ladder/><Hazards/></aside>
     </main>
+    <Tooltips/>
   </div>
 }

@@ -1,6 +1,7 @@
 // Helpers for the tests that use the page.
 import json
 import test_tabs { BrowserTab, css, open_tab, wait }
+import ./geometry { Point }
 import ./rules/chart { Chart }
 
 // Waits for the search to catch up with the chart.
@@ -21,3 +22,25 @@ pub fn open_with(sea: Chart) -> BrowserTab {
 }
 
 pub fn verdict(tab: BrowserTab) -> List<Text> { tab.texts(css(".headline h2, .headline p")) }
+
+// Reads "$1,200" as 1200, and "37.5 km" as 375.
+pub fn digits(text: Str) -> Int {
+  text.bytes.filter(byte => byte.is_digit()).utf8_lossy().to_int() else panic("there's no number")
+}
+
+pub fn choose_separation(tab: BrowserTab, name: Str) { tab.click(css(".rung .name", text: name)) }
+
+// The corners of a line on the chart.
+pub fn drawn_line(tab: BrowserTab, selector: Str) -> List<Point> {
+  points = tab.attribute(css(selector), "points") else panic("it has no points")
+  numbers = points.split(' ').list().map(word => word.to_float() else panic("it isn't a number"))
+  List.filled_by(numbers.size / 2, i => Point { x: numbers[2 * i], y: numbers[2 * i + 1] })
+}
+
+// Points every few hundred meters along a line.
+pub fn samples(line: [Point]) -> List<Point> {
+  List.filled_by(
+    (line.size - 1) * 16,
+    i => line[i / 16].toward(line[i / 16 + 1], F64(i % 16) / 16.0),
+  )
+}

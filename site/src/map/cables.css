@@ -1,6 +1,7 @@
 polyline { fill: none; stroke-linecap: round; stroke-linejoin: round }
 .casing { stroke: #04101f; stroke-opacity: 0.75; stroke-width: 3.2 }
 .core { stroke: var(--route); stroke-width: 1.7 }
+.preview { stroke: var(--route); stroke-width: 1; stroke-dasharray: 2.5 2 }
 
 .gap polyline { stroke: #fff; stroke-width: 0.5; stroke-dasharray: 0.6 1.4 }
 .gap text { fill: #fff; font-size: calc(var(--label-size) * 0.85) }

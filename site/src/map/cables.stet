@@ -19,6 +19,11 @@ pub view Cables(pair: Pair) {
   </g>
 }
 
+pub view Preview(pair: Pair) {
+  <polyline class="preview main" points={line(pair.main.path)}/>
+  <polyline class="preview backup" points={line(pair.backup.path)}/>
+}
+
 pub view NarrowestGap(gap: Gap) {
   live middle = center(gap.main).toward(center(gap.backup), 0.5)
 

@@ -2,7 +2,7 @@
 import ../rules/chart { End }
 import ../state/board
 import ../state/planning
-import ./cables { Approach, Cables, LandingMark, NarrowestGap }
+import ./cables { Approach, Cables, LandingMark, NarrowestGap, Preview }
 import ./seabed { Seabed }
 import ./zones { HazardLabel, HazardZone, ProtectedAreas }
 
@@ -15,6 +15,7 @@ pub view Picture() {
   for end in End.all {
     <Approach landing={board.sea.landing(end)} km={board.sea.approach_km}/>
   }
+  if planning.previewed is some(pair) { <Preview pair={pair}/> }
   if planning.shown is some(pair) {
     <Cables pair={pair}/>
     if pair.gap is some(gap) { <NarrowestGap gap={gap}/> }

@@ -8,6 +8,7 @@ import ./board
 
 var findings = Findings {}
 var searched: Chart? = none
+var preview_km: u8? = none
 
 live saved_km = storage.slot("separation", u8(20))
 
@@ -25,11 +26,19 @@ pub live offers =
   separations.map(km => Offer { km, pair: pair.best(@judged, km).map(at => @judged[at]) })
 
 // If the separation that's wanted can't be had, this is the widest that can.
-pub live shown: Pair? = @offers.last_where(it => it.km <= @wanted_km and it.pair is not none)?.pair
+live shown_offer = @offers.last_where(it => it.km <= @wanted_km and it.pair is not none)
+pub live shown: Pair? = @shown_offer?.pair
+pub live shown_km: u8? = @shown_offer?.km
+
+// Another pair, which is sketched on the chart while the pointer is on its price.
+pub live previewed: Pair? =
+  @offers.first_where(it => it.km == @preview_km and it.km != @shown_km)?.pair
 
 pub live unavoidable: List<Size> = if @is_seeking { [] } else { @findings.unavoidable }
 
 pub fn want(km: u8) { @saved_km.set(km) }
+
+pub fn preview(km: u8?) { @preview_km = km }
 
 // A search isn't stopped by a change, so that routes keep arriving during a long stroke.
 task keep_seeking {

@@ -1,0 +1,11 @@
+ul { margin: 0.3rem 0 0; padding: 0; list-style: none; outline: none }
+li { display: grid; grid-template-columns: auto minmax(0, 1fr) auto auto auto; align-items: center; gap: 0 0.15rem; min-height: 2rem }
+p { margin: 0.3rem 0 0 }
+
+.kind { display: flex; color: var(--kind); margin-inline-end: 0.15rem }
+.exposure { padding: 0.1rem 0.45rem; border-radius: 1rem; font-size: 0.78rem; white-space: nowrap }
+.touches-neither { color: var(--muted-foreground) }
+.touches-main { color: #ffd447; background: #ffd4471f }
+.touches-backup { color: #f4f8ff; background: #f4f8ff1f }
+.touches-both { color: #210604; background: var(--cut); font-weight: 650 }
+.advice { grid-column: 2 / -1; padding: 0 0.35rem 0.35rem; color: var(--muted-foreground) }

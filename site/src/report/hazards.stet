@@ -1,0 +1,78 @@
+// Every hazard and the routes that it touches, with those that touch both at the top.
+import ../map/zones { KindIcon }
+import ../rules/chart { Hazard }
+import ../rules/pair { Exposure }
+import ../state/board
+import ../state/planning
+
+data Entry { key position: Size, hazard: Hazard, exposure: Exposure? }
+
+table describe(exposure: Exposure) -> Str {
+  :both    => "Touches both"
+  :main    => "Main only"
+  :backup  => "Backup only"
+  :neither => "Clear"
+}
+
+live entries = list_entries()
+
+fn list_entries() -> List<Entry> {
+  var found = List<Entry>()
+  for position, hazard in board.sea.hazards {
+    found.push(Entry { position, hazard, exposure: planning.shown?.exposures.get(position) })
+  }
+
+  found.sorted_by(entry => entry.exposure != :both)
+}
+
+pub view Hazards() {
+  <section>
+    <h2>"Hazards"</h2>
+    if @entries.is_empty() {
+      <p class="muted">"There are none yet. Pick a kind above the chart, and paint one."</p>
+    }
+    <ul tabindex="-1">
+      for entry in @entries { <HazardRow entry={entry}/> }
+    </ul>
+  </section>
+}
+
+view HazardRow(entry: Entry) {
+  <li class="kind-{entry.hazard.kind.name}">
+    <span
+      class="kind"
+      role="img"
+      aria-label={entry.hazard.kind.label}
+      data-tip={entry.hazard.kind.label}
+    >
+      <KindIcon kind={entry.hazard.kind}/>
+    </span>
+    <span class="hazard-name">{entry.hazard.name}</span>
+    if entry.exposure is some(exposure) {
+      <span class="exposure touches-{exposure.name}">{describe(exposure)}</span>
+    }
+    if entry.exposure == :both {
+      <small class="advice">{advice(entry)}</small>
+    }
+  </li>
+}
+
+fn advice(entry: Entry) -> Text {
+  for end in chart.End.all {
+    landing = board.sea.landing(end)
+    if entry.hazard.area.has(landing.square) {
+      return "It covers {landing.name}. Try moving that landing."
+    }
+  }
+
+  if planning.unavoidable.has(entry.position) {
+    return "No route between these landings can avoid it."
+  }
+
+  clear = planning.offers.last_where(offer => offer.pair?.is_independent() == true)
+  match clear?.km {
+    none => "No independent pair was found."
+    some(0) => "There's an independent pair if any gap will do."
+    some(km) => "There's an independent pair at {km} km."
+  }
+}
