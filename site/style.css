@@ -5,12 +5,16 @@
 :root {
   --background: #07111f;
   --card: #0e1b2d;
+  --muted: #16273e;
+  --accent: #16273e;
+  --popover: #122238;
   --border: #21344d;
   --font-size: 15px;
   --font-heading: "Iowan Old Style", "Palatino Linotype", Palatino, Georgia, serif;
   --safe: #6ee7a8;
   --cut: #ff8574;
   --protected: #5fe39a;
+  --trench: #b39671;
   color-scheme: dark;
 }
 
@@ -22,6 +26,15 @@
 .kind-landslide { --kind: #ff6b5e }
 .kind-fault { --kind: #ff6fc8 }
 
+/* Heavier armor is warmer and brighter. */
+.armor-lightweight { --armor: #4f86c6 }
+.armor-light { --armor: #4fc1c9 }
+.armor-single { --armor: #b5dd7a }
+.armor-double { --armor: #ffb25e }
+.armor-rock { --armor: #ff7a7a }
+.swatch::before { content: ""; display: inline-block; width: 0.7rem; height: 0.7rem; margin-inline-end: 0.45rem; border-radius: 2px; background: var(--armor) }
+.burial.swatch::before { height: 0.25rem; vertical-align: middle; background: var(--trench) }
+
 .page { max-width: 110rem; margin-inline: auto; padding: 0.75rem 1.25rem 3rem }
 
 .masthead { display: flex; flex-wrap: wrap; align-items: center; gap: 0.5rem 1.5rem; margin-bottom: 0.75rem }
@@ -30,6 +43,7 @@
 .masthead p { margin: 0; color: var(--muted-foreground) }
 
 main { display: grid; grid-template-columns: minmax(0, 1fr) 23rem; gap: 1rem; align-items: start }
+.schedules { grid-column: 1 / -1; display: grid; grid-template-columns: repeat(auto-fit, minmax(min(36rem, 100%), 1fr)); gap: 1rem; align-items: start }
 aside { display: grid; gap: 0.75rem; grid-template-columns: minmax(0, 1fr) }
 aside > section, .panel { padding: 0.85rem 1rem; border: 1px solid var(--border); border-radius: 10px; background: var(--card) }
 h2 { font-size: 1.08rem; letter-spacing: 0 }

@@ -3,8 +3,11 @@ import ./geometry
 import ./map/picture { Picture }
 import ./report/hazards { Hazards }
 import ./report/ladder { Ladder }
+import ./report/schedule { Schedule }
 import ./report/verdict { Verdict }
 import ./state/board
+import ./state/focus { Role }
+import ./state/planning
 
 view Page() {
   <div class="page dark">
@@ -26,6 +29,11 @@ view Page() {
         </svg>
       </div>
       <aside><Verdict/><Ladder/><Hazards/></aside>
+      if planning.shown is some(pair) {
+        <div class="schedules">
+          for role in Role.all { <Schedule pair={pair} role={role}/> }
+        </div>
+      }
     </main>
     <Tooltips/>
   </div>

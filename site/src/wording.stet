@@ -1,5 +1,5 @@
 // How figures are written. Lengths and prices are shown exactly, so those on the page add up.
-import ./rules/cable { Dollars }
+import ./rules/cable { Dollars, Ground }
 import ./rules/separation { Gap }
 import ./rules/step { Hectometers }
 
@@ -19,6 +19,11 @@ pub fn difference(price: Dollars) -> Text {
 
 // This rounds down, so that a gap is never overstated.
 pub fn gap_km(gap: Gap) -> Int { F64(gap.km_squared()).sqrt().floor().to_int_clamped() }
+
+pub fn ground(it: Ground) -> Text {
+  kind = it.hazard else return it.terrain.label
+  "{it.terrain.label}, {kind.label.lower_ascii()}"
+}
 
 // As in "A, B and C".
 pub fn list(names: [Text]) -> Text {

@@ -1,4 +1,5 @@
 polyline { fill: none; stroke-linecap: round; stroke-linejoin: round }
+.glow { stroke: var(--route); stroke-opacity: 0.55; stroke-width: 9; stroke-linecap: butt }
 .casing { stroke: #04101f; stroke-opacity: 0.75; stroke-width: 3.2 }
 .core { stroke: var(--route); stroke-width: 1.7 }
 .preview { stroke: var(--route); stroke-width: 1; stroke-dasharray: 2.5 2 }

@@ -3,19 +3,28 @@ import ../geometry { center }
 import ../rules/chart { Landing }
 import ../rules/grid { Square }
 import ../rules/pair { Pair }
+import ../rules/route { Route }
 import ../rules/separation { Gap }
+import ../state/focus { Role }
 import ../wording
 
 pub fn line(path: [Square]) -> Text { path.map(square => center(square).written()).join(" ") }
 
-pub view Cables(pair: Pair) {
-  <g class="cable backup">
-    <polyline class="casing" points={line(pair.backup.path)}/>
-    <polyline class="core" points={line(pair.backup.path)}/>
-  </g>
-  <g class="cable main">
-    <polyline class="casing" points={line(pair.main.path)}/>
-    <polyline class="core" points={line(pair.main.path)}/>
+pub view Cable(route: Route, role: Role) {
+  live points = line(route.path)
+
+  <g class="cable {role.name}">
+    // With a pathLength, a dash is measured in the route's own hectometers.
+    for stretch in focus.lit_stretches(role, route) {
+      <polyline
+        class="glow"
+        points={@points}
+        pathLength={route.length}
+        stroke-dasharray="0 {stretch.from} {stretch.section.length} {route.length}"
+      />
+    }
+    <polyline class="casing" points={@points}/>
+    <polyline class="core" points={@points}/>
   </g>
 }
 

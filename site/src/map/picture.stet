@@ -2,7 +2,7 @@
 import ../rules/chart { End }
 import ../state/board
 import ../state/planning
-import ./cables { Approach, Cables, LandingMark, NarrowestGap, Preview }
+import ./cables { Approach, Cable, LandingMark, NarrowestGap, Preview }
 import ./seabed { Seabed }
 import ./zones { HazardLabel, HazardZone, ProtectedAreas }
 
@@ -17,7 +17,8 @@ pub view Picture() {
   }
   if planning.previewed is some(pair) { <Preview pair={pair}/> }
   if planning.shown is some(pair) {
-    <Cables pair={pair}/>
+    <Cable route={pair.backup} role={:backup}/>
+    <Cable route={pair.main} role={:main}/>
     if pair.gap is some(gap) { <NarrowestGap gap={gap}/> }
   }
   for i, hazard in board.sea.hazards key i { <HazardLabel hazard={hazard}/> }

@@ -5,7 +5,7 @@ legend { padding: 0; margin-bottom: 0.4rem }
   display: grid; grid-template-columns: auto 3.9rem 1fr 6.3rem 1rem; gap: 0.5rem; align-items: center;
   margin: 0 -0.5rem; padding: 0.22rem 0.5rem; border-radius: 6px; cursor: pointer; font-weight: 400;
 }
-.rung:hover { background: #16273e }
+.rung:hover { background: var(--accent) }
 .rung:has(:checked) { background: #1a3450; font-weight: 650 }
 .rung input { margin: 0 }
 

@@ -1,0 +1,142 @@
+// A route's profile, and its tables of cable types and lengths.
+import fields
+import extra/data_table { column }
+import widgets/tabs
+import ../rules/cable { Cable, Dollars }
+import ../rules/pair { Pair }
+import ../rules/route { Route }
+import ../rules/step { Hectometers }
+import ../state/board
+import ../state/focus { Role }
+import ../wording
+import ./profile { Profile }
+
+const rows_on_a_page = 100
+
+table Detail | label: Str {
+  types      | "By cable type"
+  sections   | "Section by section"
+}
+
+// A row of either table. One that sums up a cable type has no place along the route, or ground.
+pub data Line {
+  number: Int,
+  from: Hectometers = 0,
+  ground: Text = "",
+  cable: Cable,
+  length: Hectometers,
+  price: Dollars,
+}
+
+pub Line is fields.Fields
+
+pub fn section_lines(route: Route) -> List<Line> {
+  focus.stretches(route).map(it => Line {
+    number: it.number,
+    from: it.from,
+    ground: wording.ground(it.section.ground),
+    cable: it.section.ground.cable(),
+    length: it.section.length,
+    price: it.section.price(),
+  })
+}
+
+fn type_lines(route: Route) -> List<Line> {
+  orders = route.orders().sorted_by(it => (Int(it.cable.armor), Int(it.cable.burial)))
+  List.filled_by(orders.size, i => {
+    (cable, length) = (orders[i].cable, orders[i].length)
+    Line { number: i + 1, cable, length, price: cable.price(length) }
+  })
+}
+
+pub view Schedule(pair: Pair, role: Role) {
+  var detail = Detail.types
+  live route: Route = role.route_in(pair)
+
+  <section class="panel schedule {role.name}" aria-label="{role.label} route">
+    <header>
+      <h2>"{role.label} route"</h2>
+      <tabs.Tabs
+        id="detail-{role.name}"
+        aria-label="{role.label} route's tables"
+        items={Detail.all}
+        selected={@detail}
+        on.select={@detail = value}
+      >
+        view label(item) { {item.label} }
+      </tabs.Tabs>
+    </header>
+    <Profile
+      sea={board.sea}
+      route={@route}
+      role={role}
+      scale_depth={profile.scale_for(board.sea, [pair.main, pair.backup])}
+    />
+    <tabs.Panel id="detail-{role.name}">
+      <Lines key={@detail.name} route={@route} role={role} detail={@detail}/>
+    </tabs.Panel>
+    <p class="total">
+      <span>"Total"</span>
+      <span>{wording.km(@route.length)}</span>
+      <span>{wording.dollars(@route.price())}</span>
+    </p>
+  </section>
+}
+
+fn columns_for(detail: Detail) -> List<data_table.Column> {
+  shared: List<data_table.Column> = [
+    column("cable.armor", "Cable"),
+    column("cable.burial", "Burial"),
+    column("length", "Length", numeric: true, cell_class: "length"),
+    column("price", "Price", numeric: true, cell_class: "price"),
+  ]
+  if detail == :types { return shared }
+  [
+    column("from", "From", numeric: true, cell_class: "from"),
+    column("ground", "Ground", cell_class: "ground"),
+  ] + shared
+}
+
+view Lines(route: Route, role: Role, detail: Detail) {
+  var query = data_table.Query { page_size: rows_on_a_page }
+  live lines = if detail == :types { type_lines(route) } else { section_lines(route) }
+  live columns = columns_for(detail)
+  live table =
+    data_table.table(@lines, line => "{line.number}", @columns, @query, on.query: @query = value)
+
+  <data_table.Table
+    table={@table}
+    label="{role.label} route, {detail.label.lower_ascii()}"
+    cards={false}
+    on.pointerleave={focus.clear()}
+  >
+    view row(index, row) {
+      <data_table.TableRow
+        table={@table}
+        index={index}
+        row={row}
+        cell={Cell}
+        on.pointerenter={focus.point_at(
+          role,
+          if detail == :types { :cable(row.record.cable) } else { :section(row.record.number) },
+        )}
+      />
+    }
+  </data_table.Table>
+  if @table.page_count > 1 { <data_table.Footer table={@table}/> }
+}
+
+view Cell(line: Line, field: Text) {
+  match field {
+    "from" => "{wording.km(line.from)}"
+    "ground" => "{line.ground}"
+    "cable.armor" => <span class="swatch armor-{line.cable.armor.name}">
+      {line.cable.armor.label}
+    </span>
+    "cable.burial" => <span class="burial" class.swatch={line.cable.burial != :surface}>
+      {line.cable.burial.label}
+    </span>
+    "length" => "{wording.km(line.length)}"
+    else => "{wording.dollars(line.price)}"
+  }
+}

@@ -1,0 +1,83 @@
+import test_tabs { BrowserTab, css }
+import ../pages { digits, drawn_line, open_example, open_with }
+import ../rules/fixtures { along, block, hazard, set_depth, strait }
+
+with test_tabs
+
+// The only way across is along row 30, through a basin and then an anchorage.
+fn open_corridor() -> BrowserTab {
+  var sea = strait()
+  set_depth(edit sea, block(30, 0, 49, 59), 2000)
+  sea.hazards = [hazard("Roads", :anchorage, block(60, 30, 61, 30))]
+  sea.protected = block(10, 0, 85, 59)
+  for square in along(30, 10, 85) { sea.protected.swap_remove(square) }
+  open_with(sea)
+}
+
+fn show_sections(tab: BrowserTab, role: Str) {
+  tab.click(css(".schedule.{role} [role=tab]", text: "Section by section"))
+}
+
+fn rows(tab: BrowserTab, width: Size) -> List<Text> {
+  tab.texts(css(".schedule.main tbody td")).chunks(width).map(cells => cells.join(" | "))
+}
+
+test "the tables give each cable type and each section" {
+  tab = open_corridor()
+  expect rows(tab, 4) == [
+    "Lightweight | Not buried | 90.0 km | $1,620,000",
+    "Single armor | Buried 1 m | 255.0 km | $13,260,000",
+    "Double armor | Not buried | 20.0 km | $1,100,000",
+    "Double armor | Buried 3 m | 10.0 km | $1,000,000",
+  ]
+  expect tab.texts(css(".main .total span")) == ["Total", "375.0 km", "$16,980,000"]
+  show_sections(tab, "main")
+  expect rows(tab, 6) == [
+    "0.0 km | Shelf | Single armor | Buried 1 m | 92.5 km | $4,810,000",
+    "92.5 km | Steep slope | Double armor | Not buried | 10.0 km | $550,000",
+    "102.5 km | Deep water | Lightweight | Not buried | 90.0 km | $1,620,000",
+    "192.5 km | Steep slope | Double armor | Not buried | 10.0 km | $550,000",
+    "202.5 km | Shelf | Single armor | Buried 1 m | 45.0 km | $2,340,000",
+    "247.5 km | Shelf, anchorage | Double armor | Buried 3 m | 10.0 km | $1,000,000",
+    "257.5 km | Shelf | Single armor | Buried 1 m | 117.5 km | $6,110,000",
+  ]
+}
+
+fn column_sum(tab: BrowserTab, role: Str, name: Str) -> Int {
+  tab.texts(css(".schedule.{role} td.{name}")).sum(text => digits(text))
+}
+
+test "the lengths and prices on the screen add up exactly, and match the line that's drawn" {
+  role = each("main", "backup")
+  tab = open_example()
+  reported = tab.texts(css(".figures .{role} dd")).map(text => digits(text))
+  expect tab.texts(css(".{role} .total span"))[1..].map(text => digits(text)) == reported
+  expect [column_sum(tab, role, "length"), column_sum(tab, role, "price")] == reported
+  show_sections(tab, role)
+  expect [column_sum(tab, role, "length"), column_sum(tab, role, "price")] == reported
+
+  line = drawn_line(tab, ".{role} .core")
+  steps = List.filled_by(line.size - 1, i => (line[i].distance(line[i + 1]) * 10.0).round())
+  expect steps.sum() == F64(reported[0])
+}
+
+test "the profile follows the seabed, and its strip follows the cable" {
+  tab = open_corridor()
+  expect tab.texts(css(".main .profile text")) == ["0 m", "1,000 m", "2,000 m", "West", "East"]
+  seabed = drawn_line(tab, ".main .seabed")
+  expect [0, 19, 20, 39, 40, 75].map(i => seabed[i].written())
+    == ["52 12.6", "188.8 12.6", "196 100", "332.8 100", "340 12.6", "592 12.6"]
+  expect tab.attribute(css(".main .armor.armor-lightweight"), "width") == "129.6"
+  expect tab.count(css(".main .trench")) == 4
+}
+
+test "pointing at a row lights up its stretch of the route" {
+  tab = open_corridor()
+  tab.hover(css(".main td.length", text: "90.0 km"))
+  expect tab.attribute(css(".main .glow"), "stroke-dasharray") == "0 1025 900 3750"
+  expect tab.count(css(".backup .glow")) == 0
+  tab.hover(css(".main td.length", text: "20.0 km"))
+  expect tab.count(css(".glow")) == 2 and tab.count(css(".lit")) == 2
+  tab.hover(css("h1"))
+  expect tab.count(css(".glow")) == 0
+}
