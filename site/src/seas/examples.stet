@@ -1,7 +1,7 @@
 // The seas that come with the page.
 import ../geometry { Point, Sweep }
+import ../paint/stroke { water_in }
 import ../rules/chart { Chart, Hazard, HazardKind, Landing }
-import ../rules/grid { Square }
 import ./relief { Sketch }
 
 pub fn marrow_sea() -> Chart {
@@ -53,8 +53,4 @@ pub fn protect(edit sea: Chart, sweep: Sweep) {
 
 pub fn add(edit sea: Chart, name: Str, kind: HazardKind, sweep: Sweep) {
   sea.hazards.push(Hazard { name, kind, area: Set.of(water_in(sea, sweep)) })
-}
-
-fn water_in(sea: Chart, sweep: Sweep) -> List<Square> {
-  sweep.squares().filter(square => not sea.is_land(square))
 }

@@ -1,0 +1,119 @@
+// One gesture on the chart, from the press to the release.
+import ../geometry { Point, Sweep, center, ease }
+import ../rules/chart { Chart, Depth, End, Hazard, HazardKind }
+import ../rules/grid { Square }
+import ./names
+
+pub type Paint = land | depth(Depth) | smooth | protect | hazard(HazardKind) | erase | landing(End)
+
+const painted_land = -130
+
+// A brush that shapes the ground has its full effect within the first of these shares of its
+// radius, and none beyond the second. That's what makes a slope.
+const core_share = 0.7
+const feather_share = 1.7
+
+pub type Stroke {
+  // The chart as it is with the stroke so far.
+  pub readonly sea: Chart,
+  paint: Paint,
+  radius: F64,
+  last: Point,
+  depths_before: chart.Depths,
+  // The most effect that the brush has had on each square. Going over one again adds nothing, so
+  // a stroke comes out the same at any speed.
+  effects: List<F64>,
+  // The position of the hazard that's being painted, once there is one.
+  hazard: Size? = none,
+}
+
+pub fn Stroke.new(sea: Chart, paint: Paint, radius: F64, at: Point) -> Stroke {
+  effects = List.filled(grid.square_count, 0.0)
+  var stroke = Stroke { sea, paint, radius, last: at, depths_before: sea.depths, effects }
+
+  // A stroke that begins inside a hazard of its own kind adds to that one.
+  if paint is :hazard(kind) {
+    stroke.hazard = sea.hazards.find_last_where(it => it.kind == kind and it.area.has(at.square()))
+  }
+
+  stroke.move_to(at)
+  stroke
+}
+
+pub fn Stroke.move_to(edit self, point: Point) {
+  sweep = Sweep { from: @last, to: point, radius: @radius }
+  @last = point
+  match @paint {
+    :land | :depth(_) | :smooth => @shape(sweep)
+    :protect => for square in water_in(@sea, sweep) { @sea.protected.add(square) }
+    :hazard(kind) => @spread(kind, water_in(@sea, sweep))
+    :erase => @erase(sweep.squares())
+    :landing(end) => {
+      @sea.landing(end).square = point.square()
+      @sea.settle(end)
+    }
+  }
+}
+
+// If the stroke has taken away a landing's shore, the landing moves to the nearest one.
+pub fn Stroke.finish(self) -> Chart {
+  var sea = @sea
+  for end in End.all { sea.settle(end) }
+  sea
+}
+
+pub fn water_in(sea: Chart, sweep: Sweep) -> List<Square> {
+  sweep.squares().filter(square => not sea.is_land(square))
+}
+
+fn Stroke.spread(edit self, kind: HazardKind, squares: [Square]) {
+  if squares.is_empty() { return }
+  position = @hazard else @sea.hazards.size
+  if @hazard is none {
+    @sea.hazards.push(Hazard { name: names.unused(@sea.hazards, kind), kind, area: Set() })
+    @hazard = position
+  }
+
+  for square in squares { @sea.hazards[position].area.add(square) }
+}
+
+fn Stroke.erase(edit self, squares: [Square]) {
+  for square in squares {
+    @sea.protected.swap_remove(square)
+    for edit hazard in @sea.hazards { hazard.area.swap_remove(square) }
+  }
+
+  @sea.hazards.retain(hazard => hazard.area.size > 0)
+}
+
+fn Stroke.shape(edit self, sweep: Sweep) {
+  line = Sweep { ..sweep, radius: 0.0 }
+  for square in Sweep { ..sweep, radius: @radius * feather_share }.squares() {
+    effect = 1.0 - ease(line.distance(center(square)) / @radius, core_share, feather_share)
+    index = square.index()
+    if effect <= @effects[index] { continue }
+    @effects[index] = effect
+    @sea.depths[index] = blend(@depths_before[index], @target(square), effect)
+  }
+}
+
+fn Stroke.target(self, square: Square) -> Int {
+  match @paint {
+    :land => min(@depths_before[square.index()], painted_land)
+    :depth(depth) => depth
+    else => @mean_around(square)
+  }
+}
+
+fn Stroke.mean_around(self, square: Square) -> Int {
+  nearby = Sweep { from: center(square), to: center(square), radius: 12.0 }.squares()
+  nearby.sum(it => Int(@depths_before[it.index()])) / nearby.size
+}
+
+// This mixes the depths' square roots, which leaves a shelf round new land instead of a cliff.
+fn blend(from: Int, to: Int, share: F64) -> Depth {
+  root = signed_root(from) * (1.0 - share) + signed_root(to) * share
+  (root * root.abs()).round().to_int_clamped(chart.highest_land, chart.deepest_sea)
+}
+
+fn signed_root(depth: Int) -> F64 { F64(depth.abs()).sqrt().copysign(F64(depth)) }

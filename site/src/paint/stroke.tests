@@ -1,0 +1,61 @@
+import ../rules/fixtures { at, block, hazard, set_depth, strait }
+
+fn painted(sea: Chart, paint: Paint, radius: F64, squares: [Square]) -> Chart {
+  var stroke = Stroke(sea, paint, radius, center(squares[0]))
+  for square in squares[1..] { stroke.move_to(center(square)) }
+  stroke.finish()
+}
+
+test "a quick stroke leaves no holes, and a slow one comes out the same" {
+  paint = each(Paint.protect, Paint.land, Paint.depth(3000), Paint.hazard(:fault))
+  quick = painted(strait(), paint, 8.0, [at(20, 20), at(60, 20)])
+  expect quick != strait()
+  expect quick == painted(strait(), paint, 8.0, fixtures.along(20, 20, 60))
+}
+
+test "the depth brush reaches its depth in the middle, and slopes away" {
+  sea = painted(strait(), :depth(2500), 20.0, [at(40, 30)])
+  expect sea.depth(at(40, 30)) == 2500 and sea.depth(at(42, 30)) == 2500
+  expect 100 < sea.depth(at(45, 30)) < 2500 and sea.depth(at(47, 30)) == 100
+}
+
+test "smoothing takes the steepness out of a step" {
+  var sea = strait()
+  set_depth(edit sea, block(40, 0, 60, 59), 900)
+  expect sea.is_steep(at(40, 30))
+  expect not painted(sea, :smooth, 20.0, [at(40, 30)]).is_steep(at(40, 30))
+}
+
+test "a stroke adds to a hazard only if it begins inside one of its kind" {
+  var sea = strait()
+  sea.hazards = [hazard("Old", :landslide, block(30, 30, 32, 32))]
+  longer = painted(sea, :hazard(:landslide), 5.0, [at(31, 31), at(50, 31)])
+  expect longer.hazards.size == 1 and longer.hazards[0].area.has(at(50, 31))
+  expect painted(sea, :hazard(:landslide), 5.0, [at(50, 31), at(31, 31)]).hazards.size == 2
+  expect painted(sea, :hazard(:fault), 5.0, [at(31, 31)]).hazards.map(it => it.name)
+    == ["Old", "Gannet Fault"]
+}
+
+test "nothing is marked on land" {
+  paint = each(Paint.protect, Paint.hazard(:anchorage))
+  expect painted(strait(), paint, 10.0, [at(3, 5), at(3, 50)]) == strait()
+}
+
+test "a hazard that's wholly erased is gone" {
+  var sea = strait()
+  sea.protected = block(30, 30, 30, 31)
+  sea.hazards = [
+    hazard("Small", :fault, block(30, 30, 30, 30)),
+    hazard("Long", :fault, block(30, 30, 40, 30)),
+  ]
+  erased = painted(sea, :erase, 5.0, [at(30, 30)])
+  expect erased.protected.size == 0
+  expect erased.hazards == [hazard("Long", :fault, block(32, 30, 40, 30))]
+}
+
+test "a landing whose shore is painted over moves to the new shore" {
+  paint = each(Paint.land, Paint.protect, Paint.depth(100))
+  sea = painted(strait(), paint, 15.0, [at(10, 30)])
+  expect sea.start.square != at(10, 30) and sea.is_shore(sea.start.square)
+  expect sea.finish == strait().finish
+}
