@@ -37,20 +37,15 @@
 
 .page { max-width: 110rem; margin-inline: auto; padding: 0.75rem 1.25rem 3rem }
 
-.masthead { display: flex; flex-wrap: wrap; align-items: center; gap: 0.5rem 1.5rem; margin-bottom: 0.75rem }
-.masthead hgroup { display: flex; flex-wrap: wrap; align-items: baseline; gap: 0 1rem; margin-inline-end: auto }
-.masthead h1 { font-size: 1.65rem; letter-spacing: 0 }
-.masthead p { margin: 0; color: var(--muted-foreground) }
 
 main { display: grid; grid-template-columns: minmax(0, 1fr) 23rem; gap: 1rem; align-items: start }
 .schedules { grid-column: 1 / -1; display: grid; grid-template-columns: repeat(auto-fit, minmax(min(36rem, 100%), 1fr)); gap: 1rem; align-items: start }
+.chart-room { position: relative; overflow: hidden; border: 1px solid var(--border); border-radius: 10px; background: var(--card) }
 aside { display: grid; gap: 0.75rem; grid-template-columns: minmax(0, 1fr) }
 aside > section, .panel { padding: 0.85rem 1rem; border: 1px solid var(--border); border-radius: 10px; background: var(--card) }
 h2 { font-size: 1.08rem; letter-spacing: 0 }
 .page svg:not(#chart, #chart *, .profile) { width: 1.1em; height: 1.1em; flex: none }
 
-#chart { --label-size: 6px; text-anchor: middle; display: block; width: 100%; user-select: none }
-#chart text { paint-order: stroke; stroke: #04101f; stroke-opacity: 0.8; stroke-width: 1.5; stroke-linejoin: round }
 
 @media (max-width: 62rem) {
   main { grid-template-columns: minmax(0, 1fr) }
@@ -58,7 +53,6 @@ h2 { font-size: 1.08rem; letter-spacing: 0 }
 
 @media (max-width: 40rem) {
   .page { padding-inline: 0.6rem }
-  #chart { --label-size: 10px }
 }
 
 @media (prefers-reduced-motion: reduce) {

@@ -16,6 +16,7 @@ pub fn open_example() -> BrowserTab {
 pub fn open_with(sea: Chart) -> BrowserTab {
   tab = test_tabs.open_blank_tab()
   tab.store(:local, "chart", json.encode(sea))
+  tab.resize(1400, 1000)
   tab.visit("/")
   settle()
   tab
@@ -43,4 +44,26 @@ pub fn samples(line: [Point]) -> List<Point> {
     (line.size - 1) * 16,
     i => line[i / 16].toward(line[i / 16 + 1], F64(i % 16) / 16.0),
   )
+}
+
+// Moves the pointer to the middle of a square.
+pub fn point_at(tab: BrowserTab, x: Int, y: Int) {
+  tab.point_at(css("#chart"), F64(x) * 5.0 + 2.5, F64(y) * 5.0 + 2.5)
+}
+
+// Drags from one square to another, and keeps the button down.
+pub fn start_drag(tab: BrowserTab, from: (Int, Int), to: (Int, Int)) {
+  point_at(tab, from.0, from.1)
+  tab.pointer_down()
+  point_at(tab, to.0, to.1)
+}
+
+pub fn drag(tab: BrowserTab, from: (Int, Int), to: (Int, Int)) {
+  start_drag(tab, from, to)
+  tab.pointer_up()
+  settle()
+}
+
+pub fn saved_chart(tab: BrowserTab) -> Chart {
+  json.decode<Chart>(tab.stored(:local, "chart") else panic("nothing is saved"))
 }

@@ -1,0 +1,5 @@
+.masthead { display: flex; flex-wrap: wrap; align-items: center; gap: 0.5rem 1.5rem; margin-bottom: 0.75rem }
+.masthead hgroup { display: flex; flex-wrap: wrap; align-items: baseline; gap: 0 1rem; margin-inline-end: auto }
+.masthead h1 { font-size: 1.65rem; letter-spacing: 0 }
+.masthead p { margin: 0; color: var(--muted-foreground) }
+.actions { display: flex; flex-wrap: wrap; align-items: center; gap: 0.15rem }

@@ -1,0 +1,73 @@
+// The tools, and the settings of the one in hand.
+import icons { Icon }
+import ../map/zones { KindIcon }
+import ../rules/chart
+import ../state/tools { Tool }
+
+pub view Toolbar() {
+  <div class="tools" role="group" aria-label="Tools">
+    for tool in Tool.all {
+      <button
+        class="plain tool kind-{tool.name}"
+        class.leads={tool is :land | :protect | :anchorage | :erase}
+        aria-pressed={tools.tool == tool}
+        data-tip={tool.hint}
+        data-tip-keys={tool.keys.upper_ascii()}
+        on.click={tools.choose(tool)}
+      >
+        <ToolIcon tool={tool}/>
+        {tool.label}
+      </button>
+    }
+  </div>
+  <div class="settings">
+    <p>{tools.tool.hint}</p>
+    if tools.tool == :depth { <DepthSetting/> }
+    if tools.tool.is_brush() { <BrushSetting/> }
+  </div>
+}
+
+view ToolIcon(tool: Tool) {
+  match tool {
+    :pan => <Icon name={icons.hand}/>
+    :landings => <Icon name={icons.map_pin}/>
+    :land => <Icon name={icons.tree_palm}/>
+    :depth => <Icon name={icons.arrow_down_to_line}/>
+    :smooth => <Icon name={icons.spline}/>
+    :protect => <Icon name={icons.leaf}/>
+    :erase => <Icon name={icons.eraser}/>
+    else => if tool.hazard_kind() is some(kind) { <KindIcon kind={kind}/> }
+  }
+}
+
+view BrushSetting() {
+  <label>
+    "Brush"
+    <input
+      type="range"
+      aria-label="Brush width"
+      min="10"
+      max="100"
+      step="5"
+      value={tools.brush_km}
+      on.input={tools.set_brush_km(value)}
+    />
+    <output>"{tools.brush_km} km"</output>
+  </label>
+}
+
+view DepthSetting() {
+  <label>
+    "Depth"
+    <input
+      type="range"
+      aria-label="Depth to paint"
+      min="50"
+      max={chart.deepest_sea}
+      step="50"
+      value={tools.brush_depth}
+      on.input={tools.set_brush_depth(value)}
+    />
+    <output>"{tools.brush_depth.with_commas()} m"</output>
+  </label>
+}

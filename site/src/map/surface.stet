@@ -1,0 +1,97 @@
+// The chart as something to paint on, with a pointer or with the keys.
+import extra/zoomable { Zoomable }
+import ../geometry { Point, height, width }
+import ../state/board
+import ../state/tools
+import ./picture { Picture }
+
+// What's making the current stroke.
+type Hand = pointer(Int) | keyboard
+
+var hand: Hand? = none
+
+fn begin(by: Hand, at: Point) -> ignorable Bool {
+  paint = tools.paint_at(at) else return false
+  @hand = by
+  tools.move_cursor(at)
+  board.begin_stroke(paint, tools.radius, at)
+  true
+}
+
+fn move(by: Hand, to: Point) {
+  if board.is_painting and @hand != by { return }
+  tools.move_cursor(to)
+  board.continue_stroke(to)
+}
+
+fn finish(by: Hand) {
+  if @hand == by { board.finish_stroke() }
+}
+
+fn point_of(event: PointerEvent) -> Point {
+  Point { x: event.x * width / event.width, y: event.y * height / event.height }
+}
+
+// A press that isn't for painting goes on to the frame, which pans.
+fn press(event: PointerEvent) {
+  if board.is_painting or (event.button == 0 and begin(:pointer(event.id), point_of(event))) {
+    event.stop_propagation()
+  }
+}
+
+fn press_key(event: KeyEvent) {
+  here = geometry.center((tools.cursor else Point { x: width / 2.0, y: height / 2.0 }).square())
+  stride = geometry.square_size * if event.shift { 5.0 } else { 1.0 }
+  match event.key {
+    " " => if not event.repeat and not board.is_painting { begin(:keyboard, here) }
+    "ArrowLeft" => nudge(here, -stride, 0.0)
+    "ArrowRight" => nudge(here, stride, 0.0)
+    "ArrowUp" => nudge(here, 0.0, -stride)
+    "ArrowDown" => nudge(here, 0.0, stride)
+    else => return
+  }
+
+  event.prevent_default()
+  event.stop_propagation()
+}
+
+fn nudge(from: Point, dx: F64, dy: F64) {
+  move(:keyboard, geometry.center(Point { x: from.x + dx, y: from.y + dy }.square()))
+}
+
+pub view Surface() {
+  <Zoomable label="The chart's frame" most={5.0}>
+    <svg
+      id="chart"
+      viewBox="0 0 {width} {height}"
+      role="application"
+      tabindex="0"
+      aria-label={board.sea.name}
+      aria-description="The arrow keys move the brush. Hold Space to paint."
+      class.brushing={tools.tool != :pan}
+      class.gripping={tools.is_on_landing}
+      on.pointerdown={press(event)}
+      on.pointermove={move(:pointer(event.id), point_of(event))}
+      on.pointerup={finish(:pointer(event.id))}
+      on.pointercancel={if @hand == :pointer(event.id) { board.cancel_stroke() }}
+      on.pointerleave={tools.move_cursor(none)}
+      on.keydown={press_key(event)}
+      on.keyup={if event.key == " " { finish(:keyboard) }}
+      on.blur={finish(:keyboard)}
+    >
+      <Picture/>
+      <Cursor/>
+    </svg>
+  </Zoomable>
+}
+
+view Cursor() {
+  if tools.cursor is some(point) and not tools.is_on_landing {
+    <circle
+      class="cursor"
+      cx={point.x}
+      cy={point.y}
+      r={if tools.tool.is_brush() { tools.radius } else { 2.0 }}
+    />
+  }
+}

@@ -1,0 +1,135 @@
+import test_tabs { BrowserTab, css, open_tab }
+import ../pages {
+  drag, drawn_line, open_with, point_at, samples, saved_chart, settle, start_drag, verdict,
+}
+import ../rules/grid
+import ../rules/fixtures { at, block, strait }
+
+with test_tabs
+
+fn hazard_count(tab: BrowserTab) -> Int { tab.count(css("path.hazard")) }
+
+test "a landslide across both routes is owned up to at once, and then avoided" {
+  tab = open_with(strait())
+  start_drag(tab, (47, 15), (47, 45))
+  expect verdict(tab) == ["Not independent", "Petrel Slide could cut both routes."]
+  tab.pointer_up()
+  settle()
+  expect verdict(tab)[0] == "Independent"
+  area = saved_chart(tab).hazards[0].area
+  expect area.has(at(47, 14)) and area.has(at(48, 46)) and not area.has(at(50, 30))
+}
+
+test "no cable is drawn in a protected area, even before the search has caught up" {
+  tab = open_with(strait())
+  tab.click("Protect")
+  start_drag(tab, (47, 10), (47, 50))
+  expect tab.count(css(".core")) == 0 and verdict(tab) == ["Seeking routes…"]
+  tab.pointer_up()
+  settle()
+  protected = saved_chart(tab).protected
+  for selector in [".main .core", ".backup .core"] {
+    expect samples(drawn_line(tab, selector)).all(point => not protected.has(point.square()))
+  }
+}
+
+test "the brush's width and depth are those on its sliders" {
+  tab = open_with(strait())
+  tab.press("2")
+  tab.type("Brush width", "60")
+  tab.type("Depth to paint", "4000")
+  drag(tab, (40, 10), (40, 10))
+  expect [40, 44, 51].map(x => saved_chart(tab).depth(at(x, 10))) == [4000, 4000, 100]
+}
+
+test "each stroke is one step to undo, and the chart outlasts a reload" {
+  tab = open_with(strait())
+  expect tab.is_disabled("Undo")
+  drag(tab, (30, 5), (40, 5))
+  drag(tab, (30, 15), (40, 15))
+  tab.click("Undo")
+  expect hazard_count(tab) == 1
+  tab.press("ctrl+z")
+  expect saved_chart(tab) == strait() and tab.is_disabled("Undo")
+  tab.click("Redo")
+  tab.reload()
+  expect hazard_count(tab) == 1
+}
+
+test "a stroke that changes nothing isn't a step" {
+  tab = open_with(strait())
+  drag(tab, (3, 5), (3, 15))
+  expect tab.is_disabled("Undo")
+}
+
+test "Escape or Undo in the middle of a stroke takes back just that stroke" {
+  tab = open_with(strait())
+  drag(tab, (30, 5), (40, 5))
+  for key in ["escape", "ctrl+z"] {
+    start_drag(tab, (30, 15), (40, 15))
+    expect hazard_count(tab) == 2
+    tab.press(key)
+    point_at(tab, 50, 15)
+    tab.pointer_up()
+    expect hazard_count(tab) == 1 and saved_chart(tab).hazards.size == 1
+  }
+}
+
+test "a second finger doesn't disturb a stroke" {
+  tab = test_tabs.open_blank_tab()
+  tab.add_touch_screen()
+  tab.visit("/")
+  tab.finger_down(css("#chart"), 140.0, 20.0)
+  tab.finger_down(css("#chart"), 300.0, 200.0, finger: 2)
+  tab.finger_move(css("#chart"), 340.0, 200.0, finger: 2)
+  tab.finger_up(finger: 2)
+  tab.finger_move(css("#chart"), 170.0, 20.0)
+  tab.finger_up()
+  hazards = saved_chart(tab).hazards
+  expect hazards.size == 6
+    and hazards[5].area
+      == Set.of(grid.every_square().filter(it => it.y < 10 and hazards[5].area.has(it)))
+}
+
+test "a landing is dragged along the shore with any tool, and the routes follow" {
+  tab = open_with(strait())
+  drag(tab, (10, 30), (16, 8))
+  expect saved_chart(tab).start.square == at(10, 8) and hazard_count(tab) == 0
+  expect drawn_line(tab, ".backup .core")[0] == Point { x: 52.5, y: 42.5 }
+  tab.click("Landings")
+  drag(tab, (70, 50), (70, 50))
+  expect saved_chart(tab).finish.square == at(85, 50)
+}
+
+test "the keys can paint" {
+  tab = open_with(strait())
+  tab.click("Protect")
+  tab.type("Brush width", "10")
+  tab.focus(css("#chart"))
+  tab.press("shift+up")
+  tab.key_down("space")
+  tab.press("right")
+  tab.key_up("space")
+  tab.press("right")
+  var expected = block(47, 25, 50, 25)
+  for square in block(48, 24, 49, 26) { expected.add(square) }
+  expect saved_chart(tab).protected == expected
+}
+
+test "painting lands under the pointer when the chart is zoomed in" {
+  tab = open_with(strait())
+  tab.click("Zoom in")
+  test_tabs.wait(1s)
+  tab.type("Brush width", "10")
+  drag(tab, (40, 22), (40, 22))
+  area = saved_chart(tab).hazards[0].area
+  expect area.has(at(40, 22)) and area.size <= 5
+}
+
+test "another tab's painting shows here, and can't be undone from here" {
+  tab = open_with(strait())
+  drag(tab, (30, 5), (40, 5))
+  other = open_tab("/")
+  drag(other, (30, 15), (40, 15))
+  expect hazard_count(tab) == 2 and tab.is_disabled("Undo")
+}
