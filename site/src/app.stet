@@ -2,6 +2,7 @@ import widgets/tooltips { Tooltips }
 import ./controls/commands
 import ./controls/masthead { Masthead }
 import ./controls/toolbar { Toolbar }
+import ./map/key { Key }
 import ./map/surface { Surface }
 import ./report/hazards { Hazards }
 import ./report/ladder { Ladder }
@@ -17,6 +18,7 @@ view Page() {
       <div class="chart-room">
         <Toolbar/>
         <Surface/>
+        <Key/>
       </div>
       <aside><Verdict/><Ladder/><Hazards/></aside>
       if planning.shown is some(pair) {

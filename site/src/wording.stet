@@ -1,5 +1,5 @@
 // How figures are written. Lengths and prices are shown exactly, so those on the page add up.
-import ./rules/cable { Dollars, Ground }
+import ./rules/cable { Cable, Dollars, Ground }
 import ./rules/separation { Gap }
 import ./rules/step { Hectometers }
 
@@ -24,6 +24,8 @@ pub fn ground(it: Ground) -> Text {
   kind = it.hazard else return it.terrain.label
   "{it.terrain.label}, {kind.label.lower_ascii()}"
 }
+
+pub fn cable(it: Cable) -> Text { "{it.armor.label}, {it.burial.label.lower_ascii()}" }
 
 // As in "A, B and C".
 pub fn list(names: [Text]) -> Text {

@@ -10,6 +10,7 @@
 .settings p { flex: 1 1 14rem; margin: 0; color: var(--muted-foreground) }
 .settings label { display: flex; align-items: center; gap: 0.5rem; font-size: inherit; font-weight: 400 }
 .settings input { width: 7rem; min-height: 0; height: 1.9rem }
+.settings .name { width: 8.5rem; padding-block: 0 }
 .settings output { min-width: 3.4rem; font-variant-numeric: tabular-nums }
 
 @media (max-width: 40rem) {

@@ -1,7 +1,9 @@
 // The tools, and the settings of the one in hand.
 import icons { Icon }
 import ../map/zones { KindIcon }
-import ../rules/chart
+import ../rules/chart { End }
+import ../state/board
+import ../state/edits
 import ../state/tools { Tool }
 
 pub view Toolbar() {
@@ -22,6 +24,7 @@ pub view Toolbar() {
   </div>
   <div class="settings">
     <p>{tools.tool.hint}</p>
+    if tools.tool == :landings { <LandingSettings/> }
     if tools.tool == :depth { <DepthSetting/> }
     if tools.tool.is_brush() { <BrushSetting/> }
   </div>
@@ -69,5 +72,30 @@ view DepthSetting() {
       on.input={tools.set_brush_depth(value)}
     />
     <output>"{tools.brush_depth.with_commas()} m"</output>
+  </label>
+}
+
+view LandingSettings() {
+  for end in End.all {
+    <input
+      class="name"
+      aria-label={if end == :start { "First landing's name" } else { "Second landing's name" }}
+      maxlength={edits.longest_name}
+      value={board.sea.landing(end).name}
+      on.change={edits.rename_landing(end, value)}
+    />
+  }
+  <label data-tip="The routes needn't keep apart this close to a landing.">
+    "Approach"
+    <input
+      type="range"
+      aria-label="Shore approach"
+      min="20"
+      max="80"
+      step="5"
+      value={board.sea.approach_km}
+      on.change={edits.set_approach(value)}
+    />
+    <output>"{board.sea.approach_km} km"</output>
   </label>
 }

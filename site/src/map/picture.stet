@@ -3,7 +3,7 @@ import ../rules/chart { End }
 import ../state/board
 import ../state/planning
 import ./cables { Approach, Cable, LandingMark, NarrowestGap, Preview }
-import ./seabed { Seabed }
+import ./seabed { ScaleBar, Seabed }
 import ./zones { HazardLabel, HazardZone, ProtectedAreas }
 
 pub view Picture() {
@@ -23,4 +23,5 @@ pub view Picture() {
   }
   for i, hazard in board.sea.hazards key i { <HazardLabel hazard={hazard}/> }
   for end in End.all { <LandingMark landing={board.sea.landing(end)}/> }
+  <ScaleBar/>
 }

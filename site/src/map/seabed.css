@@ -2,3 +2,6 @@
 .layer { stroke: #fff; stroke-opacity: 0.1; stroke-width: 0.3 }
 .coast { stroke: #fff8e1; stroke-opacity: 0.9; stroke-width: 0.7 }
 .steep { opacity: 0.5 }
+
+.scale path { fill: none; stroke: #fff; stroke-width: 0.7; filter: drop-shadow(0 0 0.6px #04101f) drop-shadow(0 0 0.3px #04101f) }
+.scale text { fill: #fff; font-size: calc(var(--label-size) * 0.85) }

@@ -57,3 +57,10 @@ pub view Seabed(sea: Chart) {
   }
   <path class="steep" d={outline.around(@steep)} fill="url(#scree)"/>
 }
+
+pub view ScaleBar() {
+  <g class="scale" transform="translate(10 {height - 9.0})">
+    <path d="M0 -2.5V0H50V-2.5"/>
+    <text x="25" y="-3">"50 km"</text>
+  </g>
+}

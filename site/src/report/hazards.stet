@@ -1,8 +1,10 @@
 // Every hazard and the routes that it touches, with those that touch both at the top.
+import icons { Icon }
 import ../map/zones { KindIcon }
 import ../rules/chart { Hazard }
 import ../rules/pair { Exposure }
 import ../state/board
+import ../state/edits
 import ../state/planning
 
 data Entry { key position: Size, hazard: Hazard, exposure: Exposure? }
@@ -47,10 +49,25 @@ view HazardRow(entry: Entry) {
     >
       <KindIcon kind={entry.hazard.kind}/>
     </span>
-    <span class="hazard-name">{entry.hazard.name}</span>
+    <input
+      class="hazard-name"
+      aria-label="Name of {entry.hazard.name}"
+      maxlength={edits.longest_name}
+      value={entry.hazard.name}
+      on.change={edits.rename_hazard(entry.position, value)}
+    />
     if entry.exposure is some(exposure) {
       <span class="exposure touches-{exposure.name}">{describe(exposure)}</span>
     }
+    // The second click of a double-click would land on the row that has moved up.
+    <button
+      class="ghost icon small"
+      aria-label="Remove {entry.hazard.name}"
+      data-tip="Remove"
+      on.click={if event.click_count != 2 { edits.remove_hazard(entry.position) }}
+    >
+      <Icon name={icons.trash_2}/>
+    </button>
     if entry.exposure == :both {
       <small class="advice">{advice(entry)}</small>
     }

@@ -1,8 +1,15 @@
-import test_tabs { css }
-import ../pages { open_with }
+import test_tabs { BrowserTab, css }
+import ../pages { open_example, open_with, saved_chart, settle, verdict }
 import ../rules/fixtures { block, hazard, strait }
 
 with test_tabs
+
+fn names(tab: BrowserTab) -> List<Text> {
+  List.filled_by(
+    tab.count(css(".hazard-name")),
+    i => tab.value(css("li:nth-child({i + 1}) .hazard-name")),
+  )
+}
 
 test "each hazard says which routes it touches, and the shared ones come first, with advice" {
   var sea = strait()
@@ -14,9 +21,47 @@ test "each hazard says which routes it touches, and the shared ones come first, 
     hazard("Harbor", :anchorage, block(85, 30, 85, 30)),
   ]
   tab = open_with(sea)
-  expect tab.texts(css(".hazard-name")) == ["Rift", "Harbor", "Aside", "North", "South"]
+  expect names(tab) == ["Rift", "Harbor", "Aside", "North", "South"]
   expect tab.texts(css(".exposure"))
     == ["Touches both", "Touches both", "Clear", "Main only", "Backup only"]
   expect tab.texts(css(".advice"))
     == ["No route between these landings can avoid it.", "It covers East. Try moving that landing."]
+}
+
+test "a hazard can be renamed, but not to nothing" {
+  tab = open_example()
+  tab.type("Name of Tern Slide", " Big Slip ")
+  tab.press("enter")
+  tab.type("Name of Big Slip", "  ")
+  tab.press("enter")
+  expect names(tab)[0] == "Big Slip" and tab.texts(css("#chart .label"))[0] == "Big Slip"
+  tab.click("Undo")
+  expect names(tab)[0] == "Tern Slide"
+}
+
+test "typing a name doesn't change the tool" {
+  tab = open_example()
+  tab.type("Name of Tern Slide", "level 4")
+  expect tab.texts(css(".tool[aria-pressed=true]")) == ["Landslide"]
+}
+
+test "removing the shared hazard makes the pair independent, though it's listed out of order" {
+  var sea = strait()
+  sea.hazards = [
+    hazard("Aside", :trawling, block(30, 0, 35, 3)),
+    hazard("Rift", :fault, block(60, 0, 60, 59)),
+  ]
+  tab = open_with(sea)
+  tab.click("Remove Rift")
+  expect verdict(tab)[0] == "Independent" and names(tab) == ["Aside"]
+  tab.click("Remove Aside")
+  settle()
+  expect verdict(tab)[1].starts_with("But no hazards are painted yet")
+  expect tab.has_text(css("aside"), "There are none yet.")
+}
+
+test "a double-click removes only one hazard" {
+  tab = open_example()
+  tab.double_click("Remove Tern Slide")
+  expect saved_chart(tab).hazards.size == 4
 }

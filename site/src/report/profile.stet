@@ -58,9 +58,7 @@ view Band(route: Route, role: Role, stretch: Stretch) {
   live width = breadth(route, stretch)
 
   <g class="band" on.pointerenter={focus.point_at(role, :section(stretch.number))}>
-    <title>
-      "{@cable.armor.label}, {@cable.burial.label.lower_ascii()}, for {wording.km(stretch.section.length)}"
-    </title>
+    <title>"{wording.cable(@cable)}, for {wording.km(stretch.section.length)}"</title>
     <rect fill="transparent" x={@x} y={top} width={@width} height={drop + 20.0}/>
     <rect class="armor armor-{@cable.armor.name}" x={@x} y={strip_top} width={@width} height="9"/>
     if @cable.burial != :surface {
