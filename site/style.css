@@ -41,6 +41,7 @@
 main { display: grid; grid-template-columns: minmax(0, 1fr) 23rem; gap: 1rem; align-items: start }
 .schedules { grid-column: 1 / -1; display: grid; grid-template-columns: repeat(auto-fit, minmax(min(36rem, 100%), 1fr)); gap: 1rem; align-items: start }
 .chart-room { position: relative; overflow: hidden; border: 1px solid var(--border); border-radius: 10px; background: var(--card) }
+#stage { position: relative; scroll-margin: 1rem }
 aside { display: grid; gap: 0.75rem; grid-template-columns: minmax(0, 1fr) }
 aside > section, .panel { padding: 0.85rem 1rem; border: 1px solid var(--border); border-radius: 10px; background: var(--card) }
 h2 { font-size: 1.08rem; letter-spacing: 0 }

@@ -2,6 +2,7 @@ import widgets/tooltips { Tooltips }
 import ./controls/commands
 import ./controls/masthead { Masthead }
 import ./controls/toolbar { Toolbar }
+import ./map/accident { Bulletin }
 import ./map/key { Key }
 import ./map/surface { Surface }
 import ./report/hazards { Hazards }
@@ -17,7 +18,7 @@ view Page() {
     <main>
       <div class="chart-room">
         <Toolbar/>
-        <Surface/>
+        <div id="stage"><Surface/><Bulletin/></div>
         <Key/>
       </div>
       <aside><Verdict/><Ladder/><Hazards/></aside>

@@ -38,12 +38,15 @@ pub fn Sweep.new(x: F64, y: F64, to_x: F64, to_y: F64, radius: F64) -> Sweep {
   Sweep { from: Point { x, y }, to: Point { x: to_x, y: to_y }, radius }
 }
 
-// How far a point is beyond the sweep's edge. It's negative inside.
-pub fn Sweep.distance(self, point: Point) -> F64 {
+// The point of the sweep's center line that's nearest another.
+pub fn Sweep.nearest(self, point: Point) -> Point {
   (dx, dy) = (@to.x - @from.x, @to.y - @from.y)
   along = ((point.x - @from.x) * dx + (point.y - @from.y) * dy) / max(dx * dx + dy * dy, 1e-9)
-  point.distance(@from.toward(@to, along.clamp(0.0, 1.0))) - @radius
+  @from.toward(@to, along.clamp(0.0, 1.0))
 }
+
+// How far a point is beyond the sweep's edge. It's negative inside.
+pub fn Sweep.distance(self, point: Point) -> F64 { point.distance(@nearest(point)) - @radius }
 
 pub fn Sweep.squares(self) -> List<Square> {
   first = Point { x: min(@from.x, @to.x) - @radius, y: min(@from.y, @to.y) - @radius }.square()

@@ -1,6 +1,7 @@
 // The page's keyboard shortcuts.
 import widgets/shortcuts { Command }
 import ../state/board
+import ../state/drill
 import ../state/tools { Tool }
 
 pub type Shortcut = pick(Tool) | undo | redo | cancel
@@ -13,7 +14,7 @@ pub live commands = Tool.all.map(it => Command {
   + [
     Command { id: Shortcut.undo, label: "Undo", keys: "mod+z" },
     Command { id: Shortcut.redo, label: "Redo", keys: "mod+shift+z" },
-    Command { id: Shortcut.cancel, label: "Cancel a stroke", keys: "escape" },
+    Command { id: Shortcut.cancel, label: "Cancel a stroke, or end an accident", keys: "escape" },
   ]
 
 var listener = shortcuts.Listener()
@@ -24,6 +25,9 @@ pub fn press(event: KeyEvent) {
     :pick(tool) => tools.choose(tool)
     :undo => board.step_back()
     :redo => board.step_forward()
-    :cancel => board.cancel_stroke()
+    :cancel => {
+      board.cancel_stroke()
+      drill.end()
+    }
   }
 }

@@ -2,6 +2,7 @@ polyline { fill: none; stroke-linecap: round; stroke-linejoin: round }
 .glow { stroke: var(--route); stroke-opacity: 0.55; stroke-width: 9; stroke-linecap: butt }
 .casing { stroke: #04101f; stroke-opacity: 0.75; stroke-width: 3.2 }
 .core { stroke: var(--route); stroke-width: 1.7 }
+.cut .core { stroke: #7d8899; stroke-dasharray: 2 3 }
 .preview { stroke: var(--route); stroke-width: 1; stroke-dasharray: 2.5 2 }
 
 .gap polyline { stroke: #fff; stroke-width: 0.5; stroke-dasharray: 0.6 1.4 }

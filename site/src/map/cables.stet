@@ -10,10 +10,10 @@ import ../wording
 
 pub fn line(path: [Square]) -> Text { path.map(square => center(square).written()).join(" ") }
 
-pub view Cable(route: Route, role: Role) {
+pub view Cable(route: Route, role: Role, is_cut: Bool) {
   live points = line(route.path)
 
-  <g class="cable {role.name}">
+  <g class="cable {role.name}" class.cut={is_cut}>
     // With a pathLength, a dash is measured in the route's own hectometers.
     for stretch in focus.lit_stretches(role, route) {
       <polyline

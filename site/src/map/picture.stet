@@ -1,7 +1,10 @@
 // Everything on the chart, from the bottom up.
 import ../rules/chart { End }
 import ../state/board
+import ../state/drill
+import ../state/focus { Role }
 import ../state/planning
+import ./accident { Contacts, Wreckage }
 import ./cables { Approach, Cable, LandingMark, NarrowestGap, Preview }
 import ./seabed { ScaleBar, Seabed }
 import ./zones { HazardLabel, HazardZone, ProtectedAreas }
@@ -17,11 +20,16 @@ pub view Picture() {
   }
   if planning.previewed is some(pair) { <Preview pair={pair}/> }
   if planning.shown is some(pair) {
-    <Cable route={pair.backup} role={:backup}/>
-    <Cable route={pair.main} role={:main}/>
+    for role in Role.all.reversed() {
+      <Cable route={role.route_in(pair)} role={role} is_cut={drill.accident?.cuts(role) == true}/>
+    }
+    for i, hazard in board.sea.hazards key i { <Contacts pair={pair} hazard={hazard}/> }
     if pair.gap is some(gap) { <NarrowestGap gap={gap}/> }
   }
   for i, hazard in board.sea.hazards key i { <HazardLabel hazard={hazard}/> }
   for end in End.all { <LandingMark landing={board.sea.landing(end)}/> }
+  if planning.shown is some(pair) and drill.accident is some(accident) {
+    <Wreckage pair={pair} accident={accident}/>
+  }
   <ScaleBar/>
 }

@@ -12,3 +12,8 @@ p { margin: 0.3rem 0 0 }
 
 .hazard-name { width: 100%; min-height: 0; height: 1.8rem; padding: 0 0.35rem; border-color: transparent; background: none; box-shadow: none; text-overflow: ellipsis }
 .hazard-name:is(:hover, :focus) { border-color: var(--border) }
+
+header { display: flex; align-items: baseline; justify-content: space-between }
+header small { display: flex; align-items: center; gap: 0.25rem; color: var(--muted-foreground) }
+.strike { color: #ffd447 }
+.strike[aria-pressed="true"] { color: #210604; background: #ffd447 }

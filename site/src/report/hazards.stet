@@ -4,6 +4,7 @@ import ../map/zones { KindIcon }
 import ../rules/chart { Hazard }
 import ../rules/pair { Exposure }
 import ../state/board
+import ../state/drill
 import ../state/edits
 import ../state/planning
 
@@ -29,7 +30,12 @@ fn list_entries() -> List<Entry> {
 
 pub view Hazards() {
   <section>
-    <h2>"Hazards"</h2>
+    <header>
+      <h2>"Hazards"</h2>
+      if not @entries.is_empty() and planning.shown is not none {
+        <small><Icon name={icons.zap}/>"stages an accident"</small>
+      }
+    </header>
     if @entries.is_empty() {
       <p class="muted">"There are none yet. Pick a kind above the chart, and paint one."</p>
     }
@@ -58,6 +64,15 @@ view HazardRow(entry: Entry) {
     />
     if entry.exposure is some(exposure) {
       <span class="exposure touches-{exposure.name}">{describe(exposure)}</span>
+      <button
+        class="ghost icon small strike"
+        aria-label="Stage an accident at {entry.hazard.name}"
+        aria-pressed={drill.position == entry.position}
+        data-tip="Stage an accident"
+        on.click={stage_accident(entry.position)}
+      >
+        <Icon name={icons.zap}/>
+      </button>
     }
     // The second click of a double-click would land on the row that has moved up.
     <button
@@ -72,6 +87,12 @@ view HazardRow(entry: Entry) {
       <small class="advice">{advice(entry)}</small>
     }
   </li>
+}
+
+// On a phone, the list is a long way below the chart.
+fn stage_accident(position: Size) {
+  drill.toggle(position)
+  if drill.position is not none { Window.scroll_into_view("stage") }
 }
 
 fn advice(entry: Entry) -> Text {
