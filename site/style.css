@@ -44,6 +44,8 @@ main { display: grid; grid-template-columns: minmax(0, 1fr) 23rem; gap: 1rem; al
 #stage { position: relative; scroll-margin: 1rem }
 aside { display: grid; gap: 0.75rem; grid-template-columns: minmax(0, 1fr) }
 aside > section, .panel { padding: 0.85rem 1rem; border: 1px solid var(--border); border-radius: 10px; background: var(--card) }
+.toasts { --toasts-inset: auto auto 1rem 1rem }
+
 h2 { font-size: 1.08rem; letter-spacing: 0 }
 .page svg:not(#chart, #chart *, .profile) { width: 1.1em; height: 1.1em; flex: none }
 

@@ -1,3 +1,4 @@
+import widgets/toasts { ToastList }
 import widgets/tooltips { Tooltips }
 import ./controls/commands
 import ./controls/masthead { Masthead }
@@ -29,5 +30,6 @@ view Page() {
       }
     </main>
     <Tooltips/>
+    <ToastList/>
   </div>
 }

@@ -3,3 +3,7 @@
 .masthead h1 { font-size: 1.65rem; letter-spacing: 0 }
 .masthead p { margin: 0; color: var(--muted-foreground) }
 .actions { display: flex; flex-wrap: wrap; align-items: center; gap: 0.15rem }
+
+.choice { display: grid; padding-block: 0.15rem }
+.choice small { color: var(--muted-foreground) }
+.sea-name { max-width: 11rem; overflow: hidden; text-overflow: ellipsis; white-space: nowrap }

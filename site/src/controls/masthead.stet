@@ -1,5 +1,10 @@
 // The title, and the buttons that act on the whole chart.
 import icons { Icon }
+import widgets/menus { Menu, MenuItem }
+import widgets/toasts
+import ../rules/chart { Chart }
+import ../seas/examples { Example }
+import ../seas/invention
 import ../state/board
 
 pub view Masthead() {
@@ -27,6 +32,34 @@ pub view Masthead() {
       >
         <Icon name={icons.redo_2}/>
       </button>
+      <SeaMenu/>
     </div>
   </header>
+}
+
+view SeaMenu() {
+  <Menu class="ghost" aria-label="Seas: {board.sea.name}">
+    view label() {
+      <Icon name={icons.map}/>
+      <span class="sea-name">{board.sea.name}</span>
+      <Icon name={icons.chevron_down}/>
+    }
+    for example in Example.all {
+      <MenuItem aria-label={example.label} on.click={open(example.chart())}>
+        <span class="choice">{example.label}<small>{example.summary}</small></span>
+      </MenuItem>
+    }
+    <MenuItem
+      aria-label="Invent a sea"
+      on.click={open(invention.invent(Random.below(1_000_000_000)))}
+    >
+      <span class="choice">"Invent a sea"<small>"A new one every time"</small></span>
+    </MenuItem>
+  </Menu>
+}
+
+fn open(sea: Chart) {
+  if sea == board.sea { return }
+  board.commit(sea)
+  toasts.show("Opened {sea.name}. Undo brings back the last chart.")
 }

@@ -1,10 +1,26 @@
 // The seas that come with the page.
-import ../geometry { Point, Sweep }
-import ../paint/stroke { water_in }
-import ../rules/chart { Chart, Hazard, HazardKind, Landing }
+import ../geometry { Sweep }
+import ../rules/chart { Chart }
+import ./drafting { add, chart_of, protect }
 import ./relief { Sketch }
 
-pub fn marrow_sea() -> Chart {
+pub table Example | label: Str        | summary: Str {
+  marrow          | "The Marrow Sea"  | "A deep basin between two capes"
+  narrows         | "Gullet Narrows"  | "A puzzle: make this pair independent"
+  isles           | "The Ember Isles" | "Islands, faults and little room"
+  blank           | "Open Water"      | "Two bare coasts to paint on"
+}
+
+pub fn Example.chart(self) -> Chart {
+  match self {
+    :marrow => marrow_sea()
+    :narrows => gullet_narrows()
+    :isles => ember_isles()
+    :blank => open_water()
+  }
+}
+
+fn marrow_sea() -> Chart {
   sketch = Sketch {
     seed: 11,
     land: [
@@ -17,8 +33,12 @@ pub fn marrow_sea() -> Chart {
     banks: [Sweep(255.0, 262.0, 290.0, 275.0, 10.0)],
   }
 
-  var sea =
-    chart_of("The Marrow Sea", sketch, ("Port Alder", 62.0, 172.0), ("Vesper Bay", 415.0, 125.0))
+  var sea = chart_of(
+    Example.marrow.label,
+    sketch,
+    ("Port Alder", 62.0, 172.0),
+    ("Vesper Bay", 415.0, 125.0),
+  )
   protect(edit sea, Sweep(232.0, 160.0, 252.0, 148.0, 21.0))
   protect(edit sea, Sweep(222.0, 38.0, 280.0, 44.0, 22.0))
   add(edit sea, "Tern Slide", :landslide, Sweep(132.0, 128.0, 152.0, 182.0, 14.0))
@@ -29,28 +49,61 @@ pub fn marrow_sea() -> Chart {
   sea
 }
 
-// Each landing is given by its name and a point near the shore that it's on.
-pub fn chart_of(
-  name: Str,
-  sketch: Sketch,
-  start: (Str, F64, F64),
-  finish: (Str, F64, F64),
-) -> Chart {
-  var sea = Chart { name, depths: sketch.depths(), start: landing(start), finish: landing(finish) }
-  sea.settle(:start)
-  sea.settle(:finish)
+fn gullet_narrows() -> Chart {
+  sketch = Sketch {
+    seed: 23,
+    land: [
+      Sweep(-20.0, 0.0, -5.0, 320.0, 45.0),
+      Sweep(0.0, -25.0, 480.0, -30.0, 42.0),
+      Sweep(225.0, 0.0, 245.0, 62.0, 36.0),
+      Sweep(270.0, 310.0, 255.0, 252.0, 40.0),
+      Sweep(240.0, 158.0, 262.0, 156.0, 13.0),
+      Sweep(505.0, 0.0, 485.0, 320.0, 48.0),
+    ],
+    shelf_km: 24.0,
+    floor_depth: 2300.0,
+  }
+
+  var sea =
+    chart_of(Example.narrows.label, sketch, ("Saltgate", 40.0, 170.0), ("Kingsferry", 440.0, 160.0))
+  protect(edit sea, Sweep(120.0, 60.0, 160.0, 50.0, 26.0))
+  add(edit sea, "Kingsferry Roads", :anchorage, Sweep(432.0, 160.0, 418.0, 176.0, 20.0))
+  add(edit sea, "North Gullet Bank", :trawling, Sweep(245.0, 105.0, 255.0, 132.0, 19.0))
+  add(edit sea, "South Gullet Roads", :anchorage, Sweep(250.0, 182.0, 246.0, 205.0, 16.0))
+  add(edit sea, "Cutter's Slide", :landslide, Sweep(110.0, 150.0, 135.0, 215.0, 14.0))
   sea
 }
 
-fn landing(place: (Str, F64, F64)) -> Landing {
-  (name, x, y) = place
-  Landing { name, square: Point { x, y }.square() }
+fn ember_isles() -> Chart {
+  sketch = Sketch {
+    seed: 42,
+    land: [
+      Sweep(-10.0, 240.0, 60.0, 310.0, 50.0),
+      Sweep(430.0, -10.0, 490.0, 55.0, 48.0),
+      Sweep(150.0, 70.0, 172.0, 88.0, 15.0),
+      Sweep(238.0, 148.0, 252.0, 160.0, 14.0),
+      Sweep(335.0, 222.0, 365.0, 238.0, 17.0),
+      Sweep(62.0, 30.0, 70.0, 36.0, 11.0),
+    ],
+    shelf_km: 15.0,
+    floor_depth: 4300.0,
+  }
+
+  var sea =
+    chart_of(Example.isles.label, sketch, ("Caldera", 62.0, 238.0), ("Point Ash", 425.0, 58.0))
+  protect(edit sea, Sweep(238.0, 148.0, 252.0, 160.0, 30.0))
+  protect(edit sea, Sweep(62.0, 30.0, 110.0, 50.0, 26.0))
+  add(edit sea, "Cinder Slide", :landslide, Sweep(178.0, 104.0, 170.0, 160.0, 15.0))
+  add(edit sea, "Pumice Slide", :landslide, Sweep(335.0, 196.0, 312.0, 150.0, 14.0))
+  add(edit sea, "Long Fault", :fault, Sweep(130.0, 190.0, 235.0, 285.0, 7.0))
+  add(edit sea, "Forge Fault", :fault, Sweep(275.0, 15.0, 365.0, 118.0, 7.0))
+  add(edit sea, "Ash Roads", :anchorage, Sweep(385.0, 14.0, 388.0, 28.0, 14.0))
+  add(edit sea, "Tuna Bank", :trawling, Sweep(380.0, 215.0, 392.0, 250.0, 20.0))
+  sea
 }
 
-pub fn protect(edit sea: Chart, sweep: Sweep) {
-  for square in water_in(sea, sweep) { sea.protected.add(square) }
-}
-
-pub fn add(edit sea: Chart, name: Str, kind: HazardKind, sweep: Sweep) {
-  sea.hazards.push(Hazard { name, kind, area: Set.of(water_in(sea, sweep)) })
+fn open_water() -> Chart {
+  land = [Sweep(-10.0, -20.0, -10.0, 320.0, 55.0), Sweep(490.0, -20.0, 490.0, 320.0, 55.0)]
+  sketch = Sketch { seed: 5, land, floor_depth: 2400.0 }
+  chart_of(Example.blank.label, sketch, ("Westhaven", 45.0, 150.0), ("Eastwick", 435.0, 150.0))
 }

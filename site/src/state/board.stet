@@ -4,9 +4,9 @@ import extra/undo
 import ../geometry { Point }
 import ../paint/stroke { Paint, Stroke }
 import ../rules/chart { Chart }
-import ../seas/examples
+import ../seas/examples { Example }
 
-live saved = storage.slot("chart", examples.marrow_sea(), on.outside_change: forget_history())
+live saved = storage.slot("chart", Example.marrow.chart(), on.outside_change: forget_history())
 
 var history = undo.History<Chart>.new(max_steps: 100)
 var drawing: Stroke? = none
