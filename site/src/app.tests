@@ -50,3 +50,10 @@ test "a sea with no land says that there's no shore" {
   set_depth(edit sea, block(0, 0, 95, 59), 100)
   expect verdict(open_with(sea))[1].starts_with("West has no open shore")
 }
+
+test "on a phone, nothing spills off the side, and the tables of cable types fit" {
+  tab = open_example()
+  tab.resize(375, 800)
+  expect not tab.overflows_horizontally(css("html"))
+  expect not tab.overflows_horizontally(css(".main .data-table"))
+}

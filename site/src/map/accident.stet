@@ -35,15 +35,18 @@ pub view Contacts(pair: Pair, hazard: Hazard) {
   }
 }
 
-pub view Wreckage(pair: Pair, accident: Accident) {
-  <g class="kind-{accident.hazard.kind.name}">
-    <path class="struck" d={outline.around(accident.hazard.area)}/>
-    if zones.middle(accident.hazard.area) is some(point) {
+pub view Shock(hazard: Hazard) {
+  <g class="kind-{hazard.kind.name}">
+    <path class="struck" d={outline.around(hazard.area)}/>
+    if zones.from_middle(hazard.area).first() is some(middle) {
       for _ in 0..3 {
-        <circle class="ripple" cx={point.x} cy={point.y} r="45"/>
+        <circle class="ripple" cx={center(middle).x} cy={center(middle).y} r="45"/>
       }
     }
   </g>
+}
+
+pub view Damage(pair: Pair, accident: Accident) {
   if accident.carrier() is some(role) {
     <polyline class="traffic {role.name}" points={cables.line(role.route_in(pair).path)}/>
   }

@@ -12,5 +12,12 @@ polyline { fill: none; stroke-linecap: round; stroke-linejoin: round }
 
 .landing circle { fill: #fff; stroke: #04101f; stroke-width: 0.9 }
 .landing .dot { fill: #04101f; stroke: none }
-.landing text { fill: #fff; font-size: calc(var(--label-size) * 1.15); font-weight: 650; text-anchor: start }
-.landing text.left { text-anchor: end }
+.landing text { fill: #fff; font-size: calc(var(--label-size) * 1.15); font-weight: 650 }
+.beside, .western .above { text-anchor: start }
+.above, .western .beside { text-anchor: end }
+.beside { display: none }
+
+@media (min-width: 40.01rem) {
+  .fits .beside { display: inline }
+  .fits .above { display: none }
+}

@@ -38,7 +38,7 @@ pub view NarrowestGap(gap: Gap) {
 
   <g class="gap">
     <polyline points={line([gap.main, gap.backup])}/>
-    <text x={@middle.x} y={@middle.y + 2.0}>"{wording.gap_km(gap)} km"</text>
+    <text x={@middle.x} y={@middle.y + 2.0}>"≥ {wording.gap_km(gap)} km"</text>
   </g>
 }
 
@@ -46,21 +46,19 @@ pub view Approach(landing: Landing, km: Int) {
   <circle class="approach" cx={center(landing.square).x} cy={center(landing.square).y} r={km}/>
 }
 
+// The name goes beside the mark, on the side that faces away from the middle of the sea. If it
+// wouldn't fit there, as on a phone, it goes above, against the chart's edge.
 pub view LandingMark(landing: Landing) {
   live point = center(landing.square)
+  live is_western = @point.x < geometry.width / 2.0
+  live outward = if @is_western { -1.0 } else { 1.0 }
+  live room = min(@point.x, geometry.width - @point.x)
+  live fits = @room > 10.0 + 3.9 * F64(landing.name.char_count())
 
-  // The name goes on the side that faces away from the middle of the sea, unless it wouldn't fit.
-  live is_on_left = if @point.x < geometry.width / 2.0 {
-    @point.x > 55.0
-  } else {
-    @point.x > geometry.width - 55.0
-  }
-
-  <g class="landing" transform="translate({@point.written()})">
+  <g class="landing" class.western={@is_western} class.fits={@fits} transform="translate({@point.written()})">
     <circle r="4"/>
     <circle class="dot" r="1.6"/>
-    <text class.left={@is_on_left} x={if @is_on_left { -6.5 } else { 6.5 }} y="2.3">
-      {landing.name}
-    </text>
+    <text class="beside" x={@outward * 6.5} y="2.3">{landing.name}</text>
+    <text class="above" x={@outward * min(@room - 3.0, 45.0)} y={if @point.y > 20.0 { -8 } else { 14 }}>{landing.name}</text>
   </g>
 }

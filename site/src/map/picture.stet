@@ -4,17 +4,20 @@ import ../state/board
 import ../state/drill
 import ../state/focus { Role }
 import ../state/planning
-import ./accident { Contacts, Wreckage }
+import ./accident { Contacts, Damage, Shock }
 import ./cables { Approach, Cable, LandingMark, NarrowestGap, Preview }
 import ./seabed { ScaleBar, Seabed }
 import ./zones { HazardLabel, HazardZone, ProtectedAreas }
 
 pub view Picture() {
+  live cabled = Set.of(planning.shown.map(it => it.main.path + it.backup.path) else [])
+
   <Seabed sea={board.sea}/>
   <ProtectedAreas area={board.sea.protected}/>
   for i, hazard in board.sea.hazards key i {
     <HazardZone hazard={hazard} is_shared={planning.shown?.exposures.get(i) == :both}/>
   }
+  if drill.accident is some(accident) { <Shock hazard={accident.hazard}/> }
   for end in End.all {
     <Approach landing={board.sea.landing(end)} km={board.sea.approach_km}/>
   }
@@ -26,10 +29,10 @@ pub view Picture() {
     for i, hazard in board.sea.hazards key i { <Contacts pair={pair} hazard={hazard}/> }
     if pair.gap is some(gap) { <NarrowestGap gap={gap}/> }
   }
-  for i, hazard in board.sea.hazards key i { <HazardLabel hazard={hazard}/> }
+  for i, hazard in board.sea.hazards key i { <HazardLabel hazard={hazard} cabled={@cabled}/> }
   for end in End.all { <LandingMark landing={board.sea.landing(end)}/> }
   if planning.shown is some(pair) and drill.accident is some(accident) {
-    <Wreckage pair={pair} accident={accident}/>
+    <Damage pair={pair} accident={accident}/>
   }
   <ScaleBar/>
 }

@@ -1,6 +1,6 @@
 // Protected areas and hazards, drawn over the seabed.
 import icons { Icon }
-import ../geometry { Point }
+import ../geometry { center }
 import ../rules/chart { Hazard, HazardKind }
 import ../rules/grid { Square }
 import ./outline
@@ -40,20 +40,34 @@ pub view HazardZone(hazard: Hazard, is_shared: Bool) {
   />
 }
 
-pub view HazardLabel(hazard: Hazard) {
-  if middle(hazard.area) is some(point) {
-    <g class="label kind-{hazard.kind.name}" transform="translate({point.written()})">
+// The label goes as near the hazard's middle as it can without covering a cable.
+pub view HazardLabel(hazard: Hazard, cabled: Set<Square>) {
+  live squares = from_middle(hazard.area)
+  live site = @squares.first_where(square => has_room(square, cabled)) else @squares.first()
+
+  if @site is some(square) {
+    <g class="label kind-{hazard.kind.name}" transform="translate({center(square).written()})">
       <g transform="translate(-3.6 -7.5) scale(0.3)"><KindIcon kind={hazard.kind}/></g>
       <text y="6">{hazard.name}</text>
     </g>
   }
 }
 
-// The point of an area that's nearest its center of mass.
-pub fn middle(area: Set<Square>) -> Point? {
-  var points = List<Point>()
-  for square in area { points.push(geometry.center(square)) }
-  count = F64(points.size)
-  mean = Point { x: points.sum(it => it.x) / count, y: points.sum(it => it.y) / count }
-  points.min_by(point => point.distance(mean).round().to_int_clamped())
+fn has_room(square: Square, cabled: Set<Square>) -> Bool {
+  for y in square.y - 2..=square.y + 2 {
+    for x in square.x - 3..=square.x + 3 {
+      if cabled.has(Square.of(x, y) else return false) { return false }
+    }
+  }
+
+  true
+}
+
+// An area's squares, from the nearest to its center of mass to the furthest.
+pub fn from_middle(area: Set<Square>) -> List<Square> {
+  var squares = List<Square>()
+  for square in area { squares.push(square) }
+  count = max(squares.size, 1)
+  mean = Square { x: squares.sum(it => Int(it.x)) / count, y: squares.sum(it => Int(it.y)) / count }
+  squares.sorted_by(square => square.distance_squared(mean))
 }

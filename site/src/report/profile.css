@@ -7,3 +7,7 @@ text { fill: var(--muted-foreground); font-size: 10.5px }
 .armor { fill: var(--armor); stroke: var(--card); stroke-width: 0.8 }
 .trench { fill: var(--trench) }
 .lit { fill: #fff; opacity: 0.2; pointer-events: none }
+
+@media (max-width: 40rem) {
+  text { font-size: 13px }
+}
