@@ -3,7 +3,9 @@ import ./rules/cable { Cable, Dollars, Ground }
 import ./rules/separation { Gap }
 import ./rules/step { Hectometers }
 
-pub fn km(length: Hectometers) -> Text { "{length / 10}.{length % 10} km" }
+pub fn bare_km(length: Hectometers) -> Text { "{length / 10}.{length % 10}" }
+
+pub fn km(length: Hectometers) -> Text { "{bare_km(length)} km" }
 
 pub fn dollars(price: Dollars) -> Text { "${price.with_commas()}" }
 

@@ -1,11 +1,10 @@
 // The title, and the buttons that act on the whole chart.
 import icons { Icon }
 import widgets/menus { Menu, MenuItem }
-import widgets/toasts
-import ../rules/chart { Chart }
 import ../seas/examples { Example }
 import ../seas/invention
 import ../state/board
+import ./files { FileButtons }
 
 pub view Masthead() {
   <header class="masthead">
@@ -33,6 +32,7 @@ pub view Masthead() {
         <Icon name={icons.redo_2}/>
       </button>
       <SeaMenu/>
+      <FileButtons/>
     </div>
   </header>
 }
@@ -45,21 +45,15 @@ view SeaMenu() {
       <Icon name={icons.chevron_down}/>
     }
     for example in Example.all {
-      <MenuItem aria-label={example.label} on.click={open(example.chart())}>
+      <MenuItem aria-label={example.label} on.click={files.open(example.chart())}>
         <span class="choice">{example.label}<small>{example.summary}</small></span>
       </MenuItem>
     }
     <MenuItem
       aria-label="Invent a sea"
-      on.click={open(invention.invent(Random.below(1_000_000_000)))}
+      on.click={files.open(invention.invent(Random.below(1_000_000_000)))}
     >
       <span class="choice">"Invent a sea"<small>"A new one every time"</small></span>
     </MenuItem>
   </Menu>
-}
-
-fn open(sea: Chart) {
-  if sea == board.sea { return }
-  board.commit(sea)
-  toasts.show("Opened {sea.name}. Undo brings back the last chart.")
 }

@@ -55,10 +55,21 @@ pub view LandingMark(landing: Landing) {
   live room = min(@point.x, geometry.width - @point.x)
   live fits = @room > 10.0 + 3.9 * F64(landing.name.char_count())
 
-  <g class="landing" class.western={@is_western} class.fits={@fits} transform="translate({@point.written()})">
+  <g
+    class="landing"
+    class.western={@is_western}
+    class.fits={@fits}
+    transform="translate({@point.written()})"
+  >
     <circle r="4"/>
     <circle class="dot" r="1.6"/>
     <text class="beside" x={@outward * 6.5} y="2.3">{landing.name}</text>
-    <text class="above" x={@outward * min(@room - 3.0, 45.0)} y={if @point.y > 20.0 { -8 } else { 14 }}>{landing.name}</text>
+    <text
+      class="above"
+      x={@outward * min(@room - 3.0, 45.0)}
+      y={if @point.y > 20.0 { -8 } else { 14 }}
+    >
+      {landing.name}
+    </text>
   </g>
 }

@@ -1,0 +1,49 @@
+import test_tabs { BrowserTab, css }
+import ../pages { digits, open_example, open_with, saved_chart, settle }
+import ../rules/fixtures { block, hazard, strait }
+
+with test_tabs
+
+fn save(tab: BrowserTab, item: Str) -> Text {
+  tab.click("Save")
+  tab.click(item)
+  file = tab.downloads().last() else panic("nothing was downloaded")
+  file.text()
+}
+
+fn choose_file(tab: BrowserTab, text: Str) {
+  tab.add_file("chart.json", "application/json", text.bytes)
+  tab.type("Open", "chart.json")
+  settle()
+}
+
+test "a saved chart opens as it was" {
+  var sea = strait()
+  sea.protected = block(20, 20, 22, 22)
+  sea.hazards = [hazard("Rift", :fault, block(60, 0, 60, 59))]
+  tab = open_with(sea)
+  text = save(tab, "This chart, to open later")
+  tab.click("Remove Rift")
+  choose_file(tab, text)
+  expect saved_chart(tab) == sea
+}
+
+test "a file that isn't a whole chart is turned down" {
+  tab = open_with(strait())
+  good = json.encode(strait())
+  choose_file(tab, each("", "hello", good.replace("[-50,", "["), good.replace(`"x":85`, `"x":96`)))
+  expect tab.has_text(css(".toast"), "That file isn't a chart")
+  expect saved_chart(tab) == strait() and tab.is_disabled("Undo")
+}
+
+test "the CSV has the sections of both routes, and they add up to the figures on the page" {
+  tab = open_example()
+  lines = save(tab, "The cable sections, as CSV").lines().map(line => Text(line))
+  expect lines[1].starts_with("Main,0.0,Shelf,,Single armor,Buried 1 m,")
+  expect lines.any(line => line.contains(",Deep water,Fault,Single armor,Not buried,"))
+  for role in Role.all {
+    rows = lines.filter(line => line.starts_with(role.label))
+    sums = [6, 7].map(column => rows.sum(row => digits(row.split(',').list()[column])))
+    expect sums == tab.texts(css(".figures .{role.name} dd")).map(text => digits(text))
+  }
+}
