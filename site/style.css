@@ -2,13 +2,15 @@
 
 @palette { color: #3aa6c4 }
 
+/* The page is dark on a screen, like a chart table at night. The light colors are for paper. */
 :root {
-  --background: #07111f;
-  --card: #0e1b2d;
-  --muted: #16273e;
-  --accent: #16273e;
-  --popover: #122238;
-  --border: #21344d;
+  --background: light-dark(#fff, #07111f);
+  --muted-foreground: light-dark(#4b5b70, #9db0c6);
+  --card: light-dark(#fff, #0e1b2d);
+  --muted: light-dark(#f1f5f9, #16273e);
+  --accent: light-dark(#f1f5f9, #16273e);
+  --popover: light-dark(#fff, #122238);
+  --border: light-dark(#d5dde7, #21344d);
   --font-size: 15px;
   --font-heading: "Iowan Old Style", "Palatino Linotype", Palatino, Georgia, serif;
   --safe: #6ee7a8;
@@ -40,7 +42,7 @@
 
 main { display: grid; grid-template-columns: minmax(0, 1fr) 23rem; gap: 1rem; align-items: start }
 .schedules { grid-column: 1 / -1; display: grid; grid-template-columns: repeat(auto-fit, minmax(min(36rem, 100%), 1fr)); gap: 1rem; align-items: start }
-.chart-room { position: relative; overflow: hidden; border: 1px solid var(--border); border-radius: 10px; background: var(--card) }
+.chart-room { container-type: inline-size; position: relative; overflow: hidden; border: 1px solid var(--border); border-radius: 10px; background: var(--card) }
 #stage { position: relative; scroll-margin: 1rem }
 aside { display: grid; gap: 0.75rem; grid-template-columns: minmax(0, 1fr) }
 aside > section, .panel { padding: 0.85rem 1rem; border: 1px solid var(--border); border-radius: 10px; background: var(--card) }

@@ -5,6 +5,7 @@ import ../seas/examples { Example }
 import ../seas/invention
 import ../state/board
 import ./files { FileButtons }
+import ./guide { GuideButton }
 
 pub view Masthead() {
   <header class="masthead">
@@ -33,6 +34,7 @@ pub view Masthead() {
       </button>
       <SeaMenu/>
       <FileButtons/>
+      <GuideButton/>
     </div>
   </header>
 }

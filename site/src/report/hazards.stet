@@ -107,8 +107,7 @@ fn advice(entry: Entry) -> Text {
     return "No route between these landings can avoid it."
   }
 
-  clear = planning.offers.last_where(offer => offer.pair?.is_independent() == true)
-  match clear?.km {
+  match planning.widest_independent_km {
     none => "No independent pair was found."
     some(0) => "There's an independent pair if any gap will do."
     some(km) => "There's an independent pair at {km} km."

@@ -51,9 +51,7 @@ fn Search.pairs_around(self, cheapest: Route) -> List<Pair> {
     var pairs = seeds.filter_map(seed => @complete(seed, km))
 
     // A route that suited a narrower separation often suits this one too.
-    if pair.best(found, km - min(km, 10)) is some(at) {
-      pairs.append([found[at].main, found[at].backup].filter_map(it => @complete(it, km)))
-    }
+    if pair.best(found, km - min(km, 10)) is some(at) { pairs.append(@keep_each(found[at], km)) }
 
     pairs.sort_with((a, b) => a.is_better_than(b))
     pairs.truncate(pairs_to_refine)
@@ -87,13 +85,18 @@ fn Search.seeds(self, cheapest: Route) -> List<Route> {
 fn Search.refine(self, take first_try: Pair, km: u8) -> Pair {
   var best = first_try
   for _ in 0..most_turns {
-    tries = [best.backup, best.main].filter_map(it => @complete(it, km))
+    tries = @keep_each(best, km)
     at = pair.best(tries, km) else break
     if not tries[at].is_better_than(best) { break }
     best = tries[at]
   }
 
   best
+}
+
+// Keeps each of a pair's routes in turn, and finds it a new partner.
+fn Search.keep_each(self, both: Pair, km: u8) -> List<Pair> {
+  [@complete(both.backup, km), @complete(both.main, km)].filter_map(it => it)
 }
 
 // Pairs a route with a partner that stays `km` away, and keeps out of its hazards if it can.

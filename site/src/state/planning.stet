@@ -34,6 +34,9 @@ pub live shown_km: u8? = @shown_offer?.km
 pub live previewed: Pair? =
   @offers.first_where(it => it.km == @preview_km and it.km != @shown_km)?.pair
 
+pub live widest_independent_km: u8? =
+  @offers.last_where(it => it.pair?.is_independent() == true)?.km
+
 pub live unavoidable: List<Size> = if @is_seeking { [] } else { @findings.unavoidable }
 
 pub fn want(km: u8) { @saved_km.set(km) }

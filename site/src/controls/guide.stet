@@ -1,0 +1,94 @@
+// Explains how routes are priced and judged.
+import fields
+import icons { Icon }
+import extra/data_table { column }
+import widgets/dialog { Dialog }
+import widgets/shortcuts
+import ../rules/cable { Dollars, Ground, Terrain, plow_depth, shelf_depth }
+import ../rules/chart { HazardKind, steep_drop }
+import ../wording
+import ./commands
+
+pub view GuideButton() {
+  var is_open = false
+
+  <button class="ghost" on.click={@is_open = true}><Icon name={icons.book_open}/>"Guide"</button>
+  if @is_open { <Guide on.close={@is_open = false}/> }
+}
+
+view Guide(on.close) {
+  <Dialog class="guide" aria-label="How it works" on.close={on.close()}>
+    <header>
+      <h2>"How it works"</h2>
+      <button class="ghost icon" aria-label="Close the guide" on.click={on.close()}>
+        <Icon name={icons.x}/>
+      </button>
+    </header>
+    <p>
+      "Paint a sea, drag its two landings along the shore, and the page seeks a main route and a "
+      "backup. It wants as few shared hazards as it can get, and then the lowest price. It tries "
+      "many pairs but not all of them, so a better one may exist."
+    </p>
+    <h3>"The rules"</h3>
+    <ul>
+      <li>"Neither route touches land or a protected area, even at a corner."</li>
+      <li>
+        "A pair is independent only if no single painted hazard touches both routes. A colored bead marks each touch."
+      </li>
+      <li>
+        "Outside the dashed circles, the routes keep the separation that you choose. It's measured "
+        "between the edges of the 5 km squares that they touch, so the cables are never closer."
+      </li>
+      <li>"Each route's sections add up to exactly its length."</li>
+    </ul>
+    <h3>"Prices"</h3>
+    <p>
+      "The shelf goes down to {shelf_depth} m, and deep water begins after {plow_depth.with_commas()} m. "
+      "A slope is steep where the depth changes by {steep_drop} m from one square to the next. "
+      "The prices are made up."
+    </p>
+    <PriceList/>
+    <h3>"Keys"</h3>
+    <p>
+      "With the focus on the chart, the arrow keys move the brush, and it paints while Space is held."
+    </p>
+    <shortcuts.Sheet commands={commands.commands}/>
+  </Dialog>
+}
+
+pub data Rate { ground: Text, cable: Text, price: Dollars }
+pub Rate is fields.Fields
+
+// An anchorage has a row of its own only where it needs more than other hazards do.
+fn list_rates() -> List<Rate> {
+  var rates = List<Rate>()
+  for terrain in Terrain.all {
+    rates.push(rate(terrain, none, terrain.label))
+    rates.push(rate(terrain, :fault, "{terrain.label}, in a hazard"))
+    if cable.cable_for(terrain, :anchorage) != cable.cable_for(terrain, :fault) {
+      rates.push(rate(terrain, :anchorage, "{terrain.label}, in an anchorage"))
+    }
+  }
+
+  rates
+}
+
+fn rate(terrain: Terrain, hazard: HazardKind?, name: Str) -> Rate {
+  needed = Ground { terrain, hazard }.cable()
+  Rate { ground: name, cable: wording.cable(needed), price: needed.dollars_per_km() }
+}
+
+view PriceList() {
+  live columns = [
+    column("ground", "Ground"),
+    column("cable", "Cable"),
+    column("price", "Per km", numeric: true),
+  ]
+  live table = data_table.table(list_rates(), it => it.ground, @columns)
+
+  <data_table.Table table={@table} label="Prices" cards={false}>
+    view cell(it, field) {
+      if field == "price" { "{wording.dollars(it.price)}" } else { "{@table.cell_text(it, field)}" }
+    }
+  </data_table.Table>
+}
