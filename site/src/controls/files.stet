@@ -15,14 +15,17 @@ import ../wording
 pub view FileButtons() {
   <FileButton
     class="ghost"
+    aria-label="Open"
     accept=".json,application/json"
     multiple={false}
     on.files={for file in value { open_file(file) }}
   >
-    <Icon name={icons.folder_open}/>"Open"
+    <Icon name={icons.folder_open}/><span class="wide-only">"Open"</span>
   </FileButton>
-  <Menu class="ghost">
-    view label() { <Icon name={icons.download}/>"Save" }
+  <Menu class="ghost" aria-label="Save">
+    view label() {
+      <Icon name={icons.download}/><span class="wide-only">"Save"</span>
+    }
     <MenuItem on.click={download(json.encode(board.sea), "{board.sea.name}.json")}>
       "This chart, to open later"
     </MenuItem>

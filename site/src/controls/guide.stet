@@ -12,7 +12,9 @@ import ./commands
 pub view GuideButton() {
   var is_open = false
 
-  <button class="ghost" on.click={@is_open = true}><Icon name={icons.book_open}/>"Guide"</button>
+  <button class="ghost" aria-label="Guide" on.click={@is_open = true}>
+    <Icon name={icons.book_open}/><span class="wide-only">"Guide"</span>
+  </button>
   if @is_open { <Guide on.close={@is_open = false}/> }
 }
 

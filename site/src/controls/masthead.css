@@ -7,3 +7,12 @@
 .choice { display: grid; padding-block: 0.15rem }
 .choice small { color: var(--muted-foreground) }
 .sea-name { max-width: 11rem; overflow: hidden; text-overflow: ellipsis; white-space: nowrap }
+
+@media (max-width: 78rem) {
+  .masthead p { display: none }
+}
+
+@media (max-width: 40rem) {
+  .actions { width: 100%; flex-wrap: nowrap; justify-content: space-between; gap: 0 }
+  .actions > :global(button) { min-width: 0; padding-inline: 0.45rem }
+}

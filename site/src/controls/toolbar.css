@@ -13,9 +13,14 @@
 .settings .name { width: 8.5rem; padding-block: 0 }
 .settings output { min-width: 3.4rem; font-variant-numeric: tabular-nums }
 
-@media (max-width: 40rem) {
-  .tools { display: grid; grid-template-columns: repeat(6, 1fr) }
-  .tool { flex-direction: column; gap: 0.1rem; padding-inline: 0; font-size: 0.72rem }
+@container (max-width: 62rem) {
+  .tools { display: grid; grid-template-columns: repeat(11, 1fr) }
+  .tool { flex-direction: column; gap: 0.1rem; padding: 0.3rem 0; font-size: 0.78rem }
   .tool.leads { margin: 0 }
   .tool :global(svg) { font-size: 1rem }
+}
+
+@container (max-width: 46rem) {
+  .tools { grid-template-columns: repeat(6, 1fr) }
+  .tool { font-size: 0.72rem }
 }

@@ -21,3 +21,8 @@ polyline { fill: none; stroke-linecap: round; stroke-linejoin: round }
   .fits .beside { display: inline }
   .fits .above { display: none }
 }
+
+@media (max-width: 40rem) {
+  .casing { stroke-width: 4.4 }
+  .core { stroke-width: 2.6 }
+}

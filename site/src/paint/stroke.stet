@@ -1,4 +1,5 @@
 // One gesture on the chart, from the press to the release.
+import extra/perlin
 import ../geometry { Point, Sweep, center, ease }
 import ../rules/chart { Chart, Depth, End, Hazard, HazardKind }
 import ../rules/grid { Square }
@@ -6,7 +7,11 @@ import ./names
 
 pub type Paint = land | depth(Depth) | smooth | protect | hazard(HazardKind) | erase | landing(End)
 
-const painted_land = -130
+const painted_land = -110
+
+// New land reaches further in some places and less far in others, by up to this share of the
+// brush's radius, so that it has a natural coast.
+const raggedness = 0.45
 
 // A brush that shapes the ground has its full effect within the first of these shares of its
 // radius, and none beyond the second. That's what makes a slope.
@@ -88,13 +93,19 @@ fn Stroke.erase(edit self, squares: [Square]) {
 
 fn Stroke.shape(edit self, sweep: Sweep) {
   line = Sweep { ..sweep, radius: 0.0 }
-  for square in Sweep { ..sweep, radius: @radius * feather_share }.squares() {
-    effect = 1.0 - ease(line.distance(center(square)) / @radius, core_share, feather_share)
+  for square in Sweep { ..sweep, radius: @radius * feather_share * (1.0 + raggedness) }.squares() {
+    reach = @radius * if @paint == :land { 1.0 + raggedness * ruggedness(square) } else { 1.0 }
+    effect = 1.0 - ease(line.distance(center(square)) / reach, core_share, feather_share)
     index = square.index()
     if effect <= @effects[index] { continue }
     @effects[index] = effect
     @sea.depths[index] = blend(@depths_before[index], @target(square), effect)
   }
+}
+
+// This goes from -1 to 1, and depends only on the place.
+fn ruggedness(square: Square) -> F64 {
+  perlin.Noise { grid_spacing: 7.0, octaves: 2 }.sample(F64(square.x), F64(square.y))
 }
 
 fn Stroke.target(self, square: Square) -> Int {

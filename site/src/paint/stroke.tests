@@ -1,4 +1,5 @@
 import ../rules/fixtures { at, block, hazard, set_depth, strait }
+import ../search/pairs
 
 fn painted(sea: Chart, paint: Paint, radius: F64, squares: [Square]) -> Chart {
   var stroke = Stroke(sea, paint, radius, center(squares[0]))
@@ -58,4 +59,11 @@ test "a landing whose shore is painted over moves to the new shore" {
   sea = painted(strait(), paint, 15.0, [at(10, 30)])
   expect sea.start.square != at(10, 30) and sea.is_shore(sea.start.square)
   expect sea.finish == strait().finish
+}
+
+test "even the thinnest wall of land closes a deep sea" {
+  var sea = strait()
+  set_depth(edit sea, block(12, 0, 83, 59), chart.deepest_sea)
+  walled = painted(sea, :land, 5.0, [at(30, 0), at(each(30, 41, 55, 75), 59)])
+  expect pairs.seek(walled).proposals.is_empty()
 }
