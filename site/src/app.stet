@@ -23,11 +23,9 @@ view Page() {
         <Key/>
       </div>
       <aside><Verdict/><Ladder/><Hazards/></aside>
-      if planning.shown is some(pair) {
-        <div class="schedules">
-          for role in Role.all { <Schedule pair={pair} role={role}/> }
-        </div>
-      }
+      <div class="schedules">
+        for role in Role.all { <Schedule role={role}/> }
+      </div>
     </main>
     <Tooltips/>
     <ToastList/>

@@ -57,3 +57,16 @@ test "on a phone, nothing spills off the side, and the tables of cable types fit
   expect not tab.overflows_horizontally(css("html"))
   expect not tab.overflows_horizontally(css(".main .data-table"))
 }
+
+test "a damaged saved chart gives way to the example" {
+  tab = test_tabs.open_blank_tab()
+  tab.store(:local, "chart", `{"name":"Torn","depths":[1,2,3]}`)
+  tab.visit("/")
+  pages.settle()
+  expect tab.texts(css(".sea-name")) == ["The Marrow Sea"] and verdict(tab)[0] == "Independent"
+}
+
+test "nothing breaks under random use" {
+  set_time_limit(180s)
+  open_example().run_random_steps(60)
+}

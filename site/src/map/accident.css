@@ -8,7 +8,7 @@
 .ripple:nth-of-type(3) { animation-delay: 1.6s }
 @keyframes spread { from { scale: 0.05; opacity: 1 } }
 
-.traffic { fill: none; stroke: var(--route); stroke-width: 4.4; stroke-linecap: round; stroke-dasharray: 0 16; animation: flow 0.45s linear infinite }
+.traffic { fill: none; stroke: var(--route); stroke-width: 4.4; stroke-linecap: round; stroke-dasharray: 0 16; animation: flow 0.45s linear 60 }
 @keyframes flow { to { stroke-dashoffset: -16 } }
 
 .break circle { fill: #e5372b; stroke: #fff; stroke-width: 0.9 }

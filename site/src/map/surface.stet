@@ -74,10 +74,10 @@ pub view Surface() {
       on.pointermove={move(:pointer(event.id), point_of(event))}
       on.pointerup={finish(:pointer(event.id))}
       on.pointercancel={if @hand == :pointer(event.id) { board.cancel_stroke() }}
-      on.pointerleave={tools.move_cursor(none)}
+      on.pointerleave={if not board.is_painting { tools.move_cursor(none) }}
       on.keydown={press_key(event)}
       on.keyup={if event.key == " " { finish(:keyboard) }}
-      on.blur={finish(:keyboard)}
+      on.blur={board.finish_stroke()}
     >
       <Picture/>
       <Cursor/>

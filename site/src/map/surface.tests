@@ -133,3 +133,33 @@ test "another tab's painting shows here, and can't be undone from here" {
   drag(other, (30, 15), (40, 15))
   expect hazard_count(tab) == 2 and tab.is_disabled("Undo")
 }
+
+test "the page holds still when a stroke takes the routes away" {
+  tab = open_with(strait())
+  tab.resize(1400, 800)
+  tab.scroll_by(css("html"), 0.0, 150.0)
+  before = tab.bounding_box(css("#chart"))
+  start_drag(tab, (10, 30), (10, 40))
+  expect tab.count(css(".core")) == 0
+  expect before.y < 100.0 and tab.bounding_box(css("#chart")) == before
+}
+
+test "a stroke ends if the chart loses the focus, since its release may never come" {
+  tab = open_with(strait())
+  start_drag(tab, (30, 5), (40, 5))
+  tab.focus("Guide")
+  point_at(tab, 40, 20)
+  area = saved_chart(tab).hazards[0].area
+  tab.pointer_up()
+  expect area.has(at(40, 5)) and saved_chart(tab).hazards[0].area == area
+}
+
+test "painting goes on working when the browser's storage is full" {
+  tab = open_with(strait())
+  tab.set_storage_full(true)
+  drag(tab, (30, 5), (40, 5))
+  drag(tab, (30, 15), (40, 15))
+  expect hazard_count(tab) == 2
+  tab.click("Undo")
+  expect hazard_count(tab) == 1
+}

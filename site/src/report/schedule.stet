@@ -8,6 +8,7 @@ import ../rules/route { Route }
 import ../rules/step { Hectometers }
 import ../state/board
 import ../state/focus { Role }
+import ../state/planning
 import ../wording
 import ./profile { Profile }
 
@@ -49,9 +50,9 @@ fn type_lines(route: Route) -> List<Line> {
   })
 }
 
-pub view Schedule(pair: Pair, role: Role) {
+// This stays on the page while there's no pair, or the page would shrink and scroll in mid-stroke.
+pub view Schedule(role: Role) {
   var detail = Detail.types
-  live route: Route = role.route_in(pair)
 
   <section class="panel schedule {role.name}" aria-label="{role.label} route">
     <header>
@@ -66,21 +67,27 @@ pub view Schedule(pair: Pair, role: Role) {
         view label(item) { {item.label} }
       </tabs.Tabs>
     </header>
-    <Profile
-      sea={board.sea}
-      route={@route}
-      role={role}
-      scale_depth={profile.scale_for(board.sea, [pair.main, pair.backup])}
-    />
     <tabs.Panel id="detail-{role.name}">
-      <Lines key={@detail.name} route={@route} role={role} detail={@detail}/>
+      if planning.shown is some(pair) {
+        <Contents pair={pair} role={role} detail={@detail}/>
+      } else {
+        <p class="muted">"Its depths and cables will be here once there's a route."</p>
+      }
     </tabs.Panel>
-    <p class="total">
-      <span>"Total"</span>
-      <span>{wording.km(@route.length)}</span>
-      <span>{wording.dollars(@route.price())}</span>
-    </p>
   </section>
+}
+
+view Contents(pair: Pair, role: Role, detail: Detail) {
+  live route: Route = role.route_in(pair)
+  live scale_depth = profile.scale_for(board.sea, [pair.main, pair.backup])
+
+  <Profile sea={board.sea} route={@route} role={role} scale_depth={@scale_depth}/>
+  <Lines key={detail.name} route={@route} role={role} detail={detail}/>
+  <p class="total">
+    <span>"Total"</span>
+    <span>{wording.km(@route.length)}</span>
+    <span>{wording.dollars(@route.price())}</span>
+  </p>
 }
 
 fn columns_for(detail: Detail) -> List<data_table.Column> {

@@ -2,10 +2,10 @@
 
 /* A bar sweeps along the top while the search is at work. */
 .verdict[data-seeking="true"]::before {
-  content: ""; position: absolute; top: 0; width: 35%; height: 2px;
+  content: ""; position: absolute; top: 0; left: 0; width: 35%; height: 2px;
   background: var(--primary); animation: sweep 0.9s linear infinite;
 }
-@keyframes sweep { from { left: -35% } to { left: 100% } }
+@keyframes sweep { from { translate: -100% } to { translate: 290% } }
 
 .headline h2 { display: flex; align-items: center; gap: 0.5rem; font-size: 1.45rem; color: var(--tone, inherit) }
 .headline p { margin: 0.2rem 0 0 }
