@@ -1,3 +1,5 @@
+import ../geometry
+import ../rules/grid { Square }
 import ../rules/fixtures { Patch, at, block, hazard, patched_strait, set_depth, strait }
 
 fn offers(sea: Chart) -> List<Pair?> {
@@ -67,4 +69,48 @@ test "whenever there's a route, there's a pair, and every proposal may be laid" 
   proposals = seek(sea).proposals
   expect proposals.is_empty() == (Network(sea).cheapest(network.no_tolls()) is none)
   expect pair.judge_all(sea, proposals).size == proposals.size
+}
+
+// These look at points along the line itself, and use none of the rules' geometry.
+fn squares_under(laid: Route) -> List<Square> {
+  List.filled_by((laid.path.size - 1) * 9, i => {
+    (from, to) = (geometry.center(laid.path[i / 9]), geometry.center(laid.path[i / 9 + 1]))
+    from.toward(to, F64(i % 9) / 9.0).square()
+  })
+}
+
+fn runs_through(laid: Route, area: Set<Square>) -> Bool {
+  squares_under(laid).any(square => area.has(square))
+}
+
+test "no line runs over forbidden ground, and no hazard lies under both of an independent pair" (
+  patches: [Patch; 8],
+) {
+  set_time_limit(120s)
+  sea = patched_strait(patches)
+  for found in offers(sea).filter_map(it => it) {
+    for laid in [found.main, found.backup] {
+      expect squares_under(laid).all(square => sea.depth(square) > 0)
+      expect not runs_through(laid, sea.protected)
+    }
+
+    if found.is_independent() {
+      expect not sea.hazards.any(
+        it => runs_through(found.main, it.area) and runs_through(found.backup, it.area)
+      )
+    }
+  }
+}
+
+test "if one route can miss every hazard, an independent pair is found" (patches: [Patch; 8]) {
+  set_time_limit(120s)
+  sea = patched_strait(patches)
+  var hazardous = Set<Square>()
+  for it in sea.hazards {
+    for square in it.area { hazardous.add(square) }
+  }
+
+  if Network(sea).cheapest(tolls.closing(hazardous)) is not none {
+    expect offer(sea, 0).is_independent()
+  }
 }
