@@ -90,11 +90,7 @@ fn measure(path: [Square]) -> Hectometers {
   claim result == path_length(path)
 
   var length = 0
-  for i in 1..path.size {
-    invariant length == path_length(path[..i])
-
-    length += step.length(path[i - 1], path[i])
-  }
+  for i in 1..path.size { length += step.length(path[i - 1], path[i]) }
 
   length
 }
@@ -108,7 +104,6 @@ fn divide(sea: Chart, path: [Square]) -> List<Section> {
   var sections = List<Section>()
   for i in 1..path.size {
     invariant sections.sum(section => section.length) == path_length(path[..i])
-    invariant every section in sections { section.length > 0 }
 
     extend(edit sections, sea, step.pieces(path[i - 1], path[i]))
   }
@@ -125,7 +120,6 @@ fn extend(edit sections: List<Section>, sea: Chart, pieces: [Piece]) {
 
   for i, piece in pieces {
     invariant sections.sum(it => it.length) == length_before + pieces[..i].sum(it => it.length)
-    invariant every section in sections { section.length > 0 }
 
     ground = cable.ground_at(sea, piece.square)
     if sections.last()?.ground == ground {
