@@ -51,7 +51,7 @@ that's on the screen, even in mid-stroke, and the page shows only pairs that hav
   rightly marked as touching the main route, the backup, both or neither.
 - **A route's sections add up to exactly its length,** and so do its totals by cable type. That
   length is the sum of its steps, each of which is right to the nearest 100 m.
-- Where both routes are outside the shore approaches, they're at least as far apart as the
+- Any two points outside the shore approaches, one on each route, are at least as far apart as the
   separation that the pair is credited with.
 - Of the judged pairs that keep a separation, none shares fewer hazards than the one that's chosen,
   or as few at a lower price.

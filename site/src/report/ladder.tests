@@ -65,3 +65,12 @@ test "a wider pair that has to share a hazard is flagged" {
   expect verdict(tab) == ["Not independent", "Slide could cut both routes."]
   expect tab.texts(css(".advice")) == ["There's an independent pair at 30 km."]
 }
+
+test "the bars grow with the price, from the cheapest to the dearest" {
+  tab = open_with(strait())
+  widths = List.filled_by(
+    7,
+    i => digits(tab.attribute(css(".rung:nth-of-type({i + 1}) .bar"), "style") else ""),
+  )
+  expect widths == widths.sorted() and widths[0] == 4 and widths[6] == 100
+}

@@ -81,3 +81,9 @@ test "pointing at a row lights up its stretch of the route" {
   tab.hover(css("h1"))
   expect tab.count(css(".glow")) == 0
 }
+
+test "the figures for both routes are the sums of those for each" {
+  figures = open_example().texts(css(".figures dd")).map(text => digits(text))
+  expect figures[0] != figures[2]
+  expect figures[4..] == [figures[0] + figures[2], figures[1] + figures[3]]
+}

@@ -1,0 +1,35 @@
+import test_tabs { BrowserTab, css }
+import ../pages { drawn_line, open_with }
+import ../rules/fixtures { block, hazard, set_depth, strait }
+import ./outline
+
+with test_tabs
+
+fn shape(tab: BrowserTab, selector: Str) -> Text {
+  tab.attribute(css("#chart {selector}"), "d") else panic("it has no shape")
+}
+
+test "each zone is drawn round its own squares" {
+  var sea = strait()
+  sea.protected = block(20, 2, 24, 6)
+  sea.hazards = [
+    hazard("Rift", :fault, block(30, 2, 31, 9)),
+    hazard("Roads", :anchorage, block(40, 2, 44, 4)),
+  ]
+  set_depth(edit sea, block(60, 0, 95, 59), 700)
+  tab = open_with(sea)
+  expect shape(tab, ".protected") == outline.around(block(20, 2, 24, 6))
+  expect shape(tab, ".hazard.kind-fault") == outline.around(block(30, 2, 31, 9))
+  expect shape(tab, ".hazard.kind-anchorage") == outline.around(block(40, 2, 44, 4))
+  expect shape(tab, ".steep") == outline.around(block(59, 0, 60, 59))
+
+  // The coast is a third of the way from land 50 m high, at 47.5 km, to water 100 m deep.
+  expect shape(tab, ".coast").contains("Q49.2 152.5 ")
+}
+
+test "the narrowest gap is marked with its width" {
+  tab = open_with(strait())
+  expect tab.texts(css(".gap text")) == ["≥ 20 km"]
+  [from, to] = drawn_line(tab, ".gap polyline") else panic("it isn't one line")
+  expect 25.0 <= from.distance(to) <= 28.0
+}
