@@ -24,7 +24,12 @@ pub fn Pair.price(self) -> Dollars { @main.price() + @backup.price() }
 
 pub fn Pair.shared_count(self) -> Int { @exposures.count(it => it == :both) }
 
-pub fn Pair.is_independent(self) -> Bool { not @exposures.has(:both) }
+pub fn Pair.is_independent(self) -> Bool {
+  // So the choice of a pair, which goes by the count, agrees with the verdict on it.
+  claim result == (@shared_count() == 0)
+
+  not @exposures.has(:both)
+}
 
 // Whether the routes are at least this far apart everywhere outside the shore approaches. A pair
 // with no gap to measure gets no credit for one.
