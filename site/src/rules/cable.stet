@@ -62,7 +62,14 @@ pub fn Ground.cable(self) -> Cable { cable_for(@terrain, @hazard) }
 
 pub fn Cable.dollars_per_km(self) -> Dollars { @armor.dollars_per_km + @burial.dollars_per_km }
 
+// What a length of cable costs, for its armor and for its burial.
+pub spec fn cost(cable: Cable, length: Hectometers) -> Dollars {
+  (cable.armor.dollars_per_km / 10 + cable.burial.dollars_per_km / 10) * length
+}
+
 pub fn Cable.price(self, length: Hectometers) -> Dollars {
+  claim result == cost(self, length)
+
   // No price has to be rounded.
   claim result * 10 == @dollars_per_km() * length
 

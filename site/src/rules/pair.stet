@@ -19,10 +19,23 @@ pub type Pair {
   // This is none if a route never leaves the shore approaches.
   pub readonly gap: Gap?,
 }
+  claim @main.cost() <= @backup.cost()
 
-pub fn Pair.price(self) -> Dollars { @main.price() + @backup.price() }
+spec fn Pair.cost(self) -> Dollars { @main.cost() + @backup.cost() }
 
-pub fn Pair.shared_count(self) -> Int { @exposures.count(it => it == :both) }
+pub fn Pair.price(self) -> Dollars {
+  claim result == @cost()
+
+  @main.price() + @backup.price()
+}
+
+spec fn Pair.shares(self) -> Int { @exposures.count(it => it == :both) }
+
+pub fn Pair.shared_count(self) -> Int {
+  claim result == @shares()
+
+  @exposures.count(it => it == :both)
+}
 
 pub fn Pair.is_independent(self) -> Bool {
   // So the choice of a pair, which goes by the count, agrees with the verdict on it.
@@ -71,6 +84,10 @@ pub fn judge(sea: Chart, proposal: Proposal) -> Pair? {
   claim (result is not none)
     == (may_be_laid(sea, proposal.first) and may_be_laid(sea, proposal.second))
   claim if result is some(pair) { is_true_to(pair, sea) }
+  claim if result is some(pair) {
+    (pair.main.path == proposal.first and pair.backup.path == proposal.second)
+      or (pair.main.path == proposal.second and pair.backup.path == proposal.first)
+  }
 
   // No one accident cuts both routes of a pair that's called independent, and every such pair is.
   claim if result is some(pair) {
@@ -86,7 +103,9 @@ pub fn judge(sea: Chart, proposal: Proposal) -> Pair? {
 
 fn join(sea: Chart, take main: Route, take backup: Route) -> Pair {
   proved require may_be_laid(sea, main.path) and may_be_laid(sea, backup.path)
+  proved require main.cost() <= backup.cost()
   claim is_true_to(result, sea)
+  claim result.main.path == main.path and result.backup.path == backup.path
 
   exposures = sea.hazards.map(hazard => exposure(touches(hazard, main), touches(hazard, backup)))
   gap = separation.narrowest_gap(
@@ -120,7 +139,13 @@ pub fn judge_all(sea: Chart, proposals: [Proposal]) -> List<Pair> {
 }
 
 // No saving is worth a shared hazard, so the price only decides between pairs that share as few.
+pub spec fn beats(a: Pair, b: Pair) -> Bool {
+  a.shares() < b.shares() or (a.shares() == b.shares() and a.cost() < b.cost())
+}
+
 pub fn Pair.is_better_than(self, other: Pair) -> Bool {
+  claim result == beats(self, other)
+
   (@shared_count(), @price()) < (other.shared_count(), other.price())
 }
 
@@ -129,7 +154,7 @@ pub fn best(pairs: [Pair], km: u8) -> Size? {
   claim (result is none) == (every pair in pairs { not pair.keeps(km) })
   claim if result is some(at) {
     at < pairs.size and pairs[at].keeps(km) and every pair in pairs {
-      if pair.keeps(km) { not pair.is_better_than(pairs[at]) }
+      if pair.keeps(km) { not beats(pair, pairs[at]) }
     }
   }
 

@@ -14,6 +14,15 @@ test "the cheaper route is the main one" {
   expect judged(strait(), 5, 0).main.path == along(30, 10, 85)
 }
 
+test "the main route is the cheaper even where it's the longer" {
+  var sea = strait()
+  sea.hazards = [hazard("Roads", :anchorage, block(30, 30, 60, 30))]
+  for pair in [judged(sea, 5, 0), judged(sea, 0, 5)] {
+    expect pair.main.path == detour(5) and pair.main.length > pair.backup.length
+    expect pair.exposures == [:backup]
+  }
+}
+
 test "a hazard is shared even if it touches the routes in different places" {
   var sea = strait()
   sea.hazards = [
@@ -56,4 +65,21 @@ test "the best pair is the cheapest of those that share the fewest hazards" {
 
   sea.hazards = [hazard("Slide", :landslide, block(50, 30, 50, 31))]
   expect best([judged(sea, 0, 1), judged(sea, -20, 20)], 0) == 1
+}
+
+test "pairs are compared by the price of both routes, and not of either alone" {
+  (lopsided, even) = (judged(strait(), 0, 20), judged(strait(), -3, 3))
+  expect best([lopsided, even], 0) == 1
+  expect best([judged(strait(), -5, 5), judged(strait(), 0, 6)], 0) == 1
+}
+
+test "one shared hazard is better than two, at any price" {
+  var sea = strait()
+  sea.hazards = [
+    hazard("Rift", :fault, block(60, 0, 60, 59)),
+    hazard("Slide", :landslide, block(50, 30, 50, 31)),
+  ]
+  pairs = [judged(sea, 0, 1), judged(sea, -20, 20)]
+  expect pairs.map(it => it.shared_count()) == [2, 1] and pairs[0].price() < pairs[1].price()
+  expect best(pairs, 0) == 1
 }

@@ -7,7 +7,15 @@ import ./step { Hectometers, Piece }
 // A stretch of one kind of ground, and so of one kind of cable.
 pub data Section { ground: Ground, length: Hectometers }
 
-pub fn Section.price(self) -> Dollars { @ground.cable().price(@length) }
+spec fn Section.cost(self) -> Dollars {
+  cable.cost(cable.cable_for(@ground.terrain, @ground.hazard), @length)
+}
+
+pub fn Section.price(self) -> Dollars {
+  claim result == @cost()
+
+  @ground.cable().price(@length)
+}
 
 // How much of one kind of cable a route needs in all.
 pub data Order { cable: Cable, length: Hectometers }
@@ -130,7 +138,13 @@ fn extend(edit sections: List<Section>, sea: Chart, pieces: [Piece]) {
   }
 }
 
-pub fn Route.price(self) -> Dollars { @sections.sum(section => section.price()) }
+pub spec fn Route.cost(self) -> Dollars { @sections.sum(section => section.cost()) }
+
+pub fn Route.price(self) -> Dollars {
+  claim result == @cost()
+
+  @sections.sum(section => section.price())
+}
 
 // One order for each kind of cable that the route uses, as they're first met.
 pub fn Route.orders(self) -> List<Order> {
