@@ -1,7 +1,5 @@
 // How figures are written. Lengths and prices are shown exactly, so those on the page add up.
 import ./rules/cable { Cable, Dollars, Ground }
-import ./rules/grid { Square }
-import ./rules/separation { Gap }
 import ./rules/step { Hectometers }
 
 pub fn bare_km(length: Hectometers) -> Text { "{length / 10}.{length % 10}" }
@@ -20,9 +18,6 @@ pub fn difference(price: Dollars) -> Text {
   }
 }
 
-// This rounds down, so that a gap is never overstated.
-pub fn gap_km(gap: Gap) -> Int { F64(gap.km_squared()).sqrt().floor().to_int_clamped() }
-
 pub fn ground(it: Ground) -> Text {
   kind = it.hazard else return it.terrain.label
   "{it.terrain.label}, {kind.label.lower_ascii()}"
@@ -39,6 +34,3 @@ pub fn list(names: [Text]) -> Text {
 expect [0, 5, 3750, 12_345].map(it => km(it)) == ["0.0 km", "0.5 km", "375.0 km", "1234.5 km"]
 expect [0, 1200, -1200].map(it => difference(it)) == ["same price", "+$1,200", "−$1,200"]
 expect list(["A"]) == "A" and list(["A", "B", "C"]) == "A, B and C"
-
-// These squares are 20 km apart one way and 5 km the other, which makes 20.6 km.
-expect gap_km(Gap { main: Square { x: 0, y: 0 }, backup: Square { x: 5, y: 2 } }) == 20

@@ -6,7 +6,6 @@ import ../rules/pair { Pair }
 import ../rules/route { Route }
 import ../rules/separation { Gap }
 import ../state/focus { Role }
-import ../wording
 
 pub fn line(path: [Square]) -> Text { path.map(square => center(square).written()).join(" ") }
 
@@ -38,7 +37,7 @@ pub view NarrowestGap(gap: Gap) {
 
   <g class="gap">
     <polyline points={line([gap.main, gap.backup])}/>
-    <text x={@middle.x} y={@middle.y + 2.0}>"≥ {wording.gap_km(gap)} km"</text>
+    <text x={@middle.x} y={@middle.y + 2.0}>"≥ {gap.whole_km()} km"</text>
   </g>
 }
 

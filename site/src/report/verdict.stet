@@ -94,10 +94,10 @@ view Shortfall(pair: Pair) {
   <p class="apart" class.warning={not pair.keeps(planning.wanted_km)}>
     if pair.gap is some(gap) {
       if not pair.keeps(planning.wanted_km) { "No pair {planning.wanted_km} km apart was found. " }
-      if wording.gap_km(gap) == 0 {
+      if gap.whole_km() == 0 {
         "These run side by side in places, even offshore."
       } else {
-        "Offshore, these stay at least {wording.gap_km(gap)} km apart."
+        "Offshore, these stay at least {gap.whole_km()} km apart."
       }
     } else {
       "The landings are too close for both routes to leave the shore approaches, so nothing keeps them apart."

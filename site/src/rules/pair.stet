@@ -58,6 +58,24 @@ spec fn may_be_laid(sea: Chart, path: [Square]) -> Bool {
   route.joins_landings(sea, path) and route.stays_off_forbidden_ground(sea, path)
 }
 
+spec fn passes_offshore(sea: Chart, path: [Square], square: Square) -> Bool {
+  passes(path, square) and is_offshore(sea, square)
+}
+
+spec fn goes_offshore(sea: Chart, path: [Square]) -> Bool {
+  any square: Square { passes_offshore(sea, path, square) }
+}
+
+spec fn stay_apart(sea: Chart, main: [Square], backup: [Square], km_squared: Int) -> Bool {
+  every a: Square {
+    every b: Square {
+      if passes_offshore(sea, main, a) and passes_offshore(sea, backup, b) {
+        km_squared <= clearance_km_squared(a, b)
+      }
+    }
+  }
+}
+
 // All that the page promises about a pair, in terms of the two lines that it draws.
 pub spec fn is_true_to(pair: Pair, sea: Chart) -> Bool {
   (main, backup) = (pair.main.path, pair.backup.path)
@@ -68,14 +86,11 @@ pub spec fn is_true_to(pair: Pair, sea: Chart) -> Bool {
       (pair.exposures[i] is :main | :both) == cuts(hazard, main)
         and (pair.exposures[i] is :backup | :both) == cuts(hazard, backup)
     })
+    and (pair.gap is not none) == (goes_offshore(sea, main) and goes_offshore(sea, backup))
     and (if pair.gap is some(gap) {
-      every a: Square {
-        every b: Square {
-          if passes(main, a) and passes(backup, b) and is_offshore(sea, a) and is_offshore(sea, b) {
-            gap.km_squared() <= clearance_km_squared(a, b)
-          }
-        }
-      }
+      passes_offshore(sea, main, gap.main)
+        and passes_offshore(sea, backup, gap.backup)
+        and stay_apart(sea, main, backup, clearance_km_squared(gap.main, gap.backup))
     })
 }
 
@@ -194,4 +209,16 @@ pub proof fn the_separation_is_real(pair: Pair, sea: Chart, km: u8, a: Square, b
   require passes(pair.main.path, a) and passes(pair.backup.path, b)
   require is_offshore(sea, a) and is_offshore(sea, b)
   claim clearance_km_squared(a, b) >= km * km
+}
+
+// A pair gets the credit for a separation just when it has earned it.
+pub proof fn credit_is_never_withheld(pair: Pair, sea: Chart, km: u8) {
+  require is_true_to(pair, sea)
+
+  spec (main, backup) = (pair.main.path, pair.backup.path)
+  claim pair.keeps(km)
+    == (km == 0
+      or (goes_offshore(sea, main)
+        and goes_offshore(sea, backup)
+        and stay_apart(sea, main, backup, km * km)))
 }

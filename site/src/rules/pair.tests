@@ -50,6 +50,15 @@ test "the gap is between the edges of the squares, outside the approaches" {
   expect pair.keeps(20) and not pair.keeps(21)
 }
 
+test "a pair has no gap if just one of its routes leaves the approaches" {
+  var sea = strait()
+  sea.finish.square = at(10, 31)
+  short: List<Square> = [at(10, 30), at(10, 31)]
+  long = along(30, 10, 40) + along(31, 10, 40).reversed()
+  pair = judge(sea, Proposal { first: long, second: short }) else panic("it was refused")
+  expect pair.gap is none and not pair.keeps(10)
+}
+
 test "a crossing that's all shore approach has no gap, and gets no credit for one" {
   var sea = strait()
   sea.finish.square = at(10, 32)

@@ -8,6 +8,17 @@ pub data Gap { main: Square, backup: Square }
 
 pub fn Gap.km_squared(self) -> Int { clearance_km_squared(@main, @backup) }
 
+// This rounds down, so that a gap is never overstated.
+pub fn Gap.whole_km(self) -> Int {
+  claim result >= 0
+  claim result * result <= clearance_km_squared(@main, @backup) < (result + 1) * (result + 1)
+
+  @km_squared().isqrt()
+}
+
+// These squares are 20 km apart one way and 5 km the other, which makes 20.6 km.
+expect Gap { main: Square { x: 0, y: 0 }, backup: Square { x: 5, y: 2 } }.whole_km() == 20
+
 pub fn clearance_km_squared(a: Square, b: Square) -> Int {
   across = max((a.x - b.x).abs() - 1, 0) * square_km
   down = max((a.y - b.y).abs() - 1, 0) * square_km
