@@ -190,27 +190,6 @@ pub fn best(pairs: [Pair], km: u8) -> Size? {
   found
 }
 
-// The two promises that a planner acts on. Each holds of every pair from `judge_all`, and so of
-// whichever one the page shows.
-pub proof fn one_accident_leaves_a_cable(
-  pair: Pair,
-  sea: Chart,
-  hazard: Size,
-  a: Square,
-  b: Square,
-) {
-  require is_true_to(pair, sea) and pair.is_independent() and hazard < sea.hazards.size
-  require sea.hazards[hazard].area.has(a) and sea.hazards[hazard].area.has(b)
-  claim not (passes(pair.main.path, a) and passes(pair.backup.path, b))
-}
-
-pub proof fn the_separation_is_real(pair: Pair, sea: Chart, km: u8, a: Square, b: Square) {
-  require is_true_to(pair, sea) and pair.keeps(km)
-  require passes(pair.main.path, a) and passes(pair.backup.path, b)
-  require is_offshore(sea, a) and is_offshore(sea, b)
-  claim clearance_km_squared(a, b) >= km * km
-}
-
 // A pair gets the credit for a separation just when it has earned it.
 pub proof fn credit_is_never_withheld(pair: Pair, sea: Chart, km: u8) {
   require is_true_to(pair, sea)

@@ -2,6 +2,7 @@
 // the routes touch, so the cables themselves are never closer than the page says.
 import ./chart { Chart }
 import ./grid { Square, square_km }
+import ./plane { Point, holds, is_outside }
 
 // Where two routes come closest outside the shore approaches.
 pub data Gap { main: Square, backup: Square }
@@ -70,40 +71,75 @@ pub fn narrowest_gap(main: [Square], backup: [Square]) -> Gap? {
   gap
 }
 
-// A point on the chart, in meters from the center of its first square.
-pub spec data Point { x: Int, y: Int }
-
-spec fn holds(square: Square, point: Point) -> Bool {
-  (point.x - square.x * 5000).abs() <= 2500 and (point.y - square.y * 5000).abs() <= 2500
-}
-
-spec fn meters_squared(a: Point, b: Point) -> Int {
-  (a.x - b.x) * (a.x - b.x) + (a.y - b.y) * (a.y - b.y)
-}
-
 // Wherever two cables lie in their squares, they're at least the clearance apart.
-pub proof fn clearance_is_never_overstated(a: Square, b: Square, in_a: Point, in_b: Point) {
-  require holds(a, in_a) and holds(b, in_b)
-  claim meters_squared(in_a, in_b) >= clearance_km_squared(a, b) * 1_000_000
+pub proof fn clearance_is_never_overstated(
+  a: Square,
+  b: Square,
+  in_a: Point,
+  in_b: Point,
+  grain: Int,
+) {
+  require grain > 0 and holds(a, in_a, grain) and holds(b, in_b, grain)
+  claim plane.are_apart(in_a, in_b, clearance_km_squared(a, b), grain)
 
-  squaring_keeps_order(max((a.x - b.x).abs() - 1, 0) * 5000, in_a.x - in_b.x)
-  squaring_keeps_order(max((a.y - b.y).abs() - 1, 0) * 5000, in_a.y - in_b.y)
+  squaring_keeps_order(max((a.x - b.x).abs() - 1, 0) * grain, in_a.x - in_b.x)
+  squaring_keeps_order(max((a.y - b.y).abs() - 1, 0) * grain, in_a.y - in_b.y)
 }
 
-// No point outside the circle round a landing is let off as part of its approach.
-pub proof fn approach_is_never_overstated(
+// The two squares really do come that close.
+pub proof fn clearance_is_never_understated(a: Square, b: Square) {
+  spec (dx, dy) = ((b.x - a.x).sign(), (b.y - a.y).sign())
+  spec in_a = Point { x: 2 * a.x + dx, y: 2 * a.y + dy }
+  spec in_b = Point { x: 2 * b.x - dx, y: 2 * b.y - dy }
+  claim holds(a, in_a, 2) and holds(b, in_b, 2)
+  claim not plane.are_apart(in_a, in_b, clearance_km_squared(a, b) + 1, 2)
+}
+
+pub spec fn is_away_from_shore(sea: Chart, point: Point, grain: Int) -> Bool {
+  is_outside(point, sea.start.square, sea.approach_km, grain)
+    and is_outside(point, sea.finish.square, sea.approach_km, grain)
+}
+
+// No point outside the circles round the landings is let off as part of an approach.
+pub proof fn approach_is_never_overstated(sea: Chart, square: Square, point: Point, grain: Int) {
+  require grain > 0 and holds(square, point, grain) and is_away_from_shore(sea, point, grain)
+  claim is_offshore(sea, square)
+
+  far_corner_is_furthest(square, point, sea.start.square, sea.approach_km, grain)
+  far_corner_is_furthest(square, point, sea.finish.square, sea.approach_km, grain)
+}
+
+// A square that's wholly inside either circle is always let off.
+pub proof fn approach_is_never_understated(sea: Chart, square: Square, end: chart.End) {
+  spec center = if end == :start { sea.start.square } else { sea.finish.square }
+  spec corner = Point {
+    x: 2 * square.x + if square.x < center.x { -1 } else { 1 },
+    y: 2 * square.y + if square.y < center.y { -1 } else { 1 },
+  }
+
+  require is_offshore(sea, square)
+
+  claim holds(square, corner, 2) and is_outside(corner, center, sea.approach_km, 2)
+}
+
+proof fn far_corner_is_furthest(
   square: Square,
   point: Point,
   center: Square,
   km: chart.ApproachKm,
+  grain: Int,
 ) {
-  require holds(square, point)
-  require meters_squared(point, Point { x: center.x * 5000, y: center.y * 5000 })
-    > km * km * 1_000_000
+  require grain > 0 and holds(square, point, grain) and is_outside(point, center, km, grain)
   claim reaches_beyond(square, center, km)
 
-  squaring_keeps_order(point.x - center.x * 5000, (2 * (square.x - center.x).abs() + 1) * 2500)
-  squaring_keeps_order(point.y - center.y * 5000, (2 * (square.y - center.y).abs() + 1) * 2500)
+  squaring_keeps_order(
+    2 * (point.x - center.x * grain),
+    (2 * (square.x - center.x).abs() + 1) * grain,
+  )
+  squaring_keeps_order(
+    2 * (point.y - center.y * grain),
+    (2 * (square.y - center.y).abs() + 1) * grain,
+  )
 }
 
 proof fn squaring_keeps_order(small: Int, large: Int) {

@@ -1,6 +1,7 @@
 // A cable runs in straight steps from the center of one square to the center of another. It has
 // sixteen headings: a king's moves and a knight's.
 import ./grid { Square }
+import ./plane { between, holds }
 
 // Every length is a whole number of hectometers. The page shows kilometers to one decimal place, so
 // nothing is rounded on the way to the screen.
@@ -83,12 +84,27 @@ fn squares_between(from: Square, to: Square) -> (Square, Square) {
   }
 }
 
-// Take any point of a step, `part / whole` of the way along. If it's in a square or on its edge,
-// then `meets` says so. This is what lets the other rules speak of squares and still cover the
-// whole line.
-pub proof fn no_point_is_missed(from: Square, to: Square, square: Square, part: Int, whole: Int) {
-  require is_step(from, to) and 0 <= part <= whole and whole > 0
-  require 2 * ((from.x - square.x) * whole + (to.x - from.x) * part).abs() <= whole
-  require 2 * ((from.y - square.y) * whole + (to.y - from.y) * part).abs() <= whole
+// If any point of a step is in a square or on its edge, then `meets` says so. This is what lets the
+// other rules speak of squares and still cover the whole line.
+pub proof fn no_point_is_missed(from: Square, to: Square, square: Square, part: Int, grain: Int) {
+  require is_step(from, to) and 0 <= part <= grain and grain > 0
+  require holds(square, between(from, to, part, grain), grain)
   claim meets(from, to, square)
+}
+
+// And it says so only then, so no route is refused or blamed for a square that it stays clear of.
+pub proof fn no_meeting_is_made_up(from: Square, to: Square, square: Square) {
+  require is_step(from, to) and meets(from, to, square)
+  claim holds(square, between(from, to, 0, 2), 2)
+    or holds(square, between(from, to, 1, 2), 2)
+    or holds(square, between(from, to, 2, 2), 2)
+}
+
+// The square that a point of a step is in. On an edge, it's the eastern or the southern one.
+pub spec fn square_under(from: Square, to: Square, part: Int, grain: Int) -> Square {
+  require 0 <= part <= grain and grain > 0
+  claim holds(result, between(from, to, part, grain), grain)
+
+  point = between(from, to, part, grain)
+  Square { x: (2 * point.x + grain) / (2 * grain), y: (2 * point.y + grain) / (2 * grain) }
 }

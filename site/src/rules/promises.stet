@@ -1,0 +1,108 @@
+// The promises that a planner acts on, put in terms of points on the two lines and of what's been
+// painted. Each holds of every pair from `judge_all`, and so of whichever one the page shows.
+import ./chart { Chart }
+import ./grid { Square }
+import ./pair { Pair, is_true_to }
+import ./plane { Point, holds }
+import ./route { Route }
+import ./separation { is_away_from_shore }
+import ./step
+
+// A place on a route, which is `part / grain` of the way along the step that ends at `path[step]`.
+pub spec data Place { step: Int, part: Int }
+
+spec fn is_on(route: Route, place: Place, grain: Int) -> Bool {
+  1 <= place.step < route.path.size and 0 <= place.part <= grain and grain > 0
+}
+
+spec fn point_at(route: Route, place: Place, grain: Int) -> Point {
+  require is_on(route, place, grain)
+
+  plane.between(route.path[place.step - 1], route.path[place.step], place.part, grain)
+}
+
+spec fn lies_in(square: Square, route: Route, place: Place, grain: Int) -> Bool {
+  is_on(route, place, grain) and holds(square, point_at(route, place, grain), grain)
+}
+
+pub proof fn no_cable_touches_forbidden_ground(
+  pair: Pair,
+  sea: Chart,
+  square: Square,
+  place: Place,
+  grain: Int,
+) {
+  require is_true_to(pair, sea)
+  require lies_in(square, pair.main, place, grain) or lies_in(square, pair.backup, place, grain)
+  claim sea.depths[square.y * grid.columns + square.x] > 0 and not sea.protected.has(square)
+
+  is_passed(square, pair.main, place, grain)
+  is_passed(square, pair.backup, place, grain)
+}
+
+pub proof fn one_accident_leaves_a_cable(
+  pair: Pair,
+  sea: Chart,
+  hazard: Size,
+  squares: (Square, Square),
+  on_main: Place,
+  on_backup: Place,
+  grain: Int,
+) {
+  require is_true_to(pair, sea) and pair.is_independent() and hazard < sea.hazards.size
+  require sea.hazards[hazard].area.has(squares.0) and sea.hazards[hazard].area.has(squares.1)
+  claim not (lies_in(squares.0, pair.main, on_main, grain)
+    and lies_in(squares.1, pair.backup, on_backup, grain))
+
+  is_passed(squares.0, pair.main, on_main, grain)
+  is_passed(squares.1, pair.backup, on_backup, grain)
+}
+
+// This covers a separation that the pair is credited with, and the gap that's printed for it.
+pub proof fn the_separation_is_real(
+  pair: Pair,
+  sea: Chart,
+  km: u8,
+  on_main: Place,
+  on_backup: Place,
+  grain: Int,
+) {
+  require is_true_to(pair, sea)
+  require is_on(pair.main, on_main, grain) and is_on(pair.backup, on_backup, grain)
+
+  spec (a, b) = (point_at(pair.main, on_main, grain), point_at(pair.backup, on_backup, grain))
+
+  require is_away_from_shore(sea, a, grain) and is_away_from_shore(sea, b, grain)
+
+  claim if pair.keeps(km) { plane.are_apart(a, b, km * km, grain) }
+  claim pair.gap is some(gap) and plane.are_apart(a, b, gap.whole_km() * gap.whole_km(), grain)
+
+  under_a = square_at(pair.main, on_main, grain)
+  under_b = square_at(pair.backup, on_backup, grain)
+  is_passed(under_a, pair.main, on_main, grain)
+  is_passed(under_b, pair.backup, on_backup, grain)
+  separation.approach_is_never_overstated(sea, under_a, a, grain)
+  separation.approach_is_never_overstated(sea, under_b, b, grain)
+  separation.clearance_is_never_overstated(under_a, under_b, a, b, grain)
+  clearance = separation.clearance_km_squared(under_a, under_b)
+  if pair.keeps(km) { plane.less_is_kept_too(a, b, km * km, clearance, grain) }
+  if pair.gap is some(gap) {
+    plane.less_is_kept_too(a, b, gap.whole_km() * gap.whole_km(), clearance, grain)
+  }
+}
+
+spec fn square_at(route: Route, place: Place, grain: Int) -> Square {
+  require is_on(route, place, grain)
+
+  step.square_under(route.path[place.step - 1], route.path[place.step], place.part, grain)
+}
+
+proof fn is_passed(square: Square, laid: Route, place: Place, grain: Int) {
+  require every i in 1..laid.path.size { step.is_step(laid.path[i - 1], laid.path[i]) }
+  claim if lies_in(square, laid, place, grain) { route.passes(laid.path, square) }
+
+  if lies_in(square, laid, place, grain) {
+    (from, to) = (laid.path[place.step - 1], laid.path[place.step])
+    step.no_point_is_missed(from, to, square, place.part, grain)
+  }
+}
