@@ -76,7 +76,29 @@ pub fn Cable.price(self, length: Hectometers) -> Dollars {
   @dollars_per_km() / 10 * length
 }
 
+spec fn lies_in_a(sea: Chart, square: Square, kind: HazardKind) -> Bool {
+  any hazard in sea.hazards { hazard.kind == kind and hazard.area.has(square) }
+}
+
+// What the chart shows at a square, by the rules that the Guide gives.
+pub spec fn ground_of(sea: Chart, square: Square) -> Ground {
+  terrain = match sea.depth(square) {
+    _ if chart.has_steep_slope_at(sea, square) => Terrain.steep
+    ..=200 => Terrain.shelf
+    201..=1500 => Terrain.slope
+    else => Terrain.deep
+  }
+
+  if lies_in_a(sea, square, :anchorage) { return Ground { terrain, hazard: :anchorage } }
+  if lies_in_a(sea, square, :trawling) { return Ground { terrain, hazard: :trawling } }
+  if lies_in_a(sea, square, :landslide) { return Ground { terrain, hazard: :landslide } }
+  if lies_in_a(sea, square, :fault) { return Ground { terrain, hazard: :fault } }
+  Ground { terrain, hazard: none }
+}
+
 pub fn terrain_at(sea: Chart, square: Square) -> Terrain {
+  claim result == ground_of(sea, square).terrain
+
   if sea.is_steep(square) { return :steep }
   depth = sea.depth(square)
   if depth <= shelf_depth { :shelf } else if depth <= plow_depth { :slope } else { :deep }
@@ -84,6 +106,16 @@ pub fn terrain_at(sea: Chart, square: Square) -> Terrain {
 
 // Where hazards overlap, an anchorage counts first, since it needs the most protection.
 pub fn ground_at(sea: Chart, square: Square) -> Ground {
+  claim result == ground_of(sea, square)
+
+  // A cable is never less protected than some hazard over it calls for.
+  claim every hazard in sea.hazards {
+    if hazard.area.has(square) {
+      (laid, needed) = (result.cable(), cable_for(result.terrain, hazard.kind))
+      Int(laid.armor) >= Int(needed.armor) and Int(laid.burial) >= Int(needed.burial)
+    }
+  }
+
   kinds = sea.hazards.filter_map(it => if it.area.has(square) { some(it.kind) } else { none })
   Ground { terrain: terrain_at(sea, square), hazard: kinds.min_by(kind => Int(kind)) }
 }

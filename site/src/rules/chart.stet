@@ -1,6 +1,6 @@
 // Everything that the planner has painted and placed.
 import json { Json }
-import ./grid { Square }
+import ./grid { Square, share_a_side }
 
 // Meters below sea level. Land is at zero or less.
 pub type Depth = Int where highest_land <= it <= deepest_sea
@@ -52,11 +52,28 @@ pub fn Chart.is_forbidden(self, square: Square) -> Bool {
 }
 
 // Whether a cable could come ashore from this square.
+pub spec fn has_shore_at(sea: Chart, square: Square) -> Bool {
+  sea.depth(square) > 0
+    and not sea.protected.has(square)
+    and any next: Square { share_a_side(square, next) and sea.depth(next) <= 0 }
+}
+
 pub fn Chart.is_shore(self, square: Square) -> Bool {
+  claim result == has_shore_at(self, square)
+
   not @is_forbidden(square) and square.neighbors().any(next => @is_land(next))
 }
 
+// Land counts as being at sea level, however high it is.
+pub spec fn has_steep_slope_at(sea: Chart, square: Square) -> Bool {
+  sea.depth(square) > 0 and any next: Square {
+    share_a_side(square, next) and (max(sea.depth(next), 0) - sea.depth(square)).abs() >= 500
+  }
+}
+
 pub fn Chart.is_steep(self, square: Square) -> Bool {
+  claim result == has_steep_slope_at(self, square)
+
   depth = @depth(square)
   depth > 0 and square.neighbors().any(next => (max(@depth(next), 0) - depth).abs() >= steep_drop)
 }

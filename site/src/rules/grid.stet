@@ -25,10 +25,20 @@ pub fn Square.at(index: SquareIndex) -> Square {
 // Returns none beyond the edge of the sea.
 pub fn Square.of(x: Int, y: Int) -> Square? { Square { x: try Column.of(x), y: try Row.of(y) } }
 
-pub fn every_square() -> List<Square> { List.filled_by(square_count, index => Square.at(index)) }
+pub fn every_square() -> List<Square> {
+  claim result.size == square_count
+  claim every square: Square { result[square.index()] == square }
 
-// The squares that share a side with this one.
+  List.filled_by(square_count, index => Square.at(index))
+}
+
+pub spec fn share_a_side(a: Square, b: Square) -> Bool {
+  (a.x - b.x).abs() + (a.y - b.y).abs() == 1
+}
+
 pub fn Square.neighbors(self) -> List<Square> {
+  claim every other: Square { result.has(other) == share_a_side(self, other) }
+
   [(1, 0), (0, 1), (-1, 0), (0, -1)].filter_map(((dx, dy)) => Square.of(@x + dx, @y + dy))
 }
 

@@ -47,8 +47,8 @@ pub spec fn joins_landings(sea: Chart, path: [Square]) -> Bool {
   path.size >= 2
     and path[0] == sea.start.square
     and path[path.size - 1] == sea.finish.square
-    and sea.is_shore(sea.start.square)
-    and sea.is_shore(sea.finish.square)
+    and chart.has_shore_at(sea, sea.start.square)
+    and chart.has_shore_at(sea, sea.finish.square)
     and every i in 1..path.size { step.is_step(path[i - 1], path[i]) }
 }
 
