@@ -81,6 +81,8 @@ pub spec fn is_true_to(pair: Pair, sea: Chart) -> Bool {
   (main, backup) = (pair.main.path, pair.backup.path)
   may_be_laid(sea, main)
     and may_be_laid(sea, backup)
+    and route.follow_the_ground(pair.main.sections, sea, main)
+    and route.follow_the_ground(pair.backup.sections, sea, backup)
     and pair.exposures.size == sea.hazards.size
     and (every i, hazard in sea.hazards {
       (pair.exposures[i] is :main | :both) == cuts(hazard, main)
@@ -118,6 +120,8 @@ pub fn judge(sea: Chart, proposal: Proposal) -> Pair? {
 
 fn join(sea: Chart, take main: Route, take backup: Route) -> Pair {
   proved require may_be_laid(sea, main.path) and may_be_laid(sea, backup.path)
+  proved require route.follow_the_ground(main.sections, sea, main.path)
+  proved require route.follow_the_ground(backup.sections, sea, backup.path)
   proved require main.cost() <= backup.cost()
   claim is_true_to(result, sea)
   claim result.main.path == main.path and result.backup.path == backup.path

@@ -37,6 +37,30 @@ spec fn path_length(path: [Square]) -> Int {
   path_length(path[..path.size - 1]) + step.length(path[path.size - 2], path[path.size - 1])
 }
 
+// The square that a path's hectometer `at` is in, counting from 0.
+spec fn square_along(path: [Square], at: Int) -> Square {
+  if path.size < 2 { return Square { x: 0, y: 0 } }
+  earlier = path[..path.size - 1]
+  if at < path_length(earlier) { return square_along(earlier, at) }
+  step.square_along(path[path.size - 2], path[path.size - 1], at - path_length(earlier))
+}
+
+// How far along the route a section begins.
+pub spec fn start_of(sections: [Section], i: Int) -> Hectometers {
+  require 0 <= i <= sections.size
+
+  sections[..i].sum(section => section.length)
+}
+
+// Whether every hectometer of every section lies on the ground that the section names.
+pub spec fn follow_the_ground(sections: [Section], sea: Chart, path: [Square]) -> Bool {
+  every i, section in sections {
+    every at in start_of(sections, i)..start_of(sections, i) + section.length {
+      section.ground == cable.ground_of(sea, square_along(path, at))
+    }
+  }
+}
+
 // Whether the line through a path's squares meets this square anywhere.
 pub spec fn passes(path: [Square], square: Square) -> Bool {
   any i in 1..path.size { step.meets(path[i - 1], path[i], square) }
@@ -62,7 +86,9 @@ pub spec fn stays_off_forbidden_ground(sea: Chart, path: [Square]) -> Bool {
 pub fn lay(sea: Chart, path: [Square]) -> Route? {
   claim (result is not none)
     == (joins_landings(sea, path) and stays_off_forbidden_ground(sea, path))
-  claim if result is some(route) { route.path == path }
+  claim if result is some(route) {
+    route.path == path and follow_the_ground(route.sections, sea, path)
+  }
 
   if path.size < 2 or path.first() != sea.start.square or path.last() != sea.finish.square {
     return none
@@ -108,33 +134,48 @@ fn divide(sea: Chart, path: [Square]) -> List<Section> {
   proved require every i in 1..path.size { step.is_step(path[i - 1], path[i]) }
   claim result.sum(section => section.length) == path_length(path)
   claim every section in result { section.length > 0 }
+  claim follow_the_ground(result, sea, path)
 
   var sections = List<Section>()
   for i in 1..path.size {
     invariant sections.sum(section => section.length) == path_length(path[..i])
+    invariant follow_the_ground(sections, sea, path)
+    invariant every section in sections { section.length > 0 }
 
-    extend(edit sections, sea, step.pieces(path[i - 1], path[i]))
+    pieces = step.pieces(path[i - 1], path[i])
+    for j, piece in pieces {
+      invariant sections.sum(it => it.length)
+        == path_length(path[..i]) + pieces[..j].sum(it => it.length)
+      invariant follow_the_ground(sections, sea, path)
+      invariant every section in sections { section.length > 0 }
+
+      spec start = sections.sum(it => it.length)
+      prove every at in start..start + piece.length { square_along(path, at) == piece.square } by {
+        is_on_step(path, i, at)
+      }
+
+      ground = cable.ground_at(sea, piece.square)
+      extend(edit sections, Section { ground, length: piece.length })
+    }
   }
 
   sections
 }
 
-fn extend(edit sections: List<Section>, sea: Chart, pieces: [Piece]) {
-  proved require every piece in pieces { piece.length > 0 }
-  proved require every section in sections { section.length > 0 }
-  spec length_before = old sections.sum(section => section.length)
-  claim sections.sum(section => section.length) == length_before + pieces.sum(piece => piece.length)
-  claim every section in sections { section.length > 0 }
+proof fn is_on_step(path: [Square], i: Int, at: Int) {
+  require 1 <= i < path.size and path_length(path[..i]) <= at < path_length(path[..i + 1])
+  claim square_along(path, at)
+    == step.square_along(path[i - 1], path[i], at - path_length(path[..i]))
+  claim at < path_length(path)
 
-  for i, piece in pieces {
-    invariant sections.sum(it => it.length) == length_before + pieces[..i].sum(it => it.length)
+  if i < path.size - 1 { is_on_step(path[..path.size - 1], i, at) }
+}
 
-    ground = cable.ground_at(sea, piece.square)
-    if sections.last()?.ground == ground {
-      sections[sections.size - 1].length += piece.length
-    } else {
-      sections.push(Section { ground, length: piece.length })
-    }
+fn extend(edit sections: List<Section>, more: Section) {
+  if sections.last()?.ground == more.ground {
+    sections[sections.size - 1].length += more.length
+  } else {
+    sections.push(more)
   }
 }
 

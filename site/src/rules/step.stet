@@ -50,11 +50,27 @@ pub fn touched(from: Square, to: Square) -> List<Square> {
   [from, first, second, to]
 }
 
+// The square that has the middle of a step's hectometer `at`, counting from 0. The middle one of a
+// diagonal step is on a corner, and goes to the northern square.
+pub spec fn square_along(from: Square, to: Square, at: Int) -> Square {
+  whole = length(from, to)
+  if at < 0 or at >= whole { return to }
+  if 2 * at + 1 == whole {
+    return if from.y < to.y { from } else { to }
+  }
+
+  square_under(from, to, 2 * at + 1, 2 * whole)
+}
+
 // Divides a step's length among the squares that it runs through, in order.
 pub fn pieces(from: Square, to: Square) -> List<Piece> {
   proved require is_step(from, to)
   claim result.sum(piece => piece.length) == length(from, to)
   claim every piece in result { piece.length > 0 and meets(from, to, piece.square) }
+  claim every i, piece in result {
+    start = result[..i].sum(it => it.length)
+    every at in start..start + piece.length { piece.square == square_along(from, to, at) }
+  }
 
   whole = length(from, to)
   if (to.x - from.x).abs() == 2 or (to.y - from.y).abs() == 2 {
