@@ -63,7 +63,7 @@ fn download_sections() {
 fn sections_csv(pair: Pair) -> Text {
   var text = "Route,From (km),Terrain,Hazard,Cable,Burial,Length (km),Price ($)\n"
   for role in Role.all {
-    for stretch in focus.stretches(role.route_in(pair)) {
+    for stretch in role.route_in(pair).stretches() {
       (section, cable) = (stretch.section, stretch.section.ground.cable())
       cells: List<Text> = [
         role.label,

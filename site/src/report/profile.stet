@@ -1,9 +1,9 @@
 // A side view of the seabed under a route, above a strip that shows its armor and burial.
 import ../geometry { Point }
 import ../rules/chart { Chart }
-import ../rules/route { Route }
+import ../rules/route { Route, Stretch }
 import ../rules/step { Hectometers }
-import ../state/focus { Role, Stretch }
+import ../state/focus { Role }
 import ../wording
 
 const left = 52.0
@@ -37,7 +37,7 @@ pub view Profile(sea: Chart, route: Route, role: Role, scale_depth: Int) {
       </text>
     }
     <polyline class="seabed" points={@seabed}/>
-    for stretch in focus.stretches(route) { <Band route={route} role={role} stretch={stretch}/> }
+    for stretch in route.stretches() { <Band route={route} role={role} stretch={stretch}/> }
     for stretch in focus.lit_stretches(role, route) {
       <rect
         class="lit"

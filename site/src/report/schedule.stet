@@ -1,15 +1,13 @@
 // A route's profile, and its tables of cable types and lengths.
-import fields
 import extra/data_table { column }
 import widgets/tabs
-import ../rules/cable { Cable, Dollars }
 import ../rules/pair { Pair }
 import ../rules/route { Route }
-import ../rules/step { Hectometers }
 import ../state/board
 import ../state/focus { Role }
 import ../state/planning
 import ../wording
+import ./rows { Line, section_lines, type_lines }
 import ./profile { Profile }
 
 const rows_on_a_page = 100
@@ -17,37 +15,6 @@ const rows_on_a_page = 100
 table Detail | label: Str {
   types      | "By cable type"
   sections   | "Section by section"
-}
-
-// A row of either table. One that sums up a cable type has no place along the route, or ground.
-pub data Line {
-  number: Int,
-  from: Hectometers = 0,
-  ground: Text = "",
-  cable: Cable,
-  length: Hectometers,
-  price: Dollars,
-}
-
-pub Line is fields.Fields
-
-pub fn section_lines(route: Route) -> List<Line> {
-  focus.stretches(route).map(it => Line {
-    number: it.number,
-    from: it.from,
-    ground: wording.ground(it.section.ground),
-    cable: it.section.ground.cable(),
-    length: it.section.length,
-    price: it.section.price(),
-  })
-}
-
-fn type_lines(route: Route) -> List<Line> {
-  orders = route.orders().sorted_by(it => (Int(it.cable.armor), Int(it.cable.burial)))
-  List.filled_by(orders.size, i => {
-    (cable, length) = (orders[i].cable, orders[i].length)
-    Line { number: i + 1, cable, length, price: cable.price(length) }
-  })
 }
 
 // This stays on the page while there's no pair, or the page would shrink and scroll in mid-stroke.

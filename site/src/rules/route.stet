@@ -17,6 +17,9 @@ pub fn Section.price(self) -> Dollars {
   @ground.cable().price(@length)
 }
 
+// A section, with its number and how far along the route it begins.
+pub data Stretch { key number: Int, from: Hectometers, section: Section }
+
 // How much of one kind of cable a route needs in all.
 pub data Order { cable: Cable, length: Hectometers }
 
@@ -187,13 +190,54 @@ pub fn Route.price(self) -> Dollars {
   @sections.sum(section => section.price())
 }
 
+pub fn Route.stretches(self) -> List<Stretch> {
+  claim result.size == @sections.size
+  claim every i, stretch in result {
+    stretch.number == i + 1
+      and stretch.from == start_of(@sections, i)
+      and stretch.section == @sections[i]
+  }
+
+  var found = List<Stretch>(), from = 0
+  for i, section in @sections {
+    found.push(Stretch { number: i + 1, from, section })
+    from += section.length
+  }
+
+  found
+}
+
+// How much of one kind of cable these sections need.
+pub spec fn length_of(needed: Cable, sections: [Section]) -> Hectometers {
+  sections.sum(it => if cable.cable_for(it.ground.terrain, it.ground.hazard) == needed {
+    it.length
+  } else {
+    0
+  })
+}
+
 // One order for each kind of cable that the route uses, as they're first met.
 pub fn Route.orders(self) -> List<Order> {
   claim result.sum(order => order.length) == @length
+  claim result.sum(order => cable.cost(order.cable, order.length)) == @cost()
+  claim every order in result { 0 < order.length == length_of(order.cable, @sections) }
+  claim every later in 0..result.size {
+    every earlier in 0..later { result[earlier].cable != result[later].cable }
+  }
 
   var orders = List<Order>()
   for i, section in @sections {
     invariant orders.sum(order => order.length) == @sections[..i].sum(it => it.length)
+    invariant orders.sum(it => cable.cost(it.cable, it.length))
+      == @sections[..i].sum(it => it.cost())
+    invariant every order in orders { 0 < order.length == length_of(order.cable, @sections[..i]) }
+    invariant every kind: Cable {
+      length_of(kind, @sections[..i]) == 0 or any order in orders { order.cable == kind }
+    }
+
+    invariant every later in 0..orders.size {
+      every earlier in 0..later { orders[earlier].cable != orders[later].cable }
+    }
 
     needed = section.ground.cable()
     if orders.find_where(order => order.cable == needed) is some(at) {
