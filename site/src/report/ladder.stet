@@ -1,8 +1,9 @@
 // The separations to choose from, and what each would cost.
 import icons { Icon }
 import ../rules/cable { Dollars }
+import ../rules/offer { Offer }
 import ../rules/pair { Pair }
-import ../state/planning { Offer }
+import ../state/planning
 import ../wording
 
 pub view Ladder() {

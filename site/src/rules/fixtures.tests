@@ -32,6 +32,12 @@ pub fn along(y: Int, from: Int, to: Int) -> List<Square> {
   List.filled_by(to - from + 1, i => at(from + i, y))
 }
 
+// Goes diagonally out from row 30 by `offset` rows, along that row, and back.
+pub fn detour(offset: Int) -> List<Square> {
+  (reach, sign) = (offset.abs(), if offset < 0 { -1 } else { 1 })
+  List.filled_by(76, i => at(10 + i, 30 + sign * min(reach, min(i, 75 - i))))
+}
+
 // A rectangle of paint, for tests to generate. It stays clear of the strait's landings.
 pub type Paint = land | deep | protected | hazard(HazardKind)
 pub type PatchColumn = Int where 12 <= it <= 75

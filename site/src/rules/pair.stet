@@ -58,6 +58,10 @@ spec fn may_be_laid(sea: Chart, path: [Square]) -> Bool {
   route.joins_landings(sea, path) and route.stays_off_forbidden_ground(sea, path)
 }
 
+pub spec fn may_both_be_laid(sea: Chart, proposal: Proposal) -> Bool {
+  may_be_laid(sea, proposal.first) and may_be_laid(sea, proposal.second)
+}
+
 spec fn passes_offshore(sea: Chart, path: [Square], square: Square) -> Bool {
   passes(path, square) and is_offshore(sea, square)
 }
@@ -96,15 +100,15 @@ pub spec fn is_true_to(pair: Pair, sea: Chart) -> Bool {
     })
 }
 
+spec fn runs_along(pair: Pair, proposal: Proposal) -> Bool {
+  (pair.main.path == proposal.first and pair.backup.path == proposal.second)
+    or (pair.main.path == proposal.second and pair.backup.path == proposal.first)
+}
+
 // Returns none unless both paths may be laid. The cheaper one becomes the main route.
 pub fn judge(sea: Chart, proposal: Proposal) -> Pair? {
-  claim (result is not none)
-    == (may_be_laid(sea, proposal.first) and may_be_laid(sea, proposal.second))
-  claim if result is some(pair) { is_true_to(pair, sea) }
-  claim if result is some(pair) {
-    (pair.main.path == proposal.first and pair.backup.path == proposal.second)
-      or (pair.main.path == proposal.second and pair.backup.path == proposal.first)
-  }
+  claim (result is not none) == may_both_be_laid(sea, proposal)
+  claim if result is some(pair) { is_true_to(pair, sea) and runs_along(pair, proposal) }
 
   // No one accident cuts both routes of a pair that's called independent, and every such pair is.
   claim if result is some(pair) {
@@ -153,6 +157,17 @@ table exposure(touches_main: Bool, touches_backup: Bool) -> Exposure {
 
 pub fn judge_all(sea: Chart, proposals: [Proposal]) -> List<Pair> {
   claim every pair in result { is_true_to(pair, sea) }
+
+  // None that may be laid is left out.
+  claim every proposal in proposals {
+    if may_both_be_laid(sea, proposal) {
+      any pair in result { runs_along(pair, proposal) }
+    }
+  }
+
+  claim every pair in result {
+    any proposal in proposals { runs_along(pair, proposal) }
+  }
 
   proposals.filter_map(proposal => judge(sea, proposal))
 }

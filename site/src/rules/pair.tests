@@ -1,10 +1,4 @@
-import ./fixtures { along, at, block, hazard, strait }
-
-// Goes diagonally out from row 30 by `offset` rows, along that row, and back.
-fn detour(offset: Int) -> List<Square> {
-  (reach, sign) = (offset.abs(), if offset < 0 { -1 } else { 1 })
-  List.filled_by(76, i => at(10 + i, 30 + sign * min(reach, min(i, 75 - i))))
-}
+import ./fixtures { along, at, block, detour, hazard, strait }
 
 fn judged(sea: Chart, first: Int, second: Int) -> Pair {
   judge(sea, Proposal { first: detour(first), second: detour(second) }) else panic("it was refused")

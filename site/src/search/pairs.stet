@@ -3,13 +3,11 @@
 // take turns to give way. It only proposes, and rules/pair decides what may be shown.
 import ../rules/cable { Dollars }
 import ../rules/chart { Chart, Hazard }
+import ../rules/offer { separations }
 import ../rules/pair { Pair, Proposal }
 import ../rules/route { Route }
 import ./network { Network }
 import ./tolls
-
-// The separations that the page offers, in kilometers.
-pub const separations: List<u8> = [0, 10, 20, 30, 40, 50, 60]
 
 const gates: List<F64> = [-24.0, -16.0, -8.0, 0.0, 8.0, 16.0, 24.0]
 const pairs_to_refine = 3

@@ -2,8 +2,9 @@
 import storage
 import worker
 import ../rules/chart { Chart }
-import ../rules/pair { Pair }
-import ../search/pairs { Findings, separations }
+import ../rules/offer
+import ../rules/pair { Pair, Proposal }
+import ../search/pairs { Findings }
 import ./board
 
 var findings = Findings {}
@@ -17,18 +18,16 @@ pub live is_seeking = @searched != board.sea
 
 // The findings may be for a chart that has since been painted on. They're judged against the one
 // that's on the screen, so even then nothing false is shown.
-live judged = pair.judge_all(board.sea, @findings.proposals)
+pub live offers = offer.judge(board.sea, @findings.proposals)
 
-// The best pair for one of the separations, if any was found.
-pub data Offer { key km: u8, pair: Pair? }
-
-pub live offers =
-  separations.map(km => Offer { km, pair: pair.best(@judged, km).map(at => @judged[at]) })
-
-// If the separation that's wanted can't be had, this is the widest that can.
-live shown_offer = @offers.last_where(it => it.km <= @wanted_km and it.pair is not none)
+live shown_offer = offer.choose(@offers, @wanted_km)
 pub live shown: Pair? = @shown_offer?.pair
 pub live shown_km: u8? = @shown_offer?.km
+
+// No claim follows a pair from the rules into a var, so page tests try this after every event.
+tested claim if @shown is some(it) {
+  pair.judge(board.sea, Proposal { first: it.main.path, second: it.backup.path }) == it
+}
 
 // Another pair, which is sketched on the chart while the pointer is on its price.
 pub live previewed: Pair? =
