@@ -1,7 +1,7 @@
 // One gesture on the chart, from the press to the release.
 import extra/perlin
 import ../geometry { Point, Sweep, center, ease }
-import ../rules/chart { Chart, Depth, End, Hazard, HazardKind }
+import ../rules/chart { Chart, Depth, End, Hazard, HazardKind, has_shore_at }
 import ../rules/grid { Square }
 import ./names
 
@@ -62,8 +62,20 @@ pub fn Stroke.move_to(edit self, point: Point) {
 
 // If the stroke has taken away a landing's shore, the landing moves to the nearest one.
 pub fn Stroke.finish(self) -> Chart {
+  // If the sea has two open shores anywhere, the landings end up on two of them.
+  claim if any a: Square {
+    any b: Square { a != b and has_shore_at(@sea, a) and has_shore_at(@sea, b) }
+  } {
+    has_shore_at(result, result.start.square)
+      and has_shore_at(result, result.finish.square)
+      and result.start.square != result.finish.square
+  }
+
+  claim identical(result, Chart { ..@sea, start: result.start, finish: result.finish })
+
   var sea = @sea
-  for end in End.all { sea.settle(end) }
+  sea.settle(:start)
+  sea.settle(:finish)
   sea
 }
 

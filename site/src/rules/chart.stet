@@ -85,8 +85,33 @@ pub fn Chart.landing(self, end: End) -> edit Landing {
   }
 }
 
+spec fn has_room_at(sea: Chart, end: End, square: Square) -> Bool {
+  has_shore_at(sea, square)
+    and square != if end == :start { sea.finish.square } else { sea.start.square }
+}
+
+// A landing with nowhere to go stays where it was.
+spec fn is_nearest_room(sea: Chart, end: End, found: Square) -> Bool {
+  was = if end == :start { sea.start.square } else { sea.finish.square }
+  (has_room_at(sea, end, found) or found == was) and every square: Square {
+    if has_room_at(sea, end, square) {
+      has_room_at(sea, end, found) and found.distance_squared(was) <= square.distance_squared(was)
+    }
+  }
+}
+
+spec fn with_landing_at(sea: Chart, end: End, square: Square) -> Chart {
+  match end {
+    :start => Chart { ..sea, start: Landing { ..sea.start, square } }
+    :finish => Chart { ..sea, finish: Landing { ..sea.finish, square } }
+  }
+}
+
 // Moves a landing to the nearest shore that the other one isn't on, if there is one.
 pub fn Chart.settle(edit self, end: End) {
+  claim is_nearest_room(old self, end, @landing(end).square)
+  claim identical(self, with_landing_at(old self, end, @landing(end).square))
+
   here = @landing(end).square
   taken = if end == :start { @finish.square } else { @start.square }
   if here != taken and @is_shore(here) { return }

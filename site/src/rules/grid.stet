@@ -44,5 +44,7 @@ pub fn Square.neighbors(self) -> List<Square> {
 
 // The square of the distance between two centers, counted in squares.
 pub fn Square.distance_squared(self, other: Square) -> Int {
+  claim result == (@x - other.x).power(2) + (@y - other.y).power(2)
+
   (@x - other.x) * (@x - other.x) + (@y - other.y) * (@y - other.y)
 }
