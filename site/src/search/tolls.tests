@@ -1,0 +1,16 @@
+import ../rules/fixtures { detour, strait }
+import ../rules/route
+
+test "keeping away closes just the squares that would cost a pair its separation" {
+  var sea = strait()
+  sea.approach_km = each(20, 80)
+  laid = route.lay(sea, detour(each(-30, 3, 29))) else panic("it was refused")
+  km = each(0, 10, 25, 60)
+  offshore = separation.offshore_squares(sea, laid.touched)
+  tolls = keeping_away(sea, laid.touched, u8(km))
+  for square in grid.every_square() {
+    is_too_close = separation.is_offshore(sea, square)
+      and offshore.any(it => separation.clearance_km_squared(it, square) < km * km)
+    expect (tolls[square.index()] == closed) == is_too_close
+  }
+}
