@@ -47,3 +47,19 @@ test "the CSV has the sections of both routes, and they add up to the figures on
     expect sums == tab.texts(css(".figures .{role.name} dd")).map(text => digits(text))
   }
 }
+
+test "each line of the CSV says where its section begins, and gives its ground, cable and price" {
+  var sea = strait()
+  sea.protected = block(10, 0, 85, 59)
+  for square in block(10, 30, 85, 30) { sea.protected.swap_remove(square) }
+  sea.hazards = [hazard("Roads", :anchorage, block(60, 30, 61, 30))]
+  sections = [
+    "0.0,Shelf,,Single armor,Buried 1 m,247.5,12870000",
+    "247.5,Shelf,Anchorage,Double armor,Buried 3 m,10.0,1000000",
+    "257.5,Shelf,,Single armor,Buried 1 m,117.5,6110000",
+  ]
+  expect save(open_with(sea), "The cable sections, as CSV")
+    == "Route,From (km),Terrain,Hazard,Cable,Burial,Length (km),Price ($)\n"
+      + sections.map(it => "Main,{it}\n").join("")
+      + sections.map(it => "Backup,{it}\n").join("")
+}

@@ -1,6 +1,6 @@
 import test_tabs { BrowserTab, css }
 import ../pages { drawn_line, open_with }
-import ../rules/fixtures { block, hazard, set_depth, strait }
+import ../rules/fixtures { at, block, hazard, set_depth, strait }
 import ./outline
 
 with test_tabs
@@ -32,4 +32,14 @@ test "the narrowest gap is marked with its width" {
   expect tab.texts(css(".gap text")) == ["≥ 20 km"]
   [from, to] = drawn_line(tab, ".gap polyline") else panic("it isn't one line")
   expect 25.0 <= from.distance(to) <= 28.0
+}
+
+test "each approach is drawn round its own landing, at the chart's radius" {
+  var sea = strait()
+  sea.finish.square = at(85, 12)
+  sea.approach_km = 55
+  tab = open_with(sea)
+  expect tab.count(css(".approach")) == 2
+  expect tab.count(css(".approach[cx='52.5'][cy='152.5'][r='55']")) == 1
+  expect tab.count(css(".approach[cx='427.5'][cy='62.5'][r='55']")) == 1
 }

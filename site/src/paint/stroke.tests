@@ -67,3 +67,28 @@ test "even the thinnest wall of land closes a deep sea" {
   walled = painted(sea, :land, 5.0, [at(30, 0), at(each(30, 41, 55, 75), 59)])
   expect pairs.seek(walled).proposals.is_empty()
 }
+
+test "where two hazards of its kind overlap, a stroke adds to the one on top" {
+  var sea = strait()
+  sea.hazards = ["Under", "Over"].map(name => hazard(name, :fault, block(30, 30, 32, 32)))
+  longer = painted(sea, :hazard(:fault), 5.0, [at(31, 31), at(50, 31)])
+  expect longer.hazards.map(it => it.area.has(at(50, 31))) == [false, true]
+}
+
+// If a stroke were split in two, a pair could cross it twice and still be called independent.
+test "a stroke is one hazard, whatever land and other hazards it crosses" (
+  patches: [fixtures.Patch; 4],
+  corners: [Square; 4],
+  kind: HazardKind,
+) {
+  before = fixtures.patched_strait(patches)
+  after = painted(before, :hazard(kind), 5.0, corners)
+  water = corners.filter(square => not before.is_land(square))
+  expect water.is_empty()
+    or after.hazards.any(it => it.kind == kind and water.all(square => it.area.has(square)))
+  expect after.hazards.count(it => not before.hazards.has(it)) <= 1
+  expect Chart { ..after, hazards: before.hazards } == before
+  for i, earlier in before.hazards {
+    for square in earlier.area { expect after.hazards[i].area.has(square) }
+  }
+}

@@ -1,6 +1,6 @@
 import test_tabs { BrowserTab, css }
 import ../pages { open_example, open_with, saved_chart, settle, verdict }
-import ../rules/fixtures { block, hazard, strait }
+import ../rules/fixtures { block, hazard, set_depth, strait }
 
 with test_tabs
 
@@ -64,4 +64,22 @@ test "a double-click removes only one hazard" {
   tab = open_example()
   tab.double_click("Remove Tern Slide")
   expect saved_chart(tab).hazards.size == 4
+}
+
+test "what the last search found isn't said of a hazard that has taken another's place" {
+  var sea = strait()
+  sea.hazards = [
+    hazard("Rift", :fault, block(60, 0, 60, 59)),
+    hazard("Slide", :landslide, block(45, 25, 50, 26)),
+  ]
+  for square in block(45, 33, 50, 34) { sea.hazards[1].area.add(square) }
+  set_depth(edit sea, block(45, 0, 50, 24), -10)
+  set_depth(edit sea, block(45, 35, 50, 59), -10)
+  tab = open_with(sea)
+  pages.choose_separation(tab, "40 km")
+  expect tab.texts(css(".advice"))
+    == ["No route between these landings can avoid it.", "No independent pair was found."]
+  tab.click("Remove Rift")
+  expect tab.attribute(css(".verdict"), "data-seeking") == "true"
+  expect tab.texts(css(".advice")) == ["There's an independent pair at 30 km."]
 }

@@ -1,6 +1,8 @@
 import test_tabs { BrowserTab, css }
 import ../pages { digits, drawn_line, open_example, open_with }
+import ../rules/chart { Chart }
 import ../rules/fixtures { along, block, hazard, set_depth, strait }
+import ../rules/grid
 
 with test_tabs
 
@@ -86,4 +88,30 @@ test "the figures for both routes are the sums of those for each" {
   figures = open_example().texts(css(".figures dd")).map(text => digits(text))
   expect figures[0] != figures[2]
   expect figures[4..] == [figures[0] + figures[2], figures[1] + figures[3]]
+}
+
+// The channel goes out to row 4 and back, and every other square of it is an anchorage.
+fn long_corridor() -> Chart {
+  var sea = strait()
+  sea.protected = block(10, 0, 85, 59)
+  for leg in [block(10, 4, 10, 30), block(10, 4, 85, 4), block(85, 4, 85, 30)] {
+    for square in leg { sea.protected.swap_remove(square) }
+  }
+
+  checkered = grid.every_square().filter(it => (it.x + it.y) % 2 == 0 and not sea.is_forbidden(it))
+  sea.hazards = [hazard("Roads", :anchorage, Set.of(checkered))]
+  sea
+}
+
+test "sections that need two pages are all there, and come back to one if the route gets simpler" {
+  tab = open_with(long_corridor())
+  show_sections(tab, "main")
+  first_page = column_sum(tab, "main", "length")
+  tab.click(css(".schedule.main [aria-label='Next page']"))
+  expect tab.count(css(".main td.length")) == 28
+  expect first_page + column_sum(tab, "main", "length") == (26 + 75 + 26) * 50
+  expect tab.texts(css(".main .total span"))[1] == "635.0 km"
+
+  tab.click("Remove Roads")
+  expect rows(tab, 6) == ["0.0 km | Shelf | Single armor | Buried 1 m | 635.0 km | $33,020,000"]
 }

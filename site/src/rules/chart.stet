@@ -41,7 +41,11 @@ pub data Chart {
 
 pub Chart is Json
 
-pub fn Chart.depth(self, square: Square) -> Depth { @depths[square.index()] }
+pub fn Chart.depth(self, square: Square) -> Depth {
+  claim result == @depths[square.y * grid.columns + square.x]
+
+  @depths[square.index()]
+}
 
 pub fn Chart.is_land(self, square: Square) -> Bool { @depth(square) <= 0 }
 

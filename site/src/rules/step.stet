@@ -11,6 +11,8 @@ pub type Hectometers = Int
 pub data Piece { square: Square, length: Hectometers }
 
 pub fn is_step(from: Square, to: Square) -> Bool {
+  claim result == (from.distance_squared(to) is 1 | 2 | 5)
+
   ((to.x - from.x).abs(), (to.y - from.y).abs()) is (0, 1) | (1, 0) | (1, 1) | (1, 2) | (2, 1)
 }
 
