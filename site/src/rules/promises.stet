@@ -36,6 +36,7 @@ pub proof fn no_cable_touches_forbidden_ground(
   require lies_in(square, pair.main, place, grain) or lies_in(square, pair.backup, place, grain)
   claim sea.depths[square.y * grid.columns + square.x] > 0 and not sea.protected.has(square)
 
+  // The route that the place is on passes the square, and neither passes a forbidden one.
   is_passed(square, pair.main, place, grain)
   is_passed(square, pair.backup, place, grain)
 }

@@ -116,7 +116,15 @@ fn touched_squares(path: [Square]) -> Set<Square> {
 
   var touched = Set<Square>()
   for i in 1..path.size {
+    invariant every square: Square {
+      touched.has(square) == any j in 1..i { step.meets(path[j - 1], path[j], square) }
+    }
+
+    spec before = touched
     for square in step.touched(path[i - 1], path[i]) { touched.add(square) }
+    prove every square: Square {
+      touched.has(square) == (before.has(square) or step.meets(path[i - 1], path[i], square))
+    }
   }
 
   touched
@@ -143,14 +151,12 @@ fn divide(sea: Chart, path: [Square]) -> List<Section> {
   for i in 1..path.size {
     invariant sections.sum(section => section.length) == path_length(path[..i])
     invariant follow_the_ground(sections, sea, path)
-    invariant every section in sections { section.length > 0 }
 
     pieces = step.pieces(path[i - 1], path[i])
     for j, piece in pieces {
       invariant sections.sum(it => it.length)
         == path_length(path[..i]) + pieces[..j].sum(it => it.length)
       invariant follow_the_ground(sections, sea, path)
-      invariant every section in sections { section.length > 0 }
 
       spec start = sections.sum(it => it.length)
       prove every at in start..start + piece.length { square_along(path, at) == piece.square } by {

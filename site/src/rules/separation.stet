@@ -105,6 +105,7 @@ pub proof fn approach_is_never_overstated(sea: Chart, square: Square, point: Poi
   require grain > 0 and holds(square, point, grain) and is_away_from_shore(sea, point, grain)
   claim is_offshore(sea, square)
 
+  // If any point of the square is outside a circle, so is its corner furthest from that landing.
   far_corner_is_furthest(square, point, sea.start.square, sea.approach_km, grain)
   far_corner_is_furthest(square, point, sea.finish.square, sea.approach_km, grain)
 }
