@@ -60,17 +60,21 @@ pub fn Stroke.move_to(edit self, point: Point) {
   }
 }
 
+spec fn is_ashore(sea: Chart) -> Bool {
+  (start, finish) = (sea.start.square, sea.finish.square)
+  start != finish and has_shore_at(sea, start) and has_shore_at(sea, finish)
+}
+
 // If the stroke has taken away a landing's shore, the landing moves to the nearest one.
 pub fn Stroke.finish(self) -> Chart {
   // If the sea has two open shores anywhere, the landings end up on two of them.
   claim if any a: Square {
     any b: Square { a != b and has_shore_at(@sea, a) and has_shore_at(@sea, b) }
   } {
-    has_shore_at(result, result.start.square)
-      and has_shore_at(result, result.finish.square)
-      and result.start.square != result.finish.square
+    is_ashore(result)
   }
 
+  claim if is_ashore(@sea) { identical(result, @sea) }
   claim identical(result, Chart { ..@sea, start: result.start, finish: result.finish })
 
   var sea = @sea
