@@ -42,43 +42,73 @@ stet prove --thorough && stet test --thorough --scripts
 The search in `site/src/search` only proposes paths. `site/src/rules` judges them against the chart
 that's on the screen, even in mid-stroke, and the page shows only pairs that have been judged.
 
-**Proved,** for every chart and every proposed path:
+**Proved,** for every chart and every proposed path. `rules/promises.stet` puts the main promises in
+terms of points on the two lines, so they cover what's between the corners too.
 
 - **Neither route enters forbidden ground.** A path is accepted exactly when it's an unbroken line
-  from one shore landing to the other that touches no land or protected square. Every point of the
-  line is covered, and not just its corners.
+  from one shore landing to the other that touches no land or protected square.
 - **A pair is called independent exactly when no single hazard touches both routes.** Each hazard is
   rightly marked as touching the main route, the backup, both or neither.
-- **A route's sections add up to exactly its length,** and so do its totals by cable type. That
-  length is the sum of its steps, each of which is right to the nearest 100 m.
-- Any two points outside the shore approaches, one on each route, are at least as far apart as the
-  separation that the pair is credited with.
-- Of the judged pairs that keep a separation, none shares fewer hazards than the one that's chosen,
-  or as few at a lower price.
+- **A route's sections add up to exactly its length.** That length is the sum of its steps, each of
+  which is right to the nearest 100 m.
+- The middle of every 100 m of a section is on the ground that the section names, going by the
+  painted depths and hazards. Where hazards overlap, the cable is protected enough for each.
+- A total by cable type is the length of just the sections with that armor and burial, and no type
+  is listed twice. In both tables each row's price is its cable's rate times its length, and the rows
+  add up to the route's length and price.
+- Any two points outside the chart's two approach circles, one on each route, are at least as far
+  apart as the separation that the pair is credited with, and as the gap that's printed.
+- A pair isn't denied a separation that it keeps. That goes by whole squares: both routes have to
+  leave the approaches, and the squares that they touch there have to be that far apart, edge to edge.
+- The main route never costs more than the backup.
+- Of the proposed pairs that may be laid and that keep a separation, none shares fewer hazards than
+  the one that's offered, or as few at a lower price for its two routes together. If there's any such
+  pair, one is offered.
+- The pair that's chosen is the one offered at the separation that you want, or else at the widest
+  below it that has a pair.
+- After a stroke the landings are on two different open shores, if the sea has two, and they stay
+  where they were if they already are. A landing that's settled goes to the nearest free shore.
 - In the price list, a hazard always means heavier armor and a higher price, and no price is rounded.
+
+**Where the proofs stop.** They're about the values that the rules return, and not about the page's
+vars or what a view draws. They say nothing of a call that panics or never ends, or of the search.
+They take the price list as given, and a test compares the Guide's copy with one written by hand.
+
+**Checked as the page runs:** that a chart from a file or from the browser's storage has a depth for
+every square and nothing out of range, and that the offers are in order of separation when one is
+chosen.
 
 **Only tested:**
 
-- That the search finds a pair whenever there's a route, and an independent one whenever some route
-  can miss every hazard. Its cheapest single route is compared with a plain search's.
-- Which squares are shore, which ground a square is, and so each section's cable type and price.
-- That the views draw and print what was judged. Page tests read back the figures, the tables and
-  the lines.
-- Painting, undo, saving and files.
+- That the pair on the screen was judged against the chart on the screen. That's tried after every
+  event of every page test, including one of random use.
+- The search, on generated seas, against a plain flood of the chart:
+  - It finds a pair just when there's a route, and calls a hazard unavoidable just when it is.
+  - At each separation, it finds a pair if the cheapest route has a partner that far away. If such a
+    partner can miss the route's avoidable hazards, the pair shares only unavoidable ones.
+  - At "Any gap", it finds an independent pair if some route can miss every hazard.
+  - Its cheapest single route costs what a plain search's does.
+- The search, on 60 fixed seas that are painted round a known pair. At each separation which that pair
+  keeps, it finds one that shares no more hazards. Over all 60, it may do no worse than it does today.
+- That the views draw and print what was judged. Page tests read back the verdict, the figures, the
+  tables, the lines and the CSV.
+- Painting, including that a stroke is one hazard, and undo, saving and files.
 
 **Not promised:** that the pair is the best there is. The search tries many pairs but not all, so
-"no pair found" doesn't mean that none exists. Coasts and zones are drawn with rounded corners, while
-the rules go by whole squares. The prices are made up.
+"no pair found" doesn't mean that none exists. On 4,000 seas painted round a known pair, it missed an
+independent pair on 3. On another 15 it was dearer than the known pair at 10 km or more, by 13% at
+worst. At "Any gap" it may also pay a little to keep the cables out of the same squares. Coasts and
+zones are drawn with rounded corners, while the rules go by whole squares. The prices are made up.
 
 ## The code
 
 | In `site/src` | |
 |-|-|
-| `rules/` | The chart, steps, cable prices, routes and pairs, with their claims |
+| `rules/` | The chart, steps, cable prices, routes, pairs and offers, with their claims |
 | `search/` | A* over sixteen headings, and the search for pairs, which runs in a worker |
 | `paint/`, `seas/` | Brush strokes, and the example and invented seas |
 | `state/` | The page's vars |
-| `map/`, `report/`, `controls/` | The views |
+| `map/`, `report/`, `controls/` | The views, and in `report/rows.stet` the tables' rows |
 
 It uses Stet's look, data tables, zoomable frame, undo history, tabs, menus, dialog, toasts, tooltips,
 shortcuts, file button and icons. It leaves out extra/panes, since the chart has a fixed shape and the
