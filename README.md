@@ -54,21 +54,23 @@ terms of points on the two lines, so they cover what's between the corners too.
 - The middle of every 100 m of a section is on the ground that the section names, going by the
   painted depths and hazards. Where hazards overlap, the cable is protected enough for each.
 - A total by cable type is the length of just the sections with that armor and burial, and no type
-  is listed twice. In both tables each row's price is its cable's rate times its length, and the rows
-  add up to the route's length and price.
+  is listed twice. In both tables each row's price is its cable's rate times its length, and the
+  rows add up to the route's length and price.
 - Any two points outside the chart's two approach circles, one on each route, are at least as far
   apart as the separation that the pair is credited with, and as the gap that's printed.
 - A pair isn't denied a separation that it keeps. That goes by whole squares: both routes have to
-  leave the approaches, and the squares that they touch there have to be that far apart, edge to edge.
+  leave the approaches, and the squares that they touch there have to be that far apart, edge to
+  edge.
 - The main route never costs more than the backup.
 - Of the proposed pairs that may be laid and that keep a separation, none shares fewer hazards than
-  the one that's offered, or as few at a lower price for its two routes together. If there's any such
-  pair, one is offered.
+  the one that's offered, or as few at a lower price for its two routes together. If there's any
+  such pair, one is offered.
 - The pair that's chosen is the one offered at the separation that you want, or else at the widest
   below it that has a pair.
 - After a stroke the landings are on two different open shores, if the sea has two, and they stay
   where they were if they already are. A landing that's settled goes to the nearest free shore.
-- In the price list, a hazard always means heavier armor and a higher price, and no price is rounded.
+- In the price list, a hazard always means heavier armor and a higher price, and no price is
+  rounded.
 
 **Where the proofs stop.** They're about the values that the rules return, and not about the page's
 vars or what a view draws. They say nothing of a call that panics or never ends, or of the search.
@@ -88,17 +90,19 @@ chosen.
     partner can miss the route's avoidable hazards, the pair shares only unavoidable ones.
   - At "Any gap", it finds an independent pair if some route can miss every hazard.
   - Its cheapest single route costs what a plain search's does.
-- The search, on 60 fixed seas that are painted round a known pair. At each separation which that pair
-  keeps, it finds one that shares no more hazards. Over all 60, it may do no worse than it does today.
+- The search, on 60 fixed seas that are painted round a known pair. At each separation which that
+  pair keeps, it finds one that shares no more hazards. Over all 60, it may do no worse than it does
+  today.
 - That the views draw and print what was judged. Page tests read back the verdict, the figures, the
   tables, the lines and the CSV.
 - Painting, including that a stroke is one hazard, and undo, saving and files.
 
 **Not promised:** that the pair is the best there is. The search tries many pairs but not all, so
-"no pair found" doesn't mean that none exists. On 4,000 seas painted round a known pair, it missed an
-independent pair on 3. On another 15 it was dearer than the known pair at 10 km or more, by 13% at
-worst. At "Any gap" it may also pay a little to keep the cables out of the same squares. Coasts and
-zones are drawn with rounded corners, while the rules go by whole squares. The prices are made up.
+"no pair found" doesn't mean that none exists. On 4,000 seas painted round a known pair, it missed
+an independent pair on 3. On another 15 it was dearer than the known pair at 10 km or more, by 13%
+at worst. At "Any gap" it may also pay a little to keep the cables out of the same squares. Coasts
+and zones are drawn with rounded corners, while the rules go by whole squares. The prices are made
+up.
 
 ## The code
 
