@@ -53,6 +53,14 @@ test "a channel allows only the separations that fit in it" {
   expect offers(sea).map(it => it is not none) == [true, true, true, false, false, false, false]
 }
 
+// There are seven squares between the two walls, so routes along their sides are 25 km apart.
+test "a winding channel allows a separation that takes each route along one of its sides" {
+  var sea = strait()
+  sea.protected = block(36, 0, 39, 45)
+  for square in block(47, 14, 50, 59) { sea.protected.add(square) }
+  expect offers(sea).map(it => it is not none) == [true, true, true, false, false, false, false]
+}
+
 test "nothing is proposed if the way is blocked, or a landing isn't on a shore" {
   var blocked = strait(), adrift = strait(), doubled = strait()
   blocked.protected = block(47, 0, 47, 59)

@@ -71,9 +71,12 @@ fn plant(seed: Int) -> (Chart, Pair) {
 // thousand, and README.md says so. reach.tests has what holds on every sea.
 const seeds = 60
 
+// On these seas, the search finds a wide independent pair only if both routes give way.
+const awkward_seeds: List<Int> = [972, 1982, 2650]
+
 test "at every separation that a planted pair keeps, one is found that shares no more hazards" {
   set_time_limit(120s)
-  (sea, planted) = plant(each(0..seeds))
+  (sea, planted) = plant(each(List.filled_by(seeds, seed => seed) + awkward_seeds))
   for offered in offer.judge(sea, seek(sea).proposals) {
     if not planted.keeps(offered.km) { continue }
     found = offered.pair else panic("no pair was found at {offered.km} km")
