@@ -4,7 +4,7 @@ import ../rules/fixtures { Patch, at, patched_strait }
 import ../rules/grid { Row, Square }
 import ../rules/offer
 import ../rules/pair
-import ../rules/route
+import ../rules/route { Route }
 import ../rules/separation { clearance_km_squared, is_offshore }
 import ./network { Network }
 import ./pairs { seek }
@@ -21,7 +21,7 @@ fn Layout.chart(self) -> Chart {
 
 // Whether some route touches neither forbidden ground nor a barred square. One that takes a
 // slanting step touches enough squares to go round by their sides instead.
-fn has_route(sea: Chart, is_barred: fn(Square) -> Bool) -> Bool {
+pub fn has_route(sea: Chart, is_barred: fn(Square) -> Bool) -> Bool {
   var is_seen = List.filled(grid.square_count, false), pending: List<Square> = [sea.start.square]
   while pending.pop() is some(square) {
     if is_seen[square.index()] { continue }
@@ -32,6 +32,18 @@ fn has_route(sea: Chart, is_barred: fn(Square) -> Bool) -> Bool {
   }
 
   false
+}
+
+// For each offshore square, the square of its distance in km from the offshore part of a route.
+pub fn room_beside(sea: Chart, laid: Route) -> List<Int?> {
+  offshore = separation.offshore_squares(sea, laid.touched)
+  grid.every_square().map(square => {
+    if is_offshore(sea, square) {
+      offshore.map(it => clearance_km_squared(it, square)).min()
+    } else {
+      none
+    }
+  })
 }
 
 test "a way is called closed, or a hazard unavoidable, just when it is" (layout: Layout) {
@@ -53,14 +65,7 @@ test "at each separation, the cheapest route's partner is found, and a safe one 
   sea = layout.chart()
   path = Network(sea).cheapest(network.no_tolls()) else return
   cheapest = route.lay(sea, path) else panic("it may not be laid")
-  offshore = separation.offshore_squares(sea, cheapest.touched)
-  room = grid.every_square().map(square => {
-    if is_offshore(sea, square) {
-      offshore.map(it => clearance_km_squared(it, square)).min()
-    } else {
-      none
-    }
-  })
+  room = room_beside(sea, cheapest)
 
   // Every pair shares the hazards that no route can avoid, and a safe pair shares no others.
   crossed = sea.hazards.filter(hazard => pair.touches(hazard, cheapest))
