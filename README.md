@@ -90,17 +90,20 @@ chosen.
     partner can miss the route's avoidable hazards, the pair shares only unavoidable ones.
   - At "Any gap", it finds an independent pair if some route can miss every hazard.
   - Its cheapest single route costs what a plain search's does.
-- The search, on 60 fixed seas that are painted round a known pair. At each separation which that
-  pair keeps, it finds one that shares no more hazards. Over all 60, it may do no worse than it does
-  today.
+- The search, on 63 fixed seas that are painted round a known pair. At each separation which that
+  pair keeps, it finds one that shares no more hazards. Over 60 of them, it may do no worse than it
+  does today.
+- The search, on 60 fixed seas with long strokes across the way. It finds a pair at every separation
+  that a route along the water's edge leaves room for.
 - That the views draw and print what was judged. Page tests read back the verdict, the figures, the
   tables, the lines and the CSV.
 - Painting, including that a stroke is one hazard, and undo, saving and files.
 
 **Not promised:** that the pair is the best there is. The search tries many pairs but not all, so
-"no pair found" doesn't mean that none exists. On 4,000 seas painted round a known pair, it missed
-an independent pair on 3. On another 15 it was dearer than the known pair at 10 km or more, by 13%
-at worst. At "Any gap" it may also pay a little to keep the cables out of the same squares. Coasts
+"no pair found" doesn't mean that none exists. On 2,000 seas with long strokes across the way, it
+missed a separation that there was room for on 6. On 4,000 seas painted round a known pair, it missed
+no independent pair, but on 10 it was dearer than the known pair at 10 km or more, by 13% at worst.
+At "Any gap" it may also pay a little to keep the cables out of the same squares. Coasts
 and zones are drawn with rounded corners, while the rules go by whole squares. The prices are made
 up.
 

@@ -1,6 +1,7 @@
 // Seeks a good pair of routes for each separation. Finding the very best is a hard problem, so this
-// starts from a spread of first routes, finds each one's best partner, and then has the best pairs
-// take turns to give way. It only proposes, and rules/pair decides what may be shown.
+// starts from a spread of first routes and from the last separation's pair, finds each route's best
+// partner, and then has the best pairs take turns to give way. It only proposes, and rules/pair
+// decides what may be shown.
 import ../rules/cable { Dollars }
 import ../rules/chart { Chart, Hazard }
 import ../rules/offer { separations }
@@ -12,6 +13,11 @@ import ./tolls
 const gates: List<F64> = [-24.0, -16.0, -8.0, 0.0, 8.0, 16.0, 24.0]
 const pairs_to_refine = 3
 const most_turns = 3
+
+// The first push on a pair is about the price of a square of cable. Each round doubles it.
+const first_push = 100_000
+const rounds_of_pushing = 6
+const rounds_that_heed_hazards = 4
 
 pub data Findings {
   proposals: List<Proposal> = [],
@@ -49,7 +55,10 @@ fn Search.pairs_around(self, cheapest: Route) -> List<Pair> {
     var pairs = seeds.filter_map(seed => @complete(seed, km))
 
     // A route that suited a narrower separation often suits this one too.
-    if pair.best(found, km - min(km, 10)) is some(at) { pairs.append(@keep_each(found[at], km)) }
+    if pair.best(found, km - min(km, 10)) is some(at) {
+      pairs.append(@keep_each(found[at], km))
+      pairs.append(@widen(found[at], km))
+    }
 
     pairs.sort_with((a, b) => a.is_better_than(b))
     pairs.truncate(pairs_to_refine)
@@ -77,6 +86,39 @@ fn Search.seeds(self, cheapest: Route) -> List<Route> {
   }
 
   seeds
+}
+
+// In a narrow channel, neither route leaves room for a partner until both have moved to its sides.
+// Routes that cross can't be pushed apart, so if this pair won't part, two copies of a route may.
+fn Search.widen(self, narrower: Pair, km: u8) -> List<Pair> {
+  (main, backup) = (narrower.main, narrower.backup)
+  for routes in [[main, backup], [main, main], [backup, backup]] {
+    found = @push_apart(routes, km, narrower.shared_count())
+    if not found.is_empty() { return found }
+  }
+
+  []
+}
+
+// Pushes each route in turn away from everywhere that the other has been, harder and harder, until
+// one has a partner that shares no more than `most_shared` hazards with it. The last rounds ignore
+// hazards, since a pair that shares one is better than none.
+fn Search.push_apart(self, first_routes: [Route; 2], km: u8, most_shared: Int) -> List<Pair> {
+  var routes = first_routes, pushes = [network.no_tolls(), network.no_tolls()], found = List<Pair>()
+  for round in 0..rounds_of_pushing {
+    for moving in 0..2 {
+      other = routes[1 - moving]
+      tolls.push_away(edit pushes[moving], @sea, other.touched, km, first_push << round)
+      hazards: List<Hazard> = if round < rounds_that_heed_hazards { @hazards_on(other) } else { [] }
+      routes[moving] =
+        @route(tolls.avoiding(pushes[moving], hazards)) else panic("a push closes no square")
+      found.push(@complete(routes[moving], km) else continue)
+    }
+
+    if found.any(it => it.shared_count() <= most_shared) { break }
+  }
+
+  found
 }
 
 // Lays each route again to suit the other, for as long as that improves the pair.

@@ -67,8 +67,7 @@ fn plant(seed: Int) -> (Chart, Pair) {
   (sea, judged(sea, proposal))
 }
 
-// The seeds are fixed, since the search isn't exhaustive. It misses about one such pair in a
-// thousand, and README.md says so. reach.tests has what holds on every sea.
+// The seeds are fixed, since the search isn't exhaustive. reach.tests has what holds on every sea.
 const seeds = 60
 
 // On these seas, the search finds a wide independent pair only if both routes give way.
@@ -94,7 +93,7 @@ test "the search does no worse over all the planted seas than it has before" {
   found = offers.filter_map(it => it.pair)
   (missing, shared) = (offers.size - found.size, found.sum(it => it.shared_count()))
   price = found.sum(it => it.price())
-  expect (missing, shared, price) <= (32, 71, 18_150_293_400)
+  expect (missing, shared, price) <= (32, 70, 18_133_004_700)
 }
 
 test "many planted pairs are wide and independent, though no route can miss every hazard" {

@@ -53,6 +53,22 @@ pub fn keeping_away(sea: Chart, touched: Set<Square>, km: u8) -> List<Dollars> {
   tolls
 }
 
+// Adds a toll to each square that `keeping_away` would close, which is higher the nearer it is.
+pub fn push_away(
+  edit tolls: List<Dollars>,
+  sea: Chart,
+  touched: Set<Square>,
+  km: u8,
+  toll: Dollars,
+) {
+  for square in separation.offshore_squares(sea, touched) { charge(edit tolls, square, toll) }
+  for reach in grid.square_km..=Int(km) by grid.square_km {
+    for index, near in keeping_away(sea, touched, u8(reach)) {
+      if near == closed { charge(edit tolls, Square.at(index), toll) }
+    }
+  }
+}
+
 // The squares within `km` of one square form a disk. This gives how far it reaches to each side, on
 // the middle row and then on each row further out.
 fn half_widths_within(km: u8) -> List<Int> {
