@@ -39,6 +39,23 @@ test "a hazard can be renamed, but not to nothing" {
   expect names(tab)[0] == "Tern Slide"
 }
 
+test "a name that's being typed isn't lost when a finger erases another hazard" {
+  var sea = strait()
+  sea.hazards = [
+    hazard("Speck", :fault, block(30, 5, 30, 5)),
+    hazard("Rift", :fault, block(40, 5, 45, 5)),
+    hazard("Roads", :anchorage, block(50, 5, 55, 5)),
+  ]
+  tab = open_with(sea)
+  tab.click("Erase")
+  tab.type("Name of Rift", "Great Rift")
+  tab.finger_down(css("#chart"), 152.5, 27.5)
+  tab.finger_move(css("#chart"), 152.5, 60.0)
+  tab.finger_up()
+  tab.press("enter")
+  expect saved_chart(tab).hazards.map(it => it.name) == ["Great Rift", "Roads"]
+}
+
 test "typing a name doesn't change the tool" {
   tab = open_example()
   tab.type("Name of Tern Slide", "level 4")
