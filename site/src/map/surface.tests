@@ -3,7 +3,7 @@ import ../pages {
   drag, drawn_line, open_with, point_at, samples, saved_chart, settle, start_drag, verdict,
 }
 import ../rules/grid
-import ../rules/fixtures { at, block, strait }
+import ../rules/fixtures { at, block, hazard, strait }
 
 with test_tabs
 
@@ -89,6 +89,49 @@ test "a second finger doesn't disturb a stroke" {
   expect hazards.size == 6
     and hazards[5].area
       == Set.of(grid.every_square().filter(it => it.y < 10 and hazards[5].area.has(it)))
+}
+
+fn open_with_two_hazards(tool: Str) -> BrowserTab {
+  var sea = strait()
+  sea.hazards = [
+    hazard("Speck", :fault, block(30, 5, 30, 5)),
+    hazard("Rift", :fault, block(60, 5, 65, 5)),
+  ]
+  tab = open_with(sea)
+  tab.click(tool)
+  tab
+}
+
+fn stroke_over_speck(tab: BrowserTab, by_finger: Bool) {
+  if not by_finger { return drag(tab, (30, 5), (30, 15)) }
+  tab.finger_down(css("#chart"), 152.5, 27.5)
+  tab.finger_move(css("#chart"), 152.5, 77.5)
+  tab.finger_up()
+}
+
+test "a stroke keeps the name that's being typed, just as if Enter had been pressed first" {
+  set_time_limit(120s)
+  (tool, field) = each(
+    ("Erase", "Name of Rift"),
+    ("Erase", "Name of Speck"),
+    ("Fault", "Name of Speck"),
+    ("Land", "Name of Rift"),
+    ("Landings", "Name of Rift"),
+    ("Landings", "First landing's name"),
+    ("Landings", "Second landing's name"),
+  )
+  by_finger = each(false, true)
+  charts = [true, false].map(presses_enter => {
+    tab = open_with_two_hazards(tool)
+    tab.type(field, "Typed")
+    if presses_enter { tab.press("enter") }
+    stroke_over_speck(tab, by_finger)
+    sea = saved_chart(tab)
+    tab.close()
+    sea
+  })
+
+  expect charts[1] == charts[0]
 }
 
 test "a landing is dragged along the shore with any tool, and the routes follow" {
