@@ -5,6 +5,7 @@ import ../rules/chart { End }
 import ../state/board
 import ../state/edits
 import ../state/tools { Tool }
+import ./name_field { NameField }
 
 pub view Toolbar() {
   <div class="tools" role="group" aria-label="Tools">
@@ -77,12 +78,11 @@ view DepthSetting() {
 
 view LandingSettings() {
   for end in End.all {
-    <input
+    <NameField
       class="name"
       aria-label={if end == :start { "First landing's name" } else { "Second landing's name" }}
-      maxlength={edits.longest_name}
-      value={board.sea.landing(end).name}
-      on.change={edits.rename_landing(end, value)}
+      named={:landing(end)}
+      name={board.sea.landing(end).name}
     />
   }
   <label data-tip="The routes needn't keep apart this close to a landing.">

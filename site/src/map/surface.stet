@@ -2,6 +2,7 @@
 import extra/zoomable { Zoomable }
 import ../geometry { Point, height, width }
 import ../state/board
+import ../state/edits
 import ../state/tools
 import ./picture { Picture }
 
@@ -12,6 +13,7 @@ var hand: Hand? = none
 
 fn begin(by: Hand, at: Point) -> ignorable Bool {
   paint = tools.paint_at(at) else return false
+  edits.finish_name()
   @hand = by
   tools.move_cursor(at)
   board.begin_stroke(paint, tools.radius, at)

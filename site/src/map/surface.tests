@@ -1,7 +1,9 @@
+import json
 import test_tabs { BrowserTab, css, open_tab }
 import ../pages {
   drag, drawn_line, open_with, point_at, samples, saved_chart, settle, start_drag, verdict,
 }
+import ../rules/chart { Chart }
 import ../rules/grid
 import ../rules/fixtures { at, block, hazard, strait }
 
@@ -91,27 +93,31 @@ test "a second finger doesn't disturb a stroke" {
       == Set.of(grid.every_square().filter(it => it.y < 10 and hazards[5].area.has(it)))
 }
 
-fn open_with_two_hazards(tool: Str) -> BrowserTab {
+// Starts from two hazards, types a name, and then makes a stroke over the first hazard.
+fn type_and_paint(tab: BrowserTab, field: Str, presses_enter: Bool, by_finger: Bool) -> Chart {
   var sea = strait()
   sea.hazards = [
     hazard("Speck", :fault, block(30, 5, 30, 5)),
     hazard("Rift", :fault, block(60, 5, 65, 5)),
   ]
-  tab = open_with(sea)
-  tab.click(tool)
-  tab
-}
+  tab.store(:local, "chart", json.encode(sea))
+  tab.type(field, "Typed")
+  if presses_enter { tab.press("enter") }
+  if by_finger {
+    tab.finger_down(css("#chart"), 152.5, 27.5)
+    tab.finger_move(css("#chart"), 152.5, 77.5)
+    tab.finger_up()
+  } else {
+    drag(tab, (30, 5), (30, 15))
+  }
 
-fn stroke_over_speck(tab: BrowserTab, by_finger: Bool) {
-  if not by_finger { return drag(tab, (30, 5), (30, 15)) }
-  tab.finger_down(css("#chart"), 152.5, 27.5)
-  tab.finger_move(css("#chart"), 152.5, 77.5)
-  tab.finger_up()
+  saved_chart(tab)
 }
 
 test "a stroke keeps the name that's being typed, just as if Enter had been pressed first" {
-  set_time_limit(120s)
-  (tool, field) = each(
+  set_time_limit(180s)
+  tab = open_with(strait())
+  for (tool, field) in [
     ("Erase", "Name of Rift"),
     ("Erase", "Name of Speck"),
     ("Fault", "Name of Speck"),
@@ -119,19 +125,13 @@ test "a stroke keeps the name that's being typed, just as if Enter had been pres
     ("Landings", "Name of Rift"),
     ("Landings", "First landing's name"),
     ("Landings", "Second landing's name"),
-  )
-  by_finger = each(false, true)
-  charts = [true, false].map(presses_enter => {
-    tab = open_with_two_hazards(tool)
-    tab.type(field, "Typed")
-    if presses_enter { tab.press("enter") }
-    stroke_over_speck(tab, by_finger)
-    sea = saved_chart(tab)
-    tab.close()
-    sea
-  })
-
-  expect charts[1] == charts[0]
+  ] {
+    tab.click(tool)
+    entered = type_and_paint(tab, field, true, false)
+    for by_finger in [false, true] {
+      expect type_and_paint(tab, field, false, by_finger) == entered
+    }
+  }
 }
 
 test "a landing is dragged along the shore with any tool, and the routes follow" {

@@ -1,5 +1,6 @@
 // Every hazard and the routes that it touches, with those that touch both at the top.
 import icons { Icon }
+import ../controls/name_field { NameField }
 import ../map/zones { KindIcon }
 import ../rules/chart { Hazard }
 import ../rules/pair { Exposure }
@@ -55,12 +56,11 @@ view HazardRow(entry: Entry) {
     >
       <KindIcon kind={entry.hazard.kind}/>
     </span>
-    <input
+    <NameField
       class="hazard-name"
       aria-label="Name of {entry.hazard.name}"
-      maxlength={edits.longest_name}
-      value={entry.hazard.name}
-      on.change={edits.rename_hazard(entry.position, value)}
+      named={:hazard(entry.position)}
+      name={entry.hazard.name}
     />
     if entry.exposure is some(exposure) {
       <span class="exposure touches-{exposure.name}">{describe(exposure)}</span>

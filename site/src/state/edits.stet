@@ -3,31 +3,52 @@ import unicode
 import ../rules/chart { ApproachKm, Chart, End }
 import ./board
 
-pub const longest_name = 40
+pub type Named = hazard(position: Size) | landing(End)
+
+// A name that's still being typed. A finger can change the chart without leaving the field.
+var typing: (Named, Text)? = none
 
 fn change(make: fn(edit Chart)) {
   board.finish_stroke()
   var sea = copy board.sea
+  if @typing is some((named, typed)) { rename(edit sea, named, typed) }
+  @typing = none
   make(edit sea)
   board.commit(sea)
 }
 
 // A blank name is turned down, and the old one stays.
-fn rename(edit name: Text, typed: Str) {
-  trimmed = unicode.trim(typed)
-  if not trimmed.is_empty() { name = trimmed }
+fn rename(edit sea: Chart, named: Named, typed: Str) {
+  name = unicode.trim(typed)
+  if name.is_empty() { return }
+  match named {
+    :hazard(position) => if position < sea.hazards.size { sea.hazards[position].name = name }
+    :landing(end) => sea.landing(end).name = name
+  }
 }
 
-pub fn rename_hazard(position: Size, typed: Str) {
-  change(sea => if position < sea.hazards.size { rename(edit sea.hazards[position].name, typed) })
+pub fn type_name(named: Named, typed: Str) { @typing = (named, Text(typed)) }
+
+pub fn typed_name(named: Named) -> Text? {
+  (typed_for, typed) = try @typing
+  if typed_for == named { typed } else { none }
+}
+
+pub fn finish_name() {
+  if @typing is not none {
+    change(_ => {})
+  }
+}
+
+// After Undo or another tab has changed the chart, the position might be another hazard's.
+task forget_typing {
+  restart on board.sea
+
+  @typing = none
 }
 
 pub fn remove_hazard(position: Size) {
   change(sea => if position < sea.hazards.size { _ = sea.hazards.remove(position) })
-}
-
-pub fn rename_landing(end: End, typed: Str) {
-  change(sea => rename(edit sea.landing(end).name, typed))
 }
 
 pub fn set_approach(km: ApproachKm) { change(sea => sea.approach_km = km) }
