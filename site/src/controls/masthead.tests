@@ -25,3 +25,16 @@ test "each invented sea is new" {
   open_sea(tab, "Invent a sea")
   expect saved_chart(tab) != first and tab.count(css(".core")) == 2
 }
+
+test "a painted chart that an example replaced can be had back after a reload" {
+  tab = open_with(strait())
+  tab.click("Landings")
+  tab.type("First landing's name", "Home")
+  tab.press("enter")
+  painted = saved_chart(tab)
+  open_sea(tab, "Open Water")
+  tab.reload()
+  expect tab.is_disabled("Undo")
+  open_sea(tab, "Earlier chart 1: Test Strait")
+  expect saved_chart(tab) == painted
+}
