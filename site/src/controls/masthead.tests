@@ -1,5 +1,7 @@
+import json
 import test_tabs { BrowserTab, css }
 import ../pages { open_with, saved_chart, settle, verdict }
+import ../rules/chart { Chart }
 import ../rules/fixtures { strait }
 
 with test_tabs
@@ -37,4 +39,56 @@ test "a painted chart that an example replaced can be had back after a reload" {
   expect tab.is_disabled("Undo")
   open_sea(tab, "Earlier chart 1: Test Strait")
   expect saved_chart(tab) == painted
+}
+
+type Step = work | example | invent | file | earlier | undo | reload
+
+fn take_step(tab: BrowserTab, step: Step, number: Int) {
+  match step {
+    :work => {
+      tab.click("Landings")
+      tab.type("First landing's name", "Work {number}")
+      tab.press("enter")
+    }
+    :example => open_sea(tab, "Open Water")
+    :invent => open_sea(tab, "Invent a sea")
+    :file => {
+      tab.add_file("{number}.json", "application/json", json.encode(strait()).bytes)
+      tab.type("Open", "{number}.json")
+      settle()
+    }
+    :earlier => {
+      tab.click(css(".sea-name"))
+      has_earlier = tab.count(css(".earlier")) > 0
+      if has_earlier { tab.click(css(".earlier:last-of-type")) } else { tab.press("escape") }
+    }
+    :undo => if tab.is_enabled("Undo") { tab.click("Undo") }
+    :reload => tab.reload()
+  }
+}
+
+// Opens the oldest of the earlier charts until it has seen them all.
+fn reachable_charts(tab: BrowserTab) -> List<Chart> {
+  var charts: List<Chart> = [saved_chart(tab)]
+  loop {
+    take_step(tab, :earlier, 0)
+    if charts[1..].has(saved_chart(tab)) { return charts }
+    charts.push(saved_chart(tab))
+  }
+}
+
+test "work that's replaced by another chart is never lost" (steps: [Step; 5]) {
+  set_time_limit(120s)
+  tab = open_with(strait())
+  var replaced = List<Chart>()
+  for number, step in [Step.work][..] + steps[..] {
+    before = saved_chart(tab)
+    take_step(tab, step, number)
+    is_replaced = step is :example | :invent | :file | :earlier and saved_chart(tab) != before
+    if is_replaced and before.start.name.starts_with("Work") { replaced.push(before) }
+  }
+
+  tab.reload()
+  reachable = reachable_charts(tab)
+  expect replaced.count(it => not reachable.has(it)) == 0
 }
