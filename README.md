@@ -22,7 +22,7 @@ stet prove --thorough && stet test --thorough --scripts
 - **Read each route's table** by cable type or section by section. Point at a row to find it on the
   chart and the depth profile.
 - The menu of seas has four examples, and invents more. The chart is kept in the browser, and can be
-  saved as a file. The sections can be saved as CSV. The Guide has the prices and the keys.
+  saved as a file. If you open another, the last ten that you worked on wait in that menu. The sections can be saved as CSV. The Guide has the prices and the keys.
 
 ## Where the brief was open
 
@@ -69,6 +69,8 @@ terms of points on the two lines, so they cover what's between the corners too.
   below it that has a pair.
 - After a stroke the landings are on two different open shores, if the sea has two, and they stay
   where they were if they already are. A landing that's settled goes to the nearest free shore.
+- A chart that has changed since it was opened is put away when another replaces it, and none that's
+  put away is dropped until there are ten. Storing and listing them is only tested.
 - In the price list, a hazard always means heavier armor and a higher price, and no price is
   rounded.
 

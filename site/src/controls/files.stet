@@ -37,7 +37,7 @@ pub view FileButtons() {
 
 pub fn open(sea: Chart) {
   if sea == board.sea { return }
-  board.commit(sea)
+  board.open(sea)
   toasts.show("Opened {sea.name}. Undo brings back the last chart.")
 }
 

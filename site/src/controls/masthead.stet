@@ -57,5 +57,17 @@ view SeaMenu() {
     >
       <span class="choice">"Invent a sea"<small>"A new one every time"</small></span>
     </MenuItem>
+    for i, sea in board.earlier_charts key i {
+      <MenuItem
+        class="earlier"
+        aria-label="Earlier chart {i + 1}: {sea.name}"
+        on.click={files.open(sea)}
+      >
+        <span class="choice">
+          {sea.name}
+          <small>"As you left it, with {sea.hazards.size.with_noun("hazard", "hazards")}"</small>
+        </span>
+      </MenuItem>
+    }
   </Menu>
 }

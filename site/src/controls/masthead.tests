@@ -1,4 +1,5 @@
 import json
+import random
 import test_tabs { BrowserTab, css }
 import ../pages { open_with, saved_chart, settle, verdict }
 import ../rules/chart { Chart }
@@ -41,6 +42,13 @@ test "a painted chart that an example replaced can be had back after a reload" {
   expect saved_chart(tab) == painted
 }
 
+test "seas that were only looked at aren't kept" {
+  tab = pages.open_example()
+  for item in ["Open Water", "Invent a sea", "Gullet Narrows"] { open_sea(tab, item) }
+  tab.click(css(".sea-name"))
+  expect tab.is_visible("Invent a sea") and tab.count(css(".earlier")) == 0
+}
+
 type Step = work | example | invent | file | earlier | undo | reload
 
 fn take_step(tab: BrowserTab, step: Step, number: Int) {
@@ -77,11 +85,14 @@ fn reachable_charts(tab: BrowserTab) -> List<Chart> {
   }
 }
 
-test "work that's replaced by another chart is never lost" (steps: [Step; 5]) {
+// Each run takes every kind of step, in its own order.
+test "work that's replaced by another chart is never lost" {
   set_time_limit(120s)
+  var rng = random.new(each(0..6)), steps: List<Step> = Step.all[..] + List.filled(3, Step.work)
+  rng.shuffle(edit steps)
   tab = open_with(strait())
   var replaced = List<Chart>()
-  for number, step in [Step.work][..] + steps[..] {
+  for number, step in [Step.work] + steps {
     before = saved_chart(tab)
     take_step(tab, step, number)
     is_replaced = step is :example | :invent | :file | :earlier and saved_chart(tab) != before

@@ -4,9 +4,12 @@ import extra/undo
 import ../geometry { Point }
 import ../paint/stroke { Paint, Stroke }
 import ../rules/chart { Chart }
+import ../rules/drawer { Drawer }
 import ../seas/examples { Example }
 
-live saved = storage.slot("chart", Example.marrow.chart(), on.outside_change: forget_history())
+live first_chart = Example.marrow.chart()
+live saved = storage.slot("chart", @first_chart, on.outside_change: forget_history())
+live put_away = storage.slot("drawer", Drawer { opened: @first_chart })
 
 var history = undo.History<Chart>.new(max_steps: 100)
 var drawing: Stroke? = none
@@ -15,6 +18,7 @@ pub live sea: Chart = @drawing?.sea else @saved.value
 pub live is_painting = @drawing is not none
 pub live can_undo = @history.can_undo()
 pub live can_redo = @history.can_redo()
+pub live earlier_charts: List<Chart> = @put_away.value.charts.filter(it => it != @saved.value)
 
 // Another tab has changed the chart, and neither Undo nor a stroke should wipe that out.
 fn forget_history() {
@@ -22,7 +26,14 @@ fn forget_history() {
   @drawing = none
 }
 
-// Makes another chart the current one, as one step.
+// Undo doesn't outlast a reload, so the chart that's replaced is put away first.
+pub fn open(next: Chart) {
+  current = @saved.value
+  @put_away.change(it => it.swap(current, next))
+  commit(next)
+}
+
+// Makes a changed chart the current one, as one step.
 pub fn commit(next: Chart) {
   @drawing = none
   if next == @saved.value { return }

@@ -1,0 +1,35 @@
+// Where a chart that has been worked on goes when another one takes its place.
+import json { Json }
+import ./chart { Chart }
+
+// A chart takes about 40 KB, and the browser gives a site about 5 MB.
+pub const capacity = 10
+
+pub data Drawer {
+  // The most recently used comes first.
+  charts: List<Chart> = [],
+  // The last chart that was opened. Until it's changed, it has no work on it to keep.
+  opened: Chart,
+}
+
+pub Drawer is Json
+
+// A chart that's taken from the drawer stays in it too, in case it's replaced again as it is.
+pub fn Drawer.swap(edit self, current: Chart, next: Chart) {
+  claim if old @opened != current { @charts.has(current) }
+  claim if (old @charts).has(next) { @charts.has(next) }
+  claim @charts.size <= capacity
+
+  // Nothing else is dropped until the drawer is full.
+  claim @charts.size == capacity or every earlier in old @charts { @charts.has(earlier) }
+
+  var kept = List<Chart>()
+  if @charts.has(next) { kept.push(next) }
+  if @opened != current and not kept.has(current) { kept.push(current) }
+  for earlier in @charts {
+    if kept.size < capacity and not kept.has(earlier) { kept.push(earlier) }
+  }
+
+  @charts = kept
+  @opened = next
+}
