@@ -159,6 +159,26 @@ test "the keys can paint" {
   expect saved_chart(tab).protected == expected
 }
 
+test "the key to the chart comes back when the keys leave it, and the brush keeps its place" {
+  tab = open_with(strait())
+  tab.focus(css("#chart"))
+  tab.press("shift+up")
+  expect tab.is_visible(css(".sounding")) and not tab.is_visible("Shore approach")
+  tab.focus("Guide")
+  expect tab.is_visible("Shore approach")
+  tab.press_in(css("#chart"), "up")
+  expect tab.attribute(css(".cursor"), "cy") == "122.5"
+}
+
+test "the keys don't take the brush out of sight when the chart is zoomed in" {
+  tab = open_with(strait())
+  tab.click("Zoom in")
+  tab.focus(css("#chart"))
+  for _ in 0..8 { tab.press("shift+left") }
+  test_tabs.wait(1s)
+  expect tab.bounding_box(css(".cursor")).overlaps(tab.bounding_box(css("#stage")))
+}
+
 test "painting lands under the pointer when the chart is zoomed in" {
   tab = open_with(strait())
   tab.click("Zoom in")

@@ -115,3 +115,11 @@ test "sections that need two pages are all there, and come back to one if the ro
   tab.click("Remove Roads")
   expect rows(tab, 6) == ["0.0 km | Shelf | Single armor | Buried 1 m | 635.0 km | $33,020,000"]
 }
+
+test "the keys can find a row on the chart too" {
+  tab = open_corridor()
+  tab.focus(css(".schedule.main th button", text: "Price"))
+  tab.press("tab")
+  expect tab.count(css(".main .glow")) == 1
+  expect tab.attribute(css(".main .glow"), "stroke-dasharray") == "0 1025 900 3750"
+}
