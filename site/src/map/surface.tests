@@ -179,6 +179,23 @@ test "the keys don't take the brush out of sight when the chart is zoomed in" {
   expect tab.bounding_box(css(".cursor")).overlaps(tab.bounding_box(css("#stage")))
 }
 
+test "the brush stays in the frame all the way round the chart, at every zoom" {
+  set_time_limit(120s)
+  tab = open_with(strait())
+  frame = tab.bounding_box(css("#stage"))
+  for _ in 0..each(0..=3) { tab.click("Zoom in") }
+  tab.focus(css("#chart"))
+  for (key, presses) in [("left", 10), ("up", 6), ("right", 19), ("down", 12)] {
+    for _ in 0..presses {
+      tab.press("shift+{key}")
+      test_tabs.wait(500ms)
+      brush = tab.bounding_box(css(".cursor"))
+      expect frame.x < brush.x + brush.width / 2.0 < frame.x + frame.width
+      expect frame.y < brush.y + brush.height / 2.0 < frame.y + frame.height
+    }
+  }
+}
+
 test "painting lands under the pointer when the chart is zoomed in" {
   tab = open_with(strait())
   tab.click("Zoom in")

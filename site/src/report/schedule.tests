@@ -123,3 +123,35 @@ test "the keys can find a row on the chart too" {
   expect tab.count(css(".main .glow")) == 1
   expect tab.attribute(css(".main .glow"), "stroke-dasharray") == "0 1025 900 3750"
 }
+
+// The place of each stretch that's lit, on the profile and then on the chart.
+fn lit_up(tab: BrowserTab, role: Str) -> List<Text?> {
+  List.filled_by(
+    tab.count(css(".lit")),
+    i => tab.attribute(css(".{role} .profile > rect:nth-of-type({i + 2})"), "x"),
+  )
+    + List.filled_by(
+      tab.count(css(".glow")),
+      i => tab.attribute(css(".{role} .glow:nth-of-type({i + 1})"), "stroke-dasharray"),
+    )
+}
+
+test "Tab lights up just what the pointer does, for every row of every table" {
+  role = each("main", "backup")
+  tab = open_example()
+  if each(false, true) { show_sections(tab, role) }
+  pointed = List.filled_by(tab.count(css(".schedule.{role} td.length")), i => {
+    tab.hover(css(".schedule.{role} tbody tr:nth-child({i + 1}) td.length"))
+    lit_up(tab, role)
+  })
+
+  tab.hover(css("h1"))
+  tab.focus(css(".schedule.{role} th button", text: "Price"))
+  for expected in pointed {
+    tab.press("tab")
+    expect not expected.is_empty() and lit_up(tab, role) == expected
+  }
+
+  tab.press("tab")
+  expect lit_up(tab, role).is_empty()
+}
