@@ -19,7 +19,7 @@ stet prove --thorough && stet test --thorough --scripts
   move it along the shore.
 - **Choose a separation** from the list of prices. Point at one to see its routes first.
 - **Stage an accident** with the lightning bolt beside a hazard, and see which cable it cuts.
-- **Read each route's table** by cable type or section by section. Point at a row to find it on the
+- **Read each route's table** by cable type or section by section. Point at a row, or tab to it, to find it on the
   chart and the depth profile.
 - The menu of seas has four examples, and invents more. The chart is kept in the browser, and can be
   saved as a file. If you open another, the last ten that you worked on wait in that menu. The sections can be saved as CSV. The Guide has the prices and the keys.

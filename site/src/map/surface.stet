@@ -1,5 +1,5 @@
 // The chart as something to paint on, with a pointer or with the keys.
-import extra/zoomable { Zoomable }
+import extra/zoomable { Zoom, Zoomable }
 import ../geometry { Point, height, width }
 import ../state/board
 import ../state/edits
@@ -10,6 +10,10 @@ import ./picture { Picture }
 type Hand = pointer(Int) | keyboard
 
 var hand: Hand? = none
+var zoom = Zoom()
+
+// Where the keys take up the brush, if it isn't showing.
+var resting = Point { x: width / 2.0, y: height / 2.0 }
 
 fn begin(by: Hand, at: Point) -> ignorable Bool {
   paint = tools.paint_at(at) else return false
@@ -42,10 +46,13 @@ fn press(event: PointerEvent) {
 }
 
 fn press_key(event: KeyEvent) {
-  here = geometry.center((tools.cursor else Point { x: width / 2.0, y: height / 2.0 }).square())
+  here = geometry.center((tools.cursor else @resting).square())
   stride = geometry.square_size * if event.shift { 5.0 } else { 1.0 }
   match event.key {
-    " " => if not event.repeat and not board.is_painting { begin(:keyboard, here) }
+    " " => if not event.repeat and not board.is_painting {
+      bring_into_view(here)
+      begin(:keyboard, here)
+    }
     "ArrowLeft" => nudge(here, -stride, 0.0)
     "ArrowRight" => nudge(here, stride, 0.0)
     "ArrowUp" => nudge(here, 0.0, -stride)
@@ -58,11 +65,34 @@ fn press_key(event: KeyEvent) {
 }
 
 fn nudge(from: Point, dx: F64, dy: F64) {
-  move(:keyboard, geometry.center(Point { x: from.x + dx, y: from.y + dy }.square()))
+  to = geometry.center(Point { x: from.x + dx, y: from.y + dy }.square())
+  move(:keyboard, to)
+  if tools.cursor == to { bring_into_view(to) }
+}
+
+fn bring_into_view(point: Point) {
+  @zoom = Zoom(
+    scale: @zoom.scale,
+    x: middle_showing(point.x / width, @zoom.x, @zoom.scale),
+    y: middle_showing(point.y / height, @zoom.y, @zoom.scale),
+  )
+}
+
+// Moves the frame's middle just far enough to show a place with a margin, short of the chart's
+// edge.
+fn middle_showing(place: F64, middle: F64, scale: F64) -> F64 {
+  middle.clamp(place - 0.4 / scale, place + 0.4 / scale).clamp(0.5 / scale, 1.0 - 0.5 / scale)
+}
+
+// The line under the chart goes back to the key once the brush is put down.
+fn leave() {
+  board.finish_stroke()
+  @resting = tools.cursor else @resting
+  tools.move_cursor(none)
 }
 
 pub view Surface() {
-  <Zoomable label="The chart's frame" most={5.0}>
+  <Zoomable label="The chart's frame" zoom={edit @zoom} most={5.0}>
     <svg
       id="chart"
       viewBox="0 0 {width} {height}"
@@ -79,7 +109,7 @@ pub view Surface() {
       on.pointerleave={if not board.is_painting { tools.move_cursor(none) }}
       on.keydown={press_key(event)}
       on.keyup={if event.key == " " { finish(:keyboard) }}
-      on.blur={board.finish_stroke()}
+      on.blur={leave()}
     >
       <Picture/>
       <Cursor/>

@@ -78,6 +78,10 @@ view Lines(route: Route, role: Role, detail: Detail) {
   live table =
     data_table.table(@lines, line => "{line.number}", @columns, @query, on.query: @query = value)
 
+  fn point_at(line: Line) {
+    focus.point_at(role, if detail == :types { :cable(line.cable) } else { :section(line.number) })
+  }
+
   <data_table.Table
     table={@table}
     label="{role.label} route, {detail.label.lower_ascii()}"
@@ -90,10 +94,10 @@ view Lines(route: Route, role: Role, detail: Detail) {
         index={index}
         row={row}
         cell={Cell}
-        on.pointerenter={focus.point_at(
-          role,
-          if detail == :types { :cable(row.record.cable) } else { :section(row.record.number) },
-        )}
+        tabindex="0"
+        on.pointerenter={point_at(row.record)}
+        on.focus={point_at(row.record)}
+        on.blur={focus.clear()}
       />
     }
   </data_table.Table>

@@ -1,4 +1,4 @@
-// The stretches of a route that the pointer is on, which the chart and the profile both light up.
+// The stretches of a route that the pointer or the focus is on, for the chart and profile to light.
 import ../rules/cable { Cable }
 import ../rules/pair { Pair }
 import ../rules/route { Route, Stretch }
