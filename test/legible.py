@@ -1,6 +1,6 @@
 #!/usr/bin/env python3
-# Checks that the page's words stand out from what's behind them. It's a script because a page test
-# can't read a color.
+# Checks that the page's words stand out from what's behind them, on a screen and on paper. It's a
+# script because a page test can't read a color.
 import functools, http.server, json, os, shutil, subprocess, sys, tempfile, threading, time
 
 # This gives each piece of text whose contrast is under WCAG's 4.5. The chart has its own backdrop.
@@ -63,15 +63,30 @@ class Tab:
     def wait_for(self, selector):
         self.wait_until(f"!!document.querySelector({json.dumps(selector)})")
 
-    def check(self, scene, media):
-        self.call("Emulation.setEmulatedMedia", media=media)
-        self.wait_until("!document.getAnimations().some(it => it instanceof CSSTransition)")
-        return [f"{scene}, in {media}: can't read {text!r}" for text in self.run(FAINT_TEXT)]
+    def click(self, selector):
+        self.wait_for(selector)
+        self.run(f"document.querySelector({json.dumps(selector)}).click()")
+
+    def check(self, scene, showing):
+        self.wait_for(showing)
+        for media in ["print", "screen"]:
+            self.call("Emulation.setEmulatedMedia", media=media)
+            self.wait_until("!document.getAnimations().some(it => it instanceof CSSTransition)")
+            yield from (f"{scene}, in {media}: can't read {text!r}" for text in self.run(FAINT_TEXT))
 
 
 def faults(tab):
-    tab.wait_for(".touches-backup")
-    yield from tab.check("the first example", "print")
+    yield from tab.check("the first example", ".touches-backup")
+    tab.click(".strike")
+    yield from tab.check("an accident", ".bulletin")
+    tab.click(".sea-name")
+    tab.click("[aria-label='Gullet Narrows']")
+    tab.wait_for("[data-seeking=false] .bad")
+    yield from tab.check("a shared hazard", "aside:has(.touches-both) .touches-main")
+    tab.click(".strike")
+    yield from tab.check("an outage", ".outage")
+    tab.click("[aria-label=Guide]")
+    yield from tab.check("the guide", ".guide")
 
 
 handler = functools.partial(Site, directory=os.environ["SITE"])
