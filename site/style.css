@@ -13,8 +13,9 @@
   --border: light-dark(#d5dde7, #21344d);
   --font-size: 15px;
   --font-heading: "Iowan Old Style", "Palatino Linotype", Palatino, Georgia, serif;
-  --safe: #6ee7a8;
-  --cut: #ff8574;
+  --chosen: light-dark(#dcebf7, #1a3450);
+  --safe: light-dark(#0a7040, #6ee7a8);
+  --cut: light-dark(#b3261e, #ff8574);
   --protected: #5fe39a;
   --trench: #b39671;
   color-scheme: dark;

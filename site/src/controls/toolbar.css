@@ -4,7 +4,7 @@
 .tool.kind-protect { --kind: var(--protected) }
 .tool.leads { margin-inline-start: 0.5rem }
 .tool:hover { background: var(--accent) }
-.tool[aria-pressed="true"] { background: #1a3450; box-shadow: inset 0 0 0 1px var(--kind, #7fd3ea) }
+.tool[aria-pressed="true"] { background: var(--chosen); box-shadow: inset 0 0 0 1px var(--kind, #7fd3ea) }
 
 .settings { display: flex; flex-wrap: wrap; align-items: center; gap: 0.2rem 1.1rem; min-height: 2.6rem; padding: 0.2rem 0.9rem; font-size: 0.88rem }
 .settings p { flex: 1 1 14rem; margin: 0; color: var(--muted-foreground) }

@@ -15,8 +15,8 @@
 .break path { stroke: #fff; stroke-width: 1.2; stroke-linecap: round }
 
 .bulletins { position: absolute; inset: 0.7rem 0.7rem auto; display: flex; justify-content: center; pointer-events: none }
-.bulletin { display: flex; align-items: center; gap: 0.6rem; padding: 0.35rem 0.4rem 0.35rem 1rem; border: 1px solid var(--safe); border-radius: 8px; background: #07111fee; pointer-events: auto }
-.bulletin.outage { border-color: var(--cut); background: #3b0d09ee }
+.bulletin { display: flex; align-items: center; gap: 0.6rem; padding: 0.35rem 0.4rem 0.35rem 1rem; border: 1px solid var(--safe); border-radius: 8px; background: light-dark(#fff, #07111fee); pointer-events: auto }
+.bulletin.outage { border-color: var(--cut); background: light-dark(#fdeceb, #3b0d09ee) }
 .bulletin p { margin: 0 }
 
 /* A phone's chart is too small to cover. */

@@ -6,7 +6,7 @@ legend { padding: 0; margin-bottom: 0.4rem }
   margin: 0 -0.5rem; padding: 0.22rem 0.5rem; border-radius: 6px; cursor: pointer; font-weight: 400;
 }
 .rung:hover { background: var(--accent) }
-.rung:has(:checked) { background: #1a3450; font-weight: 650 }
+.rung:has(:checked) { background: var(--chosen); font-weight: 650 }
 .rung input { margin: 0 }
 
 .bar { display: block; height: 7px; border-radius: 2px; background: #3f7d9e; transition: width 0.25s }
