@@ -75,6 +75,13 @@ pub fn Stroke.finish(self) -> Chart {
   }
 
   claim if is_ashore(@sea) { identical(result, @sea) }
+
+  // Painting over one landing never moves the other.
+  claim if @sea.start.square != @sea.finish.square {
+    (if has_shore_at(@sea, @sea.start.square) { result.start == @sea.start })
+      and (if has_shore_at(@sea, @sea.finish.square) { result.finish == @sea.finish })
+  }
+
   claim identical(result, Chart { ..@sea, start: result.start, finish: result.finish })
 
   var sea = @sea
