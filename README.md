@@ -13,16 +13,32 @@ stet run     # Serves it at http://127.0.0.1:8080.
 stet prove --thorough && stet test --thorough --scripts
 ```
 
+## Questions for the owner
+
+1. **Should overlapping strokes of one kind be one hazard?** Today a stroke that begins outside a
+   landslide is a second one, even if it runs into the first or is given the same name. A pair that
+   crosses one each is called independent. Joining them would stop two real slides from overlapping.
+2. **What should keep the cables apart when the landings are close?** If the approach circles
+   overlap, as they do at 75 km, the cables usually run side by side, with a warning, and no
+   separation has a price. Now and then the page pays for a detour to get both outside the circles.
+   The circles could shrink to fit instead.
+3. **Should the cables pay to stay out of each other's squares?** They do today, even inside the
+   approaches and at "Any gap", so that isn't the cheapest pair. Without it, they could lie on
+   one line, and be called independent wherever no hazard is painted.
+4. **Should a landing that's painted over look for a shore with a way out?** It takes the nearest,
+   which had none after 11 of 300 strokes that were tried. The page then says "No route".
+
 ## Using it
 
 - **Paint** with the tools above the chart. The routes are sought again as you go. Drag a landing to
   move it along the shore.
 - **Choose a separation** from the list of prices. Point at one to see its routes first.
 - **Stage an accident** with the lightning bolt beside a hazard, and see which cable it cuts.
-- **Read each route's table** by cable type or section by section. Point at a row, or tab to it, to find it on the
-  chart and the depth profile.
+- **Read each route's table** by cable type or section by section. Point at a row, or tab to it, to
+  find it on the chart and the depth profile.
 - The menu of seas has four examples, and invents more. The chart is kept in the browser, and can be
-  saved as a file. If you open another, the last ten that you worked on wait in that menu. The sections can be saved as CSV. The Guide has the prices and the keys.
+  saved as a file. If you open another, the last ten that you worked on wait in that menu. The
+  sections can be saved as CSV. The Guide has the prices and the keys.
 
 ## Where the brief was open
 
@@ -36,6 +52,8 @@ stet prove --thorough && stet test --thorough --scripts
 - **If the separation that you chose isn't found,** you get the widest that was, and a warning.
 - **Each stroke is a new hazard,** unless it begins inside one of the same kind.
 - **A landing whose shore is painted over** moves to the nearest open shore.
+- **Undo** lasts until the page is reloaded, or another tab changes the chart. A saved chart that
+  can't be read gives way to the first example, without a notice.
 
 ## The rules, and how far to trust them
 
@@ -68,7 +86,8 @@ terms of points on the two lines, so they cover what's between the corners too.
 - The pair that's chosen is the one offered at the separation that you want, or else at the widest
   below it that has a pair.
 - After a stroke the landings are on two different open shores, if the sea has two, and they stay
-  where they were if they already are. A landing that's settled goes to the nearest free shore.
+  where they were if they already are. Painting over one never moves the other. A landing that's
+  settled goes to the nearest free shore.
 - A chart that has changed since it was opened is put away when another replaces it, and none that's
   put away is dropped until there are ten. Storing and listing them is only tested.
 - In the price list, a hazard always means heavier armor and a higher price, and no price is
@@ -89,7 +108,8 @@ chosen.
 - The search, on generated seas, against a plain flood of the chart:
   - It finds a pair just when there's a route, and calls a hazard unavoidable just when it is.
   - At each separation, it finds a pair if the cheapest route has a partner that far away. If such a
-    partner can miss the route's avoidable hazards, the pair shares only unavoidable ones.
+    partner can miss the route's avoidable hazards, the pair shares only unavoidable ones. The
+    landings of these seas are far apart.
   - At "Any gap", it finds an independent pair if some route can miss every hazard.
   - Its cheapest single route costs what a plain search's does.
 - The search, on 63 fixed seas that are painted round a known pair. At each separation which that
@@ -99,27 +119,28 @@ chosen.
   that a route along the water's edge leaves room for.
 - That the views draw and print what was judged. Page tests read back the verdict, the figures, the
   tables, the lines and the CSV.
-- Painting, including that a stroke is one hazard, and undo, saving and files.
+- Painting, including that a stroke is one hazard, and undo, names, the keys, saving and files.
+- That the text outside the pictures can be read, on a screen and on paper (`test/legible.py`, which
+  needs Python and Chromium).
 
 **Not promised:** that the pair is the best there is. The search tries many pairs but not all, so
 "no pair found" doesn't mean that none exists. On 2,000 seas with long strokes across the way, it
-missed a separation that there was room for on 6. On 4,000 seas painted round a known pair, it missed
-no independent pair, but on 10 it was dearer than the known pair at 10 km or more, by 13% at worst.
-At "Any gap" it may also pay a little to keep the cables out of the same squares. Coasts
-and zones are drawn with rounded corners, while the rules go by whole squares. The prices are made
-up.
+missed a separation that there was room for on 6. On 4,000 seas painted round a known pair, it
+missed no independent pair, but on 10 it was dearer than the known pair at 10 km or more, by 13% at
+worst. Coasts and zones are drawn with rounded corners, while the rules go by whole squares. The
+prices are made up.
 
 ## The code
 
 | In `site/src` | |
 |-|-|
-| `rules/` | The chart, steps, cable prices, routes, pairs and offers, with their claims |
+| `rules/` | The chart, steps, cable prices, routes, pairs, offers and put-away charts, with their claims |
 | `search/` | A* over sixteen headings, and the search for pairs, which runs in a worker |
 | `paint/`, `seas/` | Brush strokes, and the example and invented seas |
 | `state/` | The page's vars |
 | `map/`, `report/`, `controls/` | The views, and in `report/rows.stet` the tables' rows |
 
-It uses Stet's look, data tables, zoomable frame, undo history, tabs, menus, dialog, toasts, tooltips,
-shortcuts, file button and icons. It leaves out extra/panes, since the chart has a fixed shape and the
-page scrolls. The separations are radio buttons and the hazards a list of fields, rather than data
-tables, since each row is a control.
+It uses Stet's look, data tables, zoomable frame, undo history, tabs, menus, dialog, toasts,
+tooltips, shortcuts, file button and icons. It leaves out extra/panes, since the chart has a fixed
+shape and the page scrolls. The separations are radio buttons and the hazards a list of fields,
+rather than data tables, since each row is a control.
