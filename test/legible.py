@@ -30,7 +30,7 @@ class Site(http.server.SimpleHTTPRequestHandler):
 class Tab:
     """Talks to Chromium's DevTools over the pipes that it expects at descriptors 3 and 4."""
 
-    def __init__(self, profile):
+    def __init__(self, url, profile):
         program = os.environ.get("CHROME") or os.environ.get("CHROME_PATH") or shutil.which("chromium")
         self.browser = subprocess.Popen(
             ["sh", "-c", 'exec "$@" 3<&0 4>&1 >/dev/null 2>&1', "sh", program, "--headless",
@@ -38,7 +38,7 @@ class Tab:
              f"--user-data-dir={profile}"],
             stdin=subprocess.PIPE, stdout=subprocess.PIPE)
         self.session = {}
-        target = self.call("Target.createTarget", url=os.environ["URL"])
+        target = self.call("Target.createTarget", url=url)
         self.session = self.call("Target.attachToTarget", flatten=True, **target)
 
     def call(self, method, **params):
@@ -90,10 +90,10 @@ def faults(tab):
 
 
 handler = functools.partial(Site, directory=os.environ["SITE"])
-server = http.server.ThreadingHTTPServer(("127.0.0.1", int(os.environ["PORT"])), handler)
+server = http.server.ThreadingHTTPServer(("127.0.0.1", 0), handler)
 threading.Thread(target=server.serve_forever, daemon=True).start()
 with tempfile.TemporaryDirectory(ignore_cleanup_errors=True) as profile:
-    tab = Tab(profile)
+    tab = Tab(f"http://127.0.0.1:{server.server_port}/", profile)
     try:
         found = list(faults(tab))
     finally:
