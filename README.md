@@ -13,21 +13,6 @@ stet run     # Serves it at http://127.0.0.1:8080.
 stet prove --thorough && stet test --thorough --scripts
 ```
 
-## Questions for the owner
-
-1. **Should overlapping strokes of one kind be one hazard?** Today a stroke that begins outside a
-   landslide is a second one, even if it runs into the first or is given the same name. A pair that
-   crosses one each is called independent. Joining them would stop two real slides from overlapping.
-2. **What should keep the cables apart when the landings are close?** If the approach circles
-   overlap, as they do at 75 km, the cables usually run side by side, with a warning, and no
-   separation has a price. Now and then the page pays for a detour to get both outside the circles.
-   The circles could shrink to fit instead.
-3. **Should the cables pay to stay out of each other's squares?** They do today, even inside the
-   approaches and at "Any gap", so that isn't the cheapest pair. Without it, they could lie on
-   one line, and be called independent wherever no hazard is painted.
-4. **Should a landing that's painted over look for a shore with a way out?** It takes the nearest,
-   which had none after 11 of 300 strokes that were tried. The page then says "No route".
-
 ## Using it
 
 - **Paint** with the tools above the chart. The routes are sought again as you go. Drag a landing to
@@ -46,12 +31,19 @@ stet prove --thorough && stet test --thorough --scripts
   price. Touching a 5 km square at its corner counts as touching it.
 - **"Away from shore"** means outside a circle round each of the two landings, which the routes
   share. It's 40 km unless you change it. Hazards inside it count like any others.
+- **Approach circles don't shrink by themselves.** If they overlap, as they do when the landings are
+  75 km apart, the cables usually run side by side, with a warning, and no separation has a price.
+- **The cables pay to stay out of each other's squares,** even inside the approaches, so "Any gap"
+  isn't the lowest possible price.
 - **Independence comes before price.** The page takes the pair that shares the fewest hazards, and
   then the cheapest. So a wider separation can cost less, if it has to share a hazard.
 - **The main route** is the cheaper of the two.
 - **If the separation that you chose isn't found,** you get the widest that was, and a warning.
 - **Each stroke is a new hazard,** unless it begins inside one of the same kind.
-- **A landing whose shore is painted over** moves to the nearest open shore.
+- **A landing whose shore is painted over** moves to the nearest open shore, even one with no way
+  out. The page then says "No route".
+- **A name that's typed and never entered** is lost at a reload.
+- **The search may miss a pair, or a cheaper one.** "Not promised", below, says how often.
 - **Undo** lasts until the page is reloaded, or another tab changes the chart. A saved chart that
   can't be read gives way to the first example, without a notice.
 
