@@ -67,3 +67,29 @@ pub fn drag(tab: BrowserTab, from: (Int, Int), to: (Int, Int)) {
 pub fn saved_chart(tab: BrowserTab) -> Chart {
   json.decode<Chart>(tab.stored(:local, "chart") else panic("nothing is saved"))
 }
+
+pub fn open_sea(tab: BrowserTab, item: Str) {
+  tab.click(css(".sea-name"))
+  tab.click(item)
+  settle()
+}
+
+pub fn choose_file(tab: BrowserTab, text: Str) {
+  tab.add_file("chart.json", "application/json", text.bytes)
+  tab.type("Open", "chart.json")
+  settle()
+}
+
+// The hazards, as they're listed.
+pub fn names(tab: BrowserTab) -> List<Text> {
+  List.filled_by(
+    tab.count(css(".hazard-name")),
+    i => tab.value(css("li:nth-child({i + 1}) .hazard-name")),
+  )
+}
+
+pub fn rename(tab: BrowserTab, hazard: Str, name: Str) {
+  tab.type("Name of {hazard}", name)
+  tab.press("enter")
+  settle()
+}

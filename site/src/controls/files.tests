@@ -1,5 +1,5 @@
 import test_tabs { BrowserTab, css }
-import ../pages { digits, open_example, open_with, saved_chart, settle }
+import ../pages { choose_file, digits, open_example, open_with, saved_chart }
 import ../rules/fixtures { block, hazard, strait }
 
 with test_tabs
@@ -9,12 +9,6 @@ fn save(tab: BrowserTab, item: Str) -> Text {
   tab.click(item)
   file = tab.downloads().last() else panic("nothing was downloaded")
   file.text()
-}
-
-fn choose_file(tab: BrowserTab, text: Str) {
-  tab.add_file("chart.json", "application/json", text.bytes)
-  tab.type("Open", "chart.json")
-  settle()
 }
 
 test "a saved chart opens as it was" {

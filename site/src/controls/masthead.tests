@@ -1,17 +1,11 @@
 import json
 import random
 import test_tabs { BrowserTab, css }
-import ../pages { open_with, saved_chart, settle, verdict }
+import ../pages { open_sea, open_with, saved_chart, settle, verdict }
 import ../rules/chart { Chart }
 import ../rules/fixtures { strait }
 
 with test_tabs
-
-fn open_sea(tab: BrowserTab, item: Str) {
-  tab.click(css(".sea-name"))
-  tab.click(item)
-  settle()
-}
 
 test "another sea replaces the chart, and Undo brings that back" {
   tab = open_with(strait())

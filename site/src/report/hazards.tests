@@ -1,15 +1,8 @@
 import test_tabs { BrowserTab, css }
-import ../pages { open_example, open_with, saved_chart, settle, verdict }
+import ../pages { names, open_example, open_with, saved_chart, settle, verdict }
 import ../rules/fixtures { block, hazard, set_depth, strait }
 
 with test_tabs
-
-fn names(tab: BrowserTab) -> List<Text> {
-  List.filled_by(
-    tab.count(css(".hazard-name")),
-    i => tab.value(css("li:nth-child({i + 1}) .hazard-name")),
-  )
-}
 
 test "each hazard says which routes it touches, and the shared ones come first, with advice" {
   var sea = strait()
