@@ -88,7 +88,7 @@ pub fn names(tab: BrowserTab) -> List<Text> {
   )
 }
 
-pub fn rename(tab: BrowserTab, hazard: Str, name: Str) {
+pub fn enter_name(tab: BrowserTab, hazard: Str, name: Str) {
   tab.type("Name of {hazard}", name)
   tab.press("enter")
   settle()
