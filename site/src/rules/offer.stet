@@ -1,6 +1,7 @@
 // The best pair for each separation, and which of them the page shows.
 import ./chart { Chart }
-import ./pair { Pair, Proposal, beats, is_true_to }
+import ./pair { Pair, Proposal, beats, cuts, is_true_to }
+import ./twins { are_twins }
 
 // The separations that the page offers, in kilometers.
 pub const separations: List<u8> = [0, 10, 20, 30, 40, 50, 60]
@@ -39,6 +40,17 @@ pub fn judge(sea: Chart, proposals: [Proposal]) -> List<Offer> {
   claim every i, offer in result { offer.km == separations[i] }
   claim every offer in result {
     if offer.pair is some(found) { is_true_to(found, sea) and found.keeps(offer.km) }
+  }
+
+  // A pair is never called independent if both routes touch hazards of the same kind and name.
+  claim every offer in result {
+    if offer.pair is some(found) and found.is_independent() {
+      every a in sea.hazards {
+        every b in sea.hazards {
+          not (are_twins(a, b) and cuts(a, found.main.path) and cuts(b, found.backup.path))
+        }
+      }
+    }
   }
 
   // There's a pair to show as long as one proposal may be laid.

@@ -50,7 +50,7 @@ pub fn Pair.keeps(self, km: u8) -> Bool {
   km == 0 or (@gap is some(gap) and gap.km_squared() >= Int(km) * km)
 }
 
-spec fn cuts(hazard: Hazard, path: [Square]) -> Bool {
+pub spec fn cuts(hazard: Hazard, path: [Square]) -> Bool {
   any square: Square { hazard.area.has(square) and passes(path, square) }
 }
 
