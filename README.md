@@ -40,6 +40,10 @@ stet prove --thorough && stet test --thorough --scripts
 - **The main route** is the cheaper of the two.
 - **If the separation that you chose isn't found,** you get the widest that was, and a warning.
 - **Each stroke is a new hazard,** unless it begins inside one of the same kind.
+- **Hazards of one kind with the same name are one hazard,** even if they lie apart. Capitals, and
+  spaces at either end, don't make a name different. Entering such a name joins the two, in the
+  earlier one's place and with its spelling, and one Undo parts them. A chart that was saved with
+  such twins opens with them joined.
 - **A landing whose shore is painted over** moves to the nearest open shore, even one with no way
   out. The page then says "No route".
 - **A name that's typed and never entered** is lost at a reload.

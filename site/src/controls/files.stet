@@ -7,6 +7,7 @@ import widgets/menus { Menu, MenuItem }
 import widgets/toasts
 import ../rules/chart { Chart }
 import ../rules/pair { Pair }
+import ../rules/twins
 import ../state/board
 import ../state/focus { Role }
 import ../state/planning
@@ -45,7 +46,7 @@ action open_file(file: File) {
   queue if running
 
   text = await Files.read_text(file) else ""
-  if json.try_decode<Chart>(text) is some(sea) {
+  if twins.read_chart(text) is some(sea) {
     open(sea)
   } else {
     toasts.show("That file isn't a chart from this page, so nothing has changed.", kind: :error)

@@ -37,6 +37,7 @@ view Guide(on.close) {
       <li>
         "A pair is independent only if no single painted hazard touches both routes. A colored bead marks each touch."
       </li>
+      <li>"Hazards of one kind with the same name are one hazard, even if they lie apart."</li>
       <li>
         "Outside the dashed circles, the routes keep the separation that you choose. It's measured "
         "between the edges of the 5 km squares that they touch, so the cables are never closer."

@@ -1,4 +1,5 @@
 // Names for new hazards, so that each can be told from the others before anyone renames it.
+import unicode
 import ../rules/chart { Hazard, HazardKind }
 
 const birds: List<Text> = [
@@ -14,14 +15,15 @@ table suffix(kind: HazardKind) -> Str {
 }
 
 pub fn unused(hazards: [Hazard], kind: HazardKind) -> Text {
-  claim every hazard in hazards { hazard.name != result }
+  claim every hazard in hazards { unicode.name_key(hazard.name) != unicode.name_key(result) }
 
+  taken = hazards.map(hazard => unicode.name_key(hazard.name))
   var attempt = hazards.size
   loop {
     round = attempt / birds.size
     number = if round == 0 { "" } else { " {round + 1}" }
     name = "{birds[attempt % birds.size]} {suffix(kind)}{number}"
-    if not hazards.any(hazard => hazard.name == name) { return name }
+    if not taken.has(unicode.name_key(name)) { return name }
     attempt += 1
   }
 }

@@ -92,3 +92,9 @@ test "a stroke is one hazard, whatever land and other hazards it crosses" (
     for square in earlier.area { expect after.hazards[i].area.has(square) }
   }
 }
+
+test "a new hazard is never named as another's twin" {
+  var sea = strait()
+  sea.hazards = [hazard("gannet SLIDE", :landslide, block(30, 30, 32, 32))]
+  expect painted(sea, :hazard(:landslide), 5.0, [at(50, 31)]).hazards[1].name == "Skua Slide"
+}

@@ -41,7 +41,8 @@ pub view Hazards() {
       <p class="muted">"There are none yet. Pick a kind above the chart, and paint one."</p>
     }
     <ul tabindex="-1">
-      for entry in @entries { <HazardRow entry={entry}/> }
+      // A join replaces the rows, or the click or key that caused it would reach another hazard.
+      for entry in @entries { <HazardRow key={edits.join_count} entry={entry}/> }
     </ul>
   </section>
 }

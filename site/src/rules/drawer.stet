@@ -1,6 +1,7 @@
 // Where a chart that has been worked on goes when another one takes its place.
 import json { Json }
 import ./chart { Chart }
+import ./twins
 
 // A chart takes about 40 KB, and the browser gives a site about 5 MB.
 pub const capacity = 10
@@ -13,6 +14,12 @@ pub data Drawer {
 }
 
 pub Drawer is Json
+
+// Its charts may have been put away before twins were joined.
+pub fn read_drawer(text: Str) -> Drawer? {
+  saved = try json.try_decode<Drawer>(text)
+  Drawer { charts: saved.charts.map(it => twins.join(it)), opened: twins.join(saved.opened) }
+}
 
 // A chart that's taken from the drawer stays in it too, in case it's replaced again as it is.
 pub fn Drawer.swap(edit self, current: Chart, next: Chart) {

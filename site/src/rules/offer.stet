@@ -1,7 +1,6 @@
 // The best pair for each separation, and which of them the page shows.
-import ./chart { Chart }
 import ./pair { Pair, Proposal, beats, cuts, is_true_to }
-import ./twins { are_twins }
+import ./twins { Joined, are_twins }
 
 // The separations that the page offers, in kilometers.
 pub const separations: List<u8> = [0, 10, 20, 30, 40, 50, 60]
@@ -35,7 +34,7 @@ pub fn list(pairs: [Pair]) -> List<Offer> {
 }
 
 // All that the page shows of any pair comes from here.
-pub fn judge(sea: Chart, proposals: [Proposal]) -> List<Offer> {
+pub fn judge(sea: Joined, proposals: [Proposal]) -> List<Offer> {
   claim result.size == separations.size
   claim every i, offer in result { offer.km == separations[i] }
   claim every offer in result {

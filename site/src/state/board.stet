@@ -5,16 +5,26 @@ import ../geometry { Point }
 import ../paint/stroke { Paint, Stroke }
 import ../rules/chart { Chart }
 import ../rules/drawer { Drawer }
+import ../rules/twins { Joined }
 import ../seas/examples { Example }
 
 live first_chart = Example.marrow.chart()
-live saved = storage.slot("chart", @first_chart, on.outside_change: forget_history())
-live put_away = storage.slot("drawer", Drawer { opened: @first_chart })
+
+live saved = storage.slot(
+  "chart",
+  @first_chart,
+  from_text: twins.read_chart,
+  on.outside_change: forget_history(),
+)
+
+live put_away =
+  storage.slot("drawer", Drawer { opened: @first_chart }, from_text: drawer.read_drawer)
 
 var history = undo.History<Chart>.new(max_steps: 100)
 var drawing: Stroke? = none
 
-pub live sea: Chart = @drawing?.sea else @saved.value
+// allow(slow-guard): It reads each hazard's name once, and stops twins from ever being judged.
+pub live sea: Joined = @drawing?.sea else @saved.value
 pub live is_painting = @drawing is not none
 pub live can_undo = @history.can_undo()
 pub live can_redo = @history.can_redo()

@@ -1,6 +1,8 @@
 // Changes to the chart that are made in fields and with buttons.
 import unicode
+import widgets/toasts
 import ../rules/chart { ApproachKm, Chart, End }
+import ../rules/twins
 import ./board
 
 pub type Named = hazard(position: Size) | landing(End)
@@ -8,13 +10,26 @@ pub type Named = hazard(position: Size) | landing(End)
 // A name that's still being typed. A finger can change the chart without leaving the field.
 var typing: (Named, Text)? = none
 
+// Entering a name can join two hazards, and so move the later ones up the list.
+pub var join_count = 0
+
 fn change(make: fn(edit Chart)) {
   board.finish_stroke()
   var sea = copy board.sea
-  if @typing is some((named, typed)) { rename(edit sea, named, typed) }
-  @typing = none
+  entered = @typing.take()
+  if entered is some((named, typed)) { rename(edit sea, named, typed) }
   make(edit sea)
-  board.commit(sea)
+
+  // This comes last, since it moves the hazards from the positions that `make` knows.
+  joined = twins.join(sea)
+  board.commit(joined)
+  if entered is some((_, typed)) and joined.hazards.size < sea.hazards.size {
+    @join_count += 1
+    toasts.show(
+      "Joined two hazards into one, {unicode.trim(typed)}. Undo parts them.",
+      duration: 10s,
+    )
+  }
 }
 
 // A blank name is turned down, and the old one stays.
