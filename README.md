@@ -44,6 +44,9 @@ stet prove --thorough && stet test --thorough --scripts
   spaces at either end, don't make a name different. Entering such a name joins the two, in the
   earlier one's place and with its spelling, and one Undo parts them. A chart that was saved with
   such twins opens with them joined.
+- **Hazards with different names stay separate.** There's a warning under the verdict if one that
+  touches only the main route meets one of its kind that touches only the backup. They meet if their
+  squares overlap or touch, even at a corner, directly or through other hazards of that kind.
 - **A landing whose shore is painted over** moves to the nearest open shore, even one with no way
   out. The page then says "No route".
 - **A name that's typed and never entered** is lost at a reload.

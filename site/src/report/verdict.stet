@@ -1,6 +1,7 @@
 // Says whether the pair is independent and what it costs, or else why there's no pair.
 import icons { Icon }
 import ../rules/chart { End }
+import ../rules/meetings
 import ../rules/pair { Pair }
 import ../state/board
 import ../state/planning
@@ -10,6 +11,7 @@ pub view Verdict() {
   <section class="verdict" aria-label="Verdict" data-seeking={planning.is_seeking}>
     if planning.shown is some(pair) {
       <Independence pair={pair}/>
+      <Meetings pair={pair}/>
       <Figures pair={pair}/>
       <Shortfall pair={pair}/>
     } else if planning.is_seeking {
@@ -68,6 +70,21 @@ fn shared_names(pair: Pair) -> List<Text> {
   }
 
   names
+}
+
+view Meetings(pair: Pair) {
+  for i, meeting in meetings.list(board.sea.hazards, pair.exposures) key i {
+    <p class="meeting warning">
+      "{names_at(meeting.on_main)}, on the main route, "
+      if meeting.on_main.size == 1 { "meets " } else { "meet " }
+      "{names_at(meeting.on_backup)}, on the backup. "
+      "If they're really one hazard, giving them one name joins them."
+    </p>
+  }
+}
+
+fn names_at(positions: [Size]) -> Text {
+  wording.list(positions.map(it => board.sea.hazards[it].name))
 }
 
 view Figures(pair: Pair) {

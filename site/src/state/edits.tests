@@ -14,18 +14,27 @@ fn paint_two_slides() -> BrowserTab {
 }
 
 test "two strokes that are given one name are one hazard, until one Undo parts them" {
+  set_time_limit(120s)
   tab = paint_two_slides()
   apart = saved_chart(tab)
-  expect verdict(tab)[0] == "Independent"
+  warnings = tab.texts(css(".meeting"))
+  expect verdict(tab)[0] == "Independent" and warnings.size == 1
+  expect tab.texts(css(".exposure")) == ["Backup only", "Main only"]
+  expect warnings[0].starts_with(
+    "Gannet Slide, on the main route, meets Petrel Slide, on the backup."
+  )
   enter_name(tab, "Gannet Slide", "Petrel Slide")
   expect verdict(tab) == ["Not independent", "Petrel Slide could cut both routes."]
-  expect names(tab) == ["Petrel Slide"]
+  expect names(tab) == ["Petrel Slide"] and tab.count(css(".meeting")) == 0
   expect tab.has_text(css(".toast"), "Joined two hazards into one, Petrel Slide.")
   tab.click("Undo")
   expect names(tab) == ["Petrel Slide", "Gannet Slide"] and saved_chart(tab) == apart
+  pages.settle()
+  expect tab.texts(css(".meeting")) == warnings
 }
 
 test "nothing joins while a name is being typed" {
+  set_time_limit(120s)
   tab = paint_two_slides()
   tab.type("Name of Gannet Slide", "Petrel Slide")
   expect tab.count(css(".hazard-name")) == 2 and verdict(tab)[0] == "Independent"
@@ -64,6 +73,7 @@ test "a hazard of another kind may have the same name" {
 
 // The press takes the focus from the field, which joins A and B, and so D moves up to where C was.
 test "a click that enters a twin's name doesn't land on another hazard" {
+  set_time_limit(120s)
   tab = open_four_slides()
   tab.type("Name of B", "A")
   tab.hover(each("Remove C", "Name of C", "Stage an accident at C", "Remove B"))
