@@ -3,7 +3,7 @@ import test_tabs { BrowserTab, css }
 import ../pages {
   choose_file, names, open_example, open_sea, open_with, saved_chart, settle, verdict,
 }
-import ../rules/fixtures { block, hazard }
+import ../rules/fixtures { block, hazard, strait }
 
 with test_tabs
 
@@ -55,4 +55,65 @@ test "a chart with twins that's only looked at is still one chart in the menu, w
   open_sea(tab, "Open Water")
   tab.click(css(".sea-name"))
   expect tab.texts(css(".earlier small")) == ["As you left it, with 2 hazards"]
+}
+
+const torn = `{"name":"Mine","depths":[1,2`
+
+fn open_with_stored(key: Str, text: Str) -> BrowserTab {
+  tab = test_tabs.open_blank_tab()
+  tab.store(:local, key, text)
+  tab.visit("/")
+  settle()
+  tab
+}
+
+fn notices(tab: BrowserTab) -> List<Text> { tab.texts(css(".toast[data-kind=warning]")) }
+
+fn download(tab: BrowserTab) -> Text {
+  tab.click("Save it as a file")
+  file = tab.downloads().last() else panic("nothing was downloaded")
+  file.text()
+}
+
+test "a saved chart that can't be read is named, and offered as a file even after a stroke" {
+  set_time_limit(120s)
+  tab = open_with_stored("chart", torn)
+  expect tab.texts(css(".sea-name")) == ["The Marrow Sea"]
+  expect notices(tab).size == 1 and notices(tab)[0].contains("Mine, couldn't be read")
+  pages.drag(tab, (60, 5), (70, 5))
+  expect saved_chart(tab).hazards.size == 6 and notices(tab).size == 1
+  expect download(tab) == torn
+}
+
+test "a first visit has no notice" { expect open_example().count(css(".toast")) == 0 }
+
+// The oldest is named First.
+fn waiting(count: Int) -> Drawer {
+  charts = List.filled_by(count, i => {
+    Chart { ..strait(), name: if i == count - 1 { "First" } else { "Chart {i}" } }
+  })
+
+  Drawer { charts, opened: Example.marrow.chart() }
+}
+
+fn paint_and_open_another(tab: BrowserTab) {
+  tab.click("Remove Tern Slide")
+  open_sea(tab, "Open Water")
+}
+
+test "a chart that an eleventh pushes out is named, and its file opens as that chart" {
+  set_time_limit(120s)
+  tab = open_with_stored("drawer", json.encode(waiting(10)))
+  paint_and_open_another(tab)
+  expect notices(tab).size == 1 and notices(tab)[0].starts_with("First was pushed out")
+  choose_file(tab, download(tab))
+  expect saved_chart(tab) == waiting(10).charts[9]
+}
+
+test "a tenth chart pushes out none" {
+  set_time_limit(120s)
+  tab = open_with_stored("drawer", json.encode(waiting(9)))
+  paint_and_open_another(tab)
+  tab.click(css(".sea-name"))
+  expect notices(tab).is_empty() and tab.count(css(".earlier")) == 10
 }
