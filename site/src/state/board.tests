@@ -117,3 +117,48 @@ test "a tenth chart pushes out none" {
   tab.click(css(".sea-name"))
   expect notices(tab).is_empty() and tab.count(css(".earlier")) == 10
 }
+
+// Another tab may write while this one is frozen, and then this one doesn't hear of it.
+type Arrival = before_loading | heard | unheard
+
+fn open_and_store(arrival: Arrival, key: Str, text: Str) -> BrowserTab {
+  if arrival == :before_loading { return open_with_stored(key, text) }
+  tab = open_example()
+  tab.store(:local, key, text, is_heard: arrival == :heard)
+  settle()
+  tab
+}
+
+// Saves the file of each notice, and then dismisses it.
+fn offered_files(tab: BrowserTab) -> List<Text> {
+  while not notices(tab).is_empty() {
+    tab.click(css(".toast[data-kind=warning]:last-child button", text: "Save it as a file"))
+    tab.click(css(".toast[data-kind=warning]:last-child [aria-label=Dismiss]"))
+    test_tabs.wait(1s)
+  }
+
+  tab.downloads().map(file => file.text())
+}
+
+test "whatever is stored and then lost is offered as a file, once, however it got there" {
+  set_time_limit(180s)
+  (full, overfull) = (json.encode(waiting(10)), waiting(11))
+  damaged = full.replace(`"name":"First","depths":[-50,`, `"name":"First","depths":[`)
+  (key, stored, lost) = each(
+    ("chart", Text(torn), List.filled(1, Text(torn))),
+    ("drawer", damaged, List.filled(1, damaged)),
+    ("drawer", json.encode(overfull), overfull.charts[9..].map(it => json.encode(it))),
+  )
+  tab = open_and_store(each(Arrival.all), key, stored)
+  paint_and_open_another(tab)
+  test_tabs.wait(1m)
+  expect offered_files(tab).sorted() == lost.sorted()
+}
+
+test "a notice comes as soon as the page knows, and doesn't come back once it's dismissed" {
+  set_time_limit(120s)
+  tab = open_and_store(each(Arrival.before_loading, Arrival.heard), each("chart", "drawer"), torn)
+  expect offered_files(tab) == [torn]
+  paint_and_open_another(tab)
+  expect notices(tab).is_empty()
+}
