@@ -51,8 +51,11 @@ stet prove --thorough && stet test --thorough --scripts
   out. The page then says "No route".
 - **A name that's typed and never entered** is lost at a reload.
 - **The search may miss a pair, or a cheaper one.** "Not promised", below, says how often.
-- **Undo** lasts until the page is reloaded, or another tab changes the chart. A saved chart that
-  can't be read gives way to the first example, without a notice.
+- **Undo** lasts until the page is reloaded, or another tab changes the chart.
+- **A stored chart never goes without a notice.** A saved chart that can't be read gives way to the
+  first example, and an eleventh put-away chart pushes out the one that has gone unused the longest.
+  If any put-away chart can't be read, they all go. Each notice names what it can, offers it as a
+  file, and stays until you dismiss it or leave the page. Unreadable text is offered just as it was.
 
 ## The rules, and how far to trust them
 
@@ -142,4 +145,5 @@ prices are made up.
 It uses Stet's look, data tables, zoomable frame, undo history, tabs, menus, dialog, toasts,
 tooltips, shortcuts, file button and icons. It leaves out extra/panes, since the chart has a fixed
 shape and the page scrolls. The separations are radio buttons and the hazards a list of fields,
-rather than data tables, since each row is a control.
+rather than data tables, since each row is a control. The notices of lost charts aren't toasts, since
+a toast goes when its button is pressed, and several that stay run off the screen.

@@ -85,6 +85,10 @@ def faults(tab):
     yield from tab.check("a shared hazard", "aside:has(.touches-both) .touches-main")
     tab.click(".strike")
     yield from tab.check("an outage", ".outage")
+    tab.run("localStorage.setItem('drawer', 'torn')")
+    tab.click(".sea-name")
+    tab.click("[aria-label='Open Water']")
+    yield from tab.check("a notice", ".notice")
     tab.click("[aria-label=Guide]")
     yield from tab.check("the guide", ".guide")
 

@@ -2,6 +2,7 @@ import widgets/toasts { ToastList }
 import widgets/tooltips { Tooltips }
 import ./controls/commands
 import ./controls/masthead { Masthead }
+import ./controls/notices { Notices }
 import ./controls/toolbar { Toolbar }
 import ./map/accident { Bulletin }
 import ./map/key { Key }
@@ -16,6 +17,7 @@ import ./state/planning
 view Page() {
   <div class="page dark" on.keydown={commands.press(event)}>
     <Masthead/>
+    <Notices/>
     <main>
       <div class="chart-room">
         <Toolbar/>

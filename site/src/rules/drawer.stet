@@ -22,13 +22,18 @@ pub fn read_drawer(text: Str) -> Drawer? {
 }
 
 // A chart that's taken from the drawer stays in it too, in case it's replaced again as it is.
-pub fn Drawer.swap(edit self, current: Chart, next: Chart) {
+// Returns the charts that were pushed out.
+pub fn Drawer.swap(edit self, current: Chart, next: Chart) -> List<Chart> {
   claim if old @opened != current { @charts.has(current) }
   claim if (old @charts).has(next) { @charts.has(next) }
   claim @charts.size <= capacity
 
   // Nothing else is dropped until the drawer is full.
   claim @charts.size == capacity or every earlier in old @charts { @charts.has(earlier) }
+
+  // None is dropped without the caller's being told, and none that's kept is reported.
+  claim every earlier in old @charts { @charts.has(earlier) or result.has(earlier) }
+  claim every lost in result { (old @charts).has(lost) and not @charts.has(lost) }
 
   var kept = List<Chart>()
   if @charts.has(next) { kept.push(next) }
@@ -37,6 +42,8 @@ pub fn Drawer.swap(edit self, current: Chart, next: Chart) {
     if kept.size < capacity and not kept.has(earlier) { kept.push(earlier) }
   }
 
+  pushed_out = @charts.filter(earlier => not kept.has(earlier))
   @charts = kept
   @opened = next
+  pushed_out
 }

@@ -7,18 +7,22 @@ import ../rules/chart { Chart }
 import ../rules/drawer { Drawer }
 import ../rules/twins { Joined }
 import ../seas/examples { Example }
+import ./losses
+
+const chart_key = "chart"
+const drawer_key = "drawer"
 
 live first_chart = Example.marrow.chart()
 
 live saved = storage.slot(
-  "chart",
+  chart_key,
   @first_chart,
   from_text: twins.read_chart,
   on.outside_change: forget_history(),
 )
 
 live put_away =
-  storage.slot("drawer", Drawer { opened: @first_chart }, from_text: drawer.read_drawer)
+  storage.slot(drawer_key, Drawer { opened: @first_chart }, from_text: drawer.read_drawer)
 
 var history = undo.History<Chart>.new(max_steps: 100)
 var drawing: Stroke? = none
@@ -36,10 +40,34 @@ fn forget_history() {
   @drawing = none
 }
 
+task report_unreadable {
+  restart on @saved.is_unreadable, @put_away.is_unreadable
+
+  check_saved()
+  check_put_away()
+}
+
+// These also come before each write, since a tab that's frozen doesn't hear of another's changes.
+fn check_saved() {
+  text = Storage.get(:local, chart_key) else return
+  if twins.read_chart(text) is none { losses.report_unreadable_chart(text) }
+}
+
+fn check_put_away() {
+  text = Storage.get(:local, drawer_key) else return
+  if drawer.read_drawer(text) is none { losses.report_unreadable_drawer(text) }
+}
+
+fn save(next: Chart) {
+  check_saved()
+  @saved.set(next)
+}
+
 // Undo doesn't outlast a reload, so the chart that's replaced is put away first.
 pub fn open(next: Chart) {
   current = @saved.value
-  @put_away.change(it => it.swap(current, next))
+  check_put_away()
+  for lost in @put_away.change(it => it.swap(current, next)) { losses.report_pushed_out(lost) }
   commit(next)
 }
 
@@ -48,7 +76,7 @@ pub fn commit(next: Chart) {
   @drawing = none
   if next == @saved.value { return }
   @history.record(@saved.value)
-  @saved.set(next)
+  save(next)
 }
 
 pub fn begin_stroke(paint: Paint, radius: F64, at: Point) {
@@ -69,11 +97,11 @@ pub fn cancel_stroke() { @drawing = none }
 pub fn step_back() {
   if @is_painting { return cancel_stroke() }
   var current = copy @saved.value
-  if @history.undo(edit current) { @saved.set(current) }
+  if @history.undo(edit current) { save(current) }
 }
 
 pub fn step_forward() {
   cancel_stroke()
   var current = copy @saved.value
-  if @history.redo(edit current) { @saved.set(current) }
+  if @history.redo(edit current) { save(current) }
 }

@@ -67,7 +67,7 @@ fn open_with_stored(key: Str, text: Str) -> BrowserTab {
   tab
 }
 
-fn notices(tab: BrowserTab) -> List<Text> { tab.texts(css(".toast[data-kind=warning]")) }
+fn notices(tab: BrowserTab) -> List<Text> { tab.texts(css(".notice p")) }
 
 fn download(tab: BrowserTab) -> Text {
   tab.click("Save it as a file")
@@ -82,10 +82,10 @@ test "a saved chart that can't be read is named, and offered as a file even afte
   expect notices(tab).size == 1 and notices(tab)[0].contains("Mine, couldn't be read")
   pages.drag(tab, (60, 5), (70, 5))
   expect saved_chart(tab).hazards.size == 6 and notices(tab).size == 1
-  expect download(tab) == torn
+  expect download(tab) == torn and notices(tab).size == 1
 }
 
-test "a first visit has no notice" { expect open_example().count(css(".toast")) == 0 }
+test "a first visit has no notice" { expect open_example().count(css(".notice, .toast")) == 0 }
 
 // The oldest is named First.
 fn waiting(count: Int) -> Drawer {
@@ -132,9 +132,8 @@ fn open_and_store(arrival: Arrival, key: Str, text: Str) -> BrowserTab {
 // Saves the file of each notice, and then dismisses it.
 fn offered_files(tab: BrowserTab) -> List<Text> {
   while not notices(tab).is_empty() {
-    tab.click(css(".toast[data-kind=warning]:last-child button", text: "Save it as a file"))
-    tab.click(css(".toast[data-kind=warning]:last-child [aria-label=Dismiss]"))
-    test_tabs.wait(1s)
+    tab.click(css(".notice:last-child button", text: "Save it as a file"))
+    tab.click(css(".notice:last-child [aria-label=Dismiss]"))
   }
 
   tab.downloads().map(file => file.text())
@@ -161,4 +160,20 @@ test "a notice comes as soon as the page knows, and doesn't come back once it's 
   expect offered_files(tab) == [torn]
   paint_and_open_another(tab)
   expect notices(tab).is_empty()
+}
+
+test "a double-click dismisses only one notice" {
+  set_time_limit(120s)
+  tab = open_with_stored("drawer", json.encode(waiting(11)))
+  paint_and_open_another(tab)
+  tab.double_click(css(".notice:first-child [aria-label=Dismiss]"))
+  expect notices(tab).size == 1
+}
+
+test "a drawer that can't be read is reported with the names of the charts that waited in it" {
+  tab = open_with_stored("drawer", json.encode(waiting(2)).replace("[-50,", "["))
+  expect notices(tab) == [
+    "The list of earlier charts couldn't be read, so it has gone from the menu of seas. "
+      + "It had Chart 0 and First.",
+  ]
 }
