@@ -93,3 +93,13 @@ pub fn enter_name(tab: BrowserTab, hazard: Str, name: Str) {
   tab.press("enter")
   settle()
 }
+
+// The first example, with a landslide and an anchorage that push the two routes about.
+pub fn open_painted_example() -> BrowserTab {
+  tab = open_example()
+  tab.resize(1400, 1000)
+  drag(tab, (55, 12), (57, 50))
+  tab.click("Anchorage")
+  drag(tab, (79, 20), (80, 31))
+  tab
+}

@@ -114,7 +114,7 @@ view Cell(line: Line, field: Text) {
     "cable.burial" => <span class="burial" class.swatch={line.cable.burial != :surface}>
       {line.cable.burial.label}
     </span>
-    "length" => "{wording.km(line.length)}"
-    else => "{wording.dollars(line.price)}"
+    "length" => <span>{wording.km(line.length)}</span>
+    else => <span>{wording.dollars(line.price)}</span>
   }
 }

@@ -1,4 +1,4 @@
-import test_tabs { BrowserTab, css }
+import test_tabs { BoundingBox, BrowserTab, css }
 import ../pages { digits, drawn_line, open_example, open_with }
 import ../rules/chart { Chart }
 import ../rules/fixtures { along, block, hazard, set_depth, strait }
@@ -154,4 +154,40 @@ test "Tab lights up just what the pointer does, for every row of every table" {
 
   tab.press("tab")
   expect lit_up(tab, role).is_empty()
+}
+
+fn right(box: BoundingBox) -> F64 { box.x + box.width }
+
+// Each length and price is whole and in sight, and ends where its total does.
+fn expect_whole_figures(tab: BrowserTab) {
+  expect not tab.overflows_horizontally(css("html, .data-table, td, .total, .total span"))
+  for role in ["main", "backup"] {
+    panel = tab.bounding_box(css(".schedule.{role}"))
+    totals = tab.bounding_boxes(css(".{role} .total span"))
+    for i, column in ["length", "price"] {
+      for figure in tab.bounding_boxes(css(".{role} td.{column} span")) {
+        expect panel.x < figure.x and right(figure) < right(panel)
+        expect (right(figure) - right(totals[i + 1])).abs() < 1.0
+      }
+    }
+  }
+}
+
+fn expect_whole_tables(tab: BrowserTab, widths: [Int]) {
+  for detail in ["Section by section", "By cable type"] {
+    for role in ["main", "backup"] { tab.click(css(".schedule.{role} [role=tab]", text: detail)) }
+    for width in widths {
+      tab.resize(width, 900)
+      expect_whole_figures(tab)
+    }
+  }
+}
+
+test "every length and price is whole, and in line with its total, on a phone and at a desk" {
+  set_time_limit(180s)
+  tab = pages.open_painted_example()
+  expect_whole_tables(tab, [1440, 1280, 768, 390])
+  show_sections(tab, "main")
+  expect tab.texts(css(".main td.length"))[4] == "127.5 km"
+  expect tab.texts(css(".main td.price"))[4] == "$2,295,000"
 }
