@@ -191,3 +191,32 @@ test "every length and price is whole, and in line with its total, on a phone an
   expect tab.texts(css(".main td.length"))[4] == "127.5 km"
   expect tab.texts(css(".main td.price"))[4] == "$2,295,000"
 }
+
+// The only way winds up and down the whole sea, through trawl grounds on every kind of terrain.
+fn maze() -> Chart {
+  var sea = strait()
+  set_depth(edit sea, block(30, 0, 49, 59), 700)
+  set_depth(edit sea, block(50, 0, 69, 59), 3000)
+  for x in 11..85 by 2 {
+    sea.protected.add_all(if x % 4 == 1 { block(x, 0, x, 58) } else { block(x, 1, x, 59) })
+  }
+
+  sea.hazards = [hazard("Nets", :trawling, block(10, 0, 85, 59))]
+  sea
+}
+
+test "the largest figures are whole at every width, wherever they're shown" {
+  set_time_limit(300s)
+  tab = open_with(maze())
+  expect digits(tab.texts(css(".sum dd"))[1]) > 1_000_000_000
+
+  // These are on both sides of each width at which the layout changes.
+  widths = [1920, 1440, 1280, 1240, 1200, 1000, 990, 768, 645, 640, 600, 560, 480, 390]
+  expect_whole_tables(tab, widths)
+  tab.click("Guide")
+  for width in widths {
+    tab.resize(width, 900)
+    expect not tab.overflows_horizontally(css("aside section, .figures dd, .rung, .rung .price"))
+    expect not tab.overflows_horizontally(css(".guide, .guide .data-table"))
+  }
+}
