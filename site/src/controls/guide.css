@@ -6,4 +6,4 @@ ul { padding-inline-start: 1.2rem }
 
 .guide :global(:is(.data-table, tr, th, td)) { background: none }
 .guide :global(.data-table) { flex: none }
-.guide :global(td) { height: auto; padding-block: 0.3rem }
+.guide :global(td) { height: auto; padding-block: 0.3rem; white-space: normal }

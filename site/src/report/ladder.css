@@ -2,7 +2,7 @@ fieldset { display: grid; gap: 0; margin: 0; padding: 0; border: 0 }
 legend { padding: 0; margin-bottom: 0.4rem }
 
 .rung {
-  display: grid; grid-template-columns: auto 3.9rem 1fr 6.3rem 1rem; gap: 0.5rem; align-items: center;
+  display: grid; grid-template-columns: auto 3.9rem 1fr minmax(6.3rem, max-content) 1rem; gap: 0.5rem; align-items: center;
   margin: 0 -0.5rem; padding: 0.22rem 0.5rem; border-radius: 6px; cursor: pointer; font-weight: 400;
 }
 .rung:hover { background: var(--accent) }

@@ -49,12 +49,14 @@ view Contents(pair: Pair, role: Role, detail: Detail) {
   live scale_depth = profile.scale_for(board.sea, [pair.main, pair.backup])
 
   <Profile sea={board.sea} route={@route} role={role} scale_depth={@scale_depth}/>
-  <Lines key={detail.name} route={@route} role={role} detail={detail}/>
-  <p class="total">
-    <span>"Total"</span>
-    <span>{wording.km(@route.length)}</span>
-    <span>{wording.dollars(@route.price())}</span>
-  </p>
+  <div class="lines {detail.name}">
+    <Lines key={detail.name} route={@route} role={role} detail={detail}/>
+    <p class="total">
+      <span>"Total"</span>
+      <span>{wording.km(@route.length)}</span>
+      <span>{wording.dollars(@route.price())}</span>
+    </p>
+  </div>
 }
 
 fn columns_for(detail: Detail) -> List<data_table.Column> {

@@ -164,7 +164,9 @@ fn expect_whole_figures(tab: BrowserTab) {
   for role in ["main", "backup"] {
     panel = tab.bounding_box(css(".schedule.{role}"))
     totals = tab.bounding_boxes(css(".{role} .total span"))
+    headers = tab.bounding_boxes(css(".schedule.{role} th:nth-last-child(-n + 2)"))
     for i, column in ["length", "price"] {
+      expect (right(headers[i]) - right(totals[i + 1])).abs() < 1.0
       for figure in tab.bounding_boxes(css(".{role} td.{column} span")) {
         expect panel.x < figure.x and right(figure) < right(panel)
         expect (right(figure) - right(totals[i + 1])).abs() < 1.0
@@ -211,7 +213,7 @@ test "the largest figures are whole at every width, wherever they're shown" {
   expect digits(tab.texts(css(".sum dd"))[1]) > 1_000_000_000
 
   // These are on both sides of each width at which the layout changes.
-  widths = [1920, 1440, 1280, 1240, 1200, 1000, 990, 768, 645, 640, 600, 560, 480, 390]
+  widths = [1920, 1440, 1280, 1220, 1200, 1000, 990, 768, 660, 645, 640, 600, 480, 390]
   expect_whole_tables(tab, widths)
   tab.click("Guide")
   for width in widths {
@@ -219,4 +221,9 @@ test "the largest figures are whole at every width, wherever they're shown" {
     expect not tab.overflows_horizontally(css("aside section, .figures dd, .rung, .rung .price"))
     expect not tab.overflows_horizontally(css(".guide, .guide .data-table"))
   }
+}
+
+test "the buttons of a table that needs two pages don't push its figures off a phone" {
+  set_time_limit(120s)
+  expect_whole_tables(open_with(long_corridor()), [390, 1280])
 }
