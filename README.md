@@ -38,7 +38,10 @@ stet prove --thorough && stet test --thorough --scripts
 - **Independence comes before price.** The page takes the pair that shares the fewest hazards, and
   then the cheapest. So a wider separation can cost less, if it has to share a hazard.
 - **The main route** is the cheaper of the two.
-- **If the separation that you chose isn't found,** you get the widest that was, and a warning.
+- **If the separation that you chose isn't found,** you get the widest that was, and a warning. If
+  the approach circles overlap, a hint suggests moving a landing or, if it's over 20 km, a smaller
+  approach. Otherwise, if the separation is at least twice the approach, it suggests a larger one.
+  There's no hint when there's no route at all, since the approach can't be to blame.
 - **Each stroke is a new hazard,** unless it begins inside one of the same kind.
 - **Hazards of one kind with the same name are one hazard,** even if they lie apart. Capitals, and
   spaces at either end, don't make a name different. Entering such a name joins the two, in the

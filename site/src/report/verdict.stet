@@ -1,8 +1,9 @@
 // Says whether the pair is independent and what it costs, or else why there's no pair.
 import icons { Icon }
-import ../rules/chart { End }
+import ../rules/chart { ApproachKm, Chart, End }
 import ../rules/meetings
 import ../rules/pair { Pair }
+import ../rules/separation
 import ../state/board
 import ../state/planning
 import ../wording
@@ -120,4 +121,24 @@ view Shortfall(pair: Pair) {
       "The landings are too close for both routes to leave the shore approaches, so nothing keeps them apart."
     }
   </p>
+  if not pair.keeps(planning.wanted_km) and hint(board.sea, planning.wanted_km) is some(words) {
+    <p class="hint">{words}</p>
+  }
+}
+
+const least_approach_km: ApproachKm = 20
+
+// The shore approach is often why a separation isn't found.
+fn hint(sea: Chart, wanted_km: u8) -> Text? {
+  if separation.approaches_overlap(sea) {
+    if sea.approach_km > least_approach_km {
+      "The approach circles overlap. Try moving a landing, or a smaller approach. The approach is set under Landings."
+    } else {
+      "The approach circles overlap. Try moving a landing. The approach is set under Landings, and is already at its least."
+    }
+  } else if wanted_km >= 2 * sea.approach_km {
+    "The cables have too little room to part near the shore. Try a larger approach. The approach is set under Landings."
+  } else {
+    none
+  }
 }

@@ -39,6 +39,12 @@ fn reaches_beyond(square: Square, center: Square, km: chart.ApproachKm) -> Bool 
   across * across + down * down > 4 * km * km
 }
 
+// Circles that only touch don't overlap.
+pub fn approaches_overlap(sea: Chart) -> Bool {
+  km_squared = sea.start.square.distance_squared(sea.finish.square) * square_km * square_km
+  km_squared < 4 * sea.approach_km * sea.approach_km
+}
+
 pub fn offshore_squares(sea: Chart, squares: Set<Square>) -> List<Square> {
   claim every square: Square {
     result.has(square) == (squares.has(square) and is_offshore(sea, square))
