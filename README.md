@@ -28,7 +28,10 @@ stet prove --thorough && stet test --thorough --scripts
 ## Where the brief was open
 
 - **Forbidden ground** is land and protected areas. Steep slopes and hazards may be crossed, at a
-  price. Touching a 5 km square at its corner counts as touching it.
+  price. Touching a 5 km square at its corner counts as touching it. If that's all that a route
+  touches of a hazard, its table has no section there, and the hazard's row says so.
+- **A section names one kind of hazard.** Where several overlap, that's the first of anchorage,
+  trawl ground, landslide and fault.
 - **"Away from shore"** means outside a circle round each of the two landings, which the routes
   share. It's 40 km unless you change it. Hazards inside it count like any others.
 - **Approach circles don't shrink by themselves.** If they overlap, as they do when the landings are

@@ -8,7 +8,7 @@ p { margin: 0.3rem 0 0 }
 .touches-main { color: light-dark(#6b5200, #ffd447); background: #ffd4471f }
 .touches-backup { color: light-dark(#21344d, #f4f8ff); background: #f4f8ff1f }
 .touches-both { color: #210604; background: #ff8574; font-weight: 650 }
-.advice { grid-column: 2 / -1; padding: 0 0.35rem 0.35rem; color: var(--muted-foreground) }
+.advice, .corner { grid-column: 2 / -1; padding: 0 0.35rem 0.35rem; color: var(--muted-foreground) }
 
 .hazard-name { width: 100%; min-height: 0; height: 1.8rem; padding: 0 0.35rem; border-color: transparent; background: none; box-shadow: none; text-overflow: ellipsis }
 .hazard-name:is(:hover, :focus) { border-color: var(--border) }

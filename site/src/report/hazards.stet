@@ -7,6 +7,7 @@ import ../rules/pair { Exposure }
 import ../state/board
 import ../state/drill
 import ../state/edits
+import ../state/focus { Role }
 import ../state/planning
 
 data Entry { key position: Size, hazard: Hazard, exposure: Exposure? }
@@ -84,6 +85,13 @@ view HazardRow(entry: Entry) {
     >
       <Icon name={icons.trash_2}/>
     </button>
+    if planning.shown is some(shown) {
+      for role in Role.all {
+        if pair.touches_only_at_corners(entry.hazard, role.route_in(shown)) {
+          <small class="corner">"The {role.name} route touches it only at a corner."</small>
+        }
+      }
+    }
     if entry.exposure == :both {
       <small class="advice">{advice(entry)}</small>
     }

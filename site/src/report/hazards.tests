@@ -1,6 +1,7 @@
 import test_tabs { BrowserTab, css }
 import ../pages { names, open_example, open_with, saved_chart, settle, verdict }
-import ../rules/fixtures { block, hazard, set_depth, strait }
+import ../rules/fixtures { at, block, hazard, set_depth, strait }
+import ../rules/route
 
 with test_tabs
 
@@ -92,4 +93,33 @@ test "what the last search found isn't said of a hazard that has taken another's
   tab.click("Remove Rift")
   expect tab.attribute(css(".verdict"), "data-seeking") == "true"
   expect tab.texts(css(".advice")) == ["There's an independent pair at 30 km."]
+}
+
+fn corner_notes(tab: test_tabs.BrowserTab, name: Str) -> List<Text> {
+  tab.texts(css("li:has([aria-label='Name of {name}']) .corner"))
+}
+
+test "a hazard that a route touches only at a corner says so, and for which route" {
+  set_time_limit(120s)
+  tab = pages.open_painted_example()
+  expect corner_notes(tab, "Grebe Fault") == ["The main route touches it only at a corner."]
+  expect corner_notes(tab, "Herring Bank") == ["The backup route touches it only at a corner."]
+  expect corner_notes(tab, "Tern Slide").is_empty() and tab.count(css(".corner")) == 2
+  expect tab.texts(css(".exposure"))[3..5] == ["Main only", "Backup only"]
+}
+
+// The only two channels leave the landing diagonally, between the squares of a fault that rings it.
+test "a corner that both routes touch is still a shared hazard" {
+  var sea = strait()
+  sea.protected = block(10, 0, 85, 59)
+  for offset in [-4, 4] {
+    laid = route.lay(strait(), fixtures.detour(offset)) else panic("it was refused")
+    sea.protected.remove_all(laid.touched)
+  }
+
+  sea.hazards = [hazard("Rift", :fault, Set.of([at(10, 29), at(11, 30), at(10, 31)]))]
+  tab = open_with(sea)
+  expect verdict(tab) == ["Not independent", "Rift could cut both routes."]
+  expect corner_notes(tab, "Rift")
+    == ["main", "backup"].map(it => "The {it} route touches it only at a corner.")
 }

@@ -86,3 +86,18 @@ test "one shared hazard is better than two, at any price" {
   expect pairs.map(it => it.shared_count()) == [2, 1] and pairs[0].price() < pairs[1].price()
   expect best(pairs, 0) == 1
 }
+
+type Near = Int where 0 <= it <= 5
+
+// The path has straight, diagonal and knight's steps, all among the squares that are drawn.
+test "a route touches a hazard only at corners just when it has no section in one that it touches" (
+  specks: [(Near, Near); 2],
+) {
+  var sea = strait()
+  sea.hazards = [hazard("Rift", :fault, Set.of(specks.map(((x, y)) => at(40 + x, 28 + y))))]
+  bends = [at(41, 31), at(43, 32), at(44, 30), at(44, 29), at(45, 30)]
+  laid = route.lay(sea, along(30, 10, 40) + bends + along(30, 46, 85)) else panic("it was refused")
+  has_section = laid.sections.any(it => it.ground.hazard is not none)
+  expect touches_only_at_corners(sea.hazards[0], laid)
+    == (touches(sea.hazards[0], laid) and not has_section)
+}

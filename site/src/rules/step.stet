@@ -41,6 +41,13 @@ pub spec fn meets(from: Square, to: Square, square: Square) -> Bool {
     and 2 * (dx * (square.y - from.y) - dy * (square.x - from.x)).abs() <= dx.abs() + dy.abs()
 }
 
+// Whether the line goes inside a square, and so has the square's corners on both of its sides.
+pub spec fn enters(from: Square, to: Square, square: Square) -> Bool {
+  (dx, dy) = (to.x - from.x, to.y - from.y)
+  meets(from, to, square)
+    and 2 * (dx * (square.y - from.y) - dy * (square.x - from.x)).abs() < dx.abs() + dy.abs()
+}
+
 // The squares that a step touches, in order. A diagonal one touches two of them only at a corner,
 // and those count, so that no cable slips between two forbidden squares.
 pub fn touched(from: Square, to: Square) -> List<Square> {
@@ -50,6 +57,14 @@ pub fn touched(from: Square, to: Square) -> List<Square> {
   if from.x == to.x or from.y == to.y { return [from, to] }
   (first, second) = squares_between(from, to)
   [from, first, second, to]
+}
+
+// The squares that a step runs through, which leaves out those that it touches at a corner.
+pub fn entered(from: Square, to: Square) -> List<Square> {
+  proved require is_step(from, to)
+  claim every square: Square { result.has(square) == enters(from, to, square) }
+
+  if from.distance_squared(to) == 2 { [from, to] } else { touched(from, to) }
 }
 
 // The square that has the middle of a step's hectometer `at`, counting from 0. The middle one of a
