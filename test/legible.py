@@ -1,6 +1,6 @@
 #!/usr/bin/env python3
-# Checks that the page's words stand out from what's behind them, on a screen and on paper. It's a
-# script because a page test can't read a color.
+# Checks that the page's words stand out from what's behind them, on a screen and on paper, and
+# that the chart's are large enough on a phone. It's a script because a page test can't read a style.
 import functools, http.server, json, os, shutil, subprocess, sys, tempfile, threading, time
 
 # This gives each piece of text whose contrast is under WCAG's 4.5. The chart has its own backdrop.
@@ -20,6 +20,10 @@ FAINT_TEXT = """(() => {
     return Math.max(a / b, b / a) < 4.5;
   }).map(it => it.textContent);
 })()"""
+
+# This gives each piece of text in the chart that comes out under 10 px on the screen.
+SMALL_TEXT = """[...document.querySelectorAll("#chart text")].filter(it => it.getBBox().width > 0
+  && parseFloat(getComputedStyle(it).fontSize) * it.getScreenCTM().a < 10).map(it => it.textContent)"""
 
 
 class Site(http.server.SimpleHTTPRequestHandler):
@@ -74,9 +78,17 @@ class Tab:
             self.wait_until("!document.getAnimations().some(it => it instanceof CSSTransition)")
             yield from (f"{scene}, in {media}: can't read {text!r}" for text in self.run(FAINT_TEXT))
 
+    def check_sizes(self, widths):
+        for width in widths:
+            self.call("Emulation.setDeviceMetricsOverride", width=width, height=800, deviceScaleFactor=1, mobile=True)
+            self.wait_until(f"innerWidth == {width}")
+            yield from (f"at {width} px: {text!r} is too small" for text in self.run(SMALL_TEXT))
+        self.call("Emulation.clearDeviceMetricsOverride")
+
 
 def faults(tab):
     yield from tab.check("the first example", ".touches-backup")
+    yield from tab.check_sizes([390])
     tab.click(".strike")
     yield from tab.check("an accident", ".bulletin")
     tab.click(".sea-name")
