@@ -81,14 +81,15 @@ class Tab:
     def check_sizes(self, widths):
         for width in widths:
             self.call("Emulation.setDeviceMetricsOverride", width=width, height=800, deviceScaleFactor=1, mobile=True)
-            self.wait_until(f"innerWidth == {width}")
+            self.wait_until(f"document.documentElement.clientWidth == {width}")
             yield from (f"at {width} px: {text!r} is too small" for text in self.run(SMALL_TEXT))
         self.call("Emulation.clearDeviceMetricsOverride")
 
 
 def faults(tab):
     yield from tab.check("the first example", ".touches-backup")
-    yield from tab.check_sizes([390])
+    # These are phones, upright and on their sides.
+    yield from tab.check_sizes(range(320, 940, 10))
     tab.click(".strike")
     yield from tab.check("an accident", ".bulletin")
     tab.click(".sea-name")
