@@ -53,6 +53,8 @@ stet prove --thorough && stet test --thorough --scripts
 - **Hazards with different names stay separate.** There's a warning under the verdict if one that
   touches only the main route meets one of its kind that touches only the backup. They meet if their
   squares overlap or touch, even at a corner, directly or through other hazards of that kind.
+- **The words on the chart are at least 10 px on a phone.** A hazard's name goes as near its middle
+  as there's room, or else wherever in it covers the least of the cables and other names.
 - **A landing whose shore is painted over** moves to the nearest open shore, even one with no way
   out. The page then says "No route".
 - **A name that's typed and never entered** is lost at a reload.

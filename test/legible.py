@@ -25,6 +25,8 @@ FAINT_TEXT = """(() => {
 SMALL_TEXT = """[...document.querySelectorAll("#chart text")].filter(it => it.getBBox().width > 0
   && parseFloat(getComputedStyle(it).fontSize) * it.getScreenCTM().a < 10).map(it => it.textContent)"""
 
+TWO_FRAMES = "new Promise(done => requestAnimationFrame(() => requestAnimationFrame(done)))"
+
 
 class Site(http.server.SimpleHTTPRequestHandler):
     def log_message(self, *_):
@@ -82,6 +84,7 @@ class Tab:
         for width in widths:
             self.call("Emulation.setDeviceMetricsOverride", width=width, height=800, deviceScaleFactor=1, mobile=True)
             self.wait_until(f"document.documentElement.clientWidth == {width}")
+            self.call("Runtime.evaluate", expression=TWO_FRAMES, awaitPromise=True)
             yield from (f"at {width} px: {text!r} is too small" for text in self.run(SMALL_TEXT))
         self.call("Emulation.clearDeviceMetricsOverride")
 

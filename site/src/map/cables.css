@@ -6,21 +6,13 @@ polyline { fill: none; stroke-linecap: round; stroke-linejoin: round }
 .preview { stroke: var(--route); stroke-width: 1; stroke-dasharray: 2.5 2 }
 
 .gap polyline { stroke: #fff; stroke-width: 0.5; stroke-dasharray: 0.6 1.4 }
-.gap text { fill: #fff; font-size: calc(var(--label-size) * 0.85) }
+.gap text { fill: #fff; font-size: var(--small-label-size) }
 
 .approach { fill: none; stroke: #fff; stroke-opacity: 0.55; stroke-width: 0.45; stroke-dasharray: 2 2 }
 
 .landing circle { fill: #fff; stroke: #04101f; stroke-width: 0.9 }
 .landing .dot { fill: #04101f; stroke: none }
-.landing text { fill: #fff; font-size: calc(var(--label-size) * 1.15); font-weight: 650 }
-.beside, .western .above { text-anchor: start }
-.above, .western .beside { text-anchor: end }
-.beside { display: none }
-
-@media (min-width: 40.01rem) {
-  .fits .beside { display: inline }
-  .fits .above { display: none }
-}
+.landing text { fill: #fff; font-weight: 650 }
 
 @media (max-width: 40rem) {
   .casing { stroke-width: 4.4 }

@@ -6,6 +6,7 @@ import ../rules/pair { Pair }
 import ../rules/route { Route }
 import ../rules/separation { Gap }
 import ../state/focus { Role }
+import ./labels
 
 pub fn line(path: [Square]) -> Text { path.map(square => center(square).written()).join(" ") }
 
@@ -45,28 +46,18 @@ pub view Approach(landing: Landing, km: Int) {
   <circle class="approach" cx={center(landing.square).x} cy={center(landing.square).y} r={km}/>
 }
 
-// The name goes beside the mark, on the side that faces away from the middle of the sea. If it
-// wouldn't fit there, as on a phone, it goes above, against the chart's edge.
-pub view LandingMark(landing: Landing) {
+pub view LandingMark(landing: Landing, label_size: F64) {
   live point = center(landing.square)
-  live is_western = @point.x < geometry.width / 2.0
-  live outward = if @is_western { -1.0 } else { 1.0 }
-  live room = min(@point.x, geometry.width - @point.x)
-  live fits = @room > 10.0 + 3.9 * F64(landing.name.char_count())
+  live name = labels.landing_site(landing, label_size)
 
-  <g
-    class="landing"
-    class.western={@is_western}
-    class.fits={@fits}
-    transform="translate({@point.written()})"
-  >
-    <circle r="4"/>
-    <circle class="dot" r="1.6"/>
-    <text class="beside" x={@outward * 6.5} y="2.3">{landing.name}</text>
+  <g class="landing">
+    <circle cx={@point.x} cy={@point.y} r="4"/>
+    <circle class="dot" cx={@point.x} cy={@point.y} r="1.6"/>
     <text
-      class="above"
-      x={@outward * min(@room - 3.0, 45.0)}
-      y={if @point.y > 20.0 { -8 } else { 14 }}
+      x={@name.anchor.x}
+      y={@name.anchor.y}
+      font-size={@name.size}
+      text-anchor={if @name.ends_there { "end" } else { "start" }}
     >
       {landing.name}
     </text>

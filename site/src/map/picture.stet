@@ -6,11 +6,23 @@ import ../state/focus { Role }
 import ../state/planning
 import ./accident { Contacts, Damage, Shock }
 import ./cables { Approach, Cable, LandingMark, NarrowestGap, Preview }
+import ./labels
 import ./seabed { ScaleBar, Seabed }
 import ./zones { HazardLabel, HazardZone, ProtectedAreas }
 
+var window_width = Window.size().0
+
+pub live label_size = labels.size_for(@window_width)
+
+task follow_window {
+  loop {
+    await Window.wait_for(["resize"])
+    @window_width = Window.size().0
+  }
+}
+
 pub view Picture() {
-  live cabled = Set.of(planning.shown.map(it => it.main.path + it.backup.path) else [])
+  live sites = labels.place(board.sea, planning.shown, @label_size)
 
   <Seabed sea={board.sea}/>
   <ProtectedAreas area={board.sea.protected}/>
@@ -29,8 +41,12 @@ pub view Picture() {
     for i, hazard in board.sea.hazards key i { <Contacts pair={pair} hazard={hazard}/> }
     if pair.gap is some(gap) { <NarrowestGap gap={gap}/> }
   }
-  for i, hazard in board.sea.hazards key i { <HazardLabel hazard={hazard} cabled={@cabled}/> }
-  for end in End.all { <LandingMark landing={board.sea.landing(end)}/> }
+  for i, hazard in board.sea.hazards key i {
+    if @sites.hazards[i] is some(site) { <HazardLabel hazard={hazard} site={site}/> }
+  }
+  for end in End.all {
+    <LandingMark landing={board.sea.landing(end)} label_size={@label_size}/>
+  }
   if planning.shown is some(pair) and drill.accident is some(accident) {
     <Damage pair={pair} accident={accident}/>
   }

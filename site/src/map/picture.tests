@@ -1,6 +1,7 @@
 import test_tabs { BrowserTab, css }
 import ../pages { drawn_line, open_with }
 import ../rules/fixtures { at, block, hazard, set_depth, strait }
+import ../seas/examples { Example }
 import ./outline
 
 with test_tabs
@@ -42,4 +43,16 @@ test "each approach is drawn round its own landing, at the chart's radius" {
   expect tab.count(css(".approach")) == 2
   expect tab.count(css(".approach[cx='52.5'][cy='152.5'][r='55']")) == 1
   expect tab.count(css(".approach[cx='427.5'][cy='62.5'][r='55']")) == 1
+}
+
+test "on a phone, the names of the examples stay on the chart and off each other" {
+  set_time_limit(120s)
+  tab = open_with(each(Example.all).chart())
+  tab.resize(390, 800)
+  frame = tab.bounding_box(css("#chart"))
+  names = tab.bounding_boxes(css(".label text, .landing text"))
+  for i, name in names {
+    expect frame.x <= name.x and name.x + name.width <= frame.x + frame.width
+    expect name.height >= 10.0 and not names[..i].any(other => other.overlaps(name))
+  }
 }

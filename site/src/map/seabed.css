@@ -4,4 +4,4 @@
 .steep { opacity: 0.5 }
 
 .scale path { fill: none; stroke: #fff; stroke-width: 0.7; filter: drop-shadow(0 0 0.6px #04101f) drop-shadow(0 0 0.3px #04101f) }
-.scale text { fill: #fff; font-size: calc(var(--label-size) * 0.85) }
+.scale text { fill: #fff; font-size: var(--small-label-size) }

@@ -96,6 +96,7 @@ pub view Surface() {
     <svg
       id="chart"
       viewBox="0 0 {width} {height}"
+      font-size={picture.label_size}
       role="application"
       tabindex="0"
       aria-label={board.sea.name}

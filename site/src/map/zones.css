@@ -5,4 +5,4 @@
 .hazard.shared { fill-opacity: 0.5; stroke-width: 1.3; stroke-dasharray: 3 1.5 }
 
 .label { color: color-mix(in oklab, var(--kind) 35%, white) }
-.label text { fill: currentColor; font-size: var(--label-size); font-style: italic }
+.label text { fill: currentColor; font-style: italic }

@@ -40,27 +40,11 @@ pub view HazardZone(hazard: Hazard, is_shared: Bool) {
   />
 }
 
-// The label goes as near the hazard's middle as it can without covering a cable.
-pub view HazardLabel(hazard: Hazard, cabled: Set<Square>) {
-  live squares = from_middle(hazard.area)
-  live site = @squares.first_where(square => has_room(square, cabled)) else @squares.first()
-
-  if @site is some(square) {
-    <g class="label kind-{hazard.kind.name}" transform="translate({center(square).written()})">
-      <g transform="translate(-3.6 -7.5) scale(0.3)"><KindIcon kind={hazard.kind}/></g>
-      <text y="6">{hazard.name}</text>
-    </g>
-  }
-}
-
-fn has_room(square: Square, cabled: Set<Square>) -> Bool {
-  for y in square.y - 2..=square.y + 2 {
-    for x in square.x - 3..=square.x + 3 {
-      if cabled.has(Square.of(x, y) else return false) { return false }
-    }
-  }
-
-  true
+pub view HazardLabel(hazard: Hazard, site: Square) {
+  <g class="label kind-{hazard.kind.name}" transform="translate({center(site).written()})">
+    <g transform="translate(-3.6 -7.5) scale(0.3)"><KindIcon kind={hazard.kind}/></g>
+    <text dy="1em">{hazard.name}</text>
+  </g>
 }
 
 // An area's squares, from the nearest to its center of mass to the furthest.

@@ -10,4 +10,5 @@ text { fill: var(--muted-foreground); font-size: 10.5px }
 
 @media (max-width: 40rem) {
   text { font-size: 13px }
+  .name { font-size: 18px }
 }

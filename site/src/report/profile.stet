@@ -47,8 +47,8 @@ pub view Profile(sea: Chart, route: Route, role: Role, scale_depth: Int) {
         height={drop}
       />
     }
-    <text x={left} y="135">{sea.start.name}</text>
-    <text x={left + span} y="135" text-anchor="end">{sea.finish.name}</text>
+    <text class="name" x={left} y="135">{sea.start.name}</text>
+    <text class="name" x={left + span} y="135" text-anchor="end">{sea.finish.name}</text>
   </svg>
 }
 

@@ -150,13 +150,17 @@ pub fn touches(hazard: Hazard, laid: Route) -> Bool {
 }
 
 spec fn stays_out_of(hazard: Hazard, from: Square, to: Square) -> Bool {
-  every square: Square { not (hazard.area.has(square) and step.enters(from, to, square)) }
+  every square: Square {
+    not (hazard.area.has(square) and step.enters(from, to, square))
+  }
 }
 
 // Such a route has no length in the hazard, and so no section there.
 pub fn touches_only_at_corners(hazard: Hazard, laid: Route) -> Bool {
   require every i in 1..laid.path.size { step.is_step(laid.path[i - 1], laid.path[i]) }
-  claim result == (cuts(hazard, laid.path) and every i in 1..laid.path.size { stays_out_of(hazard, laid.path[i - 1], laid.path[i]) })
+  claim result
+    == (cuts(hazard, laid.path)
+      and every i in 1..laid.path.size { stays_out_of(hazard, laid.path[i - 1], laid.path[i]) })
 
   for i in 1..laid.path.size {
     invariant every j in 1..i { stays_out_of(hazard, laid.path[j - 1], laid.path[j]) }

@@ -1,0 +1,103 @@
+// Where the chart's words go, so that they keep off the cables and each other.
+import ../geometry { Point, center }
+import ../rules/chart { Chart, Hazard, Landing }
+import ../rules/grid { Square }
+import ../rules/pair { Pair }
+import ./zones
+
+// The most that's beside the chart in a narrow window, in pixels.
+const page_margins = 42
+
+// The size of the words, in kilometers. The chart shrinks to fit a phone, and they grow to stay at
+// least 10 px on the screen.
+pub fn size_for(window_width: Int) -> F64 {
+  max(6.0, 10.3 * geometry.width / F64(max(window_width - page_margins, 1)))
+}
+
+// A letter is about this wide, as a share of its size.
+const letter_width = 0.56
+
+data Bounds { left: F64, top: F64, right: F64, bottom: F64 }
+
+// This has a none for each square that would be off the chart.
+fn Bounds.squares(self) -> List<Square?> {
+  var squares = List<Square?>()
+  for y in line_of(@top)..=line_of(@bottom) {
+    for x in line_of(@left)..=line_of(@right) { squares.push(Square.of(x, y)) }
+  }
+
+  squares
+}
+
+fn line_of(km: F64) -> Int {
+  (km / geometry.square_size).floor().to_int_clamped(-1, grid.columns)
+}
+
+// How many of its squares are taken, or off the chart.
+fn Bounds.clashes(self, taken: Set<Square>) -> Int {
+  @squares().count(it => it.map(square => taken.has(square)) else true)
+}
+
+fn Bounds.occupy(self, edit taken: Set<Square>) { taken.extend(@squares().filter_map(it => it)) }
+
+fn width_of(words: Str, size: F64) -> F64 { letter_width * size * F64(words.char_count()) }
+
+// A name's baseline begins at `anchor`, or ends there.
+pub data NameSite { anchor: Point, ends_there: Bool, size: F64 }
+
+// The name goes beside the mark, on the side that faces away from the middle of the sea. If it
+// wouldn't fit there, as on a phone, it goes above, against the chart's edge.
+pub fn landing_site(landing: Landing, label_size: F64) -> NameSite {
+  (point, size) = (center(landing.square), max(label_size, 6.9))
+  is_western = point.x < geometry.width / 2.0
+  (outward, room) = (if is_western { -1.0 } else { 1.0 }, min(point.x, geometry.width - point.x))
+  if room > 10.0 + width_of(landing.name, size) {
+    anchor = Point { x: point.x + outward * 6.5, y: point.y + size / 3.0 }
+    return NameSite { anchor, ends_there: is_western, size }
+  }
+
+  y = if point.y > 13.0 + size { point.y - 8.0 } else { point.y + 7.0 + size }
+  anchor = Point { x: point.x + outward * min(room - 3.0, 45.0), y }
+  NameSite { anchor, ends_there: not is_western, size }
+}
+
+fn landing_bounds(landing: Landing, label_size: F64) -> Bounds {
+  NameSite { anchor, ends_there, size } = landing_site(landing, label_size)
+  width = width_of(landing.name, size)
+  left = if ends_there { anchor.x - width } else { anchor.x }
+  Bounds { left, top: anchor.y - size, right: left + width, bottom: anchor.y + size / 4.0 }
+}
+
+// A hazard's icon is above its site, and its name is below.
+fn hazard_bounds(hazard: Hazard, site: Square, size: F64) -> Bounds {
+  (point, reach) = (center(site), width_of(hazard.name, size) / 2.0)
+  Bounds {
+    left: point.x - reach,
+    top: point.y - 7.0,
+    right: point.x + reach,
+    bottom: point.y + size * 1.25,
+  }
+}
+
+// It's as near the hazard's middle as there's room, or else wherever in it covers the least.
+fn hazard_site(hazard: Hazard, size: F64, taken: Set<Square>) -> Square? {
+  squares = zones.from_middle(hazard.area)
+  squares.first_where(it => hazard_bounds(hazard, it, size).clashes(taken) == 0)
+    else squares.min_by(it => hazard_bounds(hazard, it, size).clashes(taken))
+}
+
+pub data Sites { hazards: List<Square?> }
+
+pub fn place(sea: Chart, shown: Pair?, size: F64) -> Sites {
+  var taken = shown.map(it => it.main.touched.union(it.backup.touched)) else Set()
+  for landing in [sea.start, sea.finish] { landing_bounds(landing, size).occupy(edit taken) }
+
+  var hazards = List<Square?>()
+  for hazard in sea.hazards {
+    site = hazard_site(hazard, size, taken)
+    if site is some(square) { hazard_bounds(hazard, square, size).occupy(edit taken) }
+    hazards.push(site)
+  }
+
+  Sites { hazards }
+}
