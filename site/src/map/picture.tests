@@ -1,5 +1,5 @@
 import test_tabs { BrowserTab, css }
-import ../pages { drawn_line, open_with }
+import ../pages { drawn_line, open_with, samples }
 import ../rules/fixtures { at, block, hazard, set_depth, strait }
 import ../seas/examples { Example }
 import ./outline
@@ -55,4 +55,26 @@ test "on a phone, the names of the examples stay on the chart and off each other
     expect frame.x <= name.x and name.x + name.width <= frame.x + frame.width
     expect name.height >= 10.0 and not names[..i].any(other => other.overlaps(name))
   }
+}
+
+// The label is whole on the chart, and no point of a route is in it, or within the cable's width.
+fn expect_clear_gap_label(tab: BrowserTab, widths: [Int]) {
+  points = samples(drawn_line(tab, ".main .core")) + samples(drawn_line(tab, ".backup .core"))
+  for width in widths {
+    tab.resize(width, 900)
+    (frame, label) = (tab.bounding_box(css("#chart")), tab.bounding_box(css(".gap text")))
+    scale = frame.width / 480.0
+    (left, top) = ((label.x - frame.x) / scale, (label.y - frame.y) / scale)
+    (right, bottom) = (left + label.width / scale, top + label.height / scale)
+    expect 0.0 <= left and right <= 480.0 and 0.0 <= top and bottom <= 300.0
+    expect points.count(it => left - 1.3 < it.x < right + 1.3 and top - 1.3 < it.y < bottom + 1.3)
+      == 0
+  }
+}
+
+test "neither route crosses the label of the narrowest gap" {
+  set_time_limit(120s)
+  tab = pages.open_painted_example()
+  expect tab.texts(css(".gap text")) == ["≥ 20 km"]
+  expect_clear_gap_label(tab, [390, 768, 1280, 1440])
 }
