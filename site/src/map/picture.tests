@@ -78,3 +78,12 @@ test "neither route crosses the label of the narrowest gap" {
   expect tab.texts(css(".gap text")) == ["≥ 20 km"]
   expect_clear_gap_label(tab, [390, 768, 1280, 1440])
 }
+
+test "the gap's label is clear of the routes on every example, however narrow the gap" {
+  set_time_limit(180s)
+  tab = open_with(each(Example.all).chart())
+  for separation in ["Any gap", "10 km", "20 km", "60 km"] {
+    pages.choose_separation(tab, separation)
+    expect_clear_gap_label(tab, [390, 1440])
+  }
+}
