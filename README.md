@@ -54,7 +54,9 @@ stet prove --thorough && stet test --thorough --scripts
   touches only the main route meets one of its kind that touches only the backup. They meet if their
   squares overlap or touch, even at a corner, directly or through other hazards of that kind.
 - **The words on the chart are at least 10 px on a phone.** A hazard's name goes as near its middle
-  as there's room, or else wherever in it covers the least of the cables and other names.
+  as there's room, or else wherever in it covers the least of the cables and other names. The label of
+  the narrowest gap goes in the nearest place that's clear of both routes, with a line to the gap.
+  If they leave no such place, it's left out, and the verdict still gives the figure.
 - **A landing whose shore is painted over** moves to the nearest open shore, even one with no way
   out. The page then says "No route".
 - **A name that's typed and never entered** is lost at a reload.

@@ -6,6 +6,7 @@ polyline { fill: none; stroke-linecap: round; stroke-linejoin: round }
 .preview { stroke: var(--route); stroke-width: 1; stroke-dasharray: 2.5 2 }
 
 .gap polyline { stroke: #fff; stroke-width: 0.5; stroke-dasharray: 0.6 1.4 }
+.gap line { stroke: #fff; stroke-width: 0.35 }
 .gap text { fill: #fff; font-size: var(--small-label-size) }
 
 .approach { fill: none; stroke: #fff; stroke-opacity: 0.55; stroke-width: 0.45; stroke-dasharray: 2 2 }

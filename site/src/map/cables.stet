@@ -1,5 +1,5 @@
 // The two routes and their landings.
-import ../geometry { center }
+import ../geometry { Point, center }
 import ../rules/chart { Landing }
 import ../rules/grid { Square }
 import ../rules/pair { Pair }
@@ -33,12 +33,14 @@ pub view Preview(pair: Pair) {
   <polyline class="preview backup" points={line(pair.backup.path)}/>
 }
 
-pub view NarrowestGap(gap: Gap) {
-  live middle = center(gap.main).toward(center(gap.backup), 0.5)
-
+pub view NarrowestGap(gap: Gap, label_site: Point?, label_size: F64) {
   <g class="gap">
     <polyline points={line([gap.main, gap.backup])}/>
-    <text x={@middle.x} y={@middle.y + 2.0}>"≥ {gap.whole_km()} km"</text>
+    if label_site is some(site) {
+      (from, to) = (labels.middle_of(gap), labels.pointer_end(gap, site, label_size))
+      <line x1={from.x} y1={from.y} x2={to.x} y2={to.y}/>
+      <text x={site.x} y={site.y} dy="0.35em">{labels.gap_words(gap)}</text>
+    }
   </g>
 }
 

@@ -3,6 +3,7 @@ import ../geometry { Point, center }
 import ../rules/chart { Chart, Hazard, Landing }
 import ../rules/grid { Square }
 import ../rules/pair { Pair }
+import ../rules/separation { Gap }
 import ./zones
 
 // The most that's beside the chart in a narrow window, in pixels.
@@ -36,6 +37,10 @@ fn line_of(km: F64) -> Int {
 // How many of its squares are taken, or off the chart.
 fn Bounds.clashes(self, taken: Set<Square>) -> Int {
   @squares().count(it => it.map(square => taken.has(square)) else true)
+}
+
+fn Bounds.nearest(self, point: Point) -> Point {
+  Point { x: point.x.clamp(@left, @right), y: point.y.clamp(@top, @bottom) }
 }
 
 fn Bounds.occupy(self, edit taken: Set<Square>) { taken.extend(@squares().filter_map(it => it)) }
@@ -86,18 +91,48 @@ fn hazard_site(hazard: Hazard, size: F64, taken: Set<Square>) -> Square? {
     else squares.min_by(it => hazard_bounds(hazard, it, size).clashes(taken))
 }
 
-pub data Sites { hazards: List<Square?> }
+pub fn gap_words(gap: Gap) -> Text { "≥ {gap.whole_km()} km" }
+
+pub fn middle_of(gap: Gap) -> Point { center(gap.main).toward(center(gap.backup), 0.5) }
+
+// This leaves a margin for a cable's own width, and for a font with wider letters.
+fn gap_bounds(gap: Gap, site: Point, size: F64) -> Bounds {
+  reach = width_of(gap_words(gap), size) / 2.0 + size / 2.0
+  Bounds { left: site.x - reach, top: site.y - size, right: site.x + reach, bottom: site.y + size }
+}
+
+// It's in the gap if it fits, or else in the nearest clear place, if the routes leave one.
+fn gap_site(gap: Gap, size: F64, taken: Set<Square>) -> Point? {
+  middle = middle_of(gap)
+  if gap_bounds(gap, middle, size).clashes(taken) == 0 { return middle }
+  grid.every_square()
+    .map(square => center(square))
+    .sorted_by(site => gap_bounds(gap, site, size).nearest(middle).distance(middle) + site.distance(middle))
+    .first_where(site => gap_bounds(gap, site, size).clashes(taken) == 0)
+}
+
+// Where a line from the gap stops, just short of its label.
+pub fn pointer_end(gap: Gap, site: Point, size: F64) -> Point {
+  gap_bounds(gap, site, size * 0.7).nearest(middle_of(gap))
+}
+
+pub data Sites { gap: Point?, hazards: List<Square?> }
 
 pub fn place(sea: Chart, shown: Pair?, size: F64) -> Sites {
   var taken = shown.map(it => it.main.touched.union(it.backup.touched)) else Set()
   for landing in [sea.start, sea.finish] { landing_bounds(landing, size).occupy(edit taken) }
 
-  var hazards = List<Square?>()
+  var sites = Sites { gap: none, hazards: [] }
+  if shown?.gap is some(gap) and gap_site(gap, size, taken) is some(site) {
+    gap_bounds(gap, site, size).occupy(edit taken)
+    sites.gap = site
+  }
+
   for hazard in sea.hazards {
     site = hazard_site(hazard, size, taken)
     if site is some(square) { hazard_bounds(hazard, square, size).occupy(edit taken) }
-    hazards.push(site)
+    sites.hazards.push(site)
   }
 
-  Sites { hazards }
+  sites
 }
