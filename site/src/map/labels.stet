@@ -20,30 +20,35 @@ const letter_width = 0.56
 
 data Bounds { left: F64, top: F64, right: F64, bottom: F64 }
 
-// This has a none for each square that would be off the chart.
-fn Bounds.squares(self) -> List<Square?> {
-  var squares = List<Square?>()
-  for y in line_of(@top)..=line_of(@bottom) {
-    for x in line_of(@left)..=line_of(@right) { squares.push(Square.of(x, y)) }
-  }
-
-  squares
-}
-
 fn line_of(km: F64) -> Int {
   (km / geometry.square_size).floor().to_int_clamped(-1, grid.columns)
 }
 
-// How many of its squares are taken, or off the chart.
-fn Bounds.clashes(self, taken: Set<Square>) -> Int {
-  @squares().count(it => it.map(square => taken.has(square)) else true)
+// How many of its squares are taken, or off the chart. `taken` has a Bool for each square.
+fn Bounds.clashes(self, taken: [Bool]) -> Int {
+  (first, last) = (line_of(@left), line_of(@right))
+  var count = 0
+  for y in line_of(@top)..=line_of(@bottom) {
+    for x in first..=last {
+      is_on_chart = 0 <= x < grid.columns and 0 <= y < grid.rows
+      if not is_on_chart or taken[y * grid.columns + x] { count += 1 }
+    }
+  }
+
+  count
+}
+
+fn Bounds.occupy(self, edit taken: List<Bool>) {
+  for y in line_of(@top)..=line_of(@bottom) {
+    for x in line_of(@left)..=line_of(@right) {
+      if Square.of(x, y) is some(square) { taken[square.index()] = true }
+    }
+  }
 }
 
 fn Bounds.nearest(self, point: Point) -> Point {
   Point { x: point.x.clamp(@left, @right), y: point.y.clamp(@top, @bottom) }
 }
-
-fn Bounds.occupy(self, edit taken: Set<Square>) { taken.extend(@squares().filter_map(it => it)) }
 
 fn width_of(words: Str, size: F64) -> F64 { letter_width * size * F64(words.char_count()) }
 
@@ -85,7 +90,7 @@ fn hazard_bounds(hazard: Hazard, site: Square, size: F64) -> Bounds {
 }
 
 // It's as near the hazard's middle as there's room, or else wherever in it covers the least.
-fn hazard_site(hazard: Hazard, size: F64, taken: Set<Square>) -> Square? {
+fn hazard_site(hazard: Hazard, size: F64, taken: [Bool]) -> Square? {
   squares = zones.from_middle(hazard.area)
   squares.first_where(it => hazard_bounds(hazard, it, size).clashes(taken) == 0)
     else squares.min_by(it => hazard_bounds(hazard, it, size).clashes(taken))
@@ -102,12 +107,15 @@ fn gap_bounds(gap: Gap, site: Point, size: F64) -> Bounds {
 }
 
 // It's in the gap if it fits, or else in the nearest clear place, if the routes leave one.
-fn gap_site(gap: Gap, size: F64, taken: Set<Square>) -> Point? {
+fn gap_site(gap: Gap, size: F64, taken: [Bool]) -> Point? {
   middle = middle_of(gap)
-  if gap_bounds(gap, middle, size).clashes(taken) == 0 { return middle }
+  at_middle = gap_bounds(gap, middle, size)
+  if at_middle.clashes(taken) == 0 { return middle }
+
+  // The label is wide, so it can go further sideways than up or down, and still be close.
   grid.every_square()
     .map(square => center(square))
-    .sorted_by(site => gap_bounds(gap, site, size).nearest(middle).distance(middle) + site.distance(middle))
+    .sorted_by(site => site.distance(middle) + at_middle.nearest(site).distance(site))
     .first_where(site => gap_bounds(gap, site, size).clashes(taken) == 0)
 }
 
@@ -119,7 +127,12 @@ pub fn pointer_end(gap: Gap, site: Point, size: F64) -> Point {
 pub data Sites { gap: Point?, hazards: List<Square?> }
 
 pub fn place(sea: Chart, shown: Pair?, size: F64) -> Sites {
-  var taken = shown.map(it => it.main.touched.union(it.backup.touched)) else Set()
+  var taken = List.filled(grid.square_count, false)
+  if shown is some(pair) {
+    for square in pair.main.touched { taken[square.index()] = true }
+    for square in pair.backup.touched { taken[square.index()] = true }
+  }
+
   for landing in [sea.start, sea.finish] { landing_bounds(landing, size).occupy(edit taken) }
 
   var sites = Sites { gap: none, hazards: [] }

@@ -25,30 +25,30 @@ pub fn list(hazards: [Hazard], exposures: [Exposure]) -> List<Meeting> {
 
 // One hazard, and those of its kind that it meets, directly or through others of that kind.
 fn all_that_meet(hazards: [Hazard], first: Size) -> List<Size> {
-  var group: List<Size> = [first], done = 0
-  while done < group.size {
-    member = hazards[group[done]]
-    reach = with_border(member.area)
-    for position, other in hazards {
-      if other.kind == member.kind and not group.has(position) and reach.has_any(other.area) {
-        group.push(position)
-      }
-    }
+  var group: List<Size> = [first], others = List<Size>(), done = 0
+  for position, other in hazards {
+    if position != first and other.kind == hazards[first].kind { others.push(position) }
+  }
 
-    done += 1
+  // Each round takes in the hazards that touch those of the rounds before it.
+  var is_reached = List.filled(grid.square_count, false)
+  while done < group.size and not others.is_empty() {
+    for member in group[done..] { mark_with_border(edit is_reached, hazards[member].area) }
+    done = group.size
+    group.append(others.filter(it => hazards[it].area.any(square => is_reached[square.index()])))
+    others.retain(it => not group[done..].has(it))
   }
 
   group
 }
 
-// An area, and the squares that touch it, even at a corner.
-fn with_border(area: Set<Square>) -> Set<Square> {
-  var wider = Set<Square>()
+// Marks an area, and the squares that touch it, even at a corner.
+fn mark_with_border(edit marks: List<Bool>, area: Set<Square>) {
   for square in area {
-    for y in square.y - 1..=square.y + 1 {
-      for x in square.x - 1..=square.x + 1 { wider.add(Square.of(x, y) else continue) }
+    for y in max(square.y - 1, 0)..min(square.y + 2, grid.rows) {
+      for x in max(square.x - 1, 0)..min(square.x + 2, grid.columns) {
+        marks[y * grid.columns + x] = true
+      }
     }
   }
-
-  wider
 }
