@@ -79,6 +79,13 @@ terms of points on the two lines, so they cover what's between the corners too.
   from one shore landing to the other that touches no land or protected square.
 - **A pair is called independent exactly when no single hazard touches both routes.** Each hazard is
   rightly marked as touching the main route, the backup, both or neither.
+- **A pair is never called independent if both routes touch hazards of the same kind and name.**
+  That's for a chart with no such twins, which is checked before any is judged.
+- **Joining loses no painted square, adds none, and changes no other hazard,** or anything else on
+  the chart. It leaves no twins, and a new hazard's name never makes one. The order of the hazards
+  afterwards is only tested.
+- A route is said to touch a hazard only at a corner exactly when it touches one of its squares and
+  goes inside none.
 - **A route's sections add up to exactly its length.** That length is the sum of its steps, each of
   which is right to the nearest 100 m.
 - The middle of every 100 m of a section is on the ground that the section names, going by the
@@ -101,7 +108,8 @@ terms of points on the two lines, so they cover what's between the corners too.
   where they were if they already are. Painting over one never moves the other. A landing that's
   settled goes to the nearest free shore.
 - A chart that has changed since it was opened is put away when another replaces it, and none that's
-  put away is dropped until there are ten. Storing and listing them is only tested.
+  put away is dropped until there are ten. Those that are dropped are handed back for a notice,
+  and no others. Storing and listing them, and the notice itself, are only tested.
 - In the price list, a hazard always means heavier armor and a higher price, and no price is
   rounded.
 
@@ -110,8 +118,8 @@ vars or what a view draws. They say nothing of a call that panics or never ends,
 They take the price list as given, and a test compares the Guide's copy with one written by hand.
 
 **Checked as the page runs:** that a chart from a file or from the browser's storage has a depth for
-every square and nothing out of range, and that the offers are in order of separation when one is
-chosen.
+every square and nothing out of range, that the chart on the screen has no twins, and that the offers
+are in order of separation when one is chosen.
 
 **Only tested:**
 
@@ -132,8 +140,16 @@ chosen.
 - That the views draw and print what was judged. Page tests read back the verdict, the figures, the
   tables, the lines and the CSV.
 - Painting, including that a stroke is one hazard, and undo, names, the keys, saving and files.
-- That the text outside the pictures can be read, on a screen and on paper (`test/legible.py`, which
-  needs Python and Chromium).
+- That twins are joined when a name is entered, and when a chart comes from a file, the browser's
+  storage, another tab or the menu of seas.
+- **That a stored chart is never pushed out, or replaced as unreadable, without a notice,** even if
+  another tab wrote it while this one was frozen.
+- The warning about hazards that meet, against a plain model, and the hint about the approach.
+- That every length and price is whole and in line with its total, at fourteen widths from 390 px,
+  and that the gap's label is clear of the routes on each example.
+- That the text outside the pictures can be read, on a screen and on paper, and that the chart's is
+  at least 10 px in a window from 320 to 930 px wide (`test/legible.py`, which needs Python and
+  Chromium).
 
 **Not promised:** that the pair is the best there is. The search tries many pairs but not all, so
 "no pair found" doesn't mean that none exists. On 2,000 seas with long strokes across the way, it
@@ -146,11 +162,11 @@ prices are made up.
 
 | In `site/src` | |
 |-|-|
-| `rules/` | The chart, steps, cable prices, routes, pairs, offers and put-away charts, with their claims |
+| `rules/` | The chart, twins, steps, cable prices, routes, pairs, offers and put-away charts, with their claims |
 | `search/` | A* over sixteen headings, and the search for pairs, which runs in a worker |
 | `paint/`, `seas/` | Brush strokes, and the example and invented seas |
 | `state/` | The page's vars |
-| `map/`, `report/`, `controls/` | The views, and in `report/rows.stet` the tables' rows |
+| `map/`, `report/`, `controls/` | The views, the tables' rows in `report/rows.stet`, and where labels go in `map/labels.stet` |
 
 It uses Stet's look, data tables, zoomable frame, undo history, tabs, menus, dialog, toasts,
 tooltips, shortcuts, file button and icons. It leaves out extra/panes, since the chart has a fixed
