@@ -1,9 +1,9 @@
 # Two Cables Apart
 
-Paint a sea with depths, protected areas and named hazards, and place two landings. The page seeks a
-main cable route and a backup that no one accident could both cut. It prices their armor and burial
-by the ground they cross, lists any hazard that touches both, and shows what more separation would
-cost.
+Paint a sea with depths, protected areas and named hazards, and place one or two landings at each
+end. The page seeks a main cable route and a backup that no one accident could both cut. It prices
+their armor and burial by the ground they cross, lists any hazard that touches both, and shows what
+more separation would cost.
 
 It's a web page with no server, written in Stet. Stet's pages are experimental, and this one has
 been tried only in Chromium.
@@ -25,6 +25,35 @@ stet prove --thorough && stet test --thorough --scripts
   saved as a file. If you open another, the last ten that you worked on wait in that menu. The
   sections can be saved as CSV. The Guide has the prices and the keys.
 
+## A second landing
+
+- **Add one to either end, or both,** under Landings, and remove it there. Each is one Undo step.
+  Landings cost nothing, and the examples and invented seas have no second ones.
+- **It starts** on the nearest free shore that's at least 50 km from that end's first landing, middle
+  to middle, or on the nearest free shore if none is that far. Ties go north, then west. With no free
+  shore, a notice says so and nothing changes. It takes the first one's name with " 2" added.
+- **It's like any landing:** drawn, renamed, dragged, moved off a painted-over shore, and kept with
+  the chart. The Landings tool moves the nearest landing of all. No landing moves onto another's
+  square, or makes another move, and a name that would cover another moves up or down.
+- **At an end with two landings, one cable lands at each.** With two at both ends, both pairings are
+  tried. The main route is the cheaper, wherever it lands.
+- **If any landing has no way to the other end,** the page says "No route" and names each such
+  landing. It never falls back on a shared one.
+- **Every landing has an approach circle,** and the separation is kept outside them all. So the
+  cables may meet or cross inside one. For the hint, only circles of opposite ends overlap.
+- **Each end gets a line under the verdict,** when the chart has a second landing and a pair. With
+  one landing, it says that both cables share it. With two, it says how close the cables come: from
+  any square that either touches wholly inside one of that end's circles, to any square that the
+  other touches, edge to edge, rounded down. At 0 km it warns that they run side by side. A square
+  that's only partly inside counts as offshore, and the offshore figure covers it.
+- **A shared hazard's advice** suggests a second landing, or a move, if it covers an end's only
+  landing, and moving one if it covers both. If it does either at each end, it gets both pieces of
+  advice. It's called unavoidable only if neither cable can avoid it, however they're paired.
+- **Each route's heading and profile name its landings,** and so do the CSV's last two columns, on
+  every chart. Sections run from the first end to the second. In the CSV, a `'` goes before anything
+  in a name that a spreadsheet would run as a formula or turn into a number. A file with letters
+  outside ASCII begins with a byte-order mark, which Excel needs to read them.
+
 ## Where the brief was open
 
 - **Forbidden ground** is land and protected areas. Steep slopes and hazards may be crossed, at a
@@ -32,9 +61,9 @@ stet prove --thorough && stet test --thorough --scripts
   touches of a hazard, its table has no section there, and the hazard's row says so.
 - **A section names one kind of hazard.** Where several overlap, that's the first of anchorage,
   trawl ground, landslide and fault.
-- **"Away from shore"** means outside a circle round each of the two landings, which the routes
-  share. It's 40 km unless you change it. Hazards inside it count like any others.
-- **Approach circles don't shrink by themselves.** If they overlap, as they do when the landings are
+- **"Away from shore"** means outside a circle round each landing. It's 40 km unless you change it.
+  Hazards inside it count like any others.
+- **Approach circles don't shrink by themselves.** If they overlap, as they do when the two ends are
   75 km apart, the cables usually run side by side, with a warning, and no separation has a price.
 - **The cables pay to stay out of each other's squares,** even inside the approaches, so "Any gap"
   isn't the lowest possible price.
