@@ -81,8 +81,8 @@ view LandingSettings() {
     <NameField
       class="name"
       aria-label={if end == :start { "First landing's name" } else { "Second landing's name" }}
-      named={:landing(end)}
-      name={board.sea.landing(end).name}
+      named={:landing(end.first())}
+      name={board.sea.first_landing(end).name}
     />
   }
   <label data-tip="The routes needn't keep apart this close to a landing.">

@@ -31,7 +31,7 @@ pub view Picture() {
   }
   if drill.accident is some(accident) { <Shock hazard={accident.hazard}/> }
   for end in End.all {
-    <Approach landing={board.sea.landing(end)} km={board.sea.approach_km}/>
+    <Approach landing={board.sea.first_landing(end)} km={board.sea.approach_km}/>
   }
   if planning.previewed is some(pair) { <Preview pair={pair}/> }
   if planning.shown is some(pair) {
@@ -47,7 +47,7 @@ pub view Picture() {
     if @sites.hazards[i] is some(site) { <HazardLabel hazard={hazard} site={site}/> }
   }
   for end in End.all {
-    <LandingMark landing={board.sea.landing(end)} label_size={@label_size}/>
+    <LandingMark landing={board.sea.first_landing(end)} label_size={@label_size}/>
   }
   if planning.shown is some(pair) and drill.accident is some(accident) {
     <Damage pair={pair} accident={accident}/>

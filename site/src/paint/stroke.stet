@@ -1,11 +1,18 @@
 // One gesture on the chart, from the press to the release.
 import extra/perlin
 import ../geometry { Point, Sweep, center, ease }
-import ../rules/chart { Chart, Depth, End, Hazard, HazardKind, has_shore_at }
+import ../rules/chart { Chart, Depth, Hazard, HazardKind, Station, has_room_at, has_shore_at }
 import ../rules/grid { Square }
 import ./names
 
-pub type Paint = land | depth(Depth) | smooth | protect | hazard(HazardKind) | erase | landing(End)
+pub type Paint =
+  | land
+  | depth(Depth)
+  | smooth
+  | protect
+  | hazard(HazardKind)
+  | erase
+  | landing(Station)
 
 const painted_land = -110
 
@@ -53,40 +60,44 @@ pub fn Stroke.move_to(edit self, point: Point) {
     :protect => for square in water_in(@sea, sweep) { @sea.protected.add(square) }
     :hazard(kind) => @spread(kind, water_in(@sea, sweep))
     :erase => @erase(sweep.squares())
-    :landing(end) => {
-      @sea.landing(end).square = point.square()
-      @sea.settle(end)
-    }
+    :landing(station) => @sea.move_landing(station, point.square())
   }
 }
 
+// Whether a landing is on an open shore that it has to itself.
+spec fn is_settled(sea: Chart, station: Station) -> Bool {
+  sea.square_of(station) is some(square) and has_room_at(sea, station, square)
+}
+
 spec fn is_ashore(sea: Chart) -> Bool {
-  (start, finish) = (sea.start.square, sea.finish.square)
-  start != finish and has_shore_at(sea, start) and has_shore_at(sea, finish)
+  every station: Station { sea.square_of(station) is none or is_settled(sea, station) }
 }
 
 // If the stroke has taken away a landing's shore, the landing moves to the nearest one.
 pub fn Stroke.finish(self) -> Chart {
-  // If the sea has two open shores anywhere, the landings end up on two of them.
-  claim if any a: Square {
-    any b: Square { a != b and has_shore_at(@sea, a) and has_shore_at(@sea, b) }
-  } {
-    is_ashore(result)
+  // Each landing ends up on an open shore of its own, unless every shore is taken.
+  claim is_ashore(result) or every square: Square {
+    if has_shore_at(@sea, square) {
+      any station: Station { result.square_of(station) == square }
+    }
   }
 
   claim if is_ashore(@sea) { identical(result, @sea) }
 
-  // Painting over one landing never moves the other.
-  claim if @sea.start.square != @sea.finish.square {
-    (if has_shore_at(@sea, @sea.start.square) { result.start == @sea.start })
-      and (if has_shore_at(@sea, @sea.finish.square) { result.finish == @sea.finish })
+  // Painting over one landing never moves another.
+  claim every station: Station {
+    if is_settled(@sea, station) { result.landing(station) == @sea.landing(station) }
   }
 
-  claim identical(result, Chart { ..@sea, start: result.start, finish: result.finish })
+  // No landing is added, removed or renamed, and nothing else changes.
+  claim every station: Station { result.landing(station)?.name == @sea.landing(station)?.name }
+  claim chart.differ_only_in_landings(result, @sea)
 
   var sea = @sea
   sea.settle(:start)
   sea.settle(:finish)
+  sea.settle(:second_start)
+  sea.settle(:second_finish)
   sea
 }
 

@@ -98,3 +98,10 @@ test "a new hazard is never named as another's twin" {
   sea.hazards = [hazard("gannet SLIDE", :landslide, block(30, 30, 32, 32))]
   expect painted(sea, :hazard(:landslide), 5.0, [at(50, 31)]).hazards[1].name == "Skua Slide"
 }
+
+test "landings that are painted over together go to different shores, and the others stay" {
+  var before = fixtures.double_strait()
+  before.move_landing(:second_finish, at(85, 21))
+  sea = painted(before, :protect, 5.0, [at(85, 21), at(85, 59)])
+  expect sea.landings().map(it => it.square) == [at(10, 20), at(10, 40), at(85, 19), at(85, 18)]
+}

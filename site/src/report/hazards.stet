@@ -106,7 +106,7 @@ fn stage_accident(position: Size) {
 
 fn advice(entry: Entry) -> Text {
   for end in chart.End.all {
-    landing = board.sea.landing(end)
+    landing = board.sea.first_landing(end)
     if entry.hazard.area.has(landing.square) {
       return "It covers {landing.name}. Try moving that landing."
     }

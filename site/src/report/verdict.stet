@@ -31,7 +31,7 @@ pub view Verdict() {
 fn why_no_route() -> Text {
   sea = board.sea
   for end in End.all {
-    landing = sea.landing(end)
+    landing = sea.first_landing(end)
     if not sea.is_shore(landing.square) or sea.start.square == sea.finish.square {
       return "{landing.name} has no open shore to land on. Paint some land with water beside it."
     }

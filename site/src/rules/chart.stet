@@ -12,7 +12,7 @@ pub const deepest_sea = 6000
 // A square is a steep slope if a neighbor's depth differs from its own by this many meters.
 pub const steep_drop = 500
 
-// The two cables share their landings, so they can't be kept apart this close to one.
+// The two cables may share a landing, so they needn't be kept apart this close to one.
 pub type ApproachKm = Int where 20 <= it <= 80
 
 pub table HazardKind | label: Str     | accident: Str {
@@ -29,6 +29,24 @@ pub data Landing { name: Text, square: Square }
 
 pub type End = start | finish
 
+// The places for a chart's landings. Each end has a first, and may have a second.
+pub table Station | end: End {
+  start           | :start
+  second_start    | :start
+  finish          | :finish
+  second_finish   | :finish
+}
+
+pub table End.first(self) -> Station {
+  :start  => :start
+  :finish => :finish
+}
+
+pub table End.second(self) -> Station {
+  :start  => :second_start
+  :finish => :second_finish
+}
+
 pub data Chart {
   name: Text,
   depths: Depths,
@@ -36,6 +54,8 @@ pub data Chart {
   hazards: List<Hazard> = [],
   start: Landing,
   finish: Landing,
+  second_start: Landing? = none,
+  second_finish: Landing? = none,
   approach_km: ApproachKm = 40,
 }
 
@@ -82,43 +102,162 @@ pub fn Chart.is_steep(self, square: Square) -> Bool {
   depth > 0 and square.neighbors().any(next => (max(@depth(next), 0) - depth).abs() >= steep_drop)
 }
 
-pub fn Chart.landing(self, end: End) -> edit Landing {
-  match end {
+pub fn Chart.first_landing(self, end: End) -> read Landing {
+  if end == :start { @start } else { @finish }
+}
+
+pub fn Chart.has_second_landing(self) -> Bool {
+  @second_start is not none or @second_finish is not none
+}
+
+pub fn Chart.landing(self, station: Station) -> read Landing? {
+  match station {
     :start => @start
+    :second_start => @second_start
     :finish => @finish
+    :second_finish => @second_finish
   }
 }
 
-spec fn has_room_at(sea: Chart, end: End, square: Square) -> Bool {
-  has_shore_at(sea, square)
-    and square != if end == :start { sea.finish.square } else { sea.start.square }
+pub fn Chart.set_landing(edit self, station: Station, take landing: Landing) {
+  match station {
+    :start => @start = landing
+    :second_start => @second_start = landing
+    :finish => @finish = landing
+    :second_finish => @second_finish = landing
+  }
 }
 
-// A landing with nowhere to go stays where it was.
-spec fn is_nearest_room(sea: Chart, end: End, found: Square) -> Bool {
-  was = if end == :start { sea.start.square } else { sea.finish.square }
-  (has_room_at(sea, end, found) or found == was) and every square: Square {
-    if has_room_at(sea, end, square) {
-      has_room_at(sea, end, found) and found.distance_squared(was) <= square.distance_squared(was)
+pub fn Chart.landings(self) -> List<Landing> { Station.all.filter_map(it => @landing(it)) }
+
+pub fn Chart.square_of(self, station: Station) -> Square? { @landing(station)?.square }
+
+pub spec fn is_taken_by_another(sea: Chart, station: Station, square: Square) -> Bool {
+  any other: Station { other != station and sea.square_of(other) == square }
+}
+
+fn Chart.is_taken(self, station: Station, square: Square) -> Bool {
+  claim result == is_taken_by_another(self, station, square)
+
+  Station.all.any(other => other != station and @square_of(other) == square)
+}
+
+// Whether this is a free shore: one that no other landing is on.
+pub spec fn has_room_at(sea: Chart, station: Station, square: Square) -> Bool {
+  has_shore_at(sea, square) and not is_taken_by_another(sea, station, square)
+}
+
+pub fn Chart.has_room(self, station: Station, square: Square) -> Bool {
+  claim result == has_room_at(self, station, square)
+
+  @is_shore(square) and not @is_taken(station, square)
+}
+
+// Whether `found` is as near to `center` as `other` is. Ties go north, then west.
+spec fn is_nearer(center: Square, found: Square, other: Square) -> Bool {
+  (found.distance_squared(center), found.y, found.x)
+    <= (other.distance_squared(center), other.y, other.x)
+}
+
+spec fn is_room_beyond(sea: Chart, station: Station, center: Square, km: u8, it: Square) -> Bool {
+  has_room_at(sea, station, it) and 25 * it.distance_squared(center) >= km * km
+}
+
+// The nearest free shore that's at least `km` from a square, middle to middle.
+fn Chart.nearest_room(self, station: Station, center: Square, km: u8 = 0) -> Square? {
+  claim if result is some(found) { is_room_beyond(self, station, center, km, found) }
+  claim every square: Square {
+    if is_room_beyond(self, station, center, km, square) {
+      result is some(found) and is_nearer(center, found, square)
     }
   }
+
+  grid.every_square()
+    .filter(it => {
+      it.distance_squared(center) * grid.square_km * grid.square_km >= Int(km) * km
+        and @has_room(station, it)
+    })
+    .min_by(it => (it.distance_squared(center), it.y, it.x))
 }
 
-spec fn with_landing_at(sea: Chart, end: End, square: Square) -> Chart {
-  match end {
-    :start => Chart { ..sea, start: Landing { ..sea.start, square } }
-    :finish => Chart { ..sea, finish: Landing { ..sea.finish, square } }
+// Whether two charts differ in nothing but the landing at one station.
+pub spec fn differ_only_at(station: Station, a: Chart, b: Chart) -> Bool {
+  differ_only_in_landings(a, b)
+    and every other: Station { other == station or a.landing(other) == b.landing(other) }
+}
+
+pub spec fn differ_only_in_landings(a: Chart, b: Chart) -> Bool {
+  identical(a, Chart {
+    ..b,
+    start: a.start,
+    finish: a.finish,
+    second_start: a.second_start,
+    second_finish: a.second_finish,
+  })
+}
+
+// Moves a landing to the free shore that's nearest a square. If there's none, it goes to the square
+// itself, unless another landing is there.
+pub fn Chart.move_landing(edit self, station: Station, to: Square) {
+  spec sea = old self
+  claim if @square_of(station) is some(found) {
+    (found == to or found == sea.square_of(station) or has_room_at(sea, station, found))
+      and every square: Square {
+        if has_room_at(sea, station, square) {
+          has_room_at(sea, station, found) and is_nearer(to, found, square)
+        }
+      }
   }
+
+  // No landing moves onto another's square, or makes another move.
+  claim if @square_of(station) is some(found) and found != sea.square_of(station) {
+    not is_taken_by_another(sea, station, found)
+  }
+
+  claim differ_only_at(station, self, sea)
+  claim @landing(station)?.name == sea.landing(station)?.name
+
+  name = copy @landing(station)?.name else return
+  square = if @has_room(station, to) { to } else { @nearest_room(station, to) else to }
+  if not @is_taken(station, square) { @set_landing(station, Landing { name, square }) }
 }
 
-// Moves a landing to the nearest shore that the other one isn't on, if there is one.
-pub fn Chart.settle(edit self, end: End) {
-  claim is_nearest_room(old self, end, @landing(end).square)
-  claim identical(self, with_landing_at(old self, end, @landing(end).square))
+// Moves a landing to the nearest free shore, if it isn't on one and there is one.
+pub fn Chart.settle(edit self, station: Station) {
+  @move_landing(station, @square_of(station) else return)
+}
 
-  here = @landing(end).square
-  taken = if end == :start { @finish.square } else { @start.square }
-  if here != taken and @is_shore(here) { return }
-  shores = grid.every_square().filter(square => square != taken and @is_shore(square))
-  @landing(end).square = shores.min_by(square => square.distance_squared(here)) else return
+// A second landing starts at least this far from the first, if it can.
+pub const spacing_km: u8 = 50
+
+// Returns false if there's no free shore.
+pub fn Chart.add_second_landing(edit self, end: End) -> Bool {
+  require @landing(end.second()) is none
+
+  spec sea = old self
+  spec station = end.second()
+  spec first = sea.first_landing(end)
+  claim result == any square: Square { has_room_at(sea, station, square) }
+  claim result == (@landing(station) is not none) and differ_only_at(station, self, sea)
+  claim if @landing(station) is some(added) {
+    spec is_any_far = any square: Square { is_room_beyond(sea, station, first.square, 50, square) }
+    spec km: u8 = if is_any_far { 50 } else { 0 }
+    is_room_beyond(sea, station, first.square, km, added.square) and every square: Square {
+      if is_room_beyond(sea, station, first.square, km, square) {
+        is_nearer(first.square, added.square, square)
+      }
+    }
+  }
+
+  Landing { name, square: center } = copy @first_landing(end)
+  far = @nearest_room(end.second(), center, km: spacing_km)
+  square = far else @nearest_room(end.second(), center) else return false
+  @set_landing(end.second(), Landing { name: "{name} 2", square })
+  true
+}
+
+pub fn Chart.remove_second_landing(edit self, end: End) {
+  claim @landing(end.second()) is none and differ_only_at(end.second(), self, old self)
+
+  if end == :start { @second_start = none } else { @second_finish = none }
 }

@@ -23,6 +23,23 @@ pub fn strait() -> Chart {
   }
 }
 
+// The same shelf, with two landings at each end, on rows 20 and 40.
+pub fn double_strait() -> Chart {
+  Chart {
+    ..strait(),
+    start: Landing { name: "West", square: at(10, 20) },
+    second_start: Landing { name: "West 2", square: at(10, 40) },
+    finish: Landing { name: "East", square: at(85, 20) },
+    second_finish: Landing { name: "East 2", square: at(85, 40) },
+  }
+}
+
+// Protects every shore of a strait but these.
+pub fn close_shores(edit sea: Chart, open: [Square]) {
+  for x in [10, 85] { sea.protected.add_all(block(x, 0, x, 59)) }
+  for square in open { sea.protected.swap_remove(square) }
+}
+
 pub fn set_depth(edit sea: Chart, area: Set<Square>, depth: Depth) {
   for square in area { sea.depths[square.index()] = depth }
 }

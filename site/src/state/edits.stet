@@ -1,11 +1,11 @@
 // Changes to the chart that are made in fields and with buttons.
 import unicode
 import widgets/toasts
-import ../rules/chart { ApproachKm, Chart, End }
+import ../rules/chart { ApproachKm, Chart, Landing, Station }
 import ../rules/twins
 import ./board
 
-pub type Named = hazard(position: Size) | landing(End)
+pub type Named = hazard(position: Size) | landing(Station)
 
 // A name that's still being typed. A finger can change the chart without leaving the field.
 var typing: (Named, Text)? = none
@@ -38,7 +38,9 @@ fn rename(edit sea: Chart, named: Named, typed: Str) {
   if name.is_empty() { return }
   match named {
     :hazard(position) => if position < sea.hazards.size { sea.hazards[position].name = name }
-    :landing(end) => sea.landing(end).name = name
+    :landing(station) => if sea.square_of(station) is some(square) {
+      sea.set_landing(station, Landing { name, square })
+    }
   }
 }
 

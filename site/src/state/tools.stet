@@ -1,12 +1,12 @@
 // The tool in hand, and where it is on the chart.
 import ../geometry { Point, center }
 import ../paint/stroke { Paint }
-import ../rules/chart { Chart, Depth, End, HazardKind }
+import ../rules/chart { Chart, Depth, HazardKind, Station }
 import ./board
 
 pub table Tool | label: Str  | keys: Str | hint: Str {
   pan          | "Pan"       | "v"       | "Drag to move about once you've zoomed in."
-  landings     | "Landings"  | "l"       | "Click a shore to move the nearer landing there."
+  landings     | "Landings"  | "l"       | "Click a shore to move the nearest landing there."
   land         | "Land"      | "1"       | "Raise coasts and islands. No cable may cross them."
   depth        | "Depth"     | "2"       | "Dig or fill to a depth. A small brush leaves steep sides."
   smooth       | "Smooth"    | "3"       | "Ease a steep slope, so that it needs less armor."
@@ -45,10 +45,10 @@ pub fn move_cursor(to: Point?) { @cursor = to }
 
 // What a press at this point would do, if anything.
 pub fn paint_at(point: Point) -> Paint? {
-  if gripped(board.sea, point) is some(end) { return :landing(end) }
+  if gripped(board.sea, point) is some(station) { return :landing(station) }
   match @tool {
     :pan => none
-    :landings => :landing(nearer_end(board.sea, point))
+    :landings => :landing(nearest_landing(board.sea, point).0)
     :land => :land
     :depth => :depth(@brush_depth)
     :smooth => :smooth
@@ -58,12 +58,15 @@ pub fn paint_at(point: Point) -> Paint? {
   }
 }
 
-fn nearer_end(sea: Chart, point: Point) -> End {
-  to_start = point.distance(center(sea.start.square))
-  if to_start <= point.distance(center(sea.finish.square)) { :start } else { :finish }
+// Which landing is nearest a point, and how far away it is.
+fn nearest_landing(sea: Chart, point: Point) -> (Station, F64) {
+  Station.all
+      .filter_map(it => (it, point.distance(center(try sea.square_of(it)))))
+      .min_by(((_, km)) => km)
+    else panic("each end has a landing")
 }
 
-fn gripped(sea: Chart, point: Point) -> End? {
-  end = nearer_end(sea, point)
-  if point.distance(center(sea.landing(end).square)) <= grip_km { end } else { none }
+fn gripped(sea: Chart, point: Point) -> Station? {
+  (station, km) = nearest_landing(sea, point)
+  if km <= grip_km { station } else { none }
 }
