@@ -130,9 +130,29 @@ pub fn Chart.set_landing(edit self, station: Station, take landing: Landing) {
 
 pub fn Chart.landings(self) -> List<Landing> { Station.all.filter_map(it => @landing(it)) }
 
+pub fn Chart.landings_at(self, end: End) -> List<Landing> {
+  [end.first(), end.second()].filter_map(it => @landing(it))
+}
+
 pub fn Chart.square_of(self, station: Station) -> Square? { @landing(station)?.square }
 
-pub spec fn is_taken_by_another(sea: Chart, station: Station, square: Square) -> Bool {
+pub spec fn has_landing_at(sea: Chart, end: End, square: Square) -> Bool {
+  sea.first_landing(end).square == square or sea.square_of(end.second()) == square
+}
+
+// The landing of one end that's on a square, if either is.
+pub fn Chart.landing_on(self, end: End, square: Square) -> read Landing? {
+  claim (result is not none) == has_landing_at(self, end, square)
+  claim if result is some(found) {
+    found.square == square and (found == @first_landing(end) or found == @landing(end.second()))
+  }
+
+  if @first_landing(end).square == square { return @first_landing(end) }
+  if @square_of(end.second()) == square { return @landing(end.second()) }
+  none
+}
+
+spec fn is_taken_by_another(sea: Chart, station: Station, square: Square) -> Bool {
   any other: Station { other != station and sea.square_of(other) == square }
 }
 

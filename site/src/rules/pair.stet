@@ -1,9 +1,9 @@
 // A main route and its backup, judged against the chart. The search only proposes paths, and all
 // that the page shows comes through `judge`.
 import ./cable { Dollars }
-import ./chart { Chart, Hazard }
+import ./chart { Chart, End, Hazard }
 import ./grid { Square }
-import ./route { Route, passes }
+import ./route { Route, passes, tip }
 import ./separation { Gap, clearance_km_squared, is_offshore }
 import ./step
 
@@ -59,8 +59,17 @@ spec fn may_be_laid(sea: Chart, path: [Square]) -> Bool {
   route.joins_landings(sea, path) and route.stays_off_forbidden_ground(sea, path)
 }
 
+// The cables share a landing only at an end that has no other.
+spec fn land_apart(sea: Chart, first: [Square], second: [Square]) -> Bool {
+  every end: End {
+    sea.landing(end.second()) is none or tip(first, end) != tip(second, end)
+  }
+}
+
 pub spec fn may_both_be_laid(sea: Chart, proposal: Proposal) -> Bool {
-  may_be_laid(sea, proposal.first) and may_be_laid(sea, proposal.second)
+  may_be_laid(sea, proposal.first)
+    and may_be_laid(sea, proposal.second)
+    and land_apart(sea, proposal.first, proposal.second)
 }
 
 spec fn passes_offshore(sea: Chart, path: [Square], square: Square) -> Bool {
@@ -86,6 +95,9 @@ pub spec fn is_true_to(pair: Pair, sea: Chart) -> Bool {
   (main, backup) = (pair.main.path, pair.backup.path)
   may_be_laid(sea, main)
     and may_be_laid(sea, backup)
+    and land_apart(sea, main, backup)
+    and route.names_its_landings(pair.main, sea)
+    and route.names_its_landings(pair.backup, sea)
     and route.follow_the_ground(pair.main.sections, sea, main)
     and route.follow_the_ground(pair.backup.sections, sea, backup)
     and pair.exposures.size == sea.hazards.size
@@ -106,7 +118,8 @@ spec fn runs_along(pair: Pair, proposal: Proposal) -> Bool {
     or (pair.main.path == proposal.second and pair.backup.path == proposal.first)
 }
 
-// Returns none unless both paths may be laid. The cheaper one becomes the main route.
+// Returns none unless both paths may be laid, and between them use every landing. The cheaper one
+// becomes the main route.
 pub fn judge(sea: Chart, proposal: Proposal) -> Pair? {
   claim (result is not none) == may_both_be_laid(sea, proposal)
   claim if result is some(pair) { is_true_to(pair, sea) and runs_along(pair, proposal) }
@@ -120,11 +133,15 @@ pub fn judge(sea: Chart, proposal: Proposal) -> Pair? {
 
   first = try route.lay(sea, proposal.first)
   second = try route.lay(sea, proposal.second)
+  if sea.second_start is not none and first.from.square == second.from.square { return none }
+  if sea.second_finish is not none and first.to.square == second.to.square { return none }
   if second.price() < first.price() { join(sea, second, first) } else { join(sea, first, second) }
 }
 
 fn join(sea: Chart, take main: Route, take backup: Route) -> Pair {
   proved require may_be_laid(sea, main.path) and may_be_laid(sea, backup.path)
+  proved require land_apart(sea, main.path, backup.path)
+  proved require route.names_its_landings(main, sea) and route.names_its_landings(backup, sea)
   proved require route.follow_the_ground(main.sections, sea, main.path)
   proved require route.follow_the_ground(backup.sections, sea, backup.path)
   proved require main.cost() <= backup.cost()

@@ -1,4 +1,4 @@
-import ./fixtures { along, at, block, detour, hazard, strait }
+import ./fixtures { along, at, block, detour, double_strait, hazard, strait }
 
 fn judged(sea: Chart, first: Int, second: Int) -> Pair {
   judge(sea, Proposal { first: detour(first), second: detour(second) }) else panic("it was refused")
@@ -100,4 +100,44 @@ test "a route touches a hazard only at corners just when it has no section in on
   has_section = laid.sections.any(it => it.ground.hazard is not none)
   expect touches_only_at_corners(sea.hazards[0], laid)
     == (touches(sea.hazards[0], laid) and not has_section)
+}
+
+// From the west coast on one row to the east coast on another.
+fn across(from_row: Int, to_row: Int) -> List<Square> {
+  rise = to_row - from_row
+  List.filled_by(76, i => at(10 + i, from_row + rise.sign() * (i - 30).clamp(0, rise.abs())))
+}
+
+test "a pair is accepted just when it leaves no landing without a cable" {
+  var sea = double_strait()
+  for end in End.all {
+    if each(false, true) { sea.remove_second_landing(end) }
+  }
+
+  (west, east) = ([each(20, 40), each(20, 40)], [each(20, 40), each(20, 40)])
+  proposal = Proposal { first: across(west[0], east[0]), second: across(west[1], east[1]) }
+  reached = Set.of(west.map(y => at(10, y)) + east.map(y => at(85, y)))
+  expect (judge(sea, proposal) is not none)
+    == (reached == Set.of(sea.landings().map(it => it.square)))
+}
+
+test "each route knows its landings, and the main one is the cheaper wherever it lands" {
+  var sea = double_strait()
+  sea.remove_second_landing(:finish)
+  sea.finish.square = at(85, 40)
+  proposal = Proposal { first: across(20, 40), second: across(40, 40) }
+  pair = judge(sea, proposal) else panic("it was refused")
+  expect [pair.main, pair.backup].map(it => "{it.from.name} to {it.to.name}")
+    == ["West 2 to East", "West to East"]
+}
+
+test "no separation is asked for inside a second landing's circle" {
+  var sea = double_strait()
+  sea.start.square = at(10, 0)
+  dip = List.filled_by(40, y => at(10, y)) + List.filled_by(40, i => at(11, 39 - i))
+  proposal = Proposal { first: dip + across(0, 20)[2..], second: across(40, 40) }
+
+  // They leave that circle at (11, 32) and (18, 40), which are 30 km apart one way and 35 the
+  // other.
+  expect judge(sea, proposal)?.gap?.whole_km() == 46
 }

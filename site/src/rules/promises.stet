@@ -1,10 +1,10 @@
 // The promises that a planner acts on, put in terms of points on the two lines and of what's been
 // painted. Each holds of every pair from `judge_all`, and so of whichever one the page shows.
-import ./chart { Chart }
+import ./chart { Chart, End }
 import ./grid { Square }
 import ./pair { Pair, is_true_to }
 import ./plane { Point, holds }
-import ./route { Route }
+import ./route { Route, tip }
 import ./separation { is_away_from_shore }
 import ./step
 
@@ -57,6 +57,21 @@ pub proof fn one_accident_leaves_a_cable(
 
   is_passed(squares.0, pair.main, on_main, grain)
   is_passed(squares.1, pair.backup, on_backup, grain)
+}
+
+// At an end with two landings, exactly one cable comes ashore at each, and bears its name.
+pub proof fn one_cable_lands_at_each(pair: Pair, sea: Chart, end: End) {
+  require is_true_to(pair, sea)
+  claim if sea.landing(end.second()) is some(second) {
+    every landing in [sea.first_landing(end), second] {
+      (tip(pair.main.path, end) == landing.square) != (tip(pair.backup.path, end) == landing.square)
+        and (landing_of(pair.main, end) == landing) != (landing_of(pair.backup, end) == landing)
+    }
+  }
+}
+
+spec fn landing_of(route: Route, end: End) -> chart.Landing {
+  if end == :start { route.from } else { route.to }
 }
 
 // This covers a separation that the pair is credited with, and the gap that's printed for it.

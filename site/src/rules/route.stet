@@ -1,6 +1,6 @@
 // One cable from landing to landing. `lay` is the only way to make a Route.
 import ./cable { Cable, Dollars, Ground }
-import ./chart { Chart }
+import ./chart { Chart, End, Landing }
 import ./grid { Square }
 import ./step { Hectometers, Piece }
 
@@ -24,11 +24,15 @@ pub data Stretch { key number: Int, from: Hectometers, section: Section }
 pub data Order { cable: Cable, length: Hectometers }
 
 pub type Route {
+  // Its landings at the first end and at the second.
+  pub readonly from: Landing,
+  pub readonly to: Landing,
   pub readonly path: List<Square>,
   pub readonly touched: Set<Square>,
   pub readonly length: Hectometers,
   pub readonly sections: List<Section>,
 }
+  claim @path.first() == @from.square and @path.last() == @to.square
   // The length is that of the line on the chart, and the sections add up to it exactly.
   claim @length == path_length(@path)
   claim @sections.sum(section => section.length) == @length
@@ -69,14 +73,24 @@ pub spec fn passes(path: [Square], square: Square) -> Bool {
   any i in 1..path.size { step.meets(path[i - 1], path[i], square) }
 }
 
-// Whether a path is an unbroken line from one shore landing to the other.
+// The square where a path comes ashore at one end.
+pub spec fn tip(path: [Square], end: End) -> Square? {
+  if end == :start { path.first() } else { path.last() }
+}
+
+// Whether a path is an unbroken line from a shore landing at the first end to one at the second.
 pub spec fn joins_landings(sea: Chart, path: [Square]) -> Bool {
   path.size >= 2
-    and path[0] == sea.start.square
-    and path[path.size - 1] == sea.finish.square
-    and chart.has_shore_at(sea, sea.start.square)
-    and chart.has_shore_at(sea, sea.finish.square)
+    and chart.has_landing_at(sea, :start, path[0])
+    and chart.has_landing_at(sea, :finish, path[path.size - 1])
+    and chart.has_shore_at(sea, path[0])
+    and chart.has_shore_at(sea, path[path.size - 1])
     and every i in 1..path.size { step.is_step(path[i - 1], path[i]) }
+}
+
+pub spec fn names_its_landings(laid: Route, sea: Chart) -> Bool {
+  (laid.from == sea.start or laid.from == sea.second_start)
+    and (laid.to == sea.finish or laid.to == sea.second_finish)
 }
 
 pub spec fn stays_off_forbidden_ground(sea: Chart, path: [Square]) -> Bool {
@@ -90,14 +104,15 @@ pub fn lay(sea: Chart, path: [Square]) -> Route? {
   claim (result is not none)
     == (joins_landings(sea, path) and stays_off_forbidden_ground(sea, path))
   claim if result is some(route) {
-    route.path == path and follow_the_ground(route.sections, sea, path)
+    route.path == path
+      and names_its_landings(route, sea)
+      and follow_the_ground(route.sections, sea, path)
   }
 
-  if path.size < 2 or path.first() != sea.start.square or path.last() != sea.finish.square {
-    return none
-  }
-
-  if not sea.is_shore(sea.start.square) or not sea.is_shore(sea.finish.square) { return none }
+  if path.size < 2 { return none }
+  from = try sea.landing_on(:start, path[0])
+  to = try sea.landing_on(:finish, path[path.size - 1])
+  if not sea.is_shore(from.square) or not sea.is_shore(to.square) { return none }
   for i in 1..path.size {
     if not step.is_step(path[i - 1], path[i]) { return none }
   }
@@ -107,7 +122,7 @@ pub fn lay(sea: Chart, path: [Square]) -> Route? {
     if sea.is_forbidden(square) { return none }
   }
 
-  some(Route { path, touched, length: measure(path), sections: divide(sea, path) })
+  some(Route { from, to, path, touched, length: measure(path), sections: divide(sea, path) })
 }
 
 fn touched_squares(path: [Square]) -> Set<Square> {

@@ -1,6 +1,6 @@
 // How far apart two routes stay. Gaps are measured between the nearest edges of the squares that
 // the routes touch, so the cables themselves are never closer than the page says.
-import ./chart { Chart }
+import ./chart { Chart, End, Station }
 import ./grid { Square, square_km }
 import ./plane { Point, holds, is_outside }
 
@@ -26,10 +26,16 @@ pub fn clearance_km_squared(a: Square, b: Square) -> Int {
   across * across + down * down
 }
 
+// Whether a square is wholly inside one of an end's approach circles.
+pub fn is_inshore(sea: Chart, end: End, square: Square) -> Bool {
+  not reaches_beyond(square, sea.first_landing(end).square, sea.approach_km)
+    or (sea.square_of(end.second()) is some(center)
+      and not reaches_beyond(square, center, sea.approach_km))
+}
+
 // Whether any part of a square is outside the approach to each landing.
 pub fn is_offshore(sea: Chart, square: Square) -> Bool {
-  reaches_beyond(square, sea.start.square, sea.approach_km)
-    and reaches_beyond(square, sea.finish.square, sea.approach_km)
+  not is_inshore(sea, :start, square) and not is_inshore(sea, :finish, square)
 }
 
 // The lengths here are doubled, since the square's far corner is half a square past its center.
@@ -39,10 +45,12 @@ fn reaches_beyond(square: Square, center: Square, km: chart.ApproachKm) -> Bool 
   across * across + down * down > 4 * km * km
 }
 
-// Circles that only touch don't overlap.
+// Only circles of opposite ends count, and those that only touch don't overlap.
 pub fn approaches_overlap(sea: Chart) -> Bool {
-  km_squared = sea.start.square.distance_squared(sea.finish.square) * square_km * square_km
-  km_squared < 4 * sea.approach_km * sea.approach_km
+  sea.landings_at(:start).any(from => sea.landings_at(:finish).any(to => {
+    km_squared = from.square.distance_squared(to.square) * square_km * square_km
+    km_squared < 4 * sea.approach_km * sea.approach_km
+  }))
 }
 
 pub fn offshore_squares(sea: Chart, squares: Set<Square>) -> List<Square> {
@@ -102,8 +110,9 @@ pub proof fn clearance_is_never_understated(a: Square, b: Square) {
 }
 
 pub spec fn is_away_from_shore(sea: Chart, point: Point, grain: Int) -> Bool {
-  is_outside(point, sea.start.square, sea.approach_km, grain)
-    and is_outside(point, sea.finish.square, sea.approach_km, grain)
+  every station: Station {
+    if sea.square_of(station) is some(center) { is_outside(point, center, sea.approach_km, grain) }
+  }
 }
 
 // No point outside the circles round the landings is let off as part of an approach.
@@ -114,17 +123,23 @@ pub proof fn approach_is_never_overstated(sea: Chart, square: Square, point: Poi
   // If any point of the square is outside a circle, so is its corner furthest from that landing.
   far_corner_is_furthest(square, point, sea.start.square, sea.approach_km, grain)
   far_corner_is_furthest(square, point, sea.finish.square, sea.approach_km, grain)
+  if sea.second_start is some(landing) {
+    far_corner_is_furthest(square, point, landing.square, sea.approach_km, grain)
+  }
+
+  if sea.second_finish is some(landing) {
+    far_corner_is_furthest(square, point, landing.square, sea.approach_km, grain)
+  }
 }
 
-// A square that's wholly inside either circle is always let off.
-pub proof fn approach_is_never_understated(sea: Chart, square: Square, end: chart.End) {
-  spec center = if end == :start { sea.start.square } else { sea.finish.square }
+// A square that's wholly inside any of the circles is always let off.
+pub proof fn approach_is_never_understated(sea: Chart, square: Square, end: End, center: Square) {
   spec corner = Point {
     x: 2 * square.x + if square.x < center.x { -1 } else { 1 },
     y: 2 * square.y + if square.y < center.y { -1 } else { 1 },
   }
 
-  require is_offshore(sea, square)
+  require chart.has_landing_at(sea, end, center) and is_offshore(sea, square)
 
   claim holds(square, corner, 2) and is_outside(corner, center, sea.approach_km, 2)
 }
