@@ -45,18 +45,32 @@ pub type Network {
 
 pub fn no_tolls() -> List<Dollars> { List.filled(square_count, 0) }
 
+// This leads from one first landing to the other.
 pub fn Network.new(sea: Chart) -> Network {
   var network = Network {
     start: sea.start.square.index(),
     finish: sea.finish.square.index(),
     step_prices: price_steps(sea),
-    estimates: List.filled(square_count, 0),
+    estimates: [],
   }
 
-  // Rounding down takes out the penalties for bends.
-  spent = network.explore(network.finish, none, no_tolls()).spent
-  network.estimates = spent.map(price => price - price % 100)
+  network.estimate()
   network
+}
+
+// The same prices, for a cable between other landings.
+pub fn Network.between(self, from: Square, to: Square) -> Network {
+  var network = Network { ..self, start: from.index(), finish: to.index() }
+  if network.finish != @finish { network.estimate() }
+  network
+}
+
+fn Network.estimate(edit self) {
+  @estimates = List.filled(square_count, 0)
+
+  // Rounding down takes out the penalties for bends.
+  spent = @explore(@finish, none, no_tolls()).spent
+  @estimates = spent.map(price => price - price % 100)
 }
 
 fn price_steps(sea: Chart) -> List<Dollars> {

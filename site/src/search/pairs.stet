@@ -3,7 +3,7 @@
 // partner, and then has the best pairs take turns to give way. It only proposes, and rules/pair
 // decides what may be shown.
 import ../rules/cable { Dollars }
-import ../rules/chart { Chart, Hazard }
+import ../rules/chart { Chart, Hazard, Station }
 import ../rules/offer { separations }
 import ../rules/pair { Pair, Proposal }
 import ../rules/route { Route }
@@ -21,24 +21,43 @@ const rounds_that_heed_hazards = 4
 
 pub data Findings {
   proposals: List<Proposal> = [],
-  // The positions of the hazards that every possible route touches.
+  // The positions of the hazards that every possible route touches, between any two landings.
   unavoidable: List<Size> = [],
+  // The landings that have no way to the other end. If there are any, nothing is proposed.
+  cut_off: List<Station> = [],
 }
 
-type Search { sea: Chart, network: Network, avoidable: List<Hazard> = [] }
+// The ways from one landing to one at the other end. There's at least one.
+data Crossing {
+  from: Station,
+  to: Station,
+  network: Network,
+  cheapest: Route,
+  // The positions of the hazards that some of these ways miss.
+  avoidable: List<Size>,
+}
+
+// One way of pairing the landings, which gives each cable a crossing. If the cables share both of
+// their landings, there's just one.
+type Search { sea: read Chart, crossings: List<Crossing> }
 
 pub fn seek(sea: Chart) -> Findings {
-  var search = Search { sea, network: Network(sea) }, findings = Findings {}
-  cheapest = search.route(network.no_tolls()) else return findings
-  for i, hazard in sea.hazards {
-    if search.network.cheapest(tolls.closing(hazard.area)) is none {
-      findings.unavoidable.push(i)
-    } else {
-      search.avoidable.push(hazard)
-    }
+  crossings = list_crossings(sea)
+  cut_off = Station.all.filter(station => {
+    sea.landing(station) is not none and not crossings.any(it => it.serves(station))
+  })
+
+  if not cut_off.is_empty() { return Findings { cut_off } }
+
+  var findings = Findings {}, found = List<Pair>()
+  for i in 0..sea.hazards.size {
+    if not crossings.any(it => it.avoidable.has(i)) { findings.unavoidable.push(i) }
   }
 
-  found = search.pairs_around(cheapest)
+  for pairing in pairings(sea, crossings) {
+    found.append(Search { sea, crossings: pairing }.pairs())
+  }
+
   for km in separations {
     best = found[pair.best(found, km) else continue]
     proposal = Proposal { first: best.main.path, second: best.backup.path }
@@ -48,8 +67,51 @@ pub fn seek(sea: Chart) -> Findings {
   findings
 }
 
-fn Search.pairs_around(self, cheapest: Route) -> List<Pair> {
-  seeds = @seeds(cheapest)
+fn list_crossings(sea: Chart) -> List<Crossing> {
+  prices = Network(sea)
+  var crossings = List<Crossing>()
+  for from in [Station.start, Station.second_start] {
+    for to in [Station.finish, Station.second_finish] {
+      crossings.push(Crossing.of(sea, prices, from, to) else continue)
+    }
+  }
+
+  crossings
+}
+
+// Returns none unless the chart has both landings, each on its own shore, and a way between them.
+fn Crossing.of(sea: Chart, prices: Network, from: Station, to: Station) -> Crossing? {
+  (start, finish) = (try sea.square_of(from), try sea.square_of(to))
+  if not sea.has_room(from, start) or not sea.has_room(to, finish) { return none }
+  ways = prices.between(start, finish)
+  cheapest = try route.lay(sea, try ways.cheapest(network.no_tolls()))
+  var avoidable = List<Size>()
+  for i, hazard in sea.hazards {
+    is_missed = not pair.touches(hazard, cheapest)
+    if is_missed or ways.cheapest(tolls.closing(hazard.area)) is not none { avoidable.push(i) }
+  }
+
+  Crossing { from, to, network: ways, cheapest, avoidable }
+}
+
+fn Crossing.serves(self, station: Station) -> Bool { station == @from or station == @to }
+
+// Each way of giving the two cables crossings that leave out no landing.
+fn pairings(sea: Chart, crossings: [Crossing]) -> List<List<Crossing>> {
+  if not sea.has_second_landing() { return [crossings] }
+  stations = Station.all.filter(it => sea.landing(it) is not none)
+  var found = List<List<Crossing>>()
+  for i, first in crossings {
+    for second in crossings[i + 1..] {
+      if stations.all(it => first.serves(it) or second.serves(it)) { found.push([first, second]) }
+    }
+  }
+
+  found
+}
+
+fn Search.pairs(self) -> List<Pair> {
+  seeds = @crossings.flat_map(crossing => @seeds(crossing))
   var found = List<Pair>()
   for km in separations {
     var pairs = seeds.filter_map(seed => @complete(seed, km))
@@ -70,18 +132,23 @@ fn Search.pairs_around(self, cheapest: Route) -> List<Pair> {
 
 // First routes that differ in useful ways: the cheapest, the safest, some that have moved aside to
 // leave room, and one through each lane of the sea.
-fn Search.seeds(self, cheapest: Route) -> List<Route> {
-  var steers: List<List<Dollars>> = [tolls.avoiding(network.no_tolls(), @avoidable)]
+fn Search.seeds(self, crossing: Crossing) -> List<Route> {
+  cheapest = crossing.cheapest
+  avoidable = crossing.avoidable.map(i => @sea.hazards[i])
+  var steers: List<List<Dollars>> = [tolls.avoiding(network.no_tolls(), avoidable)]
   for km in [5, 15, 25] {
     steers.push(tolls.keeping_away(@sea, cheapest.touched, u8(km)))
   }
 
-  for aside in gates { steers.push(tolls.through_gate(@sea, aside)) }
-  for hazard in @hazards_on(cheapest) { steers.push(tolls.closing(hazard.area)) }
+  for aside in gates {
+    steers.push(tolls.through_gate(cheapest.from.square, cheapest.to.square, aside))
+  }
+
+  for hazard in @hazards_on(cheapest, crossing) { steers.push(tolls.closing(hazard.area)) }
 
   var seeds: List<Route> = [cheapest]
   for steer in steers {
-    seed = @route(steer) else continue
+    seed = @route(crossing, steer) else continue
     if not seeds.any(it => it.path == seed.path) { seeds.push(seed) }
   }
 
@@ -108,10 +175,16 @@ fn Search.push_apart(self, first_routes: [Route; 2], km: u8, most_shared: Int) -
   for round in 0..rounds_of_pushing {
     for moving in 0..2 {
       other = routes[1 - moving]
+      crossing = @crossing_beside(other)
       tolls.push_away(edit pushes[moving], @sea, other.touched, km, first_push << round)
-      hazards: List<Hazard> = if round < rounds_that_heed_hazards { @hazards_on(other) } else { [] }
-      routes[moving] =
-        @route(tolls.avoiding(pushes[moving], hazards)) else panic("a push closes no square")
+      hazards: List<Hazard> = if round < rounds_that_heed_hazards {
+        @hazards_on(other, crossing)
+      } else {
+        []
+      }
+
+      routes[moving] = @route(crossing, tolls.avoiding(pushes[moving], hazards))
+        else panic("a push closes no square")
       found.push(@complete(routes[moving], km) else continue)
     }
 
@@ -142,17 +215,34 @@ fn Search.keep_each(self, both: Pair, km: u8) -> List<Pair> {
 // Pairs a route with a partner that stays `km` away, and keeps out of its hazards if it can.
 fn Search.complete(self, fixed: Route, km: u8) -> Pair? {
   apart = tolls.keeping_away(@sea, fixed.touched, km)
-  hazards = @hazards_on(fixed)
-  var partner = try @route(tolls.avoiding(apart, hazards))
+  crossing = @crossing_beside(fixed)
+  hazards = @hazards_on(fixed, crossing)
+  var partner = try @route(crossing, tolls.avoiding(apart, hazards))
 
   // Once a hazard has to be shared, it's a waste to pay for crossing less of it.
   avoided = hazards.filter(hazard => not pair.touches(hazard, partner))
-  if avoided.size < hazards.size { partner = try @route(tolls.avoiding(apart, avoided)) }
+  if avoided.size < hazards.size {
+    partner = try @route(crossing, tolls.avoiding(apart, avoided))
+  }
+
   pair.judge(@sea, Proposal { first: fixed.path, second: partner.path })
 }
 
-fn Search.hazards_on(self, laid: Route) -> List<Hazard> {
-  @avoidable.filter(hazard => pair.touches(hazard, laid))
+// The crossing that's left for a route's partner.
+fn Search.crossing_beside(self, laid: Route) -> read Crossing {
+  first = @crossings[0].cheapest
+  if laid.from == first.from and laid.to == first.to {
+    @crossings[@crossings.size - 1]
+  } else {
+    @crossings[0]
+  }
 }
 
-fn Search.route(self, steer: [Dollars]) -> Route? { route.lay(@sea, try @network.cheapest(steer)) }
+// The hazards that a route touches, and that some way over a crossing misses.
+fn Search.hazards_on(self, laid: Route, crossing: Crossing) -> List<Hazard> {
+  crossing.avoidable.filter(i => pair.touches(@sea.hazards[i], laid)).map(i => @sea.hazards[i])
+}
+
+fn Search.route(self, crossing: Crossing, steer: [Dollars]) -> Route? {
+  route.lay(@sea, try crossing.network.cheapest(steer))
+}

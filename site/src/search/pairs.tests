@@ -1,6 +1,8 @@
 import ../geometry
 import ../rules/grid { Square }
-import ../rules/fixtures { Patch, at, block, hazard, patched_strait, set_depth, strait }
+import ../rules/fixtures {
+  Patch, at, block, double_strait, hazard, patched_strait, set_depth, strait,
+}
 
 fn offers(sea: Chart) -> List<Pair?> {
   pairs = pair.judge_all(sea, seek(sea).proposals)
@@ -66,7 +68,9 @@ test "nothing is proposed if the way is blocked, or a landing isn't on a shore" 
   blocked.protected = block(47, 0, 47, 59)
   adrift.start.square = at(20, 30)
   doubled.start.square = doubled.finish.square
-  for sea in [blocked, adrift, doubled] { expect seek(sea) == Findings {} }
+  for sea in [blocked, adrift, doubled] {
+    expect seek(sea) == Findings { cut_off: [:start, :finish] }
+  }
 }
 
 test "whenever there's a route, there's a pair, and every proposal may be laid" (
@@ -121,4 +125,38 @@ test "if one route can miss every hazard, an independent pair is found" (patches
   if Network(sea).cheapest(tolls.closing(hazardous)) is not none {
     expect offer(sea, 0).is_independent()
   }
+}
+
+fn landings_of(found: Pair) -> List<Text> {
+  [found.main, found.backup].map(it => "{it.from.name} to {it.to.name}").sorted()
+}
+
+test "the landings are paired whichever way is cheaper, or open" {
+  var sea = double_strait()
+  expect landings_of(offer(sea, 20)) == ["West 2 to East 2", "West to East"]
+  sea.finish.square = at(85, 40)
+  sea.set_landing(:second_finish, chart.Landing { name: "East 2", square: at(85, 20) })
+  if each(false, true) { sea.protected = block(0, 30, 95, 30) }
+  expect offers(sea).map(it => it?.price()) == List.filled(7, some(39_000_000))
+  expect landings_of(offer(sea, 20)) == ["West 2 to East", "West to East 2"]
+}
+
+test "a hazard is unavoidable only if neither cable can avoid it, however they're paired" {
+  var sea = double_strait()
+  sea.hazards = [
+    hazard("Corners", :anchorage, Set.of([at(10, 20), at(85, 40)])),
+    hazard("North", :fault, block(47, 0, 47, 30)),
+    hazard("Both Easts", :anchorage, Set.of([at(85, 20), at(85, 40)])),
+  ]
+  expect seek(sea).unavoidable == [2]
+
+  // Now West can only be paired with East, and its cable can't miss North.
+  sea.protected = block(0, 30, 95, 30)
+  expect seek(sea).unavoidable == [0, 2]
+}
+
+test "two landings on one square, as a file may have them, don't count as two" {
+  var sea = double_strait()
+  sea.finish.square = at(85, 40)
+  expect seek(sea).proposals.is_empty() and seek(sea).cut_off.has(:second_finish)
 }

@@ -1,8 +1,8 @@
 // Seas that are painted round a known pair, which the search then has to match without being told.
 import random { Rng }
-import ../rules/chart { Chart, HazardKind }
-import ../rules/fixtures { Paint, Patch, detour, patched_strait, strait }
-import ../rules/grid
+import ../rules/chart { Chart, End, HazardKind, Landing }
+import ../rules/fixtures { Paint, Patch, at, detour, patched_strait, strait }
+import ../rules/grid { Square }
 import ../rules/offer
 import ../rules/pair { Pair, Proposal }
 import ./network { Network }
@@ -34,21 +34,49 @@ fn judged(sea: Chart, proposal: Proposal) -> Pair {
   pair.judge(sea, proposal) else panic("the planted pair was refused")
 }
 
+// A detour that stays on its own row all the way to the shore, at each end that has two landings.
+fn planted_path(offset: Int, doubled: [End]) -> List<Square> {
+  detour(offset).map(it => {
+    if doubled.has(if it.x < 48 { End.start } else { End.finish }) {
+      at(it.x, 30 + offset)
+    } else {
+      it
+    }
+  })
+}
+
+// The first landing of the first end is on one path, and that of the second end is on the other.
+fn with_landings(take sea: Chart, proposal: Proposal, doubled: [End]) -> Chart {
+  var moved = sea
+  (first, second) = (proposal.first, proposal.second)
+  moved.start.square = first[0]
+  moved.finish.square = second[75]
+  if doubled.has(:start) {
+    moved.second_start = Landing { name: "West 2", square: second[0] }
+  }
+
+  if doubled.has(:finish) {
+    moved.second_finish = Landing { name: "East 2", square: first[75] }
+  }
+
+  moved
+}
+
 // Cuts a way through the land and the protected areas for both routes, and through most of the
 // hazards that they share for one of them.
-fn plant(seed: Int) -> (Chart, Pair) {
+fn plant(seed: Int, doubled: [End] = []) -> (Chart, Pair) {
   var rng = random.new(seed)
   north = rng.below(32) - 29
   south = max(rng.below(32) - 2, north + 2)
-  proposal = Proposal { first: detour(north), second: detour(south) }
-  known = judged(strait(), proposal)
+  proposal = Proposal { first: planted_path(north, doubled), second: planted_path(south, doubled) }
+  known = judged(with_landings(strait(), proposal, doubled), proposal)
   var patches = List<Patch>()
   for _ in 0..10 { patches.push(wall(edit rng)) }
   for _ in 0..=rng.below(3) {
     patches.append(barrier(edit rng, 30 + north + rng.below(south - north)))
   }
 
-  var sea = patched_strait(patches)
+  var sea = with_landings(patched_strait(patches), proposal, doubled)
   sea.approach_km = 20 + rng.below(61)
   for laid in [known.main, known.backup] {
     for square in laid.touched {
@@ -73,14 +101,26 @@ const seeds = 60
 // On these seas, the search finds a wide independent pair only if both routes give way.
 const awkward_seeds: List<Int> = [972, 1982, 2650]
 
-test "at every separation that a planted pair keeps, one is found that shares no more hazards" {
-  set_time_limit(120s)
-  (sea, planted) = plant(each(List.filled_by(seeds, seed => seed) + awkward_seeds))
+fn expect_a_match(sea: Chart, planted: Pair) {
   for offered in offer.judge(sea, seek(sea).proposals) {
     if not planted.keeps(offered.km) { continue }
     found = offered.pair else panic("no pair was found at {offered.km} km")
     expect found.shared_count() <= planted.shared_count()
   }
+}
+
+test "at every separation that a planted pair keeps, one is found that shares no more hazards" {
+  set_time_limit(120s)
+  (sea, planted) = plant(each(List.filled_by(seeds, seed => seed) + awkward_seeds))
+  expect_a_match(sea, planted)
+}
+
+test "a planted pair is matched with a second landing at either end, or at both" {
+  set_time_limit(180s)
+  seed = each(0..seeds)
+  doubled: List<List<End>> = [[:start], [:finish], [:start, :finish]]
+  (sea, planted) = plant(seed, doubled: doubled[seed % 3])
+  expect_a_match(sea, planted)
 }
 
 // The best price isn't promised, and a planted pair is now and then cheaper than what's found. So

@@ -22,12 +22,16 @@ fn Layout.chart(self) -> Chart {
 // Whether some route touches neither forbidden ground nor a barred square. One that takes a
 // slanting step touches enough squares to go round by their sides instead.
 pub fn has_route(sea: Chart, is_barred: fn(Square) -> Bool) -> Bool {
-  var is_seen = List.filled(grid.square_count, false), pending: List<Square> = [sea.start.square]
+  has_way(sea, (sea.start.square, sea.finish.square), is_barred)
+}
+
+pub fn has_way(sea: Chart, ends: (Square, Square), is_barred: fn(Square) -> Bool) -> Bool {
+  var is_seen = List.filled(grid.square_count, false), pending: List<Square> = [ends.0]
   while pending.pop() is some(square) {
     if is_seen[square.index()] { continue }
     is_seen[square.index()] = true
     if sea.is_forbidden(square) or is_barred(square) { continue }
-    if square == sea.finish.square { return true }
+    if square == ends.1 { return true }
     pending.append(square.neighbors())
   }
 

@@ -84,10 +84,9 @@ fn half_widths_within(km: u8) -> List<Int> {
   half_widths
 }
 
-// Walls off the line halfway between the landings, except for one gate. The gate is `aside` squares
+// Walls off the line halfway between two landings, except for one gate. The gate is `aside` squares
 // to one side of the direct line, or to the other if that's negative.
-pub fn through_gate(sea: Chart, aside: F64) -> List<Dollars> {
-  (start, finish) = (sea.start.square, sea.finish.square)
+pub fn through_gate(start: Square, finish: Square, aside: F64) -> List<Dollars> {
   span = F64(start.distance_squared(finish)).sqrt()
   (ahead_x, ahead_y) = (F64(finish.x - start.x) / span, F64(finish.y - start.y) / span)
   grid.every_square().map(square => {
