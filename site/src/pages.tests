@@ -80,6 +80,20 @@ pub fn choose_file(tab: BrowserTab, text: Str) {
   settle()
 }
 
+pub fn save(tab: BrowserTab, item: Str) -> Text {
+  tab.click("Save")
+  tab.click(item)
+  file = tab.downloads().last() else panic("nothing was downloaded")
+  file.text()
+}
+
+// Presses one of the buttons under Landings.
+pub fn change_landings(tab: BrowserTab, button: Str) {
+  tab.click("Landings")
+  tab.click(button)
+  settle()
+}
+
 // The hazards, as they're listed.
 pub fn names(tab: BrowserTab) -> List<Text> {
   List.filled_by(

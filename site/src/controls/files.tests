@@ -1,15 +1,8 @@
-import test_tabs { BrowserTab, css }
-import ../pages { choose_file, digits, open_example, open_with, saved_chart }
+import test_tabs { css }
+import ../pages { choose_file, digits, open_example, open_with, save, saved_chart }
 import ../rules/fixtures { block, hazard, strait }
 
 with test_tabs
-
-fn save(tab: BrowserTab, item: Str) -> Text {
-  tab.click("Save")
-  tab.click(item)
-  file = tab.downloads().last() else panic("nothing was downloaded")
-  file.text()
-}
 
 test "a saved chart opens as it was" {
   var sea = strait()

@@ -11,6 +11,9 @@
 .settings label { display: flex; align-items: center; gap: 0.5rem; font-size: inherit; font-weight: 400 }
 .settings input { width: 7rem; min-height: 0; height: 1.9rem }
 .settings .name { width: 8.5rem; padding-block: 0 }
+.landings { display: flex; align-items: center; gap: 0.35rem; min-width: 0 }
+.landings .name { min-width: 0 }
+.landings button { flex: none }
 .settings output { min-width: 3.4rem; font-variant-numeric: tabular-nums }
 
 @container (max-width: 62rem) {

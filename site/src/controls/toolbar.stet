@@ -1,7 +1,7 @@
 // The tools, and the settings of the one in hand.
 import icons { Icon }
 import ../map/zones { KindIcon }
-import ../rules/chart { End }
+import ../rules/chart { End, Station }
 import ../state/board
 import ../state/edits
 import ../state/tools { Tool }
@@ -76,15 +76,66 @@ view DepthSetting() {
   </label>
 }
 
+// With just two landings on the chart, "first" and "second" can only mean the ends.
+table field_label(station: Station, has_second_landing: Bool) -> Str {
+  :start         | false => "First landing's name"
+  :finish        | false => "Second landing's name"
+  :start         | true  => "Name of the first end's first landing"
+  :finish        | true  => "Name of the second end's first landing"
+  :second_start  | _     => "Name of the first end's second landing"
+  :second_finish | _     => "Name of the second end's second landing"
+}
+
+view EndSettings(end: End) {
+  live second: Text? = board.sea.landing(end.second())?.name
+
+  <div
+    class="landings"
+    role="group"
+    aria-label={if end == :start { "First end" } else { "Second end" }}
+  >
+    for station in [end.first(), end.second()] {
+      if board.sea.landing(station) is some(landing) {
+        <NameField
+          class="name"
+          aria-label={field_label(station, board.sea.has_second_landing())}
+          named={:landing(station)}
+          name={landing.name}
+        />
+      }
+    }
+    // It's one button, so that it keeps the focus. A double-click's second click would undo its
+    // first.
+    <button
+      class="small"
+      aria-label={
+        if @second is some(name) {
+          "Remove {name}"
+        } else {
+          "Add a second landing at {board.sea.first_landing(end).name}"
+        }
+      }
+      on.click={
+        if event.click_count != 2 {
+          if @second is none {
+            edits.add_second_landing(end)
+          } else {
+            edits.remove_second_landing(end)
+          }
+        }
+      }
+    >
+      if @second is none {
+        <Icon name={icons.plus}/>"Add a second"
+      } else {
+        <Icon name={icons.trash_2}/>"Remove"
+      }
+    </button>
+  </div>
+}
+
 view LandingSettings() {
-  for end in End.all {
-    <NameField
-      class="name"
-      aria-label={if end == :start { "First landing's name" } else { "Second landing's name" }}
-      named={:landing(end.first())}
-      name={board.sea.first_landing(end).name}
-    />
-  }
+  for end in End.all { <EndSettings end={end}/> }
   <label data-tip="The routes needn't keep apart this close to a landing.">
     "Approach"
     <input

@@ -133,7 +133,7 @@ pub fn place(sea: Chart, shown: Pair?, size: F64) -> Sites {
     for square in pair.backup.touched { taken[square.index()] = true }
   }
 
-  for landing in [sea.start, sea.finish] { landing_bounds(landing, size).occupy(edit taken) }
+  for landing in sea.landings() { landing_bounds(landing, size).occupy(edit taken) }
 
   var sites = Sites { gap: none, hazards: [] }
   if shown?.gap is some(gap) and gap_site(gap, size, taken) is some(site) {

@@ -1,5 +1,4 @@
 // Everything on the chart, from the bottom up.
-import ../rules/chart { End }
 import ../state/board
 import ../state/drill
 import ../state/focus { Role }
@@ -30,8 +29,8 @@ pub view Picture() {
     <HazardZone hazard={hazard} is_shared={planning.shown?.exposures.get(i) == :both}/>
   }
   if drill.accident is some(accident) { <Shock hazard={accident.hazard}/> }
-  for end in End.all {
-    <Approach landing={board.sea.first_landing(end)} km={board.sea.approach_km}/>
+  for i, landing in board.sea.landings() key i {
+    <Approach landing={landing} km={board.sea.approach_km}/>
   }
   if planning.previewed is some(pair) { <Preview pair={pair}/> }
   if planning.shown is some(pair) {
@@ -46,8 +45,8 @@ pub view Picture() {
   for i, hazard in board.sea.hazards key i {
     if @sites.hazards[i] is some(site) { <HazardLabel hazard={hazard} site={site}/> }
   }
-  for end in End.all {
-    <LandingMark landing={board.sea.first_landing(end)} label_size={@label_size}/>
+  for i, landing in board.sea.landings() key i {
+    <LandingMark landing={landing} label_size={@label_size}/>
   }
   if planning.shown is some(pair) and drill.accident is some(accident) {
     <Damage pair={pair} accident={accident}/>

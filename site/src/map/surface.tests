@@ -5,7 +5,7 @@ import ../pages {
 }
 import ../rules/chart { Chart }
 import ../rules/grid
-import ../rules/fixtures { at, block, hazard, strait }
+import ../rules/fixtures { at, block, double_strait, hazard, strait }
 
 with test_tabs
 
@@ -142,6 +142,28 @@ test "a landing is dragged along the shore with any tool, and the routes follow"
   tab.click("Landings")
   drag(tab, (70, 50), (70, 50))
   expect saved_chart(tab).finish.square == at(85, 50)
+}
+
+fn landing_squares(tab: BrowserTab) -> List<grid.Square> {
+  saved_chart(tab).landings().map(it => it.square)
+}
+
+test "a second landing is dragged and painted over like any other, and moves no other" {
+  tab = open_with(double_strait())
+  others: List<grid.Square> = [at(10, 20), at(10, 40), at(85, 20)]
+  drag(tab, (85, 40), (85, 20))
+  expect landing_squares(tab) == others + [at(85, 19)]
+  tab.click("Undo")
+  tab.click("Protect")
+  drag(tab, (80, 40), (85, 40))
+  expect landing_squares(tab) == others + [at(85, 37)]
+}
+
+test "the Landings tool moves the nearest landing of all" {
+  tab = open_with(double_strait())
+  tab.click("Landings")
+  for click in [(20, 29), (20, 50), (70, 5), (70, 33)] { drag(tab, click, click) }
+  expect landing_squares(tab) == [at(10, 29), at(10, 50), at(85, 5), at(85, 33)]
 }
 
 test "the keys can paint" {

@@ -1,7 +1,7 @@
 // Changes to the chart that are made in fields and with buttons.
 import unicode
 import widgets/toasts
-import ../rules/chart { ApproachKm, Chart, Landing, Station }
+import ../rules/chart { ApproachKm, Chart, End, Landing, Station }
 import ../rules/twins
 import ./board
 
@@ -69,3 +69,11 @@ pub fn remove_hazard(position: Size) {
 }
 
 pub fn set_approach(km: ApproachKm) { change(sea => sea.approach_km = km) }
+
+pub fn add_second_landing(end: End) {
+  change(sea => if sea.landing(end.second()) is none and not sea.add_second_landing(end) {
+    toasts.show("There's no free shore for a second landing, so nothing has changed.", kind: :error)
+  })
+}
+
+pub fn remove_second_landing(end: End) { change(sea => sea.remove_second_landing(end)) }
