@@ -6,7 +6,7 @@ import ../rules/pair { Pair }
 import ../rules/route { Route }
 import ../rules/separation { Gap }
 import ../state/focus { Role }
-import ./labels
+import ./labels { NameSite }
 
 pub fn line(path: [Square]) -> Text { path.map(square => center(square).written()).join(" ") }
 
@@ -48,18 +48,17 @@ pub view Approach(landing: Landing, km: Int) {
   <circle class="approach" cx={center(landing.square).x} cy={center(landing.square).y} r={km}/>
 }
 
-pub view LandingMark(landing: Landing, label_size: F64) {
+pub view LandingMark(landing: Landing, name: NameSite) {
   live point = center(landing.square)
-  live name = labels.landing_site(landing, label_size)
 
   <g class="landing">
-    <circle cx={@point.x} cy={@point.y} r="4"/>
+    <circle cx={@point.x} cy={@point.y} r={labels.mark_radius}/>
     <circle class="dot" cx={@point.x} cy={@point.y} r="1.6"/>
     <text
-      x={@name.anchor.x}
-      y={@name.anchor.y}
-      font-size={@name.size}
-      text-anchor={if @name.ends_there { "end" } else { "start" }}
+      x={name.anchor.x}
+      y={name.anchor.y}
+      font-size={name.size}
+      text-anchor={if name.ends_there { "end" } else { "start" }}
     >
       {landing.name}
     </text>

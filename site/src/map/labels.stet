@@ -50,6 +50,10 @@ fn Bounds.nearest(self, point: Point) -> Point {
   Point { x: point.x.clamp(@left, @right), y: point.y.clamp(@top, @bottom) }
 }
 
+fn Bounds.overlaps(self, other: Bounds) -> Bool {
+  @left < other.right and other.left < @right and @top < other.bottom and other.top < @bottom
+}
+
 fn width_of(words: Str, size: F64) -> F64 { letter_width * size * F64(words.char_count()) }
 
 // A name's baseline begins at `anchor`, or ends there.
@@ -57,7 +61,7 @@ pub data NameSite { anchor: Point, ends_there: Bool, size: F64 }
 
 // The name goes beside the mark, on the side that faces away from the middle of the sea. If it
 // wouldn't fit there, as on a phone, it goes above, against the chart's edge.
-pub fn landing_site(landing: Landing, label_size: F64) -> NameSite {
+fn usual_site(landing: Landing, label_size: F64) -> NameSite {
   (point, size) = (center(landing.square), max(label_size, 6.9))
   is_western = point.x < geometry.width / 2.0
   (outward, room) = (if is_western { -1.0 } else { 1.0 }, min(point.x, geometry.width - point.x))
@@ -71,11 +75,51 @@ pub fn landing_site(landing: Landing, label_size: F64) -> NameSite {
   NameSite { anchor, ends_there: not is_western, size }
 }
 
-fn landing_bounds(landing: Landing, label_size: F64) -> Bounds {
-  NameSite { anchor, ends_there, size } = landing_site(landing, label_size)
-  width = width_of(landing.name, size)
-  left = if ends_there { anchor.x - width } else { anchor.x }
-  Bounds { left, top: anchor.y - size, right: left + width, bottom: anchor.y + size / 4.0 }
+fn NameSite.bounds(self, width: F64) -> Bounds {
+  left = if @ends_there { @anchor.x - width } else { @anchor.x }
+  Bounds { left, top: @anchor.y - @size, right: left + width, bottom: @anchor.y + @size / 4.0 }
+}
+
+// This allows for a name that's all in the widest letters.
+fn NameSite.widest_bounds(self, name: Str) -> Bounds { @bounds(2.0 * width_of(name, @size)) }
+
+pub const mark_radius = 4.0
+
+fn mark_bounds(square: Square) -> Bounds {
+  (Point { x, y }, reach) = (center(square), mark_radius)
+  Bounds { left: x - reach, top: y - reach, right: x + reach, bottom: y + reach }
+}
+
+// A name that would cover an earlier one, or another landing's mark, moves up or down to the clear
+// line that's nearest its own mark. Where there's none, it's a mark that gets covered.
+fn landing_sites(landings: [Landing], label_size: F64) -> List<NameSite> {
+  marks = landings.map(it => mark_bounds(it.square))
+  var sites = List<NameSite>(), names = List<Bounds>()
+  for i, landing in landings {
+    var site = usual_site(landing, label_size)
+    usual = site.widest_bounds(landing.name)
+    covers_a_mark = marks.any(it => it != marks[i] and it.overlaps(usual))
+    if covers_a_mark or names.any(it => it.overlaps(usual)) {
+      site = other_lines(site).min_by(line => {
+        bounds = line.widest_bounds(landing.name)
+        drift = ((bounds.top + bounds.bottom) / 2.0 - center(landing.square).y).abs()
+        (names.count(it => it.overlaps(bounds)), marks.count(it => it.overlaps(bounds)), drift)
+      }) else site
+    }
+
+    names.push(site.widest_bounds(landing.name))
+    sites.push(site)
+  }
+
+  sites
+}
+
+// A name at every height that keeps it on the chart, a kilometer apart.
+fn other_lines(site: NameSite) -> List<NameSite> {
+  List
+    .filled_by(grid.rows * grid.square_km, km => F64(km))
+    .filter(y => site.size <= y <= geometry.height - site.size / 4.0)
+    .map(y => NameSite { ..site, anchor: Point { x: site.anchor.x, y } })
 }
 
 // A hazard's icon is above its site, and its name is below.
@@ -124,7 +168,7 @@ pub fn pointer_end(gap: Gap, site: Point, size: F64) -> Point {
   gap_bounds(gap, site, size * 0.7).nearest(middle_of(gap))
 }
 
-pub data Sites { gap: Point?, hazards: List<Square?> }
+pub data Sites { landings: List<NameSite>, gap: Point?, hazards: List<Square?> }
 
 pub fn place(sea: Chart, shown: Pair?, size: F64) -> Sites {
   var taken = List.filled(grid.square_count, false)
@@ -133,9 +177,12 @@ pub fn place(sea: Chart, shown: Pair?, size: F64) -> Sites {
     for square in pair.backup.touched { taken[square.index()] = true }
   }
 
-  for landing in sea.landings() { landing_bounds(landing, size).occupy(edit taken) }
+  landings = sea.landings()
+  var sites = Sites { landings: landing_sites(landings, size), gap: none, hazards: [] }
+  for i, site in sites.landings {
+    site.bounds(width_of(landings[i].name, site.size)).occupy(edit taken)
+  }
 
-  var sites = Sites { gap: none, hazards: [] }
   if shown?.gap is some(gap) and gap_site(gap, size, taken) is some(site) {
     gap_bounds(gap, site, size).occupy(edit taken)
     sites.gap = site

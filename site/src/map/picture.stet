@@ -46,7 +46,7 @@ pub view Picture() {
     if @sites.hazards[i] is some(site) { <HazardLabel hazard={hazard} site={site}/> }
   }
   for i, landing in board.sea.landings() key i {
-    <LandingMark landing={landing} label_size={@label_size}/>
+    <LandingMark landing={landing} name={@sites.landings[i]}/>
   }
   if planning.shown is some(pair) and drill.accident is some(accident) {
     <Damage pair={pair} accident={accident}/>

@@ -1,6 +1,7 @@
 import test_tabs { BrowserTab, css }
 import ../pages { drawn_line, open_with, samples }
-import ../rules/fixtures { at, block, hazard, set_depth, strait }
+import ../rules/chart { Landing, Station }
+import ../rules/fixtures { at, block, double_strait, hazard, set_depth, strait }
 import ../seas/examples { Example }
 import ./outline
 
@@ -55,6 +56,38 @@ test "on a phone, the names of the examples stay on the chart and off each other
     expect frame.x <= name.x and name.x + name.width <= frame.x + frame.width
     expect name.height >= 10.0 and not names[..i].any(other => other.overlaps(name))
   }
+}
+
+// Each name is whole on the chart, and covers no other, nor the middle of any landing's mark.
+fn expect_clear_names(tab: BrowserTab) {
+  for width in [390, 1440] {
+    tab.resize(width, 900)
+    frame = tab.bounding_box(css("#chart"))
+    (names, dots) = (tab.bounding_boxes(css(".landing text")), tab.bounding_boxes(css(".dot")))
+    for i, name in names {
+      expect frame.x <= name.x and name.x + name.width <= frame.x + frame.width
+      expect frame.y <= name.y + name.height / 2.0 <= frame.y + frame.height
+      expect name.height >= 10.0 and not (names[..i] + dots).any(other => other.overlaps(name))
+    }
+  }
+}
+
+test "the names of landings on neighboring squares can both be read" {
+  var sea = double_strait()
+  sea.remove_second_landing(:finish)
+  sea.move_landing(:second_start, at(10, each(19, 21)))
+  expect_clear_names(open_with(sea))
+}
+
+test "four landings in a row have names that can all be read, even at the chart's edge" {
+  set_time_limit(120s)
+  (top, name) = (each(1, 28, 56), each("Quay", "WMWMWMW Sands"))
+  var sea = double_strait()
+  for i, station in Station.all {
+    sea.set_landing(station, Landing { name: "{name} {i}", square: at(85, top + 3 - i) })
+  }
+
+  expect_clear_names(open_with(sea))
 }
 
 // The label is whole on the chart, and no point of a route is in it, or within the cable's width.
