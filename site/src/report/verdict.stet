@@ -15,6 +15,9 @@ pub view Verdict() {
       <Meetings pair={pair}/>
       <Figures pair={pair}/>
       <Shortfall pair={pair}/>
+      if board.sea.has_second_landing() {
+        for end in End.all { <Landfall pair={pair} end={end}/> }
+      }
     } else if planning.is_seeking {
       <div class="headline" role="status">
         <h2><Icon name={icons.radar}/>"Seeking routes…"</h2>
@@ -123,6 +126,25 @@ view Shortfall(pair: Pair) {
   </p>
   if not pair.keeps(planning.wanted_km) and hint(board.sea, planning.wanted_km) is some(words) {
     <p class="hint">{words}</p>
+  }
+}
+
+// What happens inside one end's approach circles.
+view Landfall(pair: Pair, end: End) {
+  live names = board.sea.landings_at(end).map(it => it.name)
+
+  if @names.size == 1 {
+    <p class="landfall">"Both cables share the landing at {@names[0]}."</p>
+  } else {
+    km = pair.km_apart_at(board.sea, end)
+    <p class="landfall" class.warning={km == 0}>
+      "Near {wording.list(@names)}, "
+      if km == 0 {
+        "the cables run side by side in places."
+      } else {
+        "the cables stay at least {km} km apart."
+      }
+    </p>
   }
 }
 

@@ -4,7 +4,7 @@ import ../pages {
   choose_file, choose_separation, enter_name, names, open_example, open_with, verdict,
 }
 import ../rules/chart { HazardKind }
-import ../rules/fixtures { at, block, hazard, strait }
+import ../rules/fixtures { at, block, double_strait, hazard, strait }
 import ../seas/examples { Example }
 
 with test_tabs
@@ -119,4 +119,53 @@ test "there's no hint for a separation that's found, or for a sea with no route"
   sea.protected = block(10, 32, 85, 32)
   choose_file(tab, json.encode(sea))
   expect verdict(tab)[0] == "No route" and tab.count(css(".hint")) == 0
+}
+
+test "with two landings at each end, the cables run straight, and each end says how far apart" {
+  var sea = double_strait()
+  if each(false, true) {
+    sea.finish.square = at(85, 40)
+    sea.second_finish = chart.Landing { name: "East 2", square: at(85, 20) }
+    sea.protected = block(0, 30, 95, 30)
+  }
+
+  tab = open_with(sea)
+  expect tab.texts(css(".figures dd"))
+    == ["375.0 km", "$19,500,000", "375.0 km", "$19,500,000", "750.0 km", "$39,000,000"]
+  expect tab.texts(css(".rung .price")).count(it => it == "same price") == 6
+  expect tab.texts(css(".apart, .landfall")) == [
+    "Offshore, these stay at least 95 km apart.",
+    "Near West and West 2, the cables stay at least 95 km apart.",
+    "Near East and East 2, the cables stay at least 95 km apart.",
+  ]
+  expect tab.count(css(".verdict .warning")) == 0
+}
+
+test "the ends get their lines only while the chart has a second landing" {
+  tab = open_with(Example.narrows.chart())
+  expect tab.count(css(".landfall")) == 0
+  pages.change_landings(tab, "Add a second landing at Kingsferry")
+  lines = tab.texts(css(".landfall"))
+  expect lines.size == 2 and lines[0] == "Both cables share the landing at Saltgate."
+  expect lines[1].starts_with("Near Kingsferry and Kingsferry 2, the cables stay at least")
+}
+
+test "landings side by side get a warning, and their circles don't count as overlapping" {
+  var sea = Chart { ..double_strait(), second_finish: none, approach_km: 20 }
+  sea.move_landing(:second_start, at(10, 21))
+  tab = open_with(sea)
+  choose_separation(tab, "60 km")
+  expect tab.has_text(css(".apart"), "No pair 60 km apart was found.")
+  expect tab.has_text(css(".hint"), "Try a larger approach.")
+  expect not tab.has_text(css(".verdict"), "overlap")
+  expect tab.texts(css(".landfall.warning"))
+    == ["Near West and West 2, the cables run side by side in places."]
+}
+
+test "a second landing's circle overlaps any of the other end's" {
+  var sea = double_strait()
+  expect hint(sea, 20) is none
+  (moved, row) = (each(chart.Station.second_start, chart.Station.second_finish), each(5, 55))
+  sea.move_landing(moved, at(if moved.end == :start { 85 } else { 10 }, row))
+  expect hint(sea, 20)?.contains("overlap") == true
 }

@@ -51,6 +51,31 @@ pub fn Pair.keeps(self, km: u8) -> Bool {
   km == 0 or (@gap is some(gap) and gap.km_squared() >= Int(km) * km)
 }
 
+// How close the routes come at one end, in whole kilometers.
+pub fn Pair.km_apart_at(self, sea: Chart, end: End) -> Int {
+  // It's never more than the least distance, and less only by rounding.
+  claim result >= 0 and every a: Square {
+    every b: Square {
+      if passes(@main.path, a) and passes(@backup.path, b) and separation.count_at(sea, end, a, b) {
+        result * result <= clearance_km_squared(a, b)
+      }
+    }
+  }
+
+  claim any a: Square {
+    any b: Square {
+      passes(@main.path, a)
+        and passes(@backup.path, b)
+        and separation.count_at(sea, end, a, b)
+        and clearance_km_squared(a, b) < (result + 1) * (result + 1)
+    }
+  }
+
+  gap = separation.gap_at(sea, end, @main.touched, @backup.touched)
+    else panic("a route's landing is inside its own circle")
+  gap.whole_km()
+}
+
 pub spec fn cuts(hazard: Hazard, path: [Square]) -> Bool {
   any square: Square { hazard.area.has(square) and passes(path, square) }
 }

@@ -102,10 +102,10 @@ test "a route touches a hazard only at corners just when it has no section in on
     == (touches(sea.hazards[0], laid) and not has_section)
 }
 
-// From the west coast on one row to the east coast on another.
-fn across(from_row: Int, to_row: Int) -> List<Square> {
+// From the west coast along one row, then slanting to another, and along that to the east coast.
+fn across(from_row: Int, to_row: Int, bend: Int = 30) -> List<Square> {
   rise = to_row - from_row
-  List.filled_by(76, i => at(10 + i, from_row + rise.sign() * (i - 30).clamp(0, rise.abs())))
+  List.filled_by(76, i => at(10 + i, from_row + rise.sign() * (i - bend).clamp(0, rise.abs())))
 }
 
 test "a pair is accepted just when it leaves no landing without a cable" {
@@ -140,4 +140,74 @@ test "no separation is asked for inside a second landing's circle" {
   // They leave that circle at (11, 32) and (18, 40), which are 30 km apart one way and 35 the
   // other.
   expect judge(sea, proposal)?.gap?.whole_km() == 46
+}
+
+// Down the west coast from row 20, and then east along a row.
+fn down_and_across(row: Int) -> List<Square> {
+  List.filled_by(row - 20, i => at(10, 20 + i)) + across(row, 20)
+}
+
+test "an end's gap is measured from inside its circles, to the other cable inside them or out" {
+  var sea = double_strait()
+  sea.approach_km = 20
+  expect judge(sea, Proposal { first: across(20, 20), second: across(40, 40) })
+      .map(pair => End.all.map(end => pair.km_apart_at(sea, end)))
+    == some([95, 95])
+
+  // The first turns east at (10, 30), outside both circles, and 45 km from West 2's square.
+  pair = judge(sea, Proposal { first: down_and_across(30), second: across(40, 40) })
+    else panic("it was refused")
+  expect End.all.map(end => pair.km_apart_at(sea, end)) == [45, 95]
+}
+
+// This uses none of the rules' geometry.
+fn plain_km_apart(sea: Chart, end: End, one: Route, other: Route) -> F64 {
+  var least = 1e9
+  for a in one.touched {
+    is_inside = sea.landings_at(end).any(it => {
+      (x, y) = (F64((a.x - it.square.x).abs()) + 0.5, F64((a.y - it.square.y).abs()) + 0.5)
+      5.0 * (x * x + y * y).sqrt() <= F64(sea.approach_km)
+    })
+
+    if not is_inside { continue }
+    for b in other.touched {
+      (x, y) = (F64(max((a.x - b.x).abs() - 1, 0)), F64(max((a.y - b.y).abs() - 1, 0)))
+      least = min(least, 5.0 * (x * x + y * y).sqrt())
+    }
+  }
+
+  least
+}
+
+type Bend = Int where 1 <= it <= 44
+type MiddleRow = Int where 15 <= it <= 45
+
+test "each end's gap is what a plain measure gives" (
+  rows: [MiddleRow; 4],
+  bends: [Bend; 2],
+  approach_km: chart.ApproachKm,
+) {
+  var sea = Chart { ..double_strait(), approach_km }
+  for i, station in chart.Station.all {
+    sea.set_landing(station, chart.Landing {
+      name: station.name,
+      square: at(if i < 2 { 10 } else { 85 }, rows[i]),
+    })
+  }
+
+  proposal = Proposal {
+    first: across(rows[0], rows[2], bend: bends[0]),
+    second: across(rows[1], rows[3], bend: bends[1]),
+  }
+
+  found = judge(sea, proposal)
+  expect (found is none) == (rows[0] == rows[1] or rows[2] == rows[3])
+  pair = found else return
+  for end in End.all {
+    least = min(
+      plain_km_apart(sea, end, pair.main, pair.backup),
+      plain_km_apart(sea, end, pair.backup, pair.main),
+    )
+    expect F64(pair.km_apart_at(sea, end)) == least.floor()
+  }
 }

@@ -107,6 +107,43 @@ pub proof fn the_separation_is_real(
   }
 }
 
+// The figure for an end covers each point of a square that's wholly inside one of its circles,
+// wherever on the other cable the second point is.
+pub proof fn an_end_is_never_overstated(
+  pair: Pair,
+  sea: Chart,
+  end: End,
+  squares: (Square, Square),
+  on_main: Place,
+  on_backup: Place,
+  grain: Int,
+) {
+  require is_true_to(pair, sea) and separation.count_at(sea, end, squares.0, squares.1)
+  require lies_in(squares.0, pair.main, on_main, grain)
+  require lies_in(squares.1, pair.backup, on_backup, grain)
+
+  spec (a, b) = (point_at(pair.main, on_main, grain), point_at(pair.backup, on_backup, grain))
+
+  claim if pair.km_apart_at(sea, end) returns km { plane.are_apart(a, b, km * km, grain) }
+
+  is_passed(squares.0, pair.main, on_main, grain)
+  is_passed(squares.1, pair.backup, on_backup, grain)
+  separation.clearance_is_never_overstated(squares.0, squares.1, a, b, grain)
+  km = pair.km_apart_at(sea, end)
+  plane.less_is_kept_too(a, b, km * km, separation.clearance_km_squared(squares.0, squares.1), grain)
+}
+
+// Nothing falls between the figures: nowhere are the cables closer than the least of the three.
+pub proof fn no_place_is_left_out(pair: Pair, sea: Chart, a: Square, b: Square) {
+  require is_true_to(pair, sea)
+  require route.passes(pair.main.path, a) and route.passes(pair.backup.path, b)
+
+  spec clearance = separation.clearance_km_squared(a, b)
+  claim (pair.gap is some(gap) and gap.whole_km() * gap.whole_km() <= clearance) or any end: End {
+    pair.km_apart_at(sea, end) * pair.km_apart_at(sea, end) <= clearance
+  }
+}
+
 spec fn square_at(route: Route, place: Place, grain: Int) -> Square {
   require is_on(route, place, grain)
 

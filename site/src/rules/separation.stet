@@ -4,7 +4,7 @@ import ./chart { Chart, End, Station }
 import ./grid { Square, square_km }
 import ./plane { Point, holds, is_outside }
 
-// Where two routes come closest outside the shore approaches.
+// Where two routes come closest, either outside the shore approaches or at one end.
 pub data Gap { main: Square, backup: Square }
 
 pub fn Gap.km_squared(self) -> Int { clearance_km_squared(@main, @backup) }
@@ -83,6 +83,41 @@ pub fn narrowest_gap(main: [Square], backup: [Square]) -> Gap? {
   }
 
   gap
+}
+
+// Whether the gap at an end goes by these two squares, of which one is on each route.
+pub spec fn count_at(sea: Chart, end: End, a: Square, b: Square) -> Bool {
+  is_inshore(sea, end, a) or is_inshore(sea, end, b)
+}
+
+// The narrowest gap from a square of either route inside an end's circles to any of the other's.
+pub fn gap_at(sea: Chart, end: End, main: Set<Square>, backup: Set<Square>) -> Gap? {
+  claim if result is some(gap) {
+    main.has(gap.main) and backup.has(gap.backup) and count_at(sea, end, gap.main, gap.backup)
+  }
+
+  claim every a: Square {
+    every b: Square {
+      if main.has(a) and backup.has(b) and count_at(sea, end, a, b) {
+        result is some(gap) and gap.km_squared() <= clearance_km_squared(a, b)
+      }
+    }
+  }
+
+  (all_main, all_backup) = (listed(main), listed(backup))
+  from_main = narrowest_gap(all_main.filter(it => is_inshore(sea, end, it)), all_backup)
+  from_backup = narrowest_gap(all_main, all_backup.filter(it => is_inshore(sea, end, it)))
+  first = from_main else return from_backup
+  second = from_backup else return first
+  if second.km_squared() < first.km_squared() { second } else { first }
+}
+
+fn listed(squares: Set<Square>) -> List<Square> {
+  claim every square: Square { result.has(square) == squares.has(square) }
+
+  var found = List<Square>()
+  for square in squares { found.push(square) }
+  found
 }
 
 // Wherever two cables lie in their squares, they're at least the clearance apart.
