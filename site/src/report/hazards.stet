@@ -2,13 +2,14 @@
 import icons { Icon }
 import ../controls/name_field { NameField }
 import ../map/zones { KindIcon }
-import ../rules/chart { Hazard }
+import ../rules/chart { End, Hazard }
 import ../rules/pair { Exposure }
 import ../state/board
 import ../state/drill
 import ../state/edits
 import ../state/focus { Role }
 import ../state/planning
+import ../wording
 
 data Entry { key position: Size, hazard: Hazard, exposure: Exposure? }
 
@@ -104,13 +105,21 @@ fn stage_accident(position: Size) {
   if drill.position is not none { Window.scroll_into_view("stage") }
 }
 
-fn advice(entry: Entry) -> Text {
-  for end in chart.End.all {
-    landing = board.sea.first_landing(end)
-    if entry.hazard.area.has(landing.square) {
-      return "It covers {landing.name}. Try moving that landing."
-    }
+// A hazard that covers every landing of an end is bound to touch both cables.
+fn advice_at(end: End, hazard: Hazard) -> Text? {
+  landings = board.sea.landings_at(end)
+  if not landings.all(it => hazard.area.has(it.square)) { return none }
+  names = wording.list(landings.map(it => it.name))
+  if landings.size == 1 {
+    "It covers {names}. Try moving that landing, or adding a second landing at that end."
+  } else {
+    "It covers both {names}. Try moving one of them."
   }
+}
+
+fn advice(entry: Entry) -> Text {
+  at_ends = End.all.filter_map(end => advice_at(end, entry.hazard))
+  if not at_ends.is_empty() { return at_ends.join(" ") }
 
   if planning.unavoidable.has(entry.position) {
     return "No route between these landings can avoid it."

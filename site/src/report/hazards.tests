@@ -1,7 +1,10 @@
 import test_tabs { BrowserTab, css }
 import ../pages { names, open_example, open_with, saved_chart, settle, verdict }
-import ../rules/fixtures { at, block, hazard, set_depth, strait }
+import ../rules/chart { Chart }
+import ../rules/fixtures { at, block, double_strait, hazard, set_depth, strait }
+import ../rules/grid { Square }
 import ../rules/route
+import ../seas/examples { Example }
 
 with test_tabs
 
@@ -18,8 +21,10 @@ test "each hazard says which routes it touches, and the shared ones come first, 
   expect names(tab) == ["Rift", "Harbor", "Aside", "North", "South"]
   expect tab.texts(css(".exposure"))
     == ["Touches both", "Touches both", "Clear", "Main only", "Backup only"]
-  expect tab.texts(css(".advice"))
-    == ["No route between these landings can avoid it.", "It covers East. Try moving that landing."]
+  expect tab.texts(css(".advice")) == [
+    "No route between these landings can avoid it.",
+    "It covers East. Try moving that landing, or adding a second landing at that end.",
+  ]
 }
 
 test "a hazard can be renamed, but not to nothing" {
@@ -122,4 +127,64 @@ test "a corner that both routes touch is still a shared hazard" {
   expect verdict(tab) == ["Not independent", "Rift could cut both routes."]
   expect corner_notes(tab, "Rift")
     == ["main", "backup"].map(it => "The {it} route touches it only at a corner.")
+}
+
+test "a hazard over an end's only landing suggests a second, and then touches just one cable" {
+  tab = open_with(Example.narrows.chart())
+  expect names(tab)[0] == "Kingsferry Roads"
+  expect tab.texts(css(".advice"))
+    == ["It covers Kingsferry. Try moving that landing, or adding a second landing at that end."]
+  pages.change_landings(tab, "Add a second landing at Kingsferry")
+  main_lands_there =
+    pages.drawn_line(tab, ".main .core").last()?.square() == saved_chart(tab).finish.square
+  expect tab.texts(css(".exposure"))[0]
+    == if main_lands_there { "Main only" } else { "Backup only" }
+  expect names(tab)[0] == "Kingsferry Roads" and tab.count(css(".advice")) == 0
+}
+
+fn with_roads(squares: [Square]) -> Chart {
+  Chart { ..double_strait(), hazards: [hazard("Roads", :anchorage, Set.of(squares))] }
+}
+
+test "the cables cross sooner than share a hazard that covers one landing at each end" {
+  tab = open_with(with_roads([at(10, 20), at(85, 40)]))
+  pages.choose_separation(tab, "Any gap")
+  expect verdict(tab)[0] == "Independent"
+  expect ["main", "backup"].map(role => {
+    line = pages.drawn_line(tab, ".{role} .core")
+    (line[0].square(), line[line.size - 1].square())
+  }) == [(at(10, 40), at(85, 20)), (at(10, 20), at(85, 40))]
+}
+
+test "a hazard over both landings of an end is shared at every separation, and names them" {
+  tab = open_with(with_roads([at(85, 20), at(85, 40)]))
+  for separation in tab.texts(css(".rung .name")) {
+    pages.choose_separation(tab, separation)
+    expect verdict(tab)[0] == "Not independent"
+    expect tab.texts(css(".advice")) == ["It covers both East and East 2. Try moving one of them."]
+  }
+}
+
+test "a hazard that covers both ends gets advice for each" {
+  sea = Chart { ..with_roads([at(10, 20), at(85, 20), at(85, 40)]), second_start: none }
+  expect open_with(sea).texts(css(".advice")) == [
+    "It covers West. Try moving that landing, or adding a second landing at that end. "
+      + "It covers both East and East 2. Try moving one of them.",
+  ]
+}
+
+test "covering one of two landings isn't a cause, even where neither cable can avoid the hazard" {
+  var sea = with_roads([at(10, 20), at(85, 40)])
+  sea.protected = block(0, 30, 95, 30)
+  expect open_with(sea).texts(css(".advice")) == ["No route between these landings can avoid it."]
+}
+
+// Both cables must pass the channel's sides to be 40 km apart, and only one of them lands in Roads.
+test "a hazard that one cable can avoid isn't called unavoidable" {
+  var sea = with_roads([at(85, 20), at(47, 25), at(47, 34)])
+  set_depth(edit sea, block(45, 0, 50, 24), -10)
+  set_depth(edit sea, block(45, 35, 50, 59), -10)
+  tab = open_with(sea)
+  pages.choose_separation(tab, "40 km")
+  expect tab.texts(css(".advice")) == ["There's an independent pair at 30 km."]
 }

@@ -1,6 +1,6 @@
 // Says whether the pair is independent and what it costs, or else why there's no pair.
 import icons { Icon }
-import ../rules/chart { ApproachKm, Chart, End }
+import ../rules/chart { ApproachKm, Chart, End, Station }
 import ../rules/meetings
 import ../rules/pair { Pair }
 import ../rules/separation
@@ -33,6 +33,7 @@ pub view Verdict() {
 
 fn why_no_route() -> Text {
   sea = board.sea
+  if sea.has_second_landing() { return why_cut_off(sea, planning.cut_off) }
   for end in End.all {
     landing = sea.first_landing(end)
     if not sea.is_shore(landing.square) or sea.start.square == sea.finish.square {
@@ -42,6 +43,24 @@ fn why_no_route() -> Text {
 
   "Land or protected areas close every way from {sea.start.name} to {sea.finish.name}. Open a "
     + "passage, or move a landing."
+}
+
+// This names no landing that has a way to the other end.
+fn why_cut_off(sea: Chart, cut_off: [Station]) -> Text {
+  adrift = cut_off.filter(it => sea.square_of(it) is some(square) and not sea.has_room(it, square))
+  remedy: Text = if adrift.is_empty() {
+    "Open a passage through the land or protected areas, or move a landing."
+  } else {
+    "{have(sea, adrift)} no open shore to land on. Paint some land with water beside it."
+  }
+
+  "{have(sea, cut_off)} no way to the other end. {remedy}"
+}
+
+// As in "West has", or "West and East have".
+fn have(sea: Chart, stations: [Station]) -> Text {
+  names = stations.filter_map(it => sea.landing(it)?.name)
+  "{wording.list(names)} {if names.size == 1 { "has" } else { "have" }}"
 }
 
 view Independence(pair: Pair) {

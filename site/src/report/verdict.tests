@@ -169,3 +169,39 @@ test "a second landing's circle overlaps any of the other end's" {
   sea.move_landing(moved, at(if moved.end == :start { 85 } else { 10 }, row))
   expect hint(sea, 20)?.contains("overlap") == true
 }
+
+test "a landing that's walled in is named alone, and the cables share the other only once it's gone" {
+  var sea = double_strait()
+  sea.protected = Set.of([at(84, 39), at(84, 40), at(84, 41), at(85, 39), at(85, 41)])
+  tab = open_with(sea)
+  expect verdict(tab) == [
+    "No route",
+    "East 2 has no way to the other end. Open a passage through the land or protected areas, or move a landing.",
+  ]
+  expect tab.count(css(".core, .landfall")) == 0
+  pages.change_landings(tab, "Remove East 2")
+  lines = [".main .core", ".backup .core"].map(
+    it => pages.drawn_line(tab, it).map(point => point.square())
+  )
+  expect lines.map(it => it[0]) == [at(10, 20), at(10, 40)]
+  expect lines.all(it => it.last() == at(85, 20))
+}
+
+test "every landing with no way across is named, and so is each that has no shore" {
+  var sea = double_strait()
+  sea.protected = block(47, 0, 47, 59)
+  tab = open_with(sea)
+  expect verdict(tab)[1].starts_with("West, West 2, East and East 2 have no way to the other end.")
+  sea.protected = Set.of([at(10, 40), at(84, 20), at(85, 19), at(85, 21)])
+  choose_file(tab, json.encode(sea))
+  expect verdict(tab)[1]
+    == "West 2 and East have no way to the other end. "
+      + "West 2 has no open shore to land on. Paint some land with water beside it."
+}
+
+test "no pair that shares a landing is shown while the search catches up with a second one" {
+  tab = open_with(strait())
+  tab.click("Landings")
+  tab.click("Add a second landing at East")
+  expect verdict(tab) == ["Seeking routes…"] and tab.count(css(".core, .standing")) == 0
+}

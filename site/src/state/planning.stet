@@ -1,7 +1,7 @@
 // Keeps the search going, and chooses the pair to show.
 import storage
 import worker
-import ../rules/chart { Chart }
+import ../rules/chart { Chart, Station }
 import ../rules/offer
 import ../rules/pair { Pair, Proposal }
 import ../search/pairs { Findings }
@@ -37,6 +37,7 @@ pub live widest_independent_km: u8? =
   @offers.last_where(it => it.pair?.is_independent() == true)?.km
 
 pub live unavoidable: List<Size> = if @is_seeking { [] } else { @findings.unavoidable }
+pub live cut_off: List<Station> = if @is_seeking { [] } else { @findings.cut_off }
 
 pub fn want(km: u8) { @saved_km.set(km) }
 
