@@ -1,5 +1,6 @@
 // Saving and opening charts, and downloading the cable tables.
 import browser
+import csv
 import icons { Icon }
 import json
 import uploads { FileButton }
@@ -60,13 +61,21 @@ fn download_sections() {
   download(sections_csv(pair), "{board.sea.name} cables.csv")
 }
 
-// None of these fields is text that someone typed, so none needs quotes.
+const headings: List<Text> = [
+  "Route", "From (km)", "Terrain", "Hazard", "Cable", "Burial", "Length (km)", "Price ($)",
+  "From landing", "To landing",
+]
+
 fn sections_csv(pair: Pair) -> Text {
-  var text = "Route,From (km),Terrain,Hazard,Cable,Burial,Length (km),Price ($)\n"
+  // The last two columns are typed names, which a spreadsheet mustn't run or turn into numbers.
+  formats = List.filled(headings.size - 2, csv.ColumnFormat.general) + [:words, :words]
+  var sheet = csv.Writer.for_people(',', formats, line_ending: :lf)
+  sheet.write_row(headings)
   for role in Role.all {
-    for stretch in role.route_in(pair).stretches() {
+    route = role.route_in(pair)
+    for stretch in route.stretches() {
       (section, cable) = (stretch.section, stretch.section.ground.cable())
-      cells: List<Text> = [
+      sheet.write_row([
         role.label,
         wording.bare_km(stretch.from),
         section.ground.terrain.label,
@@ -75,10 +84,13 @@ fn sections_csv(pair: Pair) -> Text {
         cable.burial.label,
         wording.bare_km(section.length),
         "{section.price()}",
-      ]
-      text.add("{cells.join(",")}\n")
+        route.from.name,
+        route.to.name,
+      ])
     }
   }
 
-  text
+  // Excel garbles letters outside ASCII unless the file begins with a byte-order mark.
+  text = sheet.take_text()
+  if text.bytes.all(byte => byte < 128) { text } else { "\u{feff}{text}" }
 }

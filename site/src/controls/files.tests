@@ -1,6 +1,7 @@
 import test_tabs { css }
 import ../pages { choose_file, digits, open_example, open_with, save, saved_chart }
-import ../rules/fixtures { block, hazard, strait }
+import ../rules/pair { Proposal }
+import ../rules/fixtures { block, detour, double_strait, hazard, strait }
 
 with test_tabs
 
@@ -46,7 +47,72 @@ test "each line of the CSV says where its section begins, and gives its ground, 
     "257.5,Shelf,,Single armor,Buried 1 m,117.5,6110000",
   ]
   expect save(open_with(sea), "The cable sections, as CSV")
-    == "Route,From (km),Terrain,Hazard,Cable,Burial,Length (km),Price ($)\n"
-      + sections.map(it => "Main,{it}\n").join("")
-      + sections.map(it => "Backup,{it}\n").join("")
+    == "Route,From (km),Terrain,Hazard,Cable,Burial,Length (km),Price ($),From landing,To landing\n"
+      + sections.map(it => "Main,{it},West,East\n").join("")
+      + sections.map(it => "Backup,{it},West,East\n").join("")
+}
+
+test "each route's heading, profile and lines of the CSV name its own landings" {
+  var sea = double_strait()
+  sea.hazards = [hazard("Rift", :fault, block(60, 0, 60, 30))]
+  tab = open_with(sea)
+  tab.click("Landings")
+  cove = `Sandy Cove, "North"`
+  for (field, name) in [("second end's second", cove), ("first end's first", "=1+1")] {
+    tab.type("Name of the {field} landing", name)
+    tab.press("enter")
+  }
+
+  // The cable from West crosses the fault, and so is the backup.
+  expect tab.texts(css(".schedule h2 small")) == ["West 2 to {cove}", "=1+1 to East"]
+  expect tab.texts(css(".profile .name")) == ["West 2", cove, "=1+1", "East"]
+  rows = csv.rows(save(tab, "The cable sections, as CSV"), ',')
+  expect rows.all(row => row.size == 10)
+  expect rows.map(row => [row[0], row[8], row[9]].join("|"))
+    == ["Route|From landing|To landing", "Main|West 2|{cove}"]
+      + List<Text>.filled(3, "Backup|'=1+1|East")
+}
+
+fn csv_from(name: Str) -> Text {
+  var sea = strait()
+  sea.start.name = name
+  both = pair.judge(sea, Proposal { first: detour(0), second: detour(3) })
+  sections_csv(both else panic("it was refused"))
+}
+
+const awkward: List<Text> = [
+  "=",
+  "+",
+  "-",
+  "@",
+  "'",
+  `"`,
+  ",",
+  ";",
+  "\t",
+  "\r",
+  "\n",
+  " ",
+  "A1",
+  "é",
+]
+
+type Awkward = Int where 0 <= it < 14
+
+test "any name reaches a spreadsheet whole, in one cell, and never as a formula" (
+  parts: [Awkward; 3],
+  rest: Text,
+) {
+  name = "{parts.map(it => awkward[it]).join("")}SUM(A1){rest}"
+  rows = csv.rows(csv_from(name), ',')
+  expect rows.size == 3
+  for row in rows[1..] {
+    expect row.size == 10 and csv.unescape_formula(row[8]) == name and row[9] == "East"
+    expect row[8][0] is not '=' | '+' | '-' | '@' | '\t' | '\r'
+  }
+}
+
+test "a spreadsheet won't turn a name into a number, or garble its letters" {
+  expect csv.rows(csv_from("007"), ',')[1][8] == "'007"
+  expect csv_from("Tromsø").starts_with("\u{feff}Route,") and csv_from("Oslo").starts_with("Route,")
 }

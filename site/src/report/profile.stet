@@ -24,7 +24,7 @@ pub view Profile(sea: Chart, route: Route, role: Role, scale_depth: Int) {
     class="profile"
     viewBox="0 0 600 140"
     role="img"
-    aria-label="Depths along the {role.name} route"
+    aria-label="Depths along the {role.name} route, from {route.from.name} to {route.to.name}"
     on.pointerleave={focus.clear()}
   >
     <rect class="water" x={left} y={top} width={span} height={drop}/>
@@ -47,8 +47,8 @@ pub view Profile(sea: Chart, route: Route, role: Role, scale_depth: Int) {
         height={drop}
       />
     }
-    <text class="name" x={left} y="135">{sea.start.name}</text>
-    <text class="name" x={left + span} y="135" text-anchor="end">{sea.finish.name}</text>
+    <text class="name" x={left} y="135">{route.from.name}</text>
+    <text class="name" x={left + span} y="135" text-anchor="end">{route.to.name}</text>
   </svg>
 }
 

@@ -1,5 +1,7 @@
 .schedule { display: grid; grid-template-columns: minmax(0, 1fr); gap: 0.4rem; align-content: start; min-height: 27rem }
 header { display: flex; flex-wrap: wrap; align-items: center; justify-content: space-between; gap: 0 1rem }
+h2 { flex: 1 1 8rem; overflow-wrap: anywhere }
+h2 small { display: block; font: 0.85rem var(--font-sans); color: var(--muted-foreground) }
 h2::before { content: ""; display: inline-block; width: 1.1rem; height: 4px; margin-inline-end: 0.5rem; border-radius: 2px; background: var(--route); vertical-align: middle }
 
 .schedule :global(:is(.data-table, tr, th, td)) { background: none }

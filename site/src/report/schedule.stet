@@ -23,7 +23,14 @@ pub view Schedule(role: Role) {
 
   <section class="panel schedule {role.name}" aria-label="{role.label} route">
     <header>
-      <h2>"{role.label} route"</h2>
+      <h2>
+        "{role.label} route"
+        if planning.shown is some(pair) {
+          route = role.route_in(pair)
+          " "
+          <small>"{route.from.name} to {route.to.name}"</small>
+        }
+      </h2>
       <tabs.Tabs
         id="detail-{role.name}"
         aria-label="{role.label} route's tables"

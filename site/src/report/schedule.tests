@@ -227,3 +227,12 @@ test "the buttons of a table that needs two pages don't push its figures off a p
   set_time_limit(120s)
   expect_whole_tables(open_with(long_corridor()), [390, 1280])
 }
+
+test "on a chart with no second landing, both headings name the two, however long their names" {
+  var sea = strait()
+  sea.start.name = "W".repeat(40)
+  tab = open_with(sea)
+  expect tab.texts(css(".schedule h2 small")) == List.filled(2, "{sea.start.name} to East")
+  tab.resize(390, 900)
+  expect not tab.overflows_horizontally(css("html, .schedule"))
+}
