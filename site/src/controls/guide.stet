@@ -27,7 +27,7 @@ view Guide(on.close) {
       </button>
     </header>
     <p>
-      "Paint a sea, drag its two landings along the shore, and the page seeks a main route and a "
+      "Paint a sea, drag its landings along the shore, and the page seeks a main route and a "
       "backup. It wants as few shared hazards as it can get, and then the lowest price. It tries "
       "many pairs but not all of them, so a better one may exist."
     </p>
@@ -43,6 +43,38 @@ view Guide(on.close) {
         "between the edges of the 5 km squares that they touch, so the cables are never closer."
       </li>
       <li>"Each route's sections add up to exactly its length."</li>
+    </ul>
+    <h3>"A second landing"</h3>
+    <p>
+      "One anchor can cut two cables that share a beach. Under Landings, you can add a second landing "
+      "to either end or both, and remove it. It costs nothing. It starts on the nearest free shore "
+      "that's at least {chart.spacing_km} km from the first, or the nearest of all if none is that far. "
+      "Rename and drag it like any other."
+    </p>
+    <ul>
+      <li>
+        "At an end with two landings, one cable lands at each. With two at both ends, both ways of "
+        "pairing them are tried. The main route is the cheaper, wherever it lands."
+      </li>
+      <li>
+        "If any landing has no way to the other end, there's no route, and the page names it. The "
+        "cables never fall back on a shared landing."
+      </li>
+      <li>
+        "Every landing has a dashed circle, and inside those the cables may meet or cross. So each end "
+        "gets a line under the verdict. It says that they share its landing, or else how close they "
+        "come: from any square that one touches wholly inside that end's circles, to any that the "
+        "other touches."
+      </li>
+      <li>
+        "A hazard that covers an end's only landing, or both of its two, is bound to touch both cables. "
+        "Its row says what to move or add. A hazard is called unavoidable only if neither cable can "
+        "avoid it, however they're paired."
+      </li>
+      <li>
+        "Each route's heading and profile name its landings, and so do the last two columns of the CSV. "
+        "Its sections run from the first end to the second."
+      </li>
     </ul>
     <h3>"Prices"</h3>
     <p>

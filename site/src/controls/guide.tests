@@ -21,3 +21,10 @@ test "the guide lists every price, and closes at Escape" {
   tab.press("escape")
   expect tab.count(css("dialog")) == 0
 }
+
+test "the guide explains second landings" {
+  tab = open_example()
+  tab.click("Guide")
+  expect tab.texts(css("dialog h3")).has("A second landing")
+  expect tab.has_text(css("dialog"), "at least 50 km from the first")
+}
