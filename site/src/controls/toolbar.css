@@ -11,9 +11,11 @@
 .settings label { display: flex; align-items: center; gap: 0.5rem; font-size: inherit; font-weight: 400 }
 .settings input { width: 7rem; min-height: 0; height: 1.9rem }
 .settings .name { width: 8.5rem; padding-block: 0 }
+.ends { display: flex; flex: 1 1 100%; flex-wrap: wrap; justify-content: space-between; gap: 0.3rem 1.1rem; min-width: 0; padding-bottom: 0.3rem }
 .landings { display: flex; align-items: center; gap: 0.35rem; min-width: 0 }
 .landings .name { min-width: 0 }
-.landings button { flex: none }
+.landings button { flex: none; background: var(--muted) }
+.landings button:hover { background: var(--chosen) }
 .settings output { min-width: 3.4rem; font-variant-numeric: tabular-nums }
 
 @container (max-width: 62rem) {

@@ -135,7 +135,6 @@ view EndSettings(end: End) {
 }
 
 view LandingSettings() {
-  for end in End.all { <EndSettings end={end}/> }
   <label data-tip="The routes needn't keep apart this close to a landing.">
     "Approach"
     <input
@@ -149,4 +148,7 @@ view LandingSettings() {
     />
     <output>"{board.sea.approach_km} km"</output>
   </label>
+  <div class="ends">
+    for end in End.all { <EndSettings end={end}/> }
+  </div>
 }
