@@ -1,7 +1,7 @@
 // One gesture on the chart, from the press to the release.
 import extra/perlin
 import ../geometry { Point, Sweep, center, ease }
-import ../rules/chart { Chart, Depth, Hazard, HazardKind, Station, has_room_at, has_shore_at }
+import ../rules/chart { Chart, Depth, Hazard, HazardKind, Station, has_shore_at, is_settled }
 import ../rules/grid { Square }
 import ./names
 
@@ -62,11 +62,6 @@ pub fn Stroke.move_to(edit self, point: Point) {
     :erase => @erase(sweep.squares())
     :landing(station) => @sea.move_landing(station, point.square())
   }
-}
-
-// Whether a landing is on an open shore that it has to itself.
-spec fn is_settled(sea: Chart, station: Station) -> Bool {
-  sea.square_of(station) is some(square) and has_room_at(sea, station, square)
 }
 
 spec fn is_ashore(sea: Chart) -> Bool {

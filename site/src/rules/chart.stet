@@ -216,18 +216,21 @@ pub spec fn differ_only_in_landings(a: Chart, b: Chart) -> Bool {
   })
 }
 
+// A landing with nowhere to go is where it was, or where it was put.
+spec fn is_nearest_room(sea: Chart, station: Station, to: Square, found: Square) -> Bool {
+  (has_room_at(sea, station, found) or found == to or found == sea.square_of(station))
+    and every square: Square {
+      if has_room_at(sea, station, square) {
+        has_room_at(sea, station, found) and is_nearer(to, found, square)
+      }
+    }
+}
+
 // Moves a landing to the free shore that's nearest a square. If there's none, it goes to the square
 // itself, unless another landing is there.
 pub fn Chart.move_landing(edit self, station: Station, to: Square) {
   spec sea = old self
-  claim if @square_of(station) is some(found) {
-    (found == to or found == sea.square_of(station) or has_room_at(sea, station, found))
-      and every square: Square {
-        if has_room_at(sea, station, square) {
-          has_room_at(sea, station, found) and is_nearer(to, found, square)
-        }
-      }
-  }
+  claim if @square_of(station) is some(found) { is_nearest_room(sea, station, to, found) }
 
   // No landing moves onto another's square, or makes another move.
   claim if @square_of(station) is some(found) and found != sea.square_of(station) {
@@ -242,8 +245,24 @@ pub fn Chart.move_landing(edit self, station: Station, to: Square) {
   if not @is_taken(station, square) { @set_landing(station, Landing { name, square }) }
 }
 
+// Whether a landing is on an open shore that it has to itself.
+pub spec fn is_settled(sea: Chart, station: Station) -> Bool {
+  sea.square_of(station) is some(square) and has_room_at(sea, station, square)
+}
+
 // Moves a landing to the nearest free shore, if it isn't on one and there is one.
 pub fn Chart.settle(edit self, station: Station) {
+  claim if (old self).square_of(station) is some(was) {
+    @square_of(station) is some(found) and is_nearest_room(old self, station, was, found)
+  }
+
+  claim differ_only_at(station, self, old self)
+  claim every other: Station {
+    if is_settled(old self, other) {
+      is_settled(self, other) and @landing(other) == (old self).landing(other)
+    }
+  }
+
   @move_landing(station, @square_of(station) else return)
 }
 

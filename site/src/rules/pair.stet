@@ -130,8 +130,12 @@ pub spec fn is_true_to(pair: Pair, sea: Chart) -> Bool {
       (pair.exposures[i] is :main | :both) == cuts(hazard, main)
         and (pair.exposures[i] is :backup | :both) == cuts(hazard, backup)
     })
-    and (pair.gap is not none) == (goes_offshore(sea, main) and goes_offshore(sea, backup))
-    and (if pair.gap is some(gap) {
+    and is_offshore_gap(pair.gap, sea, main, backup)
+}
+
+spec fn is_offshore_gap(found: Gap?, sea: Chart, main: [Square], backup: [Square]) -> Bool {
+  (found is not none) == (goes_offshore(sea, main) and goes_offshore(sea, backup))
+    and (if found is some(gap) {
       passes_offshore(sea, main, gap.main)
         and passes_offshore(sea, backup, gap.backup)
         and stay_apart(sea, main, backup, clearance_km_squared(gap.main, gap.backup))
@@ -172,13 +176,21 @@ fn join(sea: Chart, take main: Route, take backup: Route) -> Pair {
   proved require main.cost() <= backup.cost()
   claim is_true_to(result, sea)
   claim result.main.path == main.path and result.backup.path == backup.path
+  claim result.is_independent()
+    == (every hazard in sea.hazards { not (cuts(hazard, main.path) and cuts(hazard, backup.path)) })
 
   exposures = sea.hazards.map(hazard => exposure(touches(hazard, main), touches(hazard, backup)))
-  gap = separation.narrowest_gap(
+  gap = offshore_gap(sea, main, backup)
+  Pair { main, backup, exposures, gap }
+}
+
+fn offshore_gap(sea: Chart, main: Route, backup: Route) -> Gap? {
+  claim is_offshore_gap(result, sea, main.path, backup.path)
+
+  separation.narrowest_gap(
     separation.offshore_squares(sea, main.touched),
     separation.offshore_squares(sea, backup.touched),
   )
-  Pair { main, backup, exposures, gap }
 }
 
 pub fn touches(hazard: Hazard, laid: Route) -> Bool {

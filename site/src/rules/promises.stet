@@ -109,7 +109,7 @@ pub proof fn the_separation_is_real(
 
 // The figure for an end covers each point of a square that's wholly inside one of its circles,
 // wherever on the other cable the second point is.
-pub proof fn an_end_is_never_overstated(
+pub proof fn the_gap_at_an_end_is_real(
   pair: Pair,
   sea: Chart,
   end: End,
@@ -130,7 +130,13 @@ pub proof fn an_end_is_never_overstated(
   is_passed(squares.1, pair.backup, on_backup, grain)
   separation.clearance_is_never_overstated(squares.0, squares.1, a, b, grain)
   km = pair.km_apart_at(sea, end)
-  plane.less_is_kept_too(a, b, km * km, separation.clearance_km_squared(squares.0, squares.1), grain)
+  plane.less_is_kept_too(
+    a,
+    b,
+    km * km,
+    separation.clearance_km_squared(squares.0, squares.1),
+    grain,
+  )
 }
 
 // Nothing falls between the figures: nowhere are the cables closer than the least of the three.
@@ -139,8 +145,11 @@ pub proof fn no_place_is_left_out(pair: Pair, sea: Chart, a: Square, b: Square) 
   require route.passes(pair.main.path, a) and route.passes(pair.backup.path, b)
 
   spec clearance = separation.clearance_km_squared(a, b)
-  claim (pair.gap is some(gap) and gap.whole_km() * gap.whole_km() <= clearance) or any end: End {
-    pair.km_apart_at(sea, end) * pair.km_apart_at(sea, end) <= clearance
+  claim if pair.km_apart_at(sea, :start) returns first
+      and pair.km_apart_at(sea, :finish) returns second {
+    first * first <= clearance
+      or second * second <= clearance
+      or (pair.gap is some(gap) and gap.whole_km() * gap.whole_km() <= clearance)
   }
 }
 

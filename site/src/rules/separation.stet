@@ -167,14 +167,38 @@ pub proof fn approach_is_never_overstated(sea: Chart, square: Square, point: Poi
   }
 }
 
-// A square that's wholly inside any of the circles is always let off.
+// A square counts at an end only if all of it is inside one of that end's circles.
+pub proof fn inshore_is_inside_a_circle(
+  sea: Chart,
+  end: End,
+  square: Square,
+  point: Point,
+  grain: Int,
+) {
+  require grain > 0 and holds(square, point, grain) and is_inshore(sea, end, square)
+  claim any center: Square {
+    chart.has_landing_at(sea, end, center) and not is_outside(point, center, sea.approach_km, grain)
+  }
+
+  first = sea.first_landing(end).square
+  if is_outside(point, first, sea.approach_km, grain) {
+    far_corner_is_furthest(square, point, first, sea.approach_km, grain)
+    if sea.square_of(end.second()) is some(second)
+        and is_outside(point, second, sea.approach_km, grain) {
+      far_corner_is_furthest(square, point, second, sea.approach_km, grain)
+    }
+  }
+}
+
+// A square that's wholly inside one of an end's circles always counts at that end, and is let off
+// the separation.
 pub proof fn approach_is_never_understated(sea: Chart, square: Square, end: End, center: Square) {
   spec corner = Point {
     x: 2 * square.x + if square.x < center.x { -1 } else { 1 },
     y: 2 * square.y + if square.y < center.y { -1 } else { 1 },
   }
 
-  require chart.has_landing_at(sea, end, center) and is_offshore(sea, square)
+  require chart.has_landing_at(sea, end, center) and not is_inshore(sea, end, square)
 
   claim holds(square, corner, 2) and is_outside(corner, center, sea.approach_km, 2)
 }
