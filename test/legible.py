@@ -101,6 +101,9 @@ def faults(tab):
     yield from tab.check("a shared hazard", "aside:has(.touches-both) .touches-main")
     tab.click(".strike")
     yield from tab.check("an outage", ".outage")
+    tab.click(".kind-landings")
+    tab.click("[aria-label='Add a second landing at Kingsferry']")
+    yield from tab.check("a second landing", ".landfall")
     tab.run("localStorage.setItem('drawer', 'torn')")
     tab.click(".sea-name")
     tab.click("[aria-label='Open Water']")

@@ -70,3 +70,10 @@ test "nothing breaks under random use" {
   set_time_limit(180s)
   open_example().run_random_steps(60)
 }
+
+test "nothing breaks under random use of a chart with second landings" {
+  set_time_limit(180s)
+  tab = open_with(fixtures.double_strait())
+  tab.click("Landings")
+  tab.run_random_steps(40)
+}

@@ -158,6 +158,8 @@ pub proof fn approach_is_never_overstated(sea: Chart, square: Square, point: Poi
   // If any point of the square is outside a circle, so is its corner furthest from that landing.
   far_corner_is_furthest(square, point, sea.start.square, sea.approach_km, grain)
   far_corner_is_furthest(square, point, sea.finish.square, sea.approach_km, grain)
+
+  // The same goes for the circle of each second landing.
   if sea.second_start is some(landing) {
     far_corner_is_furthest(square, point, landing.square, sea.approach_km, grain)
   }
