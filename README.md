@@ -105,7 +105,11 @@ that's on the screen, even in mid-stroke, and the page shows only pairs that hav
 terms of points on the two lines, so they cover what's between the corners too.
 
 - **Neither route enters forbidden ground.** A path is accepted exactly when it's an unbroken line
-  from one shore landing to the other that touches no land or protected square.
+  from a shore landing at the first end to one at the second that touches no land or protected
+  square.
+- **At an end with two landings, exactly one cable lands at each,** in every pair that's offered,
+  and each route carries the names of its own two. No pair of acceptable paths is refused for any
+  other reason.
 - **A pair is called independent exactly when no single hazard touches both routes.** Each hazard is
   rightly marked as touching the main route, the backup, both or neither.
 - **A pair is never called independent if both routes touch hazards of the same kind and name.**
@@ -122,8 +126,12 @@ terms of points on the two lines, so they cover what's between the corners too.
 - A total by cable type is the length of just the sections with that armor and burial, and no type
   is listed twice. In both tables each row's price is its cable's rate times its length, and the
   rows add up to the route's length and price.
-- Any two points outside the chart's two approach circles, one on each route, are at least as far
-  apart as the separation that the pair is credited with, and as the gap that's printed.
+- Any two points outside all the approach circles, one on each route, are at least as far apart as
+  the separation that the pair is credited with, and as the gap that's printed.
+- **The cables are never closer at an end than its figure,** from any point in a square that's wholly
+  inside one of that end's circles to any point of the other cable. The figure is short of the
+  squares' true distance by less than a kilometer. No two squares, one on each route, are closer
+  than the least of the two ends' figures and the offshore one.
 - A pair isn't denied a separation that it keeps. That goes by whole squares: both routes have to
   leave the approaches, and the squares that they touch there have to be that far apart, edge to
   edge.
@@ -133,9 +141,12 @@ terms of points on the two lines, so they cover what's between the corners too.
   such pair, one is offered.
 - The pair that's chosen is the one offered at the separation that you want, or else at the widest
   below it that has a pair.
-- After a stroke the landings are on two different open shores, if the sea has two, and they stay
-  where they were if they already are. Painting over one never moves the other. A landing that's
-  settled goes to the nearest free shore.
+- After a stroke each landing is on an open shore of its own, unless every shore is taken, and one
+  that already is stays there. A landing that's dragged or settled goes to the nearest free shore if
+  there is one, never goes onto another's square, and changes nothing else on the chart.
+- A second landing starts on the square that the rule above gives, ties included, and is refused
+  exactly when there's no free shore. Adding or removing it changes nothing else. Its name is only
+  tested.
 - A chart that has changed since it was opened is put away when another replaces it, and none that's
   put away is dropped until there are ten. Those that are dropped are handed back for a notice,
   and no others. Storing and listing them, and the notice itself, are only tested.
@@ -161,14 +172,21 @@ are in order of separation when one is chosen.
     landings of these seas are far apart.
   - At "Any gap", it finds an independent pair if some route can miss every hazard.
   - Its cheapest single route costs what a plain search's does.
+  - With second landings, it calls a landing cut off, or a hazard unavoidable, just when it is. It
+    finds the cheapest route's partner, as above, for each way of pairing them.
+- That a chart with no second landing is routed as it was before there were any. A test holds each
+  example to its earlier prices at every separation.
 - The search, on 63 fixed seas that are painted round a known pair. At each separation which that
   pair keeps, it finds one that shares no more hazards. Over 60 of them, it may do no worse than it
-  does today.
+  does today. It matches the known pair in the same way on 60 more that have second landings.
 - The search, on 60 fixed seas with long strokes across the way. It finds a pair at every separation
   that a route along the water's edge leaves room for.
 - That the views draw and print what was judged. Page tests read back the verdict, the figures, the
   tables, the lines and the CSV.
 - Painting, including that a stroke is one hazard, and undo, names, the keys, saving and files.
+- The advice on a shared hazard, that the landings' names keep off each other, and that a generated
+  name reads back whole from the CSV, in a cell that doesn't begin as a formula does. No real
+  spreadsheet has been tried.
 - That twins are joined when a name is entered, and when a chart comes from a file, the browser's
   storage, another tab or the menu of seas.
 - **That a stored chart is never pushed out, or replaced as unreadable, without a notice,** even if
@@ -184,14 +202,15 @@ are in order of separation when one is chosen.
 "no pair found" doesn't mean that none exists. On 2,000 seas with long strokes across the way, it
 missed a separation that there was room for on 6. On 4,000 seas painted round a known pair, it
 missed no independent pair, but on 10 it was dearer than the known pair at 10 km or more, by 13% at
-worst. Coasts and zones are drawn with rounded corners, while the rules go by whole squares. The
-prices are made up.
+worst. On 1,500 such seas with second landings, it missed none, and was dearer on 4, by 14% at worst.
+Coasts and zones are drawn with rounded corners, while the rules go by whole squares. The prices are
+made up.
 
 ## The code
 
 | In `site/src` | |
 |-|-|
-| `rules/` | The chart, twins, steps, cable prices, routes, pairs, offers and put-away charts, with their claims |
+| `rules/` | The chart and its landings, twins, steps, cable prices, routes, pairs, offers and put-away charts, with their claims |
 | `search/` | A* over sixteen headings, and the search for pairs, which runs in a worker |
 | `paint/`, `seas/` | Brush strokes, and the example and invented seas |
 | `state/` | The page's vars |
