@@ -54,6 +54,20 @@ stet prove --thorough && stet test --thorough --scripts
   in a name that a spreadsheet would run as a formula or turn into a number. A file with letters
   outside ASCII begins with a byte-order mark, which Excel needs to read them.
 
+## Nautical miles
+
+- **One switch above the routes' tables** gives their lengths in km or NM, to one decimal place. A
+  nautical mile is 1,852 m. It covers the lengths under the verdict, in the tables, in the profiles'
+  tips and in the CSV. Everything else stays in kilometers, and no route, price or verdict changes.
+- **The choice is kept in the browser.** It isn't part of a chart, or an Undo step. It's km at first,
+  and if what's kept can't be read.
+- **The miles add up exactly, as the kilometers do.** A route's length and each From are to the
+  nearest tenth. A section's length is the distance from its From to the next, a cable type's is the
+  sum of its sections, and Both is the sum of the two routes.
+- **So some differ from converting by hand.** A section is less than 0.1 NM from its true length, and
+  so is Both. A cable type can be out by up to that much for each of its sections. Prices go by the
+  true lengths.
+
 ## Where the brief was open
 
 - **Forbidden ground** is land and protected areas. Steep slopes and hazards may be crossed, at a
