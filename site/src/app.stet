@@ -4,6 +4,7 @@ import ./controls/commands
 import ./controls/masthead { Masthead }
 import ./controls/notices { Notices }
 import ./controls/toolbar { Toolbar }
+import ./controls/unit_switch { UnitSwitch }
 import ./map/accident { Bulletin }
 import ./map/key { Key }
 import ./map/surface { Surface }
@@ -25,6 +26,7 @@ view Page() {
         <Key/>
       </div>
       <aside><Verdict/><Ladder/><Hazards/></aside>
+      <UnitSwitch/>
       <div class="schedules">
         for role in Role.all { <Schedule role={role}/> }
       </div>

@@ -1,10 +1,10 @@
-// How figures are written. Lengths and prices are shown exactly, so those on the page add up.
+// How figures are written. Nothing is rounded here, so the lengths and prices on the page add up.
 import ./rules/cable { Cable, Dollars, Ground }
-import ./rules/step { Hectometers }
+import ./rules/units { Tenths, Unit }
 
-pub fn bare_km(length: Hectometers) -> Text { "{length / 10}.{length % 10}" }
+pub fn bare_length(tenths: Tenths) -> Text { "{tenths / 10}.{tenths % 10}" }
 
-pub fn km(length: Hectometers) -> Text { "{bare_km(length)} km" }
+pub fn length(tenths: Tenths, unit: Unit) -> Text { "{bare_length(tenths)} {unit.label}" }
 
 pub fn dollars(price: Dollars) -> Text { "${price.with_commas()}" }
 
@@ -31,6 +31,9 @@ pub fn list(names: [Text]) -> Text {
   "{names[..names.size - 1].join(", ")} and {names[names.size - 1]}"
 }
 
-expect [0, 5, 3750, 12_345].map(it => km(it)) == ["0.0 km", "0.5 km", "375.0 km", "1234.5 km"]
+expect [0, 5, 3750, 12_345].map(it => length(it, :km))
+  == ["0.0 km", "0.5 km", "375.0 km", "1234.5 km"]
+
+expect length(2025, :nm) == "202.5 NM"
 expect [0, 1200, -1200].map(it => difference(it)) == ["same price", "+$1,200", "−$1,200"]
 expect list(["A"]) == "A" and list(["A", "B", "C"]) == "A, B and C"

@@ -77,12 +77,12 @@ fn sections_csv(pair: Pair) -> Text {
       (section, cable) = (stretch.section, stretch.section.ground.cable())
       sheet.write_row([
         role.label,
-        wording.bare_km(stretch.from),
+        wording.bare_length(stretch.from),
         section.ground.terrain.label,
         section.ground.hazard?.label else "",
         cable.armor.label,
         cable.burial.label,
-        wording.bare_km(section.length),
+        wording.bare_length(section.length),
         "{section.price()}",
         route.from.name,
         route.to.name,

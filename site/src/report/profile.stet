@@ -1,9 +1,12 @@
 // A side view of the seabed under a route, above a strip that shows its armor and burial.
 import ../geometry { Point }
 import ../rules/chart { Chart }
+import ../rules/marks
 import ../rules/route { Route, Stretch }
 import ../rules/step { Hectometers }
+import ../rules/units { Tenths }
 import ../state/focus { Role }
+import ../state/lengths
 import ../wording
 
 const left = 52.0
@@ -19,6 +22,7 @@ pub view Profile(sea: Chart, route: Route, role: Role, scale_depth: Int) {
       Point { x: across(route, along), y: top + drop * F64(depth) / F64(scale_depth) }.written()
     })
     .join(" ")
+  live shown_marks = marks.along(route, lengths.unit)
 
   <svg
     class="profile"
@@ -37,7 +41,10 @@ pub view Profile(sea: Chart, route: Route, role: Role, scale_depth: Int) {
       </text>
     }
     <polyline class="seabed" points={@seabed}/>
-    for stretch in route.stretches() { <Band route={route} role={role} stretch={stretch}/> }
+    for stretch in route.stretches() {
+      length = @shown_marks[stretch.number] - @shown_marks[stretch.number - 1]
+      <Band route={route} role={role} stretch={stretch} length={length}/>
+    }
     for stretch in focus.lit_stretches(role, route) {
       <rect
         class="lit"
@@ -52,13 +59,13 @@ pub view Profile(sea: Chart, route: Route, role: Role, scale_depth: Int) {
   </svg>
 }
 
-view Band(route: Route, role: Role, stretch: Stretch) {
+view Band(route: Route, role: Role, stretch: Stretch, length: Tenths) {
   live cable = stretch.section.ground.cable()
   live x = across(route, stretch.from)
   live width = breadth(route, stretch)
 
   <g class="band" on.pointerenter={focus.point_at(role, :section(stretch.number))}>
-    <title>"{wording.cable(@cable)}, for {wording.km(stretch.section.length)}"</title>
+    <title>"{wording.cable(@cable)}, for {wording.length(length, lengths.unit)}"</title>
     <rect fill="transparent" x={@x} y={top} width={@width} height={drop + 20.0}/>
     <rect class="armor armor-{@cable.armor.name}" x={@x} y={strip_top} width={@width} height="9"/>
     if @cable.burial != :surface {

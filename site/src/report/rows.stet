@@ -1,68 +1,103 @@
 // The rows of a route's two tables. They're kept out of the view so that their sums can be proved.
 import fields
 import ../rules/cable { Cable, Dollars }
-import ../rules/route { Route, length_of, start_of }
-import ../rules/step { Hectometers }
+import ../rules/marks
+import ../rules/route { Order, Route, length_of, start_of }
+import ../rules/units { Tenths, Unit }
 import ../wording
 
 // A row of either table. One that sums up a cable type has no place along the route, or ground.
 pub data Line {
   number: Int,
-  from: Hectometers = 0,
+  from: Tenths = 0,
   ground: Text = "",
   cable: Cable,
-  length: Hectometers,
+  length: Tenths,
   price: Dollars,
 }
 
 pub Line is fields.Fields
 
-spec fn add_up_to(lines: [Line], laid: Route) -> Bool {
-  lines.sum(line => line.length) == laid.length
+// The lengths add up to the route's, as that's shown. The prices are the same in any unit.
+spec fn add_up_to(lines: [Line], laid: Route, unit: Unit) -> Bool {
+  units.is_nearest(unit, lines.sum(line => line.length), laid.length)
     and lines.sum(line => line.price) == laid.cost()
-    and every line in lines { line.price == cable.cost(line.cable, line.length) }
 }
 
-pub fn section_lines(laid: Route) -> List<Line> {
-  claim add_up_to(result, laid)
+pub fn section_lines(laid: Route, unit: Unit) -> List<Line> {
+  claim add_up_to(result, laid, unit)
   claim result.size == laid.sections.size
   claim every i, section in laid.sections {
-    result[i].from == start_of(laid.sections, i)
-      and result[i].length == section.length
+    result[i].from == result[..i].sum(line => line.length)
+      and units.is_within_a_tenth(unit, result[i].from, start_of(laid.sections, i))
       and result[i].cable == cable.cable_for(section.ground.terrain, section.ground.hazard)
+      and result[i].price == cable.cost(result[i].cable, section.length)
+  }
+  claim if unit == :km {
+    every i, section in laid.sections { result[i].length == section.length }
   }
 
-  laid.stretches().map(it => Line {
-    number: it.number,
-    from: it.from,
-    ground: wording.ground(it.section.ground),
-    cable: it.section.ground.cable(),
-    length: it.section.length,
-    price: it.section.price(),
-  })
+  shown = marks.along(laid, unit)
+  var lines = List<Line>()
+  for i, section in laid.sections {
+    lines.push(Line {
+      number: i + 1,
+      from: shown[i],
+      ground: wording.ground(section.ground),
+      cable: section.ground.cable(),
+      length: shown[i + 1] - shown[i],
+      price: section.price(),
+    })
+  }
+
+  lines
 }
 
-pub fn type_lines(laid: Route) -> List<Line> {
-  claim add_up_to(result, laid)
-  claim every line in result { 0 < line.length == length_of(line.cable, laid.sections) }
+// How much of one kind of cable these rows show.
+spec fn shown_of(needed: Cable, lines: [Line]) -> Tenths {
+  lines.sum(it => if it.cable == needed { it.length } else { 0 })
+}
+
+pub fn type_lines(laid: Route, unit: Unit) -> List<Line> {
+  claim add_up_to(result, laid, unit)
+  claim every line in result {
+    line.length == shown_of(line.cable, section_lines(laid, unit))
+      and length_of(line.cable, laid.sections) > 0
+      and line.price == cable.cost(line.cable, length_of(line.cable, laid.sections))
+  }
+  claim if unit == :km {
+    every line in result { line.length == length_of(line.cable, laid.sections) }
+  }
   claim every later in 0..result.size {
     every earlier in 0..later { result[earlier].cable != result[later].cable }
   }
 
   orders = laid.orders().sorted_by(it => (Int(it.cable.armor), Int(it.cable.burial)))
+  shown = shown_lengths(orders, section_lines(laid, unit))
   var lines = List<Line>()
   for i, order in orders {
-    invariant lines.sum(it => it.length) == orders[..i].sum(it => it.length)
+    invariant lines.sum(it => it.length) == shown[..i].sum()
     invariant lines.sum(it => it.price) == orders[..i].sum(it => cable.cost(it.cable, it.length))
     invariant lines.size == i and every j, line in lines {
       line.cable == orders[j].cable
-        and line.length == orders[j].length
-        and line.price == cable.cost(line.cable, line.length)
+        and line.length == shown[j]
+        and line.price == cable.cost(line.cable, orders[j].length)
     }
 
     price = order.cable.price(order.length)
-    lines.push(Line { number: i + 1, cable: order.cable, length: order.length, price })
+    lines.push(Line { number: i + 1, cable: order.cable, length: shown[i], price })
   }
 
   lines
+}
+
+// Each order is shown as the sum of its sections, so that the two tables agree.
+fn shown_lengths(orders: [Order], sections: [Line]) -> List<Tenths> {
+  var shown = List.filled(orders.size, 0)
+  for section in sections {
+    at = orders.find_where(it => it.cable == section.cable) else panic("every cable has an order")
+    shown[at] += section.length
+  }
+
+  shown
 }

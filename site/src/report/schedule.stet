@@ -5,6 +5,7 @@ import ../rules/pair { Pair }
 import ../rules/route { Route }
 import ../state/board
 import ../state/focus { Role }
+import ../state/lengths
 import ../state/planning
 import ../wording
 import ./rows { Line, section_lines, type_lines }
@@ -60,7 +61,7 @@ view Contents(pair: Pair, role: Role, detail: Detail) {
     <Lines key={detail.name} route={@route} role={role} detail={detail}/>
     <p class="total">
       <span>"Total"</span>
-      <span>{wording.km(@route.length)}</span>
+      <span>{wording.length(lengths.unit.nearest(@route.length), lengths.unit)}</span>
       <span>{wording.dollars(@route.price())}</span>
     </p>
   </div>
@@ -82,7 +83,12 @@ fn columns_for(detail: Detail) -> List<data_table.Column> {
 
 view Lines(route: Route, role: Role, detail: Detail) {
   var query = data_table.Query { page_size: rows_on_a_page }
-  live lines = if detail == :types { type_lines(route) } else { section_lines(route) }
+  live lines = if detail == :types {
+    type_lines(route, lengths.unit)
+  } else {
+    section_lines(route, lengths.unit)
+  }
+
   live columns = columns_for(detail)
   live table =
     data_table.table(@lines, line => "{line.number}", @columns, @query, on.query: @query = value)
@@ -115,7 +121,7 @@ view Lines(route: Route, role: Role, detail: Detail) {
 
 view Cell(line: Line, field: Text) {
   match field {
-    "from" => "{wording.km(line.from)}"
+    "from" => "{wording.length(line.from, lengths.unit)}"
     "ground" => "{line.ground}"
     "cable.armor" => <span class="swatch armor-{line.cable.armor.name}">
       {line.cable.armor.label}
@@ -123,7 +129,7 @@ view Cell(line: Line, field: Text) {
     "cable.burial" => <span class="burial" class.swatch={line.cable.burial != :surface}>
       {line.cable.burial.label}
     </span>
-    "length" => <span>{wording.km(line.length)}</span>
+    "length" => <span>{wording.length(line.length, lengths.unit)}</span>
     else => <span>{wording.dollars(line.price)}</span>
   }
 }

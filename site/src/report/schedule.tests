@@ -51,7 +51,9 @@ fn column_sum(tab: BrowserTab, role: Str, name: Str) -> Int {
 
 test "the lengths and prices on the screen add up exactly, and match the line that's drawn" {
   role = each("main", "backup")
+  (unit, km) = each(("km", 1.0), ("NM", 1.852))
   tab = open_example()
+  tab.click(unit)
   reported = tab.texts(css(".figures .{role} dd")).map(text => digits(text))
   expect tab.texts(css(".{role} .total span"))[1..].map(text => digits(text)) == reported
   expect [column_sum(tab, role, "length"), column_sum(tab, role, "price")] == reported
@@ -60,7 +62,7 @@ test "the lengths and prices on the screen add up exactly, and match the line th
 
   line = drawn_line(tab, ".{role} .core")
   steps = List.filled_by(line.size - 1, i => (line[i].distance(line[i + 1]) * 10.0).round())
-  expect steps.sum() == F64(reported[0])
+  expect (steps.sum() / km).round() == F64(reported[0])
 }
 
 test "the profile follows the seabed, and its strip follows the cable" {
@@ -210,6 +212,7 @@ fn maze() -> Chart {
 test "the largest figures are whole at every width, wherever they're shown" {
   set_time_limit(300s)
   tab = open_with(maze())
+  tab.click(each("km", "NM"))
   expect digits(tab.texts(css(".sum dd"))[1]) > 1_000_000_000
 
   // These are on both sides of each width at which the layout changes.
@@ -221,6 +224,14 @@ test "the largest figures are whole at every width, wherever they're shown" {
     expect not tab.overflows_horizontally(css("aside section, .figures dd, .rung, .rung .price"))
     expect not tab.overflows_horizontally(css(".guide, .guide .data-table"))
   }
+}
+
+test "the Slant's miles can be read whole on a phone" {
+  set_time_limit(120s)
+  tab = open_with(fixtures.slant())
+  tab.click("NM")
+  expect_whole_tables(tab, [390])
+  expect not tab.overflows_horizontally(css(".verdict, .figures dd, .unit-switch"))
 }
 
 test "the buttons of a table that needs two pages don't push its figures off a phone" {

@@ -5,6 +5,7 @@ import ../rules/meetings
 import ../rules/pair { Pair }
 import ../rules/separation
 import ../state/board
+import ../state/lengths
 import ../state/planning
 import ../wording
 
@@ -111,20 +112,23 @@ fn names_at(positions: [Size]) -> Text {
 }
 
 view Figures(pair: Pair) {
+  live main = lengths.unit.nearest(pair.main.length)
+  live backup = lengths.unit.nearest(pair.backup.length)
+
   <dl class="figures">
     <div class="main">
       <dt>"Main"</dt>
-      <dd>{wording.km(pair.main.length)}</dd>
+      <dd>{wording.length(@main, lengths.unit)}</dd>
       <dd>{wording.dollars(pair.main.price())}</dd>
     </div>
     <div class="backup">
       <dt>"Backup"</dt>
-      <dd>{wording.km(pair.backup.length)}</dd>
+      <dd>{wording.length(@backup, lengths.unit)}</dd>
       <dd>{wording.dollars(pair.backup.price())}</dd>
     </div>
     <div class="sum">
       <dt>"Both"</dt>
-      <dd>{wording.km(pair.main.length + pair.backup.length)}</dd>
+      <dd>{wording.length(@main + @backup, lengths.unit)}</dd>
       <dd>{wording.dollars(pair.price())}</dd>
     </div>
   </dl>

@@ -34,6 +34,19 @@ pub fn double_strait() -> Chart {
   }
 }
 
+// Both cables run corner to corner across a narrower shelf, and through one fault.
+pub fn slant() -> Chart {
+  Chart {
+    name: "Test Slant",
+    depths: grid.every_square().map(it => if 10 <= it.x <= 49 { 100 } else { -50 }),
+    hazards: [hazard("Rift", :fault, block(20, 0, 24, 59))],
+    start: Landing { name: "West", square: at(10, 0) },
+    second_start: Landing { name: "West 2", square: at(10, 20) },
+    finish: Landing { name: "East", square: at(49, 39) },
+    second_finish: Landing { name: "East 2", square: at(49, 59) },
+  }
+}
+
 // Protects every shore of a strait but these.
 pub fn close_shores(edit sea: Chart, open: [Square]) {
   for x in [10, 85] { sea.protected.add_all(block(x, 0, x, 59)) }

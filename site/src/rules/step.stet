@@ -4,7 +4,7 @@ import ./grid { Square }
 import ./plane { between, holds }
 
 // Every length is a whole number of hectometers. The page shows kilometers to one decimal place, so
-// nothing is rounded on the way to the screen.
+// only nautical miles are rounded on the way to the screen.
 pub type Hectometers = Int
 
 // The part of a step that lies in one square.

@@ -1,10 +1,13 @@
 // The units that a route's lengths are shown in. Routes are sought and priced in hectometers.
+import json { Json }
 import ./step { Hectometers }
 
 pub table Unit | label: Str | meters: Int {
   km           | "km"       | 1000
   nm           | "NM"       | 1852
 }
+
+pub Unit is Json
 
 // A length as it's shown, in tenths of a unit.
 pub type Tenths = Int
