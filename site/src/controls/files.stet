@@ -7,10 +7,13 @@ import uploads { FileButton }
 import widgets/menus { Menu, MenuItem }
 import widgets/toasts
 import ../rules/chart { Chart }
+import ../rules/marks
 import ../rules/pair { Pair }
 import ../rules/twins
+import ../rules/units { Unit }
 import ../state/board
 import ../state/focus { Role }
+import ../state/lengths
 import ../state/planning
 import ../wording
 
@@ -58,31 +61,32 @@ fn download(text: Str, name: Str) { Files.download(File([text], name)) }
 
 fn download_sections() {
   pair = planning.shown else return
-  download(sections_csv(pair), "{board.sea.name} cables.csv")
+  download(sections_csv(pair, lengths.unit), "{board.sea.name} cables.csv")
 }
 
-const headings: List<Text> = [
-  "Route", "From (km)", "Terrain", "Hazard", "Cable", "Burial", "Length (km)", "Price ($)",
-  "From landing", "To landing",
-]
+fn sections_csv(pair: Pair, unit: Unit) -> Text {
+  headings: List<Text> = [
+    "Route", "From ({unit.label})", "Terrain", "Hazard", "Cable", "Burial", "Length ({unit.label})",
+    "Price ($)", "From landing", "To landing",
+  ]
 
-fn sections_csv(pair: Pair) -> Text {
   // The last two columns are typed names, which a spreadsheet mustn't run or turn into numbers.
   formats = List.filled(headings.size - 2, csv.ColumnFormat.general) + [:words, :words]
   var sheet = csv.Writer.for_people(',', formats, line_ending: :lf)
   sheet.write_row(headings)
   for role in Role.all {
     route = role.route_in(pair)
-    for stretch in route.stretches() {
-      (section, cable) = (stretch.section, stretch.section.ground.cable())
+    shown = marks.along(route, unit)
+    for i, section in route.sections {
+      cable = section.ground.cable()
       sheet.write_row([
         role.label,
-        wording.bare_length(stretch.from),
+        wording.bare_length(shown[i]),
         section.ground.terrain.label,
         section.ground.hazard?.label else "",
         cable.armor.label,
         cable.burial.label,
-        wording.bare_length(section.length),
+        wording.bare_length(shown[i + 1] - shown[i]),
         "{section.price()}",
         route.from.name,
         route.to.name,

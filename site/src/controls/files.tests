@@ -26,6 +26,7 @@ test "a file that isn't a whole chart is turned down" {
 
 test "the CSV has the sections of both routes, and they add up to the figures on the page" {
   tab = open_example()
+  tab.click(each("km", "NM"))
   lines = save(tab, "The cable sections, as CSV").lines().map(line => Text(line))
   expect lines[1].starts_with("Main,0.0,Shelf,,Single armor,Buried 1 m,")
   expect lines.any(line => line.contains(",Deep water,Fault,Single armor,Not buried,"))
@@ -50,6 +51,31 @@ test "each line of the CSV says where its section begins, and gives its ground, 
     == "Route,From (km),Terrain,Hazard,Cable,Burial,Length (km),Price ($),From landing,To landing\n"
       + sections.map(it => "Main,{it},West,East\n").join("")
       + sections.map(it => "Backup,{it},West,East\n").join("")
+}
+
+test "the CSV's lengths are in the chosen unit" {
+  tab = open_with(fixtures.slant())
+  tab.click("NM")
+  in_miles = save(tab, "The cable sections, as CSV")
+  expect in_miles.lines()[..4] == [
+    "Route,From (NM),Terrain,Hazard,Cable,Burial,Length (NM),Price ($),From landing,To landing",
+    "Main,0.0,Shelf,,Single armor,Buried 1 m,36.4,3510000,West,East",
+    "Main,36.4,Shelf,Fault,Double armor,Buried 1 m,19.2,2520500,West,East",
+    "Main,55.6,Shelf,,Single armor,Buried 1 m,93.9,9042800,West,East",
+  ]
+  tab.click("km")
+  in_km = save(tab, "The cable sections, as CSV")
+  expect in_km.lines()[2] == "Main,67.5,Shelf,Fault,Double armor,Buried 1 m,35.5,2520500,West,East"
+}
+
+test "the CSV's miles are those in the tables" {
+  role = each(Role.all)
+  tab = open_example()
+  tab.click("NM")
+  tab.click(css(".schedule.{role.name} [role=tab]", text: "Section by section"))
+  rows = csv.rows(save(tab, "The cable sections, as CSV"), ',').filter(row => row[0] == role.label)
+  expect rows.map(row => "{row[1]} NM") == tab.texts(css(".{role.name} td.from"))
+  expect rows.map(row => "{row[6]} NM") == tab.texts(css(".{role.name} td.length"))
 }
 
 test "each route's heading, profile and lines of the CSV name its own landings" {
@@ -77,7 +103,7 @@ fn csv_from(name: Str) -> Text {
   var sea = strait()
   sea.start.name = name
   both = pair.judge(sea, Proposal { first: detour(0), second: detour(3) })
-  sections_csv(both else panic("it was refused"))
+  sections_csv(both else panic("it was refused"), :km)
 }
 
 const awkward: List<Text> = [
