@@ -61,12 +61,11 @@ stet prove --thorough && stet test --thorough --scripts
   tips and in the CSV. Everything else stays in kilometers, and no route, price or verdict changes.
 - **The choice is kept in the browser.** It isn't part of a chart, or an Undo step. It's km at first,
   and if what's kept can't be read.
-- **The miles add up exactly, as the kilometers do.** A route's length and each From are to the
-  nearest tenth. A section's length is the distance from its From to the next, a cable type's is the
-  sum of its sections, and Both is the sum of the two routes.
-- **So some differ from converting by hand.** A section is less than 0.1 NM from its true length, and
-  so is Both. A cable type can be out by up to that much for each of its sections. Prices go by the
-  true lengths.
+- **The miles add up exactly, as the kilometers do.** A route's length is to the nearest tenth. A
+  section's is the distance from its From to the next, a cable type's is the sum of its sections, and
+  Both is the sum of the two routes.
+- **So a figure may be a tenth from what converting by hand gives.** Each is its true length rounded
+  up or down, and so is less than 0.1 NM out. Prices go by the true lengths.
 
 ## Where the brief was open
 

@@ -76,6 +76,17 @@ view Guide(on.close) {
         "Its sections run from the first end to the second."
       </li>
     </ul>
+    <h3>"Nautical miles"</h3>
+    <p>
+      "The km and NM switch, above the routes' tables, sets the unit of the lengths under the verdict, "
+      "in the tables, in the profiles' tips and in the CSV. Everything else stays in kilometers, and no "
+      "route or price changes. The choice is kept in this browser."
+    </p>
+    <p>
+      "A nautical mile is 1,852 m, and a route's length is given to the nearest tenth. Its parts are "
+      "rounded up or down so that they add up to it exactly, so one may be a tenth from what you'd get "
+      "by hand."
+    </p>
     <h3>"Prices"</h3>
     <p>
       "The shelf goes down to {shelf_depth} m, and deep water begins after {plow_depth.with_commas()} m. "

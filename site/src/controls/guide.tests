@@ -28,3 +28,9 @@ test "the guide explains second landings" {
   expect tab.texts(css("dialog h3")).has("A second landing")
   expect tab.has_text(css("dialog"), "at least 50 km from the first")
 }
+
+test "the guide explains the switch of units" {
+  tab = open_example()
+  tab.click("Guide")
+  expect tab.has_text(css("dialog"), "The km and NM switch")
+}
