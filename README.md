@@ -137,8 +137,12 @@ terms of points on the two lines, so they cover what's between the corners too.
 - The middle of every 100 m of a section is on the ground that the section names, going by the
   painted depths and hazards. Where hazards overlap, the cable is protected enough for each.
 - A total by cable type is the length of just the sections with that armor and burial, and no type
-  is listed twice. In both tables each row's price is its cable's rate times its length, and the
-  rows add up to the route's length and price.
+  is listed twice. In both tables each row's price is its cable's rate times its true length, and
+  the rows add up to the route's length and price.
+- **In nautical miles, both tables' rows add up to exactly the route's length,** to the nearest tenth.
+  Each From is the sum of the sections before it, and is less than 0.1 NM from its true place. A cable
+  type's length is the sum of its sections as they're shown. The rows' prices are the same in either
+  unit, and in km no length is rounded.
 - Any two points outside all the approach circles, one on each route, are at least as far apart as
   the separation that the pair is credited with, and as the gap that's printed.
 - **The cables are never closer at an end than its figure,** from any point in a square that's wholly
@@ -171,8 +175,8 @@ vars or what a view draws. They say nothing of a call that panics or never ends,
 They take the price list as given, and a test compares the Guide's copy with one written by hand.
 
 **Checked as the page runs:** that a chart from a file or from the browser's storage has a depth for
-every square and nothing out of range, that the chart on the screen has no twins, and that the offers
-are in order of separation when one is chosen.
+every square and nothing out of range, that the chart on the screen has no twins, that the offers
+are in order of separation when one is chosen, and that a way to round a route's miles was found.
 
 **Only tested:**
 
@@ -196,6 +200,9 @@ are in order of separation when one is chosen.
   that a route along the water's edge leaves room for.
 - That the views draw and print what was judged. Page tests read back the verdict, the figures, the
   tables, the lines and the CSV.
+- That no section or cable type is out by as much as 0.1 NM, on generated routes. That Both, the tips
+  and the CSV agree with the tables in miles, that the switch changes nothing else on the page, and
+  that its choice is kept.
 - Painting, including that a stroke is one hazard, and undo, names, the keys, saving and files.
 - The advice on a shared hazard, that the landings' names keep off each other, and that a generated
   name reads back whole from the CSV, in a cell that doesn't begin as a formula does. No real
@@ -205,8 +212,8 @@ are in order of separation when one is chosen.
 - **That a stored chart is never pushed out, or replaced as unreadable, without a notice,** even if
   another tab wrote it while this one was frozen.
 - The warning about hazards that meet, against a plain model, and the hint about the approach.
-- That every length and price is whole and in line with its total, at fourteen widths from 390 px,
-  and that the gap's label is clear of the routes on each example.
+- That every length and price is whole and in line with its total, at fourteen widths from 390 px
+  in both units, and that the gap's label is clear of the routes on each example.
 - That the text outside the pictures can be read, on a screen and on paper, and that the chart's is
   at least 10 px in a window from 320 to 930 px wide (`test/legible.py`, which needs Python and
   Chromium).
@@ -223,7 +230,7 @@ made up.
 
 | In `site/src` | |
 |-|-|
-| `rules/` | The chart and its landings, twins, steps, cable prices, routes, pairs, offers and put-away charts, with their claims |
+| `rules/` | The chart and its landings, twins, steps, cable prices, routes, pairs, offers, units and their rounding, and put-away charts, with their claims |
 | `search/` | A* over sixteen headings, and the search for pairs, which runs in a worker |
 | `paint/`, `seas/` | Brush strokes, and the example and invented seas |
 | `state/` | The page's vars |

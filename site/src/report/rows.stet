@@ -33,6 +33,7 @@ pub fn section_lines(laid: Route, unit: Unit) -> List<Line> {
       and result[i].cable == cable.cable_for(section.ground.terrain, section.ground.hazard)
       and result[i].price == cable.cost(result[i].cable, section.length)
   }
+
   claim if unit == :km {
     every i, section in laid.sections { result[i].length == section.length }
   }
@@ -40,6 +41,16 @@ pub fn section_lines(laid: Route, unit: Unit) -> List<Line> {
   shown = marks.along(laid, unit)
   var lines = List<Line>()
   for i, section in laid.sections {
+    invariant lines.size == i and lines.sum(it => it.length) == shown[i]
+    invariant lines.sum(it => it.price) == laid.sections[..i].sum(it => it.cost())
+    invariant every j, line in lines {
+      line.from == shown[j]
+        and line.from == lines[..j].sum(it => it.length)
+        and line.length == shown[j + 1] - shown[j]
+        and line.cable == laid.sections[j].ground.cable()
+        and line.price == laid.sections[j].cost()
+    }
+
     lines.push(Line {
       number: i + 1,
       from: shown[i],
@@ -65,9 +76,11 @@ pub fn type_lines(laid: Route, unit: Unit) -> List<Line> {
       and length_of(line.cable, laid.sections) > 0
       and line.price == cable.cost(line.cable, length_of(line.cable, laid.sections))
   }
+
   claim if unit == :km {
     every line in result { line.length == length_of(line.cable, laid.sections) }
   }
+
   claim every later in 0..result.size {
     every earlier in 0..later { result[earlier].cable != result[later].cable }
   }
@@ -93,8 +106,18 @@ pub fn type_lines(laid: Route, unit: Unit) -> List<Line> {
 
 // Each order is shown as the sum of its sections, so that the two tables agree.
 fn shown_lengths(orders: [Order], sections: [Line]) -> List<Tenths> {
+  proved require every later in 0..orders.size {
+    every earlier in 0..later { orders[earlier].cable != orders[later].cable }
+  }
+
+  claim result.size == orders.size and result.sum() == sections.sum(it => it.length)
+  claim every j, order in orders { result[j] == shown_of(order.cable, sections) }
+
   var shown = List.filled(orders.size, 0)
-  for section in sections {
+  for i, section in sections {
+    invariant shown.size == orders.size and shown.sum() == sections[..i].sum(it => it.length)
+    invariant every j, order in orders { shown[j] == shown_of(order.cable, sections[..i]) }
+
     at = orders.find_where(it => it.cable == section.cable) else panic("every cable has an order")
     shown[at] += section.length
   }

@@ -7,7 +7,7 @@ import ./step { Hectometers, Piece }
 // A stretch of one kind of ground, and so of one kind of cable.
 pub data Section { ground: Ground, length: Hectometers }
 
-spec fn Section.cost(self) -> Dollars {
+pub spec fn Section.cost(self) -> Dollars {
   cable.cost(cable.cable_for(@ground.terrain, @ground.hazard), @length)
 }
 
