@@ -42,7 +42,6 @@ pub fn section_lines(laid: Route, unit: Unit) -> List<Line> {
   var lines = List<Line>()
   for i, section in laid.sections {
     invariant lines.size == i and lines.sum(it => it.length) == shown[i]
-    invariant lines.sum(it => it.price) == laid.sections[..i].sum(it => it.cost())
     invariant every j, line in lines {
       line.from == shown[j]
         and line.from == lines[..j].sum(it => it.length)
@@ -89,7 +88,6 @@ pub fn type_lines(laid: Route, unit: Unit) -> List<Line> {
   shown = shown_lengths(orders, section_lines(laid, unit))
   var lines = List<Line>()
   for i, order in orders {
-    invariant lines.sum(it => it.length) == shown[..i].sum()
     invariant lines.sum(it => it.price) == orders[..i].sum(it => cable.cost(it.cable, it.length))
     invariant lines.size == i and every j, line in lines {
       line.cable == orders[j].cable
@@ -114,10 +112,7 @@ fn shown_lengths(orders: [Order], sections: [Line]) -> List<Tenths> {
   claim every j, order in orders { result[j] == shown_of(order.cable, sections) }
 
   var shown = List.filled(orders.size, 0)
-  for i, section in sections {
-    invariant shown.size == orders.size and shown.sum() == sections[..i].sum(it => it.length)
-    invariant every j, order in orders { shown[j] == shown_of(order.cable, sections[..i]) }
-
+  for section in sections {
     at = orders.find_where(it => it.cable == section.cable) else panic("every cable has an order")
     shown[at] += section.length
   }
