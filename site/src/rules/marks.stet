@@ -31,6 +31,9 @@ data Way {
 // nearest marks won't always do, since their errors can pile up on one type. But some choice does,
 // as in Knuth's "Two-way rounding". Each total has just two values to take, so there are few ways.
 fn choose_ups(sections: [Section], unit: Unit) -> List<Bool> {
+  // A tenth of a kilometer is a hectometer, so there's nothing to choose.
+  if unit == :km { return List.filled(sections.size + 1, false) }
+
   cables = Map.of(sections, it => (it.ground.cable(), true)).keys()
   var true_totals = List.filled(cables.size, 0)
   var ways_to_mark: List<List<Way>> = [[Way { totals: List.filled(cables.size, 0) }]]
