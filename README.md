@@ -114,8 +114,10 @@ stet prove --thorough && stet test --thorough --scripts
 The search in `site/src/search` only proposes paths. `site/src/rules` judges them against the chart
 that's on the screen, even in mid-stroke, and the page shows only pairs that have been judged.
 
-**Proved,** for every chart and every proposed path. `rules/promises.stet` puts the main promises in
-terms of points on the two lines, so they cover what's between the corners too.
+**Proved,** for every chart and every path that the search could propose. The promises about
+forbidden ground, independence and distance cover every point of the two lines, not just their corners.
+
+*Routes and hazards*
 
 - **Neither route enters forbidden ground.** A path is accepted exactly when it's an unbroken line
   from a shore landing at the first end to one at the second that touches no land or protected
@@ -123,56 +125,70 @@ terms of points on the two lines, so they cover what's between the corners too.
 - **At an end with two landings, exactly one cable lands at each,** in every pair that's offered,
   and each route carries the names of its own two. No pair of acceptable paths is refused for any
   other reason.
-- **A pair is called independent exactly when no single hazard touches both routes.** Each hazard is
-  rightly marked as touching the main route, the backup, both or neither.
+- **A pair is called independent exactly when no single hazard touches both routes,** however close
+  the cables come. Each hazard is rightly marked as touching the main route, the backup, both or
+  neither.
 - **A pair is never called independent if both routes touch hazards of the same kind and name.**
-  That's for a chart with no such twins, which is checked before any is judged.
-- **Joining loses no painted square, adds none, and changes no other hazard,** or anything else on
-  the chart. It leaves no twins, and a new hazard's name never makes one. The order of the hazards
+  Such hazards are called twins, and the page checks that they've been joined before it judges a pair.
+- **Joining twins loses no painted square, adds none, and changes no other hazard,** or anything else
+  on the chart. It leaves no twins, and a new hazard's name never makes one. The order of the hazards
   afterwards is only tested.
 - A route is said to touch a hazard only at a corner exactly when it touches one of its squares and
   goes inside none.
-- **A route's sections add up to exactly its length.** That length is the sum of its steps, each of
-  which is right to the nearest 100 m.
-- The middle of every 100 m of a section is on the ground that the section names, going by the
-  painted depths and hazards. Where hazards overlap, the cable is protected enough for each.
+
+*Lengths and prices*
+
+- **A route's sections add up to exactly its length.** That length is the sum of its straight steps
+  from square to square, each of which is right to the nearest 100 m.
+- Each section lies on the ground that it names, going by the painted depths and hazards at the
+  middle of every 100 m. Where hazards overlap, the cable is protected enough for each.
 - A total by cable type is the length of just the sections with that armor and burial, and no type
   is listed twice. In both tables each row's price is its cable's rate times its true length, and
   the rows add up to the route's length and price.
-- **In nautical miles, both tables' rows add up to exactly the route's length,** to the nearest tenth.
-  Each From is the sum of the sections before it, and is less than 0.1 NM from its true place. A cable
-  type's length is the sum of its sections as they're shown. The rows' prices are the same in either
-  unit, and in km no length is rounded.
-- Any two points outside all the approach circles, one on each route, are at least as far apart as
-  the separation that the pair is credited with, and as the gap that's printed.
-- **The cables are never closer at an end than its figure,** from any point in a square that's wholly
-  inside one of that end's circles to any point of the other cable. The figure is short of the
-  squares' true distance by less than a kilometer. No two squares, one on each route, are closer
-  than the least of the two ends' figures and the offshore one.
-- A pair isn't denied a separation that it keeps. That goes by whole squares: both routes have to
-  leave the approaches, and the squares that they touch there have to be that far apart, edge to
-  edge.
-- The main route never costs more than the backup.
-- Of the proposed pairs that may be laid and that keep a separation, none shares fewer hazards than
-  the one that's offered, or as few at a lower price for its two routes together. If there's any
-  such pair, one is offered.
-- The pair that's chosen is the one offered at the separation that you want, or else at the widest
-  below it that has a pair.
-- After a stroke each landing is on an open shore of its own, unless every shore is taken, and one
-  that already is stays there. A landing that's dragged or settled goes to the nearest free shore if
-  there is one, never goes onto another's square, and changes nothing else on the chart.
-- A second landing starts on the square that the rule above gives, ties included, and is refused
-  exactly when there's no free shore. Adding or removing it changes nothing else. Its name is only
-  tested.
-- A chart that has changed since it was opened is put away when another replaces it, and none that's
-  put away is dropped until there are ten. Those that are dropped are handed back for a notice,
-  and no others. Storing and listing them, and the notice itself, are only tested.
+- **In nautical miles, both tables' rows add up to exactly the length that's shown,** which is the
+  route's to the nearest tenth. Each From is the sum of the sections before it, and is less than
+  0.1 NM from its true place. A cable type's length is the sum of its sections as they're shown. The
+  rows' prices are the same in either unit, and the tables round no length in km.
 - In the price list, a hazard always means heavier armor and a higher price, and no price is
   rounded.
 
-**Where the proofs stop.** They're about the values that the rules return, and not about the page's
-vars or what a view draws. They say nothing of a call that panics or never ends, or of the search.
-They take the price list as given, and a test compares the Guide's copy with one written by hand.
+*Distance between the cables*
+
+- **Outside the approach circles, the cables keep the separation that they're offered at,** and the
+  offshore gap that's printed. Inside a circle they may still meet or cross.
+- A pair counts as keeping a separation exactly when both routes leave the circles, and the squares
+  that they touch out there are that far apart, edge to edge. **So if either route stays inside the
+  circles, the pair counts only for "Any gap", however far apart its cables are.** In a narrow strait
+  with second landings, a much dearer pair that crosses can be offered in its place (see REVIEWS.md).
+- **The cables are never closer at an end than its line under the verdict says.** That covers every
+  square that's wholly inside one of the end's circles. The figure is the least gap between the two
+  routes' squares, rounded down to whole kilometers. Nowhere are the cables closer than the least of
+  the two ends' figures and the offshore one.
+
+*Which pair you get*
+
+- Each separation gets the best of the proposed pairs that count for it: the one that shares the
+  fewest hazards, and then the cheapest. If any counts, one is offered. How good the search's
+  proposals are is only tested.
+- You get the pair at the separation that you chose, or else at the widest below it that has one.
+- The main route never costs more than the backup.
+
+*Landings and put-away charts*
+
+- After a stroke each landing is on an open shore of its own, unless every shore is taken, and one
+  that already is stays there. A landing that's dragged or painted over goes to the nearest free
+  shore if there is one, never goes onto another's square, and changes nothing else on the chart.
+- A second landing starts on the square that "A second landing" gives, ties included, and is refused
+  exactly when there's no free shore. Adding or removing it changes nothing else. Its name is only
+  tested.
+- A chart that has changed since it was opened is put away when you open another. None is dropped
+  until ten are waiting, and each version of a chart counts as one. Just those that are dropped are
+  passed on for a notice. Showing the notice, and keeping the charts in the browser, are only tested.
+  **If the browser's storage is full, a put-away chart can be lost at a reload** (see REVIEWS.md).
+
+**Where the proofs stop.** They cover the answers that the rules give, and not how the page holds or
+draws them, or the CSV. They don't cover the search, or rule out a crash or a hang. They take the
+price list as given, and a test compares the Guide's copy with one written by hand.
 
 **Checked as the page runs:** that a chart from a file or from the browser's storage has a depth for
 every square and nothing out of range, that the chart on the screen has no twins, that the offers
