@@ -77,3 +77,59 @@ gone for good, with no notice. With the nine files, the eighth chart was lost in
   column, and the page in NM at 390 px.
 - Large input: 200 hazards take 1 s, or 2.5 s with four landings, and 600 take 3.5 s or 13 s. A maze
   with routes of 3,700 NM takes under a second.
+
+## 2027-01-09, a second review, of 222d261
+
+No new bug. The code hasn't changed since the review above, so its two still stand. This one looked at
+the search's prices, painting, touch and the keys, in the built page in Chromium. Squares are (column,
+row), from 0. The brush and the separation are 20 km, and the approach 40 km, unless it says otherwise.
+
+### For the owner to decide, worst first
+
+1. **Is a price that's 61% too high an acceptable miss?** README.md says that the search may miss a
+   cheaper pair, but the worst that it reports is 14%.
+   - *Input.* On The Ember Isles, drag Caldera to (20, 54) and Point Ash to (69, 51). With a 25 km
+     brush, protect from (62, 49) to (74, 18), and paint a fault from (29, 53) to (42, 52). Choose 30 km.
+   - *The page* sends the backup 683.4 km round the protected area, for **$25,382,200** in all. So going
+     from 20 km to 30 km seems to cost $10,108,600.
+   - *There's an independent pair for $15,810,000,* which is only $536,400 more than at 20 km. The page
+     finds it once you forbid more ground, by protecting from (74, 18) to (74, 0).
+   - It's rare, at 1 of the 1,110 seas below. On this chart, 4 of 48 similar faults brought it on.
+2. **Should the offshore figure count the other cable while that's still inside a circle?** The Guide
+   says that outside the circles the routes keep the separation, "so the cables are never closer". That
+   holds only between two points that are both outside, and a chart with no second landing gets no
+   other figure or warning.
+   - On Open Water, protect from (79, 41) to (81, 27), and choose 40 km. The page says "Offshore, these
+     stay at least 40 km apart". Outside the circles, one cable is **14 km** from the other.
+   - On Gullet Narrows, drag Saltgate to (22, 3) and Kingsferry to (90, 2), set the approach to 80 km,
+     and choose 60 km. It says "at least 60 km apart", where one cable is **9 km** from the other. They
+     also cross just inside the circle, with no warning.
+   - In 52 of 4,302 pairs, with approaches of 40 to 80 km, that distance was under half the figure.
+3. **Should names that look the same join?** On a plain strait, paint two landslides that don't meet,
+   with one on each route. Name both "Tern Slide", and the pair is "Not independent". With two spaces in
+   the second name, or a no-break space, it's **"Independent"** with no warning, and the chart draws the
+   two names alike. "Cutter's Slide" and "Cutter’s Slide", with a curly apostrophe, don't join either.
+4. **Should a hazard carry on under land?** On Open Water, paint land from (48, 27) to (48, 33), and
+   then a fault from (48, 0) to (48, 59). The pair is "Not independent". Dig through the island with Depth
+   from (42, 30) to (54, 30), and it's "Independent", since the fault has a hole where the land was.
+5. **Is 100 steps of Undo enough?** README.md says that Undo lasts until a reload or another tab's
+   change, and gives no limit. After 110 strokes, the first ten couldn't be undone.
+6. **Should these work on a phone?** With the tool that the page starts on, a pinch paints a landslide
+   and doesn't zoom. At 360 px the first page is 6 px too wide, and at 320 px the Guide's button is off
+   the screen until you scroll sideways.
+
+### What was tried, and held
+
+- 1,110 seas made from the examples, with random strokes and landings, and often second ones. Each was
+  compared at every separation with itself turned round, and with two smaller approaches, which can only
+  make it harder. None of those found a pair that the page had missed, or one that shared fewer hazards.
+  They were over 5% cheaper on four seas: by 7 to 10% on three, and the fourth led to question 1.
+- On 1,434 such seas with no second landing, the drawn lines kept the printed gap wherever both were
+  outside the circles. 150 invented seas each had an independent pair at 20 km.
+- Strokes that end off the chart, that a right click interrupts, or that are made at full zoom. Walls
+  painted with the smallest brush, and every brush at its largest, at under 60 ms a move.
+- Undo and Redo from the keys, with the focus on a slider, a radio button, a row, a removed hazard or
+  nothing, and with the Guide open. Opening a second tab, and changing the separation there.
+- Typing a name while its row moves, or through an input method, and accents typed in two ways.
+- Storage that's blocked, which gets a warning, and a browser that can't start a worker. The page's
+  print styles, and a full menu of seas on a phone, upright and on its side.
