@@ -1,7 +1,7 @@
 import test_tabs { BrowserTab, css }
 import ../geometry { Point }
 import ../pages { choose_separation, digits, drawn_line, open_with, samples, settle, verdict }
-import ../rules/fixtures { block, detour, hazard, set_depth, strait }
+import ../rules/fixtures { block, detour, hazard, narrow, set_depth, strait }
 import ../rules/route
 
 with test_tabs
@@ -124,4 +124,47 @@ test "the gap that's printed is the pair's own, and is a warning only if it fall
   choose_separation(tab, "40 km")
   expect tab.texts(css(".apart.warning"))
     == ["No pair 40 km apart was found. Offshore, these stay at least 35 km apart."]
+}
+
+fn quotes(tab: BrowserTab) -> List<Text> { tab.texts(css(".rung .price")) }
+
+// What the rows read, with 20 km chosen, if the first `count` of them have one price.
+fn alike(count: Int, price: Str) -> List<Text> {
+  List.filled_by(count, rung => Text(if rung == 2 { price } else { "same price" }))
+}
+
+test "in a narrow strait, two straight cables count for every separation, and miss a fault" {
+  tab = open_with(narrow())
+  for is_painted in [false, true] {
+    if is_painted {
+      tab.click("Fault")
+      pages.drag(tab, (38, 25), (54, 25))
+      expect tab.texts(css(".exposure")) == ["Clear"]
+    }
+
+    expect quotes(tab) == alike(7, "$6,240,000") and verdict(tab)[0] == "Independent"
+    expect tab.texts(css(".figures dd"))
+      == ["60.0 km", "$3,120,000", "60.0 km", "$3,120,000", "120.0 km", "$6,240,000"]
+    expect [".main .core", ".backup .core"].map(it => drawn_line(tab, it).map(at => at.square()))
+      == [fixtures.along(10, 40, 52), fixtures.along(40, 40, 52)]
+    expect tab.texts(css(".apart")) == ["These stay at least 145 km apart all the way."]
+    expect tab.count(css(".verdict .warning, .hint")) == 0
+  }
+}
+
+test "a pair inside the circles counts up to its gap, and for nothing if it shares its landings" {
+  tab = open_with(narrow(second_row: 20))
+  expect quotes(tab)[..5] == alike(5, "$6,240,000") and not quotes(tab)[5..].has("same price")
+  expect tab.texts(css(".apart")) == ["These stay at least 45 km apart all the way."]
+  for name in ["West 2", "East 2"] { pages.change_landings(tab, "Remove {name}") }
+  expect quotes(tab) == ["$6,364,800"] + List<Text>.filled(6, "no pair found")
+  expect tab.texts(css(".apart.warning")) == [
+    "The landings are too close for both routes to leave the shore approaches, so nothing keeps them apart.",
+  ]
+}
+
+test "a large approach doesn't make a wider strait dearer" {
+  var sea = narrow(left: 34, right: 62)
+  sea.approach_km = 80
+  expect quotes(open_with(sea)) == alike(7, "$14,560,000")
 }

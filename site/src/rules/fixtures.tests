@@ -47,6 +47,18 @@ pub fn slant() -> Chart {
   }
 }
 
+// A shelf from one column to another, with two landings on each shore. The first are on row 10.
+pub fn narrow(left: Int = 40, right: Int = 52, second_row: Int = 40) -> Chart {
+  Chart {
+    name: "Test Narrow",
+    depths: grid.every_square().map(it => if left <= it.x <= right { 100 } else { -50 }),
+    start: Landing { name: "West", square: at(left, 10) },
+    second_start: Landing { name: "West 2", square: at(left, second_row) },
+    finish: Landing { name: "East", square: at(right, 10) },
+    second_finish: Landing { name: "East 2", square: at(right, second_row) },
+  }
+}
+
 // Protects every shore of a strait but these.
 pub fn close_shores(edit sea: Chart, open: [Square]) {
   for x in [10, 85] { sea.protected.add_all(block(x, 0, x, 59)) }
