@@ -107,6 +107,20 @@ pub proof fn the_separation_is_real(
   }
 }
 
+// No planner pays for a separation that a cheaper pair already keeps from shore to shore.
+pub proof fn keeping_apart_all_the_way_counts(pair: Pair, sea: Chart, km: u8) {
+  require is_true_to(pair, sea)
+  require every a: Square {
+    every b: Square {
+      if route.passes(pair.main.path, a) and route.passes(pair.backup.path, b) {
+        km * km <= separation.clearance_km_squared(a, b)
+      }
+    }
+  }
+
+  claim pair.keeps(km)
+}
+
 // The figure for an end covers each point of a square that's wholly inside one of its circles,
 // wherever on the other cable the second point is.
 pub proof fn the_gap_at_an_end_is_real(
