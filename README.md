@@ -76,8 +76,12 @@ stet prove --thorough && stet test --thorough --scripts
   trawl ground, landslide and fault.
 - **"Away from shore"** means outside a circle round each landing. It's 40 km unless you change it.
   Hazards inside it count like any others.
+- **Where either route stays inside the approach circles,** the gap is measured between all the
+  squares of both routes. The pair counts for every separation up to that, and its line reads "These
+  stay at least 145 km apart all the way." The chart marks only an offshore gap.
 - **Approach circles don't shrink by themselves.** If they overlap, as they do when the two ends are
-  75 km apart, the cables usually run side by side, with a warning, and no separation has a price.
+  75 km apart, cables that share a landing usually run side by side, with a warning, and no
+  separation has a price.
 - **The cables pay to stay out of each other's squares,** even inside the approaches, so "Any gap"
   isn't the lowest possible price.
 - **Independence comes before price.** The page takes the pair that shares the fewest hazards, and
@@ -155,11 +159,12 @@ forbidden ground, independence and distance cover every point of the two lines, 
 *Distance between the cables*
 
 - **Outside the approach circles, the cables keep the separation that they're offered at,** and the
-  offshore gap that's printed. Inside a circle they may still meet or cross.
-- A pair counts as keeping a separation exactly when both routes leave the circles, and the squares
-  that they touch out there are that far apart, edge to edge. **So if either route stays inside the
-  circles, the pair counts only for "Any gap", however far apart its cables are.** In a narrow strait
-  with second landings, a much dearer pair that crosses can be offered in its place (see REVIEWS.md).
+  gap that's printed. If both routes leave the circles, they may still meet or cross inside one. If
+  either doesn't, they keep that separation and gap all the way.
+- **A pair whose squares keep a separation all the way always counts for it.** If both routes leave
+  the circles, the pair counts exactly when the squares that they touch out there are that far apart,
+  edge to edge. Otherwise it counts exactly when all their squares are, and so just for "Any gap" if
+  the cables share a landing.
 - **The cables are never closer at an end than its line under the verdict says.** That covers every
   square that's wholly inside one of the end's circles. The figure is the least gap between the two
   routes' squares, rounded down to whole kilometers. Nowhere are the cables closer than the least of

@@ -183,8 +183,10 @@ pub fn place(sea: Chart, shown: Pair?, size: F64) -> Sites {
     site.bounds(width_of(landings[i].name, site.size)).occupy(edit taken)
   }
 
-  if shown?.gap is some(gap) and gap_site(gap, size, taken) is some(site) {
-    gap_bounds(gap, site, size).occupy(edit taken)
+  if shown is some(pair)
+      and pair.span == :offshore
+      and gap_site(pair.gap, size, taken) is some(site) {
+    gap_bounds(pair.gap, site, size).occupy(edit taken)
     sites.gap = site
   }
 

@@ -163,6 +163,15 @@ test "a pair inside the circles counts up to its gap, and for nothing if it shar
   ]
 }
 
+test "a gap all the way that falls short of the separation is a warning" {
+  var sea = narrow(second_row: 20)
+  sea.protected = block(40, 0, 52, 9).union(block(40, 21, 52, 59))
+  tab = open_with(sea)
+  choose_separation(tab, "50 km")
+  expect tab.texts(css(".apart.warning"))
+    == ["No pair 50 km apart was found. These stay at least 45 km apart all the way."]
+}
+
 test "a large approach doesn't make a wider strait dearer" {
   var sea = narrow(left: 34, right: 62)
   sea.approach_km = 80

@@ -135,16 +135,20 @@ view Figures(pair: Pair) {
 }
 
 view Shortfall(pair: Pair) {
+  live km = pair.gap.whole_km()
+
   <p class="apart" class.warning={not pair.keeps(planning.wanted_km)}>
-    if pair.gap is some(gap) {
-      if not pair.keeps(planning.wanted_km) { "No pair {planning.wanted_km} km apart was found. " }
-      if gap.whole_km() == 0 {
-        "These run side by side in places, even offshore."
-      } else {
-        "Offshore, these stay at least {gap.whole_km()} km apart."
-      }
-    } else {
+    if pair.span == :all_the_way and @km == 0 {
       "The landings are too close for both routes to leave the shore approaches, so nothing keeps them apart."
+    } else {
+      if not pair.keeps(planning.wanted_km) { "No pair {planning.wanted_km} km apart was found. " }
+      if @km == 0 {
+        "These run side by side in places, even offshore."
+      } else if pair.span == :offshore {
+        "Offshore, these stay at least {@km} km apart."
+      } else {
+        "These stay at least {@km} km apart all the way."
+      }
     }
   </p>
   if not pair.keeps(planning.wanted_km) and hint(board.sea, planning.wanted_km) is some(words) {

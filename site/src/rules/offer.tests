@@ -4,7 +4,7 @@ fn proposals(offsets: [(Int, Int)]) -> List<Proposal> {
   offsets.map(((first, second)) => Proposal { first: detour(first), second: detour(second) })
 }
 
-fn gaps(offers: [Offer]) -> List<Int?> { offers.map(it => it.pair?.gap?.whole_km()) }
+fn gaps(offers: [Offer]) -> List<Int?> { offers.map(it => it.pair?.gap.whole_km()) }
 
 test "each separation is offered the cheapest pair that keeps it, in whatever order they came" {
   offers = judge(strait(), proposals([(-4, 4), (0, 1), (-2, 3)]))

@@ -12,13 +12,17 @@ pub data Proposal { first: List<Square>, second: List<Square> }
 // Which of the two routes a hazard touches.
 pub type Exposure = neither | main | backup | both
 
+// How much of the two routes their gap covers. It's all of them if either stays inside the shore
+// approaches, and otherwise just the parts outside.
+pub type Span = offshore | all_the_way
+
 pub type Pair {
   pub readonly main: Route,
   pub readonly backup: Route,
   // There's one for each of the chart's hazards, in the chart's order.
   pub readonly exposures: List<Exposure>,
-  // This is none if a route never leaves the shore approaches.
-  pub readonly gap: Gap?,
+  pub readonly span: Span,
+  pub readonly gap: Gap,
 }
   claim @main.cost() <= @backup.cost()
 
@@ -45,11 +49,8 @@ pub fn Pair.is_independent(self) -> Bool {
   not @exposures.has(:both)
 }
 
-// Whether the routes are at least this far apart everywhere outside the shore approaches. A pair
-// with no gap to measure gets no credit for one.
-pub fn Pair.keeps(self, km: u8) -> Bool {
-  km == 0 or (@gap is some(gap) and gap.km_squared() >= Int(km) * km)
-}
+// Whether the routes are at least this far apart everywhere in the pair's span.
+pub fn Pair.keeps(self, km: u8) -> Bool { @gap.km_squared() >= Int(km) * km }
 
 // How close the routes come at one end, in whole kilometers.
 pub fn Pair.km_apart_at(self, sea: Chart, end: End) -> Int {
@@ -97,18 +98,28 @@ pub spec fn may_both_be_laid(sea: Chart, proposal: Proposal) -> Bool {
     and land_apart(sea, proposal.first, proposal.second)
 }
 
-spec fn passes_offshore(sea: Chart, path: [Square], square: Square) -> Bool {
-  passes(path, square) and is_offshore(sea, square)
+spec fn passes_in(sea: Chart, span: Span, path: [Square], square: Square) -> Bool {
+  passes(path, square) and (span == :all_the_way or is_offshore(sea, square))
 }
 
 spec fn goes_offshore(sea: Chart, path: [Square]) -> Bool {
-  any square: Square { passes_offshore(sea, path, square) }
+  any square: Square { passes_in(sea, :offshore, path, square) }
 }
 
-spec fn stay_apart(sea: Chart, main: [Square], backup: [Square], km_squared: Int) -> Bool {
+spec fn span_of(sea: Chart, main: [Square], backup: [Square]) -> Span {
+  if goes_offshore(sea, main) and goes_offshore(sea, backup) { :offshore } else { :all_the_way }
+}
+
+spec fn stay_apart(
+  sea: Chart,
+  span: Span,
+  main: [Square],
+  backup: [Square],
+  km_squared: Int,
+) -> Bool {
   every a: Square {
     every b: Square {
-      if passes_offshore(sea, main, a) and passes_offshore(sea, backup, b) {
+      if passes_in(sea, span, main, a) and passes_in(sea, span, backup, b) {
         km_squared <= clearance_km_squared(a, b)
       }
     }
@@ -130,16 +141,14 @@ pub spec fn is_true_to(pair: Pair, sea: Chart) -> Bool {
       (pair.exposures[i] is :main | :both) == cuts(hazard, main)
         and (pair.exposures[i] is :backup | :both) == cuts(hazard, backup)
     })
-    and is_offshore_gap(pair.gap, sea, main, backup)
+    and is_narrowest(pair.span, pair.gap, sea, main, backup)
 }
 
-spec fn is_offshore_gap(found: Gap?, sea: Chart, main: [Square], backup: [Square]) -> Bool {
-  (found is not none) == (goes_offshore(sea, main) and goes_offshore(sea, backup))
-    and (if found is some(gap) {
-      passes_offshore(sea, main, gap.main)
-        and passes_offshore(sea, backup, gap.backup)
-        and stay_apart(sea, main, backup, clearance_km_squared(gap.main, gap.backup))
-    })
+spec fn is_narrowest(span: Span, gap: Gap, sea: Chart, main: [Square], backup: [Square]) -> Bool {
+  span == span_of(sea, main, backup)
+    and passes_in(sea, span, main, gap.main)
+    and passes_in(sea, span, backup, gap.backup)
+    and stay_apart(sea, span, main, backup, clearance_km_squared(gap.main, gap.backup))
 }
 
 spec fn runs_along(pair: Pair, proposal: Proposal) -> Bool {
@@ -180,17 +189,24 @@ fn join(sea: Chart, take main: Route, take backup: Route) -> Pair {
     == (every hazard in sea.hazards { not (cuts(hazard, main.path) and cuts(hazard, backup.path)) })
 
   exposures = sea.hazards.map(hazard => exposure(touches(hazard, main), touches(hazard, backup)))
-  gap = offshore_gap(sea, main, backup)
-  Pair { main, backup, exposures, gap }
+  (span, gap) = measure_gap(sea, main, backup)
+  Pair { main, backup, exposures, span, gap }
 }
 
-fn offshore_gap(sea: Chart, main: Route, backup: Route) -> Gap? {
-  claim is_offshore_gap(result, sea, main.path, backup.path)
+fn measure_gap(sea: Chart, main: Route, backup: Route) -> (Span, Gap) {
+  claim is_narrowest(result.0, result.1, sea, main.path, backup.path)
 
-  separation.narrowest_gap(
+  offshore = separation.narrowest_gap(
     separation.offshore_squares(sea, main.touched),
     separation.offshore_squares(sea, backup.touched),
   )
+
+  if offshore is some(gap) { return (:offshore, gap) }
+  whole = separation.narrowest_gap(
+    separation.listed(main.touched),
+    separation.listed(backup.touched),
+  ) else panic("a route touches its landings")
+  (:all_the_way, whole)
 }
 
 pub fn touches(hazard: Hazard, laid: Route) -> Bool {
@@ -293,9 +309,18 @@ pub proof fn credit_is_never_withheld(pair: Pair, sea: Chart, km: u8) {
   require is_true_to(pair, sea)
 
   spec (main, backup) = (pair.main.path, pair.backup.path)
-  claim pair.keeps(km)
-    == (km == 0
-      or (goes_offshore(sea, main)
-        and goes_offshore(sea, backup)
-        and stay_apart(sea, main, backup, km * km)))
+  claim pair.keeps(km) == stay_apart(sea, span_of(sea, main, backup), main, backup, km * km)
+}
+
+// The gap covers any two squares that are offshore, and any two at all if it holds all the way.
+pub proof fn gap_covers(pair: Pair, sea: Chart, a: Square, b: Square) {
+  require is_true_to(pair, sea) and passes(pair.main.path, a) and passes(pair.backup.path, b)
+  claim if pair.span == :all_the_way or (is_offshore(sea, a) and is_offshore(sea, b)) {
+    pair.gap.km_squared() <= clearance_km_squared(a, b)
+  }
+
+  if pair.span == :all_the_way or (is_offshore(sea, a) and is_offshore(sea, b)) {
+    prove passes_in(sea, pair.span, pair.main.path, a)
+      and passes_in(sea, pair.span, pair.backup.path, b)
+  }
 }

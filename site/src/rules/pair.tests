@@ -40,25 +40,34 @@ test "a hazard in a shore approach counts like any other" {
 
 test "the gap is between the edges of the squares, outside the approaches" {
   pair = judged(strait(), -2, 3)
-  expect pair.gap?.km_squared() == 20 * 20
+  expect pair.span == :offshore and pair.gap.km_squared() == 20 * 20
   expect pair.keeps(20) and not pair.keeps(21)
 }
 
-test "a pair has no gap if just one of its routes leaves the approaches" {
+test "a pair is measured all the way if just one of its routes leaves the approaches" {
   var sea = strait()
   sea.finish.square = at(10, 31)
   short: List<Square> = [at(10, 30), at(10, 31)]
   long = along(30, 10, 40) + along(31, 10, 40).reversed()
   pair = judge(sea, Proposal { first: long, second: short }) else panic("it was refused")
-  expect pair.gap is none and not pair.keeps(10)
+  expect pair.span == :all_the_way and not pair.keeps(10)
 }
 
-test "a crossing that's all shore approach has no gap, and gets no credit for one" {
+test "a crossing that's all shore approach gets no credit for a gap if it shares a landing" {
   var sea = strait()
   sea.finish.square = at(10, 32)
   path = [at(10, 30), at(10, 31), at(10, 32)]
   pair = judge(sea, Proposal { first: path, second: path }) else panic("it was refused")
-  expect pair.gap is none and pair.keeps(0) and not pair.keeps(10)
+  expect pair.span == :all_the_way and pair.keeps(0) and not pair.keeps(10)
+}
+
+test "a route that stays inside the approaches is measured against all of one that leaves them" {
+  bulge = List.filled_by(13, i => at(40 + i, 40 - min(i, 12 - i) * 2))
+  proposal = Proposal { first: along(10, 40, 52), second: bulge }
+  pair = judge(fixtures.narrow(), proposal) else panic("it was refused")
+
+  // The bulge reaches row 28, which leaves 17 squares between it and row 10.
+  expect pair.span == :all_the_way and pair.keeps(85) and not pair.keeps(86)
 }
 
 test "the best pair is the cheapest of those that share the fewest hazards" {
@@ -139,7 +148,7 @@ test "no separation is asked for inside a second landing's circle" {
 
   // They leave that circle at (11, 32) and (18, 40), which are 30 km apart one way and 35 the
   // other.
-  expect judge(sea, proposal)?.gap?.whole_km() == 46
+  expect judge(sea, proposal)?.gap.whole_km() == 46
 }
 
 // Down the west coast from row 20, and then east along a row.

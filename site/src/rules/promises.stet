@@ -2,7 +2,7 @@
 // painted. Each holds of every pair from `judge_all`, and so of whichever one the page shows.
 import ./chart { Chart, End }
 import ./grid { Square }
-import ./pair { Pair, is_true_to }
+import ./pair { Pair, gap_covers, is_true_to }
 import ./plane { Point, holds }
 import ./route { Route, tip }
 import ./separation { is_away_from_shore }
@@ -88,23 +88,27 @@ pub proof fn the_separation_is_real(
 
   spec (a, b) = (point_at(pair.main, on_main, grain), point_at(pair.backup, on_backup, grain))
 
-  require is_away_from_shore(sea, a, grain) and is_away_from_shore(sea, b, grain)
+  spec are_offshore = is_away_from_shore(sea, a, grain) and is_away_from_shore(sea, b, grain)
 
+  require are_offshore or pair.span == :all_the_way
+
+  claim if are_offshore { pair.span == :offshore }
   claim if pair.keeps(km) { plane.are_apart(a, b, km * km, grain) }
-  claim pair.gap is some(gap) and plane.are_apart(a, b, gap.whole_km() * gap.whole_km(), grain)
+  claim plane.are_apart(a, b, pair.gap.whole_km() * pair.gap.whole_km(), grain)
 
   under_a = square_at(pair.main, on_main, grain)
   under_b = square_at(pair.backup, on_backup, grain)
   is_passed(under_a, pair.main, on_main, grain)
   is_passed(under_b, pair.backup, on_backup, grain)
-  separation.approach_is_never_overstated(sea, under_a, a, grain)
-  separation.approach_is_never_overstated(sea, under_b, b, grain)
+  if are_offshore {
+    separation.approach_is_never_overstated(sea, under_a, a, grain)
+    separation.approach_is_never_overstated(sea, under_b, b, grain)
+  }
+
   separation.clearance_is_never_overstated(under_a, under_b, a, b, grain)
   clearance = separation.clearance_km_squared(under_a, under_b)
   if pair.keeps(km) { plane.less_is_kept_too(a, b, km * km, clearance, grain) }
-  if pair.gap is some(gap) {
-    plane.less_is_kept_too(a, b, gap.whole_km() * gap.whole_km(), clearance, grain)
-  }
+  plane.less_is_kept_too(a, b, pair.gap.whole_km() * pair.gap.whole_km(), clearance, grain)
 }
 
 // No planner pays for a separation that a cheaper pair already keeps from shore to shore.
@@ -119,6 +123,16 @@ pub proof fn keeping_apart_all_the_way_counts(pair: Pair, sea: Chart, km: u8) {
   }
 
   claim pair.keeps(km)
+}
+
+// Cables that share a landing count for no separation unless both leave the circles.
+pub proof fn a_shared_landing_keeps_nothing_all_the_way(pair: Pair, sea: Chart, end: End, km: u8) {
+  require is_true_to(pair, sea) and sea.landing(end.second()) is none
+  claim if pair.span == :all_the_way { pair.gap.whole_km() == 0 and pair.keeps(km) == (km == 0) }
+
+  // Both routes pass the landing's own square.
+  shared = sea.first_landing(end).square
+  gap_covers(pair, sea, shared, shared)
 }
 
 // The figure for an end covers each point of a square that's wholly inside one of its circles,
@@ -163,8 +177,10 @@ pub proof fn no_place_is_left_out(pair: Pair, sea: Chart, a: Square, b: Square) 
       and pair.km_apart_at(sea, :finish) returns second {
     first * first <= clearance
       or second * second <= clearance
-      or (pair.gap is some(gap) and gap.whole_km() * gap.whole_km() <= clearance)
+      or pair.gap.whole_km() * pair.gap.whole_km() <= clearance
   }
+
+  gap_covers(pair, sea, a, b)
 }
 
 spec fn square_at(route: Route, place: Place, grain: Int) -> Square {

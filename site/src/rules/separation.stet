@@ -4,7 +4,7 @@ import ./chart { Chart, End, Station }
 import ./grid { Square, square_km }
 import ./plane { Point, holds, is_outside }
 
-// Where two routes come closest, either outside the shore approaches or at one end.
+// Where two routes come closest, over the whole of them or over some part.
 pub data Gap { main: Square, backup: Square }
 
 pub fn Gap.km_squared(self) -> Int { clearance_km_squared(@main, @backup) }
@@ -112,7 +112,7 @@ pub fn gap_at(sea: Chart, end: End, main: Set<Square>, backup: Set<Square>) -> G
   if second.km_squared() < first.km_squared() { second } else { first }
 }
 
-fn listed(squares: Set<Square>) -> List<Square> {
+pub fn listed(squares: Set<Square>) -> List<Square> {
   claim every square: Square { result.has(square) == squares.has(square) }
 
   var found = List<Square>()
