@@ -5,8 +5,9 @@
 import ../rules/cable { Dollars }
 import ../rules/chart { Chart, Hazard, Station }
 import ../rules/offer { separations }
-import ../rules/pair { Pair, Proposal }
+import ../rules/pair { Pair, Proposal, Span }
 import ../rules/route { Route }
+import ../rules/separation
 import ./network { Network }
 import ./tolls
 
@@ -38,8 +39,8 @@ data Crossing {
 }
 
 // One way of pairing the landings, which gives each cable a crossing. If the cables share both of
-// their landings, there's just one.
-type Search { sea: read Chart, crossings: List<Crossing> }
+// their landings, there's just one. The span is where the search keeps the two apart.
+type Search { sea: read Chart, crossings: List<Crossing>, span: Span }
 
 pub fn seek(sea: Chart) -> Findings {
   crossings = list_crossings(sea)
@@ -55,7 +56,7 @@ pub fn seek(sea: Chart) -> Findings {
   }
 
   for pairing in pairings(sea, crossings) {
-    found.append(Search { sea, crossings: pairing }.pairs())
+    for span in spans(sea) { found.append(Search { sea, crossings: pairing, span }.pairs()) }
   }
 
   for km in separations {
@@ -110,6 +111,14 @@ fn pairings(sea: Chart, crossings: [Crossing]) -> List<List<Crossing>> {
   found
 }
 
+// A route can stay inside the approach circles only if they overlap. Its partner then has to keep
+// away all the way, which it can't if they share a landing.
+fn spans(sea: Chart) -> List<Span> {
+  shares_a_landing = sea.second_start is none or sea.second_finish is none
+  if shares_a_landing or not separation.approaches_overlap(sea) { return [:offshore] }
+  [:offshore, :all_the_way]
+}
+
 fn Search.pairs(self) -> List<Pair> {
   seeds = @crossings.flat_map(crossing => @seeds(crossing))
   var found = List<Pair>()
@@ -137,7 +146,7 @@ fn Search.seeds(self, crossing: Crossing) -> List<Route> {
   avoidable = crossing.avoidable.map(i => @sea.hazards[i])
   var steers: List<List<Dollars>> = [tolls.avoiding(network.no_tolls(), avoidable)]
   for km in [5, 15, 25] {
-    steers.push(tolls.keeping_away(@sea, cheapest.touched, u8(km)))
+    steers.push(tolls.keeping_away(@sea, :offshore, cheapest.touched, u8(km)))
   }
 
   for aside in gates {
@@ -176,7 +185,7 @@ fn Search.push_apart(self, first_routes: [Route; 2], km: u8, most_shared: Int) -
     for moving in 0..2 {
       other = routes[1 - moving]
       crossing = @crossing_beside(other)
-      tolls.push_away(edit pushes[moving], @sea, other.touched, km, first_push << round)
+      tolls.push_away(edit pushes[moving], @sea, @span, other.touched, km, first_push << round)
       hazards: List<Hazard> = if round < rounds_that_heed_hazards {
         @hazards_on(other, crossing)
       } else {
@@ -214,7 +223,7 @@ fn Search.keep_each(self, both: Pair, km: u8) -> List<Pair> {
 
 // Pairs a route with a partner that stays `km` away, and keeps out of its hazards if it can.
 fn Search.complete(self, fixed: Route, km: u8) -> Pair? {
-  apart = tolls.keeping_away(@sea, fixed.touched, km)
+  apart = tolls.keeping_away(@sea, @span, fixed.touched, km)
   crossing = @crossing_beside(fixed)
   hazards = @hazards_on(fixed, crossing)
   var partner = try @route(crossing, tolls.avoiding(apart, hazards))

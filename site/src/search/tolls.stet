@@ -2,6 +2,7 @@
 import ../rules/cable { Dollars }
 import ../rules/chart { Chart, Hazard }
 import ../rules/grid { Square }
+import ../rules/pair { Span }
 import ../rules/separation
 import ./network { closed }
 
@@ -30,11 +31,16 @@ pub fn closing(area: Set<Square>) -> List<Dollars> {
   tolls
 }
 
-// Closes the offshore squares that are less than `km` from the offshore part of a route.
-pub fn keeping_away(sea: Chart, touched: Set<Square>, km: u8) -> List<Dollars> {
+fn is_in_span(sea: Chart, span: Span, square: Square) -> Bool {
+  span == :all_the_way or separation.is_offshore(sea, square)
+}
+
+// Closes the squares in a span that are less than `km` from the part of a route that's in it.
+pub fn keeping_away(sea: Chart, span: Span, touched: Set<Square>, km: u8) -> List<Dollars> {
   var tolls = network.no_tolls()
   half_widths = half_widths_within(km)
-  for center in separation.offshore_squares(sea, touched) {
+  for center in touched {
+    if not is_in_span(sea, span, center) { continue }
     for y in max(center.y - half_widths.size + 1, 0)..min(center.y + half_widths.size, grid.rows) {
       reach = half_widths[(y - center.y).abs()]
       for x in max(center.x - reach, 0)..=min(center.x + reach, grid.columns - 1) {
@@ -44,9 +50,7 @@ pub fn keeping_away(sea: Chart, touched: Set<Square>, km: u8) -> List<Dollars> {
   }
 
   for index in 0..grid.square_count {
-    if tolls[index] == closed and not separation.is_offshore(sea, Square.at(index)) {
-      tolls[index] = 0
-    }
+    if tolls[index] == closed and not is_in_span(sea, span, Square.at(index)) { tolls[index] = 0 }
   }
 
   for square in touched { charge(edit tolls, square, crowding_toll) }
@@ -57,13 +61,17 @@ pub fn keeping_away(sea: Chart, touched: Set<Square>, km: u8) -> List<Dollars> {
 pub fn push_away(
   edit tolls: List<Dollars>,
   sea: Chart,
+  span: Span,
   touched: Set<Square>,
   km: u8,
   toll: Dollars,
 ) {
-  for square in separation.offshore_squares(sea, touched) { charge(edit tolls, square, toll) }
+  for square in touched {
+    if is_in_span(sea, span, square) { charge(edit tolls, square, toll) }
+  }
+
   for reach in grid.square_km..=Int(km) by grid.square_km {
-    for index, near in keeping_away(sea, touched, u8(reach)) {
+    for index, near in keeping_away(sea, span, touched, u8(reach)) {
       if near == closed { charge(edit tolls, Square.at(index), toll) }
     }
   }

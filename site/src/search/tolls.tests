@@ -7,10 +7,20 @@ test "keeping away closes just the squares that would cost a pair its separation
   laid = route.lay(sea, detour(each(-30, 3, 29))) else panic("it was refused")
   km = each(0, 10, 25, 60)
   offshore = separation.offshore_squares(sea, laid.touched)
-  tolls = keeping_away(sea, laid.touched, u8(km))
+  tolls = keeping_away(sea, :offshore, laid.touched, u8(km))
   for square in grid.every_square() {
     is_too_close = separation.is_offshore(sea, square)
       and offshore.any(it => separation.clearance_km_squared(it, square) < km * km)
     expect (tolls[square.index()] == closed) == is_too_close
+  }
+}
+
+test "keeping away all the way closes every square that's too close, even inside the circles" {
+  laid = route.lay(strait(), detour(3)) else panic("it was refused")
+  km = each(0, 10, 25, 60)
+  tolls = keeping_away(strait(), :all_the_way, laid.touched, u8(km))
+  for square in grid.every_square() {
+    expect (tolls[square.index()] == closed)
+      == laid.touched.any(it => separation.clearance_km_squared(it, square) < km * km)
   }
 }
