@@ -177,3 +177,37 @@ test "a drawer that can't be read is reported with the names of the charts that 
       + "It had Chart 0 and First.",
   ]
 }
+
+// Chromium gives a site this many characters, counting the keys.
+const quota = 5 * 1024 * 1024
+
+// Fills the browser's storage with other data, until `room` characters are free.
+fn leave_room(tab: BrowserTab, room: Int) {
+  tab.store(:local, "other", "")
+  used = tab.stored_keys(:local).sum(key => key.size + (tab.stored(:local, key)?.size else 0))
+  tab.store(:local, "other", "x".repeat(quota - used - room))
+}
+
+test "a chart that there's no room to put away is named, and its file opens as that chart" {
+  set_time_limit(120s)
+  tab = open_example()
+  pages.drag(tab, (60, 5), (70, 5))
+  painted = saved_chart(tab)
+  leave_room(tab, 20_000)
+  open_sea(tab, "Open Water")
+  expect tab.texts(css(".sea-name")) == ["Open Water"] and saved_chart(tab).name == "Open Water"
+  expect notices(tab).size == 1 and notices(tab)[0].starts_with("The Marrow Sea couldn't be kept")
+  choose_file(tab, download(tab))
+  expect saved_chart(tab) == painted and names(tab).size == 6
+}
+
+test "with room to put it away, a painted chart gets no notice, and outlasts a reload" {
+  set_time_limit(120s)
+  tab = open_example()
+  pages.drag(tab, (60, 5), (70, 5))
+  open_sea(tab, "Open Water")
+  expect notices(tab).is_empty()
+  tab.reload()
+  tab.click(css(".sea-name"))
+  expect tab.texts(css(".earlier")) == ["The Marrow Sea As you left it, with 6 hazards"]
+}
