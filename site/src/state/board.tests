@@ -1,4 +1,5 @@
 import json
+import random
 import test_tabs { BrowserTab, css }
 import ../pages {
   choose_file, names, open_example, open_sea, open_with, saved_chart, settle, verdict,
@@ -210,4 +211,82 @@ test "with room to put it away, a painted chart gets no notice, and outlasts a r
   tab.reload()
   tab.click(css(".sea-name"))
   expect tab.texts(css(".earlier")) == ["The Marrow Sea As you left it, with 6 hazards"]
+}
+
+type Step = work | example | earlier | undo | redo | reload | another_tab
+
+// Each piece of work is known by the name that it gives the first landing.
+fn work_on_screen(tab: BrowserTab) -> Text { tab.value("First landing's name") }
+
+fn work_put_away(tab: BrowserTab) -> List<Text> {
+  stored = drawer.read_drawer(tab.stored(:local, "drawer") else "") else return []
+  stored.charts.map(it => it.start.name)
+}
+
+fn take_step(tab: BrowserTab, step: Step, work: Str) {
+  match step {
+    :work => {
+      tab.type("First landing's name", work)
+      tab.press("enter")
+    }
+    :example => open_sea(tab, "Open Water")
+    :earlier => {
+      tab.click(css(".sea-name"))
+      has_earlier = tab.count(css(".earlier")) > 0
+      if has_earlier { tab.click(css(".earlier:last-of-type")) } else { tab.press("escape") }
+    }
+    :undo => if tab.is_enabled("Undo") { tab.click("Undo") }
+    :redo => if tab.is_enabled("Redo") { tab.click("Redo") }
+    :reload => {
+      tab.reload()
+      tab.click("Landings")
+    }
+    :another_tab => {
+      var theirs = saved_chart(tab)
+      theirs.start.name = work
+      tab.store(:local, "chart", json.encode(theirs))
+    }
+  }
+
+  test_tabs.wait(1s)
+}
+
+// Each run takes these in its own order, with its own amount of room for each step.
+const errands: List<List<Step>> = [
+  [:work, :example],
+  [:work, :example, :undo, :redo],
+  [:work, :example, :earlier, :example],
+  [:work, :another_tab, :example],
+  [:work, :earlier],
+  [:reload],
+]
+
+test "however full the storage is, work that leaves the screen is stored, or offered as a file" {
+  set_time_limit(180s)
+  var rng = random.new(each(0..8)), order = copy errands
+  rng.shuffle(edit order)
+  tab = open_with(strait())
+  tab.click("Landings")
+  var owed = List<Text>(), offered = List<Text>()
+  for number, step in order.flat_map(it => it) {
+    leave_room(tab, [1000, 20_000, 50_000, 1_000_000][rng.below(4)])
+    tab.set_storage_full(rng.below(3) == 0 and step != :another_tab)
+    (before, work, downloaded) = (work_on_screen(tab), "Work {number}", tab.downloads().size)
+    take_step(tab, step, work)
+    tab.set_storage_full(false)
+    (shown, kept) = (work_on_screen(tab), work_put_away(tab))
+    is_replaced = step is :example | :earlier and shown != before
+    if is_replaced and before.starts_with("Work") { owed.push(before) }
+
+    // After these, the chart that's stored is there to be worked on.
+    if step is :reload | :another_tab { owed.retain(it => kept.has(it)) }
+    if step == :another_tab and shown != work { owed.push(work) }
+
+    // A notice that was dismissed doesn't cover a chart that has been back on the screen since.
+    files = offered_files(tab)[downloaded..].map(it => json.decode<Chart>(it).start.name)
+    offered = (offered + files).filter(it => it != shown)
+    safe = kept + offered + [shown, saved_chart(tab).start.name]
+    expect owed.filter(it => not safe.has(it)) == []
+    expect files.filter(it => kept.has(it)) == []
+  }
 }
