@@ -112,6 +112,11 @@ stet prove --thorough && stet test --thorough --scripts
   first example, and an eleventh put-away chart pushes out the one that has gone unused the longest.
   If any put-away chart can't be read, they all go. Each notice names what it can, offers it as a
   file, and stays until you dismiss it or leave the page. Unreadable text is offered just as it was.
+- **If the browser's storage is too full to put a chart away,** the other sea still opens, and the
+  chart gets such a notice each time that you leave it. It stays in the menu until a reload. Changes
+  to the chart on the screen that can't be saved get only a general warning. After that the tab
+  doesn't follow other tabs until a save succeeds, and a chart of theirs that it writes over gets a
+  notice.
 
 ## The rules, and how far to trust them
 
@@ -189,7 +194,6 @@ forbidden ground, independence and distance cover every point of the two lines, 
 - A chart that has changed since it was opened is put away when you open another. None is dropped
   until ten are waiting, and each version of a chart counts as one. Just those that are dropped are
   passed on for a notice. Showing the notice, and keeping the charts in the browser, are only tested.
-  **If the browser's storage is full, a put-away chart can be lost at a reload** (see REVIEWS.md).
 
 **Where the proofs stop.** They cover the answers that the rules give, and not how the page holds or
 draws them, or the CSV. They don't cover the search, or rule out a crash or a hang. They take the
@@ -231,7 +235,8 @@ are in order of separation when one is chosen, and that a way to round a route's
 - That twins are joined when a name is entered, and when a chart comes from a file, the browser's
   storage, another tab or the menu of seas.
 - **That a stored chart is never pushed out, or replaced as unreadable, without a notice,** even if
-  another tab wrote it while this one was frozen.
+  another tab wrote it while this one was frozen. Nor does one go without a notice when the storage
+  is full, or nearly full, under a mix of opening, Undo, Redo, reloads and another tab's work.
 - The warning about hazards that meet, against a plain model, and the hint about the approach.
 - That every length and price is whole and in line with its total, at fourteen widths from 390 px
   in both units, and that the gap's label is clear of the routes on each example.

@@ -27,6 +27,9 @@ live put_away =
 var history = undo.History<Chart>.new(max_steps: 100)
 var drawing: Stroke? = none
 
+// What the latest save expected to replace. If it failed, the next expects the same.
+var last_stored: Chart? = none
+
 // allow(slow-guard): It reads each hazard's name once, and stops twins from ever being judged.
 pub live sea: Joined = @drawing?.sea else @saved.value
 pub live is_painting = @drawing is not none
@@ -48,19 +51,39 @@ task report_unreadable {
 }
 
 // These also come before each write, since a tab that's frozen doesn't hear of another's changes.
-fn check_saved() {
-  text = Storage.get(:local, chart_key) else return
-  if twins.read_chart(text) is none { losses.report_unreadable_chart(text) }
+// They return what's really stored, while a slot also holds what it has failed to save.
+fn check_saved() -> ignorable Chart? {
+  text = try Storage.get(:local, chart_key)
+  stored = twins.read_chart(text)
+  if stored is none { losses.report_unreadable_chart(text) }
+  stored
 }
 
-fn check_put_away() {
-  text = Storage.get(:local, drawer_key) else return
-  if drawer.read_drawer(text) is none { losses.report_unreadable_drawer(text) }
+fn check_put_away() -> ignorable Drawer? {
+  text = try Storage.get(:local, drawer_key)
+  stored = drawer.read_drawer(text)
+  if stored is none { losses.report_unreadable_drawer(text) }
+  stored
 }
+
+fn is_safely_put_away(wanted: Chart) -> Bool { check_put_away()?.charts.has(wanted) == true }
 
 fn save(next: Chart) {
-  check_saved()
+  (stored, leaving) = (check_saved(), copy @saved.value)
+  if not @saved.has_failed { @last_stored = leaving }
   @saved.set(next)
+
+  // After a save has failed, the slot takes no other tab's chart, and just writes over it.
+  if stored is some(theirs) and theirs != @last_stored and theirs != next {
+    if not @saved.has_failed and not is_safely_put_away(theirs) {
+      losses.report_overwritten(theirs)
+    }
+  }
+
+  // The menu of seas now lists this one, whether or not there was room for it.
+  if @put_away.value.charts.has(leaving) and not is_safely_put_away(leaving) {
+    losses.report_not_kept(leaving)
+  }
 }
 
 // Undo doesn't outlast a reload, so the chart that's replaced is put away first.

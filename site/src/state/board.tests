@@ -213,6 +213,32 @@ test "with room to put it away, a painted chart gets no notice, and outlasts a r
   expect tab.texts(css(".earlier")) == ["The Marrow Sea As you left it, with 6 hazards"]
 }
 
+test "a chart that isn't kept has one notice at a time, and a new one if it leaves again" {
+  set_time_limit(120s)
+  tab = open_example()
+  tab.set_storage_full(true)
+  paint_and_open_another(tab)
+  for button in ["Undo", "Redo"] { tab.click(button) }
+  expect offered_files(tab).size == 1
+  open_sea(tab, "Gullet Narrows")
+  expect notices(tab).is_empty()
+  for item in ["Earlier chart 1: The Marrow Sea", "Open Water"] { open_sea(tab, item) }
+  expect notices(tab).size == 1
+}
+
+test "another tab's chart is offered as a file when a tab whose save had failed writes over it" {
+  set_time_limit(120s)
+  tab = open_with(Example.marrow.chart())
+  tab.set_storage_full(true)
+  tab.click("Remove Tern Slide")
+  tab.set_storage_full(false)
+  has_other_tab = each(false, true)
+  if has_other_tab { tab.store(:local, "chart", json.encode(strait())) }
+  open_sea(tab, "Open Water")
+  expect notices(tab).all(it => it.starts_with("Test Strait, as another tab left it"))
+  expect offered_files(tab) == List.filled(if has_other_tab { 1 } else { 0 }, json.encode(strait()))
+}
+
 type Step = work | example | earlier | undo | redo | reload | another_tab
 
 // Each piece of work is known by the name that it gives the first landing.

@@ -21,6 +21,25 @@ pub fn report_pushed_out(sea: Chart) {
   )
 }
 
+// A chart can come back on the screen and leave it again, and one notice of it at a time will do.
+pub fn report_not_kept(sea: Chart) {
+  contents = json.encode(sea)
+  if @notices.any(it => it.contents == contents) { return }
+  offer(
+    "{sea.name} couldn't be kept in the browser, whose storage may be full. It may be gone after a reload.",
+    "{sea.name}.json",
+    contents,
+  )
+}
+
+pub fn report_overwritten(sea: Chart) {
+  offer(
+    "{sea.name}, as another tab left it, couldn't be kept in the browser. This tab's chart has taken its place.",
+    "{sea.name}.json",
+    json.encode(sea),
+  )
+}
+
 pub fn report_unreadable_chart(text: Str) {
   if not @reported.add(text) { return }
   name = chart_names(text).first()
