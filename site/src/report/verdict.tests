@@ -205,3 +205,43 @@ test "no pair that shares a landing is shown while the search catches up with a 
   tab.click("Add a second landing at East")
   expect verdict(tab) == ["Seeking routes…"] and tab.count(css(".core, .standing")) == 0
 }
+
+fn gap_lines(tab: BrowserTab) -> List<Text> { tab.texts(css(".apart, .edge")) }
+
+fn total(tab: BrowserTab) -> Text { tab.texts(css(".sum dd"))[1] }
+
+test "a cable offshore that's closer to the other inside a circle gets a line of its own" {
+  set_time_limit(120s)
+  tab = open_with(Example.blank.chart())
+  tab.click("Protect")
+  pages.drag(tab, (79, 41), (81, 27))
+  choose_separation(tab, "40 km")
+  expect total(tab) == "$22,397,600" and tab.count(css(".verdict .warning")) == 0
+  expect gap_lines(tab) == [
+    "Offshore, these stay at least 40 km apart.",
+    "At the edge of an approach, they stay at least 10 km apart.",
+  ]
+}
+
+test "the edge of an approach has a line only if its figure is less than the offshore one" {
+  tab = open_example()
+  expect gap_lines(tab) == [
+    "Offshore, these stay at least 20 km apart.",
+    "At the edge of an approach, they stay at least 14 km apart.",
+  ]
+  choose_separation(tab, "10 km")
+  expect gap_lines(tab) == ["Offshore, these stay at least 10 km apart."]
+}
+
+test "cables that run side by side at the edge of an approach get a warning" {
+  set_time_limit(120s)
+  var sea = Chart { ..Example.narrows.chart(), approach_km: 80 }
+  sea.move_landing(:start, at(22, 3))
+  sea.move_landing(:finish, at(90, 2))
+  tab = open_with(sea)
+  choose_separation(tab, "60 km")
+  expect total(tab) == "$37,443,500"
+  expect tab.texts(css(".apart")) == ["Offshore, these stay at least 60 km apart."]
+  expect tab.texts(css(".verdict .warning"))
+    == ["At the edge of an approach, they run side by side in places."]
+}
