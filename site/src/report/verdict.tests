@@ -1,5 +1,6 @@
 import json
 import test_tabs { BrowserTab, css }
+import ../geometry
 import ../pages {
   choose_file, choose_separation, enter_name, names, open_example, open_with, verdict,
 }
@@ -244,4 +245,25 @@ test "cables that run side by side at the edge of an approach get a warning" {
   expect tab.texts(css(".apart")) == ["Offshore, these stay at least 60 km apart."]
   expect tab.texts(css(".verdict .warning"))
     == ["At the edge of an approach, they run side by side in places."]
+}
+
+// This goes by the drawn lines and the printed words, and uses none of the rules' geometry.
+test "no point that's offshore is nearer the other cable than the least figure that's printed" {
+  set_time_limit(180s)
+  var sea = Chart { ..each(Example.all).chart(), approach_km: each(30, 70) }
+  if each(false, true) { _ = sea.add_second_landing(:finish) }
+  tab = open_with(sea)
+  landings = sea.landings().map(it => geometry.center(it.square))
+  for separation in ["20 km", "50 km"] {
+    choose_separation(tab, separation)
+    least = gap_lines(tab)
+        .map(it => it.cut_text("at least").1.map(km => pages.digits(km)) else 0)
+        .min()
+      else panic("there's no figure")
+    lines = [".main .core", ".backup .core"].map(it => pages.samples(pages.drawn_line(tab, it)))
+    for i, line in lines {
+      offshore = line.filter(point => landings.all(it => it.distance(point) > F64(sea.approach_km)))
+      expect offshore.count(a => lines[1 - i].any(b => a.distance(b) < F64(least))) == 0
+    }
+  }
 }
