@@ -76,6 +76,10 @@ stet prove --thorough && stet test --thorough --scripts
   trawl ground, landslide and fault.
 - **"Away from shore"** means outside a circle round each landing. It's 40 km unless you change it.
   Hazards inside it count like any others.
+- **The offshore figure is between squares that are both offshore.** The page also measures from any
+  offshore square of either route to any square of the other, edge to edge and rounded down. If
+  that's less, a line under the offshore one gives it, "At the edge of an approach", and at 0 km it's
+  a warning. It has no part in whether a pair counts for a separation.
 - **Where either route stays inside the approach circles,** the gap is measured between all the
   squares of both routes. The pair counts for every separation up to that, and its line reads "These
   stay at least 145 km apart all the way." The chart marks only an offshore gap.
@@ -163,9 +167,12 @@ forbidden ground, independence and distance cover every point of the two lines, 
 
 *Distance between the cables*
 
-- **Outside the approach circles, the cables keep the separation that they're offered at,** and the
-  gap that's printed. If both routes leave the circles, they may still meet or cross inside one. If
-  either doesn't, they keep that separation and gap all the way.
+- **Where both are outside the approach circles, the cables keep the separation that they're offered
+  at,** and the gap that's printed. If both routes leave the circles, they may still meet or cross
+  inside one. If either doesn't, they keep that separation and gap all the way.
+- **A cable that's outside the circles is never nearer the other, wherever that is, than the figure
+  for the edge of an approach.** There's such a figure exactly when it's less than the pair's own gap,
+  which otherwise holds there too. It's the least gap between those squares, rounded down.
 - **A pair whose squares keep a separation all the way always counts for it.** If both routes leave
   the circles, the pair counts exactly when the squares that they touch out there are that far apart,
   edge to edge. Otherwise it counts exactly when all their squares are, and so just for "Any gap" if

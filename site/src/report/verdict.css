@@ -19,6 +19,6 @@
 .figures dd { margin: 0; text-align: end; font-variant-numeric: tabular-nums }
 .sum { border-top: 1px solid var(--border); padding-top: 0.3rem; font-weight: 650 }
 
-.apart, .hint, .landfall, .meeting { margin: 0; font-size: 0.85rem }
+.apart, .edge, .hint, .landfall, .meeting { margin: 0; font-size: 0.85rem }
 .verdict p { overflow-wrap: anywhere }
-:is(.apart, .landfall):not(.warning) { color: var(--muted-foreground) }
+:is(.apart, .edge, .landfall):not(.warning) { color: var(--muted-foreground) }

@@ -151,6 +151,16 @@ view Shortfall(pair: Pair) {
       }
     }
   </p>
+  if pair.km_apart_at_edge(board.sea) is some(edge_km) {
+    <p class="edge" class.warning={edge_km == 0}>
+      "At the edge of an approach, "
+      if edge_km == 0 {
+        "they run side by side in places."
+      } else {
+        "they stay at least {edge_km} km apart."
+      }
+    </p>
+  }
   if not pair.keeps(planning.wanted_km) and hint(board.sea, planning.wanted_km) is some(words) {
     <p class="hint">{words}</p>
   }

@@ -57,7 +57,9 @@ pub fn Pair.km_apart_at(self, sea: Chart, end: End) -> Int {
   // It's never more than the least distance, and less only by rounding.
   claim result >= 0 and every a: Square {
     every b: Square {
-      if passes(@main.path, a) and passes(@backup.path, b) and separation.count_at(sea, end, a, b) {
+      if passes(@main.path, a)
+          and passes(@backup.path, b)
+          and separation.count_from(sea, :inshore(end), a, b) {
         result * result <= clearance_km_squared(a, b)
       }
     }
@@ -67,14 +69,43 @@ pub fn Pair.km_apart_at(self, sea: Chart, end: End) -> Int {
     any b: Square {
       passes(@main.path, a)
         and passes(@backup.path, b)
-        and separation.count_at(sea, end, a, b)
+        and separation.count_from(sea, :inshore(end), a, b)
         and clearance_km_squared(a, b) < (result + 1) * (result + 1)
     }
   }
 
-  gap = separation.gap_at(sea, end, @main.touched, @backup.touched)
+  gap = separation.gap_from(sea, :inshore(end), @main.touched, @backup.touched)
     else panic("a route's landing is inside its own circle")
   gap.whole_km()
+}
+
+// How close an offshore square of either route comes to any square of the other, in whole
+// kilometers. Returns none unless that's less than the pair's own gap.
+pub fn Pair.km_apart_at_edge(self, sea: Chart) -> Int? {
+  spec least = result else @gap.whole_km()
+  claim every a: Square {
+    every b: Square {
+      if passes(@main.path, a)
+          and passes(@backup.path, b)
+          and (is_offshore(sea, a) or is_offshore(sea, b)) {
+        least * least <= clearance_km_squared(a, b)
+      }
+    }
+  }
+
+  claim if result is some(km) {
+    0 <= km < @gap.whole_km() and any a: Square {
+      any b: Square {
+        passes(@main.path, a)
+          and passes(@backup.path, b)
+          and (is_offshore(sea, a) or is_offshore(sea, b))
+          and clearance_km_squared(a, b) < (km + 1) * (km + 1)
+      }
+    }
+  }
+
+  edge = try separation.gap_from(sea, :offshore, @main.touched, @backup.touched)
+  if edge.whole_km() < @gap.whole_km() { edge.whole_km() } else { none }
 }
 
 pub spec fn cuts(hazard: Hazard, path: [Square]) -> Bool {

@@ -111,6 +111,39 @@ pub proof fn the_separation_is_real(
   plane.less_is_kept_too(a, b, pair.gap.whole_km() * pair.gap.whole_km(), clearance, grain)
 }
 
+// A point that's outside the circles is never nearer the other cable, wherever that is, than the
+// figure for the edge of an approach, or than the pair's own gap if there's no such figure.
+pub proof fn the_gap_at_the_edge_is_real(
+  pair: Pair,
+  sea: Chart,
+  on_main: Place,
+  on_backup: Place,
+  grain: Int,
+) {
+  require is_true_to(pair, sea)
+  require is_on(pair.main, on_main, grain) and is_on(pair.backup, on_backup, grain)
+
+  spec (a, b) = (point_at(pair.main, on_main, grain), point_at(pair.backup, on_backup, grain))
+
+  require is_away_from_shore(sea, a, grain) or is_away_from_shore(sea, b, grain)
+
+  spec km = pair.km_apart_at_edge(sea) else pair.gap.whole_km()
+  claim plane.are_apart(a, b, km * km, grain)
+
+  under_a = square_at(pair.main, on_main, grain)
+  under_b = square_at(pair.backup, on_backup, grain)
+  is_passed(under_a, pair.main, on_main, grain)
+  is_passed(under_b, pair.backup, on_backup, grain)
+  if is_away_from_shore(sea, a, grain) {
+    separation.approach_is_never_overstated(sea, under_a, a, grain)
+  } else {
+    separation.approach_is_never_overstated(sea, under_b, b, grain)
+  }
+
+  separation.clearance_is_never_overstated(under_a, under_b, a, b, grain)
+  plane.less_is_kept_too(a, b, km * km, separation.clearance_km_squared(under_a, under_b), grain)
+}
+
 // No planner pays for a separation that a cheaper pair already keeps from shore to shore.
 pub proof fn keeping_apart_all_the_way_counts(pair: Pair, sea: Chart, km: u8) {
   require is_true_to(pair, sea)
@@ -146,7 +179,7 @@ pub proof fn the_gap_at_an_end_is_real(
   on_backup: Place,
   grain: Int,
 ) {
-  require is_true_to(pair, sea) and separation.count_at(sea, end, squares.0, squares.1)
+  require is_true_to(pair, sea) and separation.count_from(sea, :inshore(end), squares.0, squares.1)
   require lies_in(squares.0, pair.main, on_main, grain)
   require lies_in(squares.1, pair.backup, on_backup, grain)
 

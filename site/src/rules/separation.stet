@@ -85,28 +85,38 @@ pub fn narrowest_gap(main: [Square], backup: [Square]) -> Gap? {
   gap
 }
 
-// Whether the gap at an end goes by these two squares, of which one is on each route.
-pub spec fn count_at(sea: Chart, end: End, a: Square, b: Square) -> Bool {
-  is_inshore(sea, end, a) or is_inshore(sea, end, b)
+// The squares inside one end's approach circles, or those outside them all.
+pub type Waters = inshore(End) | offshore
+
+fn is_in(sea: Chart, waters: Waters, square: Square) -> Bool {
+  match waters {
+    :inshore(end) => is_inshore(sea, end, square)
+    :offshore => is_offshore(sea, square)
+  }
 }
 
-// The narrowest gap from a square of either route inside an end's circles to any of the other's.
-pub fn gap_at(sea: Chart, end: End, main: Set<Square>, backup: Set<Square>) -> Gap? {
+// Whether the gap from some waters goes by these two squares, of which one is on each route.
+pub spec fn count_from(sea: Chart, waters: Waters, a: Square, b: Square) -> Bool {
+  is_in(sea, waters, a) or is_in(sea, waters, b)
+}
+
+// The narrowest gap from a square of either route in some waters to any of the other's.
+pub fn gap_from(sea: Chart, waters: Waters, main: Set<Square>, backup: Set<Square>) -> Gap? {
   claim if result is some(gap) {
-    main.has(gap.main) and backup.has(gap.backup) and count_at(sea, end, gap.main, gap.backup)
+    main.has(gap.main) and backup.has(gap.backup) and count_from(sea, waters, gap.main, gap.backup)
   }
 
   claim every a: Square {
     every b: Square {
-      if main.has(a) and backup.has(b) and count_at(sea, end, a, b) {
+      if main.has(a) and backup.has(b) and count_from(sea, waters, a, b) {
         result is some(gap) and gap.km_squared() <= clearance_km_squared(a, b)
       }
     }
   }
 
   (all_main, all_backup) = (listed(main), listed(backup))
-  from_main = narrowest_gap(all_main.filter(it => is_inshore(sea, end, it)), all_backup)
-  from_backup = narrowest_gap(all_main, all_backup.filter(it => is_inshore(sea, end, it)))
+  from_main = narrowest_gap(all_main.filter(it => is_in(sea, waters, it)), all_backup)
+  from_backup = narrowest_gap(all_main, all_backup.filter(it => is_in(sea, waters, it)))
   first = from_main else return from_backup
   second = from_backup else return first
   if second.km_squared() < first.km_squared() { second } else { first }
