@@ -39,10 +39,35 @@ view Guide(on.close) {
       </li>
       <li>"Hazards of one kind with the same name are one hazard, even if they lie apart."</li>
       <li>
-        "Outside the dashed circles, the routes keep the separation that you choose. It's measured "
-        "between the edges of the 5 km squares that they touch, so the cables are never closer."
+        "Where both are outside the dashed circles, the routes keep the separation that you choose. "
+        "If either never leaves the circles, they have to keep it all the way."
       </li>
       <li>"Each route's sections add up to exactly its length."</li>
+    </ul>
+    <h3>"How far apart"</h3>
+    <p>
+      "Each figure under the verdict is measured between the edges of the 5 km squares that the routes "
+      "touch, and rounded down. A square is offshore unless it's wholly inside a dashed circle."
+    </p>
+    <ul>
+      <li>
+        <strong>"Offshore"</strong>
+        " covers the places where both cables are offshore. It's what counts for a separation."
+      </li>
+      <li>
+        <strong>"At the edge of an approach"</strong>
+        " is from any offshore square of either route to any square of the other, even inside a circle. "
+        "It's shown only if it's less than the offshore figure, and doesn't count for a separation."
+      </li>
+      <li>
+        <strong>"All the way"</strong>
+        " covers every square of both routes. If either never leaves the circles, this takes the "
+        "offshore figure's place, and the pair counts for every separation up to it."
+      </li>
+      <li>
+        <strong>"Near"</strong>
+        " two landings covers what's inside their circles, as the next section says."
+      </li>
     </ul>
     <h3>"A second landing"</h3>
     <p>

@@ -34,3 +34,10 @@ test "the guide explains the switch of units" {
   tab.click("Guide")
   expect tab.has_text(css("dialog"), "The km and NM switch")
 }
+
+test "the guide says what each figure for the gap covers" {
+  tab = open_example()
+  tab.click("Guide")
+  expect tab.texts(css("dialog li strong"))
+    == ["Offshore", "At the edge of an approach", "All the way", "Near"]
+}
