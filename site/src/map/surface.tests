@@ -6,6 +6,7 @@ import ../pages {
 import ../rules/chart { Chart }
 import ../rules/grid
 import ../rules/fixtures { at, block, double_strait, hazard, strait }
+import ../seas/examples { Example }
 
 with test_tabs
 
@@ -264,4 +265,26 @@ test "painting goes on working when the browser's storage is full" {
   expect hazard_count(tab) == 2
   tab.click("Undo")
   expect hazard_count(tab) == 1
+}
+
+fn use_tool(tab: BrowserTab, tool: Str, from: (Int, Int), to: (Int, Int)) {
+  tab.click(tool)
+  drag(tab, from, to)
+}
+
+test "a zone that's painted across an island has no hole once the island is dug through" {
+  set_time_limit(120s)
+  (tool, is_zone_first) = (each("Fault", "Protect"), each(false, true))
+  tab = open_with(Example.blank.chart())
+  use_tool(tab, tool, (1, 10), (1, 14))
+  expect tab.is_disabled("Undo")
+  if is_zone_first { use_tool(tab, tool, (48, 0), (48, 59)) }
+  use_tool(tab, "Land", (48, 27), (48, 33))
+  if not is_zone_first { use_tool(tab, tool, (48, 0), (48, 59)) }
+  use_tool(tab, "Depth", (42, 30), (54, 30))
+  if tool == "Fault" {
+    expect verdict(tab)[0] == "Not independent" and tab.texts(css(".sum dd"))[1] == "$20,954,800"
+  } else {
+    expect verdict(tab)[0] == "No route"
+  }
 }
