@@ -42,6 +42,29 @@ test "nothing is marked on land" {
   expect painted(strait(), paint, 10.0, [at(3, 5), at(3, 50)]) == strait()
 }
 
+type Radius = Int where 5 <= it <= 50
+
+// Land can be dug away later, so a zone that skipped it would then have a hole.
+test "a zone covers what it would with no land in the way, unless it touches no water" (
+  patches: [fixtures.Patch; 4],
+  corners: [Square; 3],
+  radius: Radius,
+  kind: HazardKind?,
+) {
+  paint = kind.map(it => Paint.hazard(it)) else Paint.protect
+  before = fixtures.patched_strait(patches)
+  flooded = Chart { ..before, depths: List.filled(grid.square_count, 100) }
+  bare = Chart { ..flooded, hazards: [], protected: Set() }
+  under_brush = painted(bare, :protect, F64(radius), corners).protected
+  after = painted(before, paint, F64(radius), corners)
+  if under_brush.all(it => before.is_land(it)) {
+    expect after == before
+  } else {
+    expected = painted(flooded, paint, F64(radius), corners)
+    expect after.hazards == expected.hazards and after.protected == expected.protected
+  }
+}
+
 test "a hazard that's wholly erased is gone" {
   var sea = strait()
   sea.protected = block(30, 30, 30, 31)
