@@ -96,6 +96,9 @@ stet prove --thorough && stet test --thorough --scripts
   approach. Otherwise, if the separation is at least twice the approach, it suggests a larger one.
   There's no hint when there's no route at all, since the approach can't be to blame.
 - **Each stroke is a new hazard,** unless it begins inside one of the same kind.
+- **A stroke of a hazard or of Protect that touches any water marks the land under the brush too,**
+  so digging that away leaves no hole. One that's wholly on land changes nothing. The zones of the
+  examples, of invented seas and of earlier charts cover only the water that they did.
 - **Hazards of one kind with the same name are one hazard,** even if they lie apart. Capitals, and
   spaces at either end, don't make a name different. Entering such a name joins the two, in the
   earlier one's place and with its spelling, and one Undo parts them. A chart that was saved with
@@ -235,7 +238,8 @@ are in order of separation when one is chosen, and that a way to round a route's
 - That no section or cable type is out by as much as 0.1 NM, on generated routes. That Both, the tips
   and the CSV agree with the tables in miles, that the switch changes nothing else on the page, and
   that its choice is kept.
-- Painting, including that a stroke is one hazard, and undo, names, the keys, saving and files.
+- Painting, including that a stroke is one hazard and that land leaves no hole in a zone, and undo,
+  names, the keys, saving and files.
 - The advice on a shared hazard, that the landings' names keep off each other, and that a generated
   name reads back whole from the CSV, in a cell that doesn't begin as a formula does. No real
   spreadsheet has been tried.

@@ -37,6 +37,8 @@ pub type Stroke {
   effects: List<F64>,
   // The position of the hazard that's being painted, once there is one.
   hazard: Size? = none,
+  // The land that a zone's brush has covered, for as long as it has touched no water.
+  dry_start: Set<Square>? = Set(),
 }
 
 pub fn Stroke.new(sea: Chart, paint: Paint, radius: F64, at: Point) -> Stroke {
@@ -57,8 +59,8 @@ pub fn Stroke.move_to(edit self, point: Point) {
   @last = point
   match @paint {
     :land | :depth(_) | :smooth => @shape(sweep)
-    :protect => for square in water_in(@sea, sweep) { @sea.protected.add(square) }
-    :hazard(kind) => @spread(kind, water_in(@sea, sweep))
+    :protect => for square in @cover(sweep) { @sea.protected.add(square) }
+    :hazard(kind) => @spread(kind, @cover(sweep))
     :erase => @erase(sweep.squares())
     :landing(station) => @sea.move_landing(station, point.square())
   }
@@ -96,8 +98,19 @@ pub fn Stroke.finish(self) -> Chart {
   sea
 }
 
-pub fn water_in(sea: Chart, sweep: Sweep) -> List<Square> {
-  sweep.squares().filter(square => not sea.is_land(square))
+// Returns the squares that a zone gains. Land may be dug away later, so a zone covers that too, but
+// only once its stroke has touched water.
+fn Stroke.cover(edit self, sweep: Sweep) -> List<Square> {
+  var squares = sweep.squares()
+  edit land = @dry_start else return squares
+  if squares.all(square => @sea.is_land(square)) {
+    land.extend(squares)
+    return []
+  }
+
+  for square in land { squares.push(square) }
+  @dry_start = none
+  squares
 }
 
 fn Stroke.spread(edit self, kind: HazardKind, squares: [Square]) {

@@ -37,7 +37,7 @@ test "a stroke adds to a hazard only if it begins inside one of its kind" {
     == ["Old", "Gannet Fault"]
 }
 
-test "nothing is marked on land" {
+test "a stroke that's wholly on land marks nothing" {
   paint = each(Paint.protect, Paint.hazard(:anchorage))
   expect painted(strait(), paint, 10.0, [at(3, 5), at(3, 50)]) == strait()
 }

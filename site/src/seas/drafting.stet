@@ -1,7 +1,7 @@
 // Turns a sketch into a chart, and marks it up.
 import ../geometry { Point, Sweep }
-import ../paint/stroke { water_in }
 import ../rules/chart { Chart, Hazard, HazardKind, Landing }
+import ../rules/grid { Square }
 import ./relief { Sketch }
 
 // Each landing is given by its name and a point near the shore that it's on.
@@ -20,6 +20,10 @@ pub fn chart_of(
 fn landing(place: (Str, F64, F64)) -> Landing {
   (name, x, y) = place
   Landing { name, square: Point { x, y }.square() }
+}
+
+fn water_in(sea: Chart, sweep: Sweep) -> List<Square> {
+  sweep.squares().filter(square => not sea.is_land(square))
 }
 
 pub fn protect(edit sea: Chart, sweep: Sweep) {
