@@ -78,20 +78,49 @@ test "Escape or Undo in the middle of a stroke takes back just that stroke" {
   }
 }
 
-test "a second finger doesn't disturb a stroke" {
+fn open_on_phone() -> BrowserTab {
   tab = test_tabs.open_blank_tab()
   tab.add_touch_screen()
+  tab.resize(390, 800)
   tab.visit("/")
-  tab.finger_down(css("#chart"), 140.0, 20.0)
-  tab.finger_down(css("#chart"), 300.0, 200.0, finger: 2)
-  tab.finger_move(css("#chart"), 340.0, 200.0, finger: 2)
+  settle()
+  tab
+}
+
+// Fingers go by the frame's pixels, since the chart moves under them.
+fn put_finger(tab: BrowserTab, finger: Int, at: Point) {
+  tab.finger_down(css("#stage"), at.x, at.y, finger: finger)
+}
+
+fn slide_finger(tab: BrowserTab, finger: Int, to: Point) {
+  tab.finger_move(css("#stage"), to.x, to.y, finger: finger)
+}
+
+fn scale(tab: BrowserTab) -> F64 {
+  (tab.bounding_box(css("#chart")).width / tab.bounding_box(css("#stage")).width).round_to(2)
+}
+
+test "a pinch zooms the chart and changes nothing, and then one finger works as usual" {
+  set_time_limit(120s)
+  tab = open_on_phone()
+  tool = each("Landslide", "Protect", "Landings")
+  if tool != "Landslide" { tab.click(tool) }
+  put_finger(tab, 1, Point { x: 165.0, y: 115.0 })
+  put_finger(tab, 2, Point { x: 205.0, y: 115.0 })
+  slide_finger(tab, 1, Point { x: 145.0, y: 115.0 })
+  slide_finger(tab, 2, Point { x: 225.0, y: 115.0 })
+  expect scale(tab) == 2.0
   tab.finger_up(finger: 2)
-  tab.finger_move(css("#chart"), 170.0, 20.0)
+  slide_finger(tab, 1, Point { x: 145.0, y: 150.0 })
   tab.finger_up()
-  hazards = saved_chart(tab).hazards
-  expect hazards.size == 6
-    and hazards[5].area
-      == Set.of(grid.every_square().filter(it => it.y < 10 and hazards[5].area.has(it)))
+  expect hazard_count(tab) == 5 and tab.is_disabled("Undo") and tab.stored(:local, "chart") is none
+
+  zoomed = tab.bounding_box(css("#chart"))
+  put_finger(tab, 1, Point { x: 180.0, y: 20.0 })
+  slide_finger(tab, 1, Point { x: 220.0, y: 20.0 })
+  tab.finger_up()
+  expect tab.bounding_box(css("#chart")) == zoomed and saved_chart(tab) != Example.marrow.chart()
+  expect hazard_count(tab) == if tool == "Landslide" { 6 } else { 5 }
 }
 
 // Starts from two hazards, types a name, and then makes a stroke over the first hazard.
