@@ -123,6 +123,57 @@ test "a pinch zooms the chart and changes nothing, and then one finger works as 
   expect hazard_count(tab) == if tool == "Landslide" { 6 } else { 5 }
 }
 
+// The first finger goes from one point to another before the second lands.
+data Pinch { first_from: Point, first: Point, second: Point, is_zoomed: Bool = false }
+
+// A third finger joins in and leaves, and the second lifts and comes back. Returns where the chart
+// ends up in its frame, to the nearest pixel.
+fn pinch(tab: BrowserTab, it: Pinch) -> List<F64> {
+  if scale(tab) > 1.0 { tab.click("Show all") }
+  if it.is_zoomed { tab.click("Zoom in") }
+  test_tabs.wait(1s)
+  put_finger(tab, 1, it.first_from)
+  slide_finger(tab, 1, it.first)
+  put_finger(tab, 2, it.second)
+  slide_finger(tab, 2, it.first.toward(it.second, 1.6))
+  put_finger(tab, 3, Point { x: 200.0, y: 20.0 })
+  tab.finger_up(finger: 3)
+  tab.finger_up(finger: 2)
+  slide_finger(tab, 1, Point { x: 90.0, y: 90.0 })
+  put_finger(tab, 2, Point { x: 190.0, y: 90.0 })
+  tab.finger_up()
+  slide_finger(tab, 2, Point { x: 170.0, y: 80.0 })
+  tab.finger_up(finger: 2)
+  (frame, drawn) = (tab.bounding_box(css("#stage")), tab.bounding_box(css("#chart")))
+  [drawn.x - frame.x, drawn.y - frame.y, drawn.width].map(pixels => pixels.round())
+}
+
+test "with every tool, and on a landing too, fingers do just what they do with Pan on open water" {
+  set_time_limit(180s)
+  (west, water) = (Point { x: 40.0, y: 117.0 }, Point { x: 120.0, y: 130.0 })
+  fingers = each(
+    Pinch { first_from: west, first: west, second: water },
+    Pinch { first_from: water, first: water, second: west, is_zoomed: true },
+    Pinch { first_from: Point { x: 60.0, y: 20.0 }, first: water, second: west },
+  )
+
+  var sea = strait()
+  sea.move_landing(:start, at(10, 59))
+  tab = open_on_phone()
+  tab.store(:local, "chart", json.encode(sea))
+  tab.click("Pan")
+  with_pan = pinch(tab, fingers)
+  expect scale(tab) > 1.5
+
+  sea = Chart { ..strait(), hazards: [hazard("Rift", :fault, block(15, 0, 45, 59))] }
+  tab.store(:local, "chart", json.encode(sea))
+  for tool in tools.Tool.all {
+    tab.click(tool.label)
+    expect pinch(tab, fingers) == with_pan
+    expect saved_chart(tab) == sea and tab.is_disabled("Undo")
+  }
+}
+
 // Starts from two hazards, types a name, and then makes a stroke over the first hazard.
 fn type_and_paint(tab: BrowserTab, field: Str, presses_enter: Bool, by_finger: Bool) -> Chart {
   var sea = strait()
