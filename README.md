@@ -17,6 +17,8 @@ stet prove --thorough && stet test --thorough --scripts
 
 - **Paint** with the tools above the chart. The routes are sought again as you go. Drag a landing to
   move it along the shore.
+- **Pinch** to zoom and pan, with any tool. A second finger cancels the stroke or drag that the first
+  began, and nothing is painted until every finger has lifted and a new touch begins.
 - **Choose a separation** from the list of prices. Point at one to see its routes first.
 - **Stage an accident** with the lightning bolt beside a hazard, and see which cable it cuts.
 - **Read each route's table** by cable type or section by section. Point at a row, or tab to it, to
@@ -240,6 +242,8 @@ are in order of separation when one is chosen, and that a way to round a route's
   that its choice is kept.
 - Painting, including that a stroke is one hazard and that land leaves no hole in a zone, and undo,
   names, the keys, saving and files.
+- That two fingers move the chart just as they do with Pan, and change nothing, with every tool. No
+  real phone has been tried.
 - The advice on a shared hazard, that the landings' names keep off each other, and that a generated
   name reads back whole from the CSV, in a cell that doesn't begin as a formula does. No real
   spreadsheet has been tried.
@@ -273,7 +277,7 @@ made up.
 | `state/` | The page's vars |
 | `map/`, `report/`, `controls/` | The views, the tables' rows in `report/rows.stet`, and where labels go in `map/labels.stet` |
 
-It uses Stet's look, data tables, zoomable frame, undo history, tabs, menus, dialog, toasts,
+It uses Stet's look, data tables, zoomable frame, gestures, undo history, tabs, menus, dialog, toasts,
 tooltips, shortcuts, file button and icons. It leaves out extra/panes, since the chart has a fixed
 shape and the page scrolls. The separations are radio buttons and the hazards a list of fields,
 rather than data tables, since each row is a control. The notices of lost charts aren't toasts, since

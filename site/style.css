@@ -45,6 +45,8 @@ main { display: grid; grid-template-columns: minmax(0, 1fr) 23rem; gap: 1rem; al
 .schedules { grid-column: 1 / -1; display: grid; grid-template-columns: repeat(auto-fit, minmax(min(36rem, 100%), 1fr)); gap: 1rem; align-items: start }
 .chart-room { container-type: inline-size; position: relative; overflow: hidden; border: 1px solid var(--border); border-radius: 10px; background: var(--card) }
 #stage { position: relative; scroll-margin: 1rem }
+/* The frame's buttons make it glide, and it would lag behind a pinch that it isn't following itself. */
+#stage .zoomable-picture:has(> .pinched) { transition: none }
 aside { display: grid; gap: 0.75rem; grid-template-columns: minmax(0, 1fr) }
 aside > section, .panel { padding: 0.85rem 1rem; border: 1px solid var(--border); border-radius: 10px; background: var(--card) }
 .toasts { --toasts-inset: auto auto 1rem 1rem }

@@ -1,5 +1,8 @@
 // The chart as something to paint on, with a pointer or with the keys.
+import page
+import extra/gestures { Pointers }
 import extra/zoomable { Zoom, Zoomable }
+import extra/zoomable/zoom { Extent }
 import ../geometry { Point, height, width }
 import ../state/board
 import ../state/edits
@@ -9,13 +12,22 @@ import ./picture { Picture }
 // What's making the current stroke.
 type Hand = pointer(Int) | keyboard
 
+// What the fingers on the chart are doing. The frame follows them only if the first began no
+// stroke. Otherwise it has missed that finger, so the pinch is followed here.
+type Touch = with_frame | painting | pinching
+
+const most_zoom = 5.0
+
 var hand: Hand? = none
+var touch: Touch? = none
+var fingers = Pointers()
 var zoom = Zoom()
 
 // Where the keys take up the brush, if it isn't showing.
 var resting = Point { x: width / 2.0, y: height / 2.0 }
 
 fn begin(by: Hand, at: Point) -> ignorable Bool {
+  if @touch == :pinching { return false }
   paint = tools.paint_at(at) else return false
   edits.finish_name()
   @hand = by
@@ -38,11 +50,62 @@ fn point_of(event: PointerEvent) -> Point {
   Point { x: event.x * width / event.width, y: event.y * height / event.height }
 }
 
+// The chart moves under the fingers in a pinch, so they're measured from its frame.
+fn in_frame(event: PointerEvent) -> PointerEvent {
+  frame = page.rect("#stage .zoomable-frame") else panic("the chart is in its frame")
+  PointerEvent {
+    ..event,
+    x: event.client_x - frame.x,
+    y: event.client_y - frame.y,
+    width: frame.width,
+    height: frame.height,
+  }
+}
+
 // A press that isn't for painting goes on to the frame, which pans.
 fn press(event: PointerEvent) {
-  if board.is_painting or (event.button == 0 and begin(:pointer(event.id), point_of(event))) {
-    event.stop_propagation()
+  if event.touch and @touch is not none { return add_finger(event) }
+  if board.is_painting { return event.stop_propagation() }
+  has_begun = event.button == 0 and begin(:pointer(event.id), point_of(event))
+  if has_begun { event.stop_propagation() }
+  if event.touch {
+    @touch = if has_begun { :painting } else { :with_frame }
+    @fingers.press(in_frame(event))
   }
+}
+
+fn add_finger(event: PointerEvent) {
+  @fingers.press(in_frame(event))
+  if @touch == :with_frame { return }
+  event.stop_propagation()
+  board.cancel_stroke()
+  tools.move_cursor(none)
+  @touch = :pinching
+}
+
+fn slide(event: PointerEvent) {
+  if @touch != :pinching { move(:pointer(event.id), point_of(event)) }
+  if not event.touch { return }
+  finger = in_frame(event)
+  if @fingers.move(finger) is some(motion) and @touch == :pinching {
+    (across, down) = (Extent(finger.width, finger.width), Extent(finger.height, finger.height))
+    @zoom.follow(motion, across, down, most_zoom)
+  }
+}
+
+fn release(event: PointerEvent) {
+  finish(:pointer(event.id))
+  forget_finger(event)
+}
+
+fn interrupt(event: PointerEvent) {
+  if @hand == :pointer(event.id) { board.cancel_stroke() }
+  forget_finger(event)
+}
+
+fn forget_finger(event: PointerEvent) {
+  @fingers.cancel(event)
+  if @fingers.count() == 0 { @touch = none }
 }
 
 fn press_key(event: KeyEvent) {
@@ -92,7 +155,7 @@ fn leave() {
 }
 
 pub view Surface() {
-  <Zoomable label="The chart's frame" zoom={edit @zoom} most={5.0}>
+  <Zoomable label="The chart's frame" zoom={edit @zoom} most={most_zoom}>
     <svg
       id="chart"
       viewBox="0 0 {width} {height}"
@@ -103,10 +166,11 @@ pub view Surface() {
       aria-description="The arrow keys move the brush. Hold Space to paint."
       class.brushing={tools.tool != :pan}
       class.gripping={tools.is_on_landing}
+      class.pinched={@touch == :pinching}
       on.pointerdown={press(event)}
-      on.pointermove={move(:pointer(event.id), point_of(event))}
-      on.pointerup={finish(:pointer(event.id))}
-      on.pointercancel={if @hand == :pointer(event.id) { board.cancel_stroke() }}
+      on.pointermove={slide(event)}
+      on.pointerup={release(event)}
+      on.pointercancel={interrupt(event)}
       on.pointerleave={if not board.is_painting { tools.move_cursor(none) }}
       on.keydown={press_key(event)}
       on.keyup={if event.key == " " { finish(:keyboard) }}

@@ -151,7 +151,7 @@ fn pinch(tab: BrowserTab, it: Pinch) -> List<F64> {
 test "with every tool, and on a landing too, fingers do just what they do with Pan on open water" {
   set_time_limit(180s)
   (west, water) = (Point { x: 40.0, y: 117.0 }, Point { x: 120.0, y: 130.0 })
-  fingers = each(
+  gesture = each(
     Pinch { first_from: west, first: west, second: water },
     Pinch { first_from: water, first: water, second: west, is_zoomed: true },
     Pinch { first_from: Point { x: 60.0, y: 20.0 }, first: water, second: west },
@@ -162,14 +162,14 @@ test "with every tool, and on a landing too, fingers do just what they do with P
   tab = open_on_phone()
   tab.store(:local, "chart", json.encode(sea))
   tab.click("Pan")
-  with_pan = pinch(tab, fingers)
+  with_pan = pinch(tab, gesture)
   expect scale(tab) > 1.5
 
   sea = Chart { ..strait(), hazards: [hazard("Rift", :fault, block(15, 0, 45, 59))] }
   tab.store(:local, "chart", json.encode(sea))
   for tool in tools.Tool.all {
     tab.click(tool.label)
-    expect pinch(tab, fingers) == with_pan
+    expect pinch(tab, gesture) == with_pan
     expect saved_chart(tab) == sea and tab.is_disabled("Undo")
   }
 }
