@@ -1,4 +1,4 @@
-.verdict { display: grid; gap: 0.7rem; align-content: start; min-height: 13.2rem; position: relative; overflow: hidden }
+.verdict { display: grid; gap: 0.7rem; align-content: start; min-height: 16.5rem; position: relative; overflow: hidden }
 
 /* A bar sweeps along the top while the search is at work. */
 .verdict[data-seeking="true"]::before {

@@ -234,6 +234,14 @@ test "the edge of an approach has a line only if its figure is less than the off
   expect gap_lines(tab) == ["Offshore, these stay at least 10 km apart."]
 }
 
+test "the list of separations holds still when the line for the edge comes and goes" {
+  tab = open_example()
+  tab.resize(1400, 1000)
+  before = tab.bounding_box(css("fieldset:has(.rung)"))
+  choose_separation(tab, "10 km")
+  expect tab.count(css(".edge")) == 0 and tab.bounding_box(css("fieldset:has(.rung)")) == before
+}
+
 test "cables that run side by side at the edge of an approach get a warning" {
   set_time_limit(120s)
   var sea = Chart { ..Example.narrows.chart(), approach_km: 80 }
