@@ -100,11 +100,12 @@ stet prove --thorough && stet test --thorough --scripts
 - **Each stroke is a new hazard,** unless it begins inside one of the same kind.
 - **A stroke of a hazard or of Protect that touches any water marks the land under the brush too,**
   so digging that away leaves no hole. One that's wholly on land changes nothing. The zones of the
-  examples, of invented seas and of earlier charts cover only the water that they did.
+  examples and of invented seas cover only water, and a saved chart's open as they were saved.
 - **Hazards of one kind with the same name are one hazard,** even if they lie apart. Capitals, and
   spaces at either end, don't make a name different. Entering such a name joins the two, in the
   earlier one's place and with its spelling, and one Undo parts them. A chart that was saved with
-  such twins opens with them joined.
+  such twins opens with them joined. Names that differ in their inner spaces or their apostrophes
+  don't join, even if they look alike.
 - **Hazards with different names stay separate.** There's a warning under the verdict if one that
   touches only the main route meets one of its kind that touches only the backup. They meet if their
   squares overlap or touch, even at a corner, directly or through other hazards of that kind.
@@ -116,7 +117,7 @@ stet prove --thorough && stet test --thorough --scripts
   out. The page then says "No route".
 - **A name that's typed and never entered** is lost at a reload.
 - **The search may miss a pair, or a cheaper one.** "Not promised", below, says how often.
-- **Undo** lasts until the page is reloaded, or another tab changes the chart.
+- **Undo** keeps the last 100 steps, until the page is reloaded or another tab changes the chart.
 - **A stored chart never goes without a notice.** A saved chart that can't be read gives way to the
   first example, and an eleventh put-away chart pushes out the one that has gone unused the longest.
   If any put-away chart can't be read, they all go. Each notice names what it can, offers it as a
@@ -185,7 +186,7 @@ forbidden ground, independence and distance cover every point of the two lines, 
 - **The cables are never closer at an end than its line under the verdict says.** That covers every
   square that's wholly inside one of the end's circles. The figure is the least gap between the two
   routes' squares, rounded down to whole kilometers. Nowhere are the cables closer than the least of
-  the two ends' figures and the offshore one.
+  the two ends' figures and the pair's own gap.
 
 *Which pair you get*
 
@@ -228,6 +229,8 @@ are in order of separation when one is chosen, and that a way to round a route's
   - Its cheapest single route costs what a plain search's does.
   - With second landings, it calls a landing cut off, or a hazard unavoidable, just when it is. It
     finds the cheapest route's partner, as above, for each way of pairing them.
+  - In a narrow strait with no hazards, where a cheapest route stays inside the circles, it does as
+    well as that route and the cheapest partner that keeps away all the way.
 - That a chart with no second landing is routed as it was before there were any. A test holds each
   example to its earlier prices at every separation.
 - The search, on 63 fixed seas that are painted round a known pair. At each separation which that
@@ -264,6 +267,7 @@ are in order of separation when one is chosen, and that a way to round a route's
 missed a separation that there was room for on 6. On 4,000 seas painted round a known pair, it
 missed no independent pair, but on 10 it was dearer than the known pair at 10 km or more, by 13% at
 worst. On 1,500 such seas with second landings, it missed none, and was dearer on 4, by 14% at worst.
+It can do much worse: on one sea that was painted by hand, it was 61% too dear (see REVIEWS.md).
 Coasts and zones are drawn with rounded corners, while the rules go by whole squares. The prices are
 made up.
 
