@@ -56,7 +56,9 @@ pub fn seek(sea: Chart) -> Findings {
   }
 
   for pairing in pairings(sea, crossings) {
-    for span in spans(sea) { found.append(Search { sea, crossings: pairing, span }.pairs()) }
+    for span in spans(sea) {
+      found.append(Search { sea, crossings: pairing, span }.pairs())
+    }
   }
 
   for km in separations {
