@@ -1,6 +1,6 @@
 import test_tabs { css }
 import ./pages { open_example, open_with, verdict }
-import ./rules/fixtures { along, block, hazard, set_depth, strait }
+import ./rules/fixtures { block, corridor, hazard, set_depth, strait }
 
 with test_tabs
 
@@ -25,10 +25,7 @@ test "hazards that touch both routes are named, and marked on the chart" {
 
 // With one channel a square wide, there's only one way to go.
 test "the figures and the line are those of the route, and a narrow channel is owned up to" {
-  var sea = strait()
-  sea.protected = block(10, 0, 85, 59)
-  for square in along(30, 10, 85) { sea.protected.swap_remove(square) }
-  tab = open_with(sea)
+  tab = open_with(corridor())
   expect tab.texts(css(".figures dd"))
     == ["375.0 km", "$19,500,000", "375.0 km", "$19,500,000", "750.0 km", "$39,000,000"]
   expect tab.attribute(css(".main .core"), "points")

@@ -1,7 +1,6 @@
 import test_tabs { css }
 import ../pages { choose_file, digits, open_example, open_with, save, saved_chart }
-import ../rules/pair { Proposal }
-import ../rules/fixtures { block, detour, double_strait, hazard, strait }
+import ../rules/fixtures { block, corridor, detour, double_strait, hazard, judged, strait }
 
 with test_tabs
 
@@ -38,9 +37,7 @@ test "the CSV has the sections of both routes, and they add up to the figures on
 }
 
 test "each line of the CSV says where its section begins, and gives its ground, cable and price" {
-  var sea = strait()
-  sea.protected = block(10, 0, 85, 59)
-  for square in block(10, 30, 85, 30) { sea.protected.swap_remove(square) }
+  var sea = corridor()
   sea.hazards = [hazard("Roads", :anchorage, block(60, 30, 61, 30))]
   sections = [
     "0.0,Shelf,,Single armor,Buried 1 m,247.5,12870000",
@@ -102,8 +99,7 @@ test "each route's heading, profile and lines of the CSV name its own landings" 
 fn csv_from(name: Str) -> Text {
   var sea = strait()
   sea.start.name = name
-  both = pair.judge(sea, Proposal { first: detour(0), second: detour(3) })
-  sections_csv(both else panic("it was refused"), :km)
+  sections_csv(judged(sea, detour(0), detour(3)), :km)
 }
 
 const awkward: List<Text> = [

@@ -1,9 +1,8 @@
 import test_tabs { BrowserTab, css }
 import ../pages { names, open_example, open_with, saved_chart, settle, verdict }
 import ../rules/chart { Chart }
-import ../rules/fixtures { at, block, double_strait, hazard, set_depth, strait }
+import ../rules/fixtures { at, block, channel, channel_sides, double_strait, hazard, strait }
 import ../rules/grid { Square }
-import ../rules/route
 import ../seas/examples { Example }
 
 with test_tabs
@@ -83,14 +82,11 @@ test "a double-click removes only one hazard" {
 }
 
 test "what the last search found isn't said of a hazard that has taken another's place" {
-  var sea = strait()
+  var sea = channel(25, 34)
   sea.hazards = [
     hazard("Rift", :fault, block(60, 0, 60, 59)),
-    hazard("Slide", :landslide, block(45, 25, 50, 26)),
+    hazard("Slide", :landslide, channel_sides(25, 34, 2)),
   ]
-  for square in block(45, 33, 50, 34) { sea.hazards[1].area.add(square) }
-  set_depth(edit sea, block(45, 0, 50, 24), -10)
-  set_depth(edit sea, block(45, 35, 50, 59), -10)
   tab = open_with(sea)
   pages.choose_separation(tab, "40 km")
   expect tab.texts(css(".advice"))
@@ -115,13 +111,7 @@ test "a hazard that a route touches only at a corner says so, and for which rout
 
 // The only two channels leave the landing diagonally, between the squares of a fault that rings it.
 test "a corner that both routes touch is still a shared hazard" {
-  var sea = strait()
-  sea.protected = block(10, 0, 85, 59)
-  for offset in [-4, 4] {
-    laid = route.lay(strait(), fixtures.detour(offset)) else panic("it was refused")
-    sea.protected.remove_all(laid.touched)
-  }
-
+  var sea = fixtures.two_corridors()
   sea.hazards = [hazard("Rift", :fault, Set.of([at(10, 29), at(11, 30), at(10, 31)]))]
   tab = open_with(sea)
   expect verdict(tab) == ["Not independent", "Rift could cut both routes."]
@@ -182,8 +172,7 @@ test "covering one of two landings isn't a cause, even where neither cable can a
 // Both cables must pass the channel's sides to be 40 km apart, and only one of them lands in Roads.
 test "a hazard that one cable can avoid isn't called unavoidable" {
   var sea = with_roads([at(85, 20), at(47, 25), at(47, 34)])
-  set_depth(edit sea, block(45, 0, 50, 24), -10)
-  set_depth(edit sea, block(45, 35, 50, 59), -10)
+  sea.depths = channel(25, 34).depths
   tab = open_with(sea)
   pages.choose_separation(tab, "40 km")
   expect tab.texts(css(".advice")) == ["There's an independent pair at 30 km."]

@@ -1,8 +1,7 @@
 import test_tabs { BrowserTab, css }
 import ../geometry { Point }
 import ../pages { choose_separation, digits, drawn_line, open_with, samples, settle, verdict }
-import ../rules/fixtures { block, detour, hazard, narrow, set_depth, strait }
-import ../rules/route
+import ../rules/fixtures { block, channel, channel_sides, hazard, narrow, strait }
 
 with test_tabs
 
@@ -44,10 +43,7 @@ test "pointing at another separation sketches its routes" {
 }
 
 test "a separation that doesn't fit falls back to the widest that does" {
-  var sea = strait()
-  set_depth(edit sea, block(45, 0, 50, 26), -10)
-  set_depth(edit sea, block(45, 33, 50, 59), -10)
-  tab = open_with(sea)
+  tab = open_with(channel(27, 32))
   choose_separation(tab, "60 km")
   expect tab.texts(css(".rung .price"))[3..] == List.filled(4, "no pair found")
   expect tab.texts(css(".apart"))
@@ -55,11 +51,8 @@ test "a separation that doesn't fit falls back to the widest that does" {
 }
 
 test "a wider pair that has to share a hazard is flagged" {
-  var sea = strait()
-  set_depth(edit sea, block(45, 0, 50, 24), -10)
-  set_depth(edit sea, block(45, 35, 50, 59), -10)
-  sea.hazards = [hazard("Slide", :landslide, block(45, 25, 50, 26))]
-  for square in block(45, 33, 50, 34) { sea.hazards[0].area.add(square) }
+  var sea = channel(25, 34)
+  sea.hazards = [hazard("Slide", :landslide, channel_sides(25, 34, 2))]
   tab = open_with(sea)
   expect tab.count(css(".standing")) == 5 and tab.count(css(".standing.shares")) == 1
   choose_separation(tab, "40 km")
@@ -76,23 +69,8 @@ test "the bars grow with the price, from the cheapest to the dearest" {
   expect widths == widths.sorted() and widths[0] == 4 and widths[6] == 100
 }
 
-// The middle of the strait has room for 30 km, and a pair any wider touches both of its sides.
-fn open_pinched_strait() -> BrowserTab {
-  var sea = strait()
-  set_depth(edit sea, block(45, 0, 50, 23), -10)
-  set_depth(edit sea, block(45, 36, 50, 59), -10)
-  sea.hazards = [
-    hazard("Slide", :landslide, block(45, 24, 50, 26)),
-    hazard("Rift", :fault, block(45, 24, 50, 24)),
-  ]
-  for square in block(45, 33, 50, 35) { sea.hazards[0].area.add(square) }
-  for square in block(45, 35, 50, 35) { sea.hazards[1].area.add(square) }
-  sea.approach_km = 60
-  open_with(sea)
-}
-
 test "each row says how many hazards its pair shares, and only an independent one has a shield" {
-  tab = open_pinched_strait()
+  tab = open_with(fixtures.pinched_strait())
   standings = List.filled_by(6, i => ".rung:nth-of-type({i + 1}) .standing")
   expect standings.map(it => tab.attribute(css(it), "aria-label") else "")
     == List<Text>.filled(4, "Independent") + ["Shares 1 hazard", "Shares 2 hazards"]
@@ -103,22 +81,14 @@ test "each row says how many hazards its pair shares, and only an independent on
 }
 
 test "the verdict looks good only while the pair is independent" {
-  tab = open_pinched_strait()
+  tab = open_with(fixtures.pinched_strait())
   expect tab.attribute(css(".headline"), "class") == "headline good"
   choose_separation(tab, "40 km")
   expect tab.attribute(css(".headline"), "class") == "headline bad"
 }
 
 test "the gap that's printed is the pair's own, and is a warning only if it falls short" {
-  var sea = strait()
-  sea.protected = block(10, 0, 85, 59)
-  for offset in [-4, 4] {
-    laid = route.lay(strait(), detour(offset)) else panic("it was refused")
-    for square in laid.touched { sea.protected.swap_remove(square) }
-  }
-
-  // The only two channels are on rows 26 and 34, with seven squares between them.
-  tab = open_with(sea)
+  tab = open_with(fixtures.two_corridors())
   expect tab.texts(css(".apart")) == ["Offshore, these stay at least 35 km apart."]
   expect tab.texts(css(".gap text")) == ["≥ 35 km"] and tab.count(css(".apart.warning")) == 0
   choose_separation(tab, "40 km")

@@ -1,18 +1,16 @@
 import test_tabs { BoundingBox, BrowserTab, css }
 import ../pages { digits, drawn_line, open_example, open_with }
 import ../rules/chart { Chart }
-import ../rules/fixtures { along, block, hazard, set_depth, strait }
+import ../rules/fixtures { block, corridor, hazard, open_only, set_depth, strait }
 import ../rules/grid
 
 with test_tabs
 
 // The only way across is along row 30, through a basin and then an anchorage.
 fn open_corridor() -> BrowserTab {
-  var sea = strait()
+  var sea = corridor()
   set_depth(edit sea, block(30, 0, 49, 59), 2000)
   sea.hazards = [hazard("Roads", :anchorage, block(60, 30, 61, 30))]
-  sea.protected = block(10, 0, 85, 59)
-  for square in along(30, 10, 85) { sea.protected.swap_remove(square) }
   open_with(sea)
 }
 
@@ -94,12 +92,7 @@ test "the figures for both routes are the sums of those for each" {
 
 // The channel goes out to row 4 and back, and every other square of it is an anchorage.
 fn long_corridor() -> Chart {
-  var sea = strait()
-  sea.protected = block(10, 0, 85, 59)
-  for leg in [block(10, 4, 10, 30), block(10, 4, 85, 4), block(85, 4, 85, 30)] {
-    for square in leg { sea.protected.swap_remove(square) }
-  }
-
+  var sea = open_only(block(10, 4, 85, 30).difference(block(11, 5, 84, 30)))
   checkered = grid.every_square().filter(it => (it.x + it.y) % 2 == 0 and not sea.is_forbidden(it))
   sea.hazards = [hazard("Roads", :anchorage, Set.of(checkered))]
   sea

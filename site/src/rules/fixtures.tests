@@ -1,6 +1,8 @@
-// Seas that are simple enough to work out by hand.
+// Seas and routes that are simple enough to work out by hand.
 import ./chart { Chart, Depth, Hazard, HazardKind, Landing }
 import ./grid { Square }
+import ./pair { Pair, Proposal }
+import ./route { Route }
 
 pub fn at(x: Int, y: Int) -> Square { Square { x, y } }
 
@@ -59,6 +61,43 @@ pub fn narrow(left: Int = 40, right: Int = 52, second_row: Int = 40) -> Chart {
   }
 }
 
+// The strait, with all of its water protected but these squares.
+pub fn open_only(squares: Set<Square>) -> Chart {
+  Chart { ..strait(), protected: block(10, 0, 85, 59).difference(squares) }
+}
+
+// The only way across is along row 30.
+pub fn corridor() -> Chart { open_only(block(10, 30, 85, 30)) }
+
+// The only two ways across are on rows 26 and 34, with seven squares between them.
+pub fn two_corridors() -> Chart {
+  open_only(laid(strait(), detour(-4)).touched.union(laid(strait(), detour(4)).touched))
+}
+
+// The strait, with land in columns 45 to 50 except from one row to another.
+pub fn channel(top: Int, bottom: Int) -> Chart {
+  var sea = strait()
+  set_depth(edit sea, block(45, 0, 50, top - 1).union(block(45, bottom + 1, 50, 59)), -10)
+  sea
+}
+
+// The squares of that channel that are within `width` rows of either side.
+pub fn channel_sides(top: Int, bottom: Int, width: Int) -> Set<Square> {
+  block(45, top, 50, top + width - 1).union(block(45, bottom - width + 1, 50, bottom))
+}
+
+// Its channel has room for 30 km, and a pair any wider touches the hazards on both of its sides.
+pub fn pinched_strait() -> Chart {
+  Chart {
+    ..channel(24, 35),
+    hazards: [
+      hazard("Slide", :landslide, channel_sides(24, 35, 3)),
+      hazard("Rift", :fault, channel_sides(24, 35, 1)),
+    ],
+    approach_km: 60,
+  }
+}
+
 // Protects every shore of a strait but these.
 pub fn close_shores(edit sea: Chart, open: [Square]) {
   for x in [10, 85] { sea.protected.add_all(block(x, 0, x, 59)) }
@@ -78,6 +117,14 @@ pub fn along(y: Int, from: Int, to: Int) -> List<Square> {
 pub fn detour(offset: Int) -> List<Square> {
   (reach, sign) = (offset.abs(), if offset < 0 { -1 } else { 1 })
   List.filled_by(76, i => at(10 + i, 30 + sign * min(reach, min(i, 75 - i))))
+}
+
+pub fn laid(sea: Chart, path: [Square]) -> Route {
+  route.lay(sea, path) else panic("the path was refused")
+}
+
+pub fn judged(sea: Chart, first: [Square], second: [Square]) -> Pair {
+  pair.judge(sea, Proposal { first, second }) else panic("the pair was refused")
 }
 
 // A rectangle of paint, for tests to generate. It stays clear of the strait's landings.

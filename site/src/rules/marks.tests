@@ -41,7 +41,7 @@ test "errors don't pile up on one cable type, even along a diagonal through even
 test "the marks are the nearest ones when those will do" {
   var sea = strait()
   sea.hazards = [hazard("Roads", :anchorage, block(60, 30, 61, 30))]
-  laid = route.lay(sea, fixtures.along(30, 10, 85)) else panic("it was refused")
+  laid = fixtures.laid(sea, fixtures.along(30, 10, 85))
   expect along(laid, :km) == [0, 2475, 2575, 3750]
   expect along(laid, :nm) == [0, 1336, 1390, 2025]
 }

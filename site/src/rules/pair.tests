@@ -1,17 +1,17 @@
-import ./fixtures { along, at, block, detour, double_strait, hazard, strait }
+import ./fixtures { along, at, block, detour, double_strait, hazard, judged, strait }
 
-fn judged(sea: Chart, first: Int, second: Int) -> Pair {
-  judge(sea, Proposal { first: detour(first), second: detour(second) }) else panic("it was refused")
+fn detours(sea: Chart, first: Int, second: Int) -> Pair {
+  judged(sea, detour(first), detour(second))
 }
 
 test "the cheaper route is the main one" {
-  expect judged(strait(), 5, 0).main.path == along(30, 10, 85)
+  expect detours(strait(), 5, 0).main.path == along(30, 10, 85)
 }
 
 test "the main route is the cheaper even where it's the longer" {
   var sea = strait()
   sea.hazards = [hazard("Roads", :anchorage, block(30, 30, 60, 30))]
-  for pair in [judged(sea, 5, 0), judged(sea, 0, 5)] {
+  for pair in [detours(sea, 5, 0), detours(sea, 0, 5)] {
     expect pair.main.path == detour(5) and pair.main.length > pair.backup.length
     expect pair.exposures == [:backup]
   }
@@ -24,22 +24,22 @@ test "a hazard is shared even if it touches the routes in different places" {
     hazard("North", :trawling, block(40, 27, 40, 27)),
     hazard("South", :anchorage, block(40, 35, 40, 35)),
   ]
-  expect judged(sea, -3, 5).exposures == [:neither, :main, :backup]
-  expect judged(sea, -3, 5).is_independent()
+  expect detours(sea, -3, 5).exposures == [:neither, :main, :backup]
+  expect detours(sea, -3, 5).is_independent()
 
   sea.hazards[1].area.add(at(70, 35))
-  expect judged(sea, -3, 5).exposures == [:neither, :both, :backup]
-  expect not judged(sea, -3, 5).is_independent()
+  expect detours(sea, -3, 5).exposures == [:neither, :both, :backup]
+  expect not detours(sea, -3, 5).is_independent()
 }
 
 test "a hazard in a shore approach counts like any other" {
   var sea = strait()
   sea.hazards = [hazard("Harbor", :anchorage, block(10, 30, 10, 30))]
-  expect not judged(sea, -5, 5).is_independent()
+  expect not detours(sea, -5, 5).is_independent()
 }
 
 test "the gap is between the edges of the squares, outside the approaches" {
-  pair = judged(strait(), -2, 3)
+  pair = detours(strait(), -2, 3)
   expect pair.span == :offshore and pair.gap.km_squared() == 20 * 20
   expect pair.keeps(20) and not pair.keeps(21)
 }
@@ -49,7 +49,7 @@ test "a pair is measured all the way if just one of its routes leaves the approa
   sea.finish.square = at(10, 31)
   short: List<Square> = [at(10, 30), at(10, 31)]
   long = along(30, 10, 40) + along(31, 10, 40).reversed()
-  pair = judge(sea, Proposal { first: long, second: short }) else panic("it was refused")
+  pair = judged(sea, long, short)
   expect pair.span == :all_the_way and not pair.keeps(10)
 }
 
@@ -57,14 +57,13 @@ test "a crossing that's all shore approach gets no credit for a gap if it shares
   var sea = strait()
   sea.finish.square = at(10, 32)
   path = [at(10, 30), at(10, 31), at(10, 32)]
-  pair = judge(sea, Proposal { first: path, second: path }) else panic("it was refused")
+  pair = judged(sea, path, path)
   expect pair.span == :all_the_way and pair.keeps(0) and not pair.keeps(10)
 }
 
 test "a route that stays inside the approaches is measured against all of one that leaves them" {
   bulge = List.filled_by(13, i => at(40 + i, 40 - min(i, 12 - i) * 2))
-  proposal = Proposal { first: along(10, 40, 52), second: bulge }
-  pair = judge(fixtures.narrow(), proposal) else panic("it was refused")
+  pair = judged(fixtures.narrow(), along(10, 40, 52), bulge)
 
   // The bulge reaches row 28, which leaves 17 squares between it and row 10.
   expect pair.span == :all_the_way and pair.keeps(85) and not pair.keeps(86)
@@ -72,17 +71,17 @@ test "a route that stays inside the approaches is measured against all of one th
 
 test "the best pair is the cheapest of those that share the fewest hazards" {
   var sea = strait()
-  pairs = [judged(sea, -5, 5), judged(sea, 0, 1), judged(sea, 0, 4)]
+  pairs = [detours(sea, -5, 5), detours(sea, 0, 1), detours(sea, 0, 4)]
   expect [0, 15, 20, 50].map(km => best(pairs, u8(km))) == [some(1), some(2), some(0), none]
 
   sea.hazards = [hazard("Slide", :landslide, block(50, 30, 50, 31))]
-  expect best([judged(sea, 0, 1), judged(sea, -20, 20)], 0) == 1
+  expect best([detours(sea, 0, 1), detours(sea, -20, 20)], 0) == 1
 }
 
 test "pairs are compared by the price of both routes, and not of either alone" {
-  (lopsided, even) = (judged(strait(), 0, 20), judged(strait(), -3, 3))
+  (lopsided, even) = (detours(strait(), 0, 20), detours(strait(), -3, 3))
   expect best([lopsided, even], 0) == 1
-  expect best([judged(strait(), -5, 5), judged(strait(), 0, 6)], 0) == 1
+  expect best([detours(strait(), -5, 5), detours(strait(), 0, 6)], 0) == 1
 }
 
 test "one shared hazard is better than two, at any price" {
@@ -91,7 +90,7 @@ test "one shared hazard is better than two, at any price" {
     hazard("Rift", :fault, block(60, 0, 60, 59)),
     hazard("Slide", :landslide, block(50, 30, 50, 31)),
   ]
-  pairs = [judged(sea, 0, 1), judged(sea, -20, 20)]
+  pairs = [detours(sea, 0, 1), detours(sea, -20, 20)]
   expect pairs.map(it => it.shared_count()) == [2, 1] and pairs[0].price() < pairs[1].price()
   expect best(pairs, 0) == 1
 }
@@ -105,7 +104,7 @@ test "a route touches a hazard only at corners just when it has no section in on
   var sea = strait()
   sea.hazards = [hazard("Rift", :fault, Set.of(specks.map(((x, y)) => at(40 + x, 28 + y))))]
   bends = [at(41, 31), at(43, 32), at(44, 30), at(44, 29), at(45, 30)]
-  laid = route.lay(sea, along(30, 10, 40) + bends + along(30, 46, 85)) else panic("it was refused")
+  laid = fixtures.laid(sea, along(30, 10, 40) + bends + along(30, 46, 85))
   has_section = laid.sections.any(it => it.ground.hazard is not none)
   expect touches_only_at_corners(sea.hazards[0], laid)
     == (touches(sea.hazards[0], laid) and not has_section)
@@ -134,8 +133,7 @@ test "each route knows its landings, and the main one is the cheaper wherever it
   var sea = double_strait()
   sea.remove_second_landing(:finish)
   sea.finish.square = at(85, 40)
-  proposal = Proposal { first: across(20, 40), second: across(40, 40) }
-  pair = judge(sea, proposal) else panic("it was refused")
+  pair = judged(sea, across(20, 40), across(40, 40))
   expect [pair.main, pair.backup].map(it => "{it.from.name} to {it.to.name}")
     == ["West 2 to East", "West to East"]
 }
@@ -164,8 +162,7 @@ test "an end's gap is measured from inside its circles, to the other cable insid
     == some([95, 95])
 
   // The first turns east at (10, 30), outside both circles, and 45 km from West 2's square.
-  pair = judge(sea, Proposal { first: down_and_across(30), second: across(40, 40) })
-    else panic("it was refused")
+  pair = judged(sea, down_and_across(30), across(40, 40))
   expect End.all.map(end => pair.km_apart_at(sea, end)) == [45, 95]
 }
 

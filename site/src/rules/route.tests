@@ -4,7 +4,7 @@ test "a straight route is cut into sections where the ground changes" {
   var sea = strait()
   set_depth(edit sea, block(30, 0, 49, 59), 2000)
   sea.hazards = [hazard("Roads", :anchorage, block(60, 30, 61, 30))]
-  route = lay(sea, along(30, 10, 85)) else panic("it was refused")
+  route = fixtures.laid(sea, along(30, 10, 85))
   expect route.length == 3750
   expect route.sections.map(it => (it.ground.terrain, it.length)) == [
     (:shelf, 925), (:steep, 100), (:deep, 900), (:steep, 100),

@@ -4,7 +4,6 @@ import ../rules/fixtures { Patch, at, block, hazard, patched_strait }
 import ../rules/grid { Row, Square }
 import ../rules/offer
 import ../rules/pair
-import ../rules/route
 import ./network { Network }
 import ./pairs { seek }
 import ./reach { has_way, room_beside }
@@ -85,7 +84,7 @@ test "however they're paired, a cheapest route's partner is found, and a safe on
   (offers, prices) = (offer.judge(sea, seek(sea).proposals), Network(sea))
   for (one, other) in open_pairings(sea) {
     path = prices.between(one.0, one.1).cheapest(network.no_tolls()) else panic("there's a way")
-    cheapest = route.lay(sea, path) else panic("it may not be laid")
+    cheapest = fixtures.laid(sea, path)
     room = room_beside(sea, cheapest)
     crossed = sea.hazards.filter(it => pair.touches(it, cheapest))
     avoidable = crossed.filter(it => has_way(sea, other, square => it.area.has(square)))

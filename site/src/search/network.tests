@@ -1,5 +1,4 @@
 import ../rules/fixtures { Patch, along, at, block, patched_strait, strait }
-import ../rules/route
 
 // Lowers each square's price until nothing changes. It shares no code with the search.
 fn least_price(sea: Chart) -> Dollars? {
@@ -30,7 +29,7 @@ test "the cheapest path costs what a plain search says, and exists just when it 
   set_time_limit(120s)
   sea = patched_strait(patches)
   found = Network(sea).cheapest(no_tolls())
-  laid = found.map(path => route.lay(sea, path) else panic("it may not be laid"))
+  laid = found.map(path => fixtures.laid(sea, path))
   expect laid.map(it => it.price()) == least_price(sea)
 }
 

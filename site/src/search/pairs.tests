@@ -49,9 +49,7 @@ test "a hazard from edge to edge is unavoidable, and isn't worth a detour" {
 }
 
 test "a channel allows only the separations that fit in it" {
-  var sea = strait()
-  set_depth(edit sea, block(45, 0, 50, 26), -10)
-  set_depth(edit sea, block(45, 33, 50, 59), -10)
+  sea = fixtures.channel(27, 32)
   expect offers(sea).map(it => it is not none) == [true, true, true, false, false, false, false]
 }
 

@@ -1,7 +1,7 @@
 // Seas that are painted round a known pair, which the search then has to match without being told.
 import random { Rng }
 import ../rules/chart { Chart, End, HazardKind, Landing }
-import ../rules/fixtures { Paint, Patch, at, detour, patched_strait, strait }
+import ../rules/fixtures { Paint, Patch, at, detour, judged, patched_strait, strait }
 import ../rules/grid { Square }
 import ../rules/offer
 import ../rules/pair { Pair, Proposal }
@@ -28,10 +28,6 @@ fn barrier(edit rng: Rng, row: Int) -> List<Patch> {
     Patch { paint: :hazard(:trawling), left, width, top: 0, bottom: row },
     Patch { paint: :hazard(:landslide), left, width, top: row + 1, bottom: grid.rows - 1 },
   ]
-}
-
-fn judged(sea: Chart, proposal: Proposal) -> Pair {
-  pair.judge(sea, proposal) else panic("the planted pair was refused")
 }
 
 // A detour that stays on its own row all the way to the shore, at each end that has two landings.
@@ -69,7 +65,7 @@ fn plant(seed: Int, doubled: [End] = []) -> (Chart, Pair) {
   north = rng.below(32) - 29
   south = max(rng.below(32) - 2, north + 2)
   proposal = Proposal { first: planted_path(north, doubled), second: planted_path(south, doubled) }
-  known = judged(with_landings(strait(), proposal, doubled), proposal)
+  known = judged(with_landings(strait(), proposal, doubled), proposal.first, proposal.second)
   var patches = List<Patch>()
   for _ in 0..10 { patches.push(wall(edit rng)) }
   for _ in 0..=rng.below(3) {
@@ -92,7 +88,7 @@ fn plant(seed: Int, doubled: [End] = []) -> (Chart, Pair) {
     for square in spared.touched { hazard.area.swap_remove(square) }
   }
 
-  (sea, judged(sea, proposal))
+  (sea, judged(sea, proposal.first, proposal.second))
 }
 
 // The seeds are fixed, since the search isn't exhaustive. reach.tests has what holds on every sea.

@@ -68,7 +68,7 @@ test "at each separation, the cheapest route's partner is found, and a safe one 
   set_time_limit(120s)
   sea = layout.chart()
   path = Network(sea).cheapest(network.no_tolls()) else return
-  cheapest = route.lay(sea, path) else panic("it may not be laid")
+  cheapest = fixtures.laid(sea, path)
   room = room_beside(sea, cheapest)
 
   // Every pair shares the hazards that no route can avoid, and a safe pair shares no others.

@@ -1,9 +1,8 @@
 // The search in straits so narrow that a route can stay inside the approach circles.
 import ../rules/chart { Chart }
-import ../rules/fixtures { block, narrow, set_depth }
+import ../rules/fixtures { block, laid, narrow, set_depth }
 import ../rules/grid
 import ../rules/offer
-import ../rules/route
 import ../rules/separation { clearance_km_squared }
 import ./network { Network }
 import ./pairs { seek }
@@ -52,8 +51,7 @@ test "a cheapest route inside the circles gets the cheapest partner that keeps a
   (west, east) = (sea.landings_at(:start), sea.landings_at(:finish))
   ways = [0, 1].map(i => prices.between(west[i].square, east[i].square))
   for i, way in ways {
-    cheapest = route.lay(sea, way.cheapest(network.no_tolls()) else panic("there's a way"))
-      else panic("it may not be laid")
+    cheapest = laid(sea, way.cheapest(network.no_tolls()) else panic("there's a way"))
     if cheapest.touched.any(it => separation.is_offshore(sea, it)) { continue }
     for offered in offers[1..] {
       too_close = grid.every_square().filter(square => {
@@ -61,7 +59,7 @@ test "a cheapest route inside the circles gets the cheapest partner that keeps a
       })
 
       path = ways[1 - i].cheapest(tolls.closing(Set.of(too_close))) else continue
-      partner = route.lay(sea, path) else panic("it may not be laid")
+      partner = laid(sea, path)
       found = offered.pair else panic("no pair was found at {offered.km} km")
       expect found.price() <= cheapest.price() + partner.price()
     }

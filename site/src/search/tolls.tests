@@ -1,10 +1,9 @@
 import ../rules/fixtures { detour, strait }
-import ../rules/route
 
 test "keeping away closes just the squares that would cost a pair its separation" {
   var sea = strait()
   sea.approach_km = each(20, 80)
-  laid = route.lay(sea, detour(each(-30, 3, 29))) else panic("it was refused")
+  laid = fixtures.laid(sea, detour(each(-30, 3, 29)))
   km = each(0, 10, 25, 60)
   offshore = separation.offshore_squares(sea, laid.touched)
   tolls = keeping_away(sea, :offshore, laid.touched, u8(km))
@@ -16,7 +15,7 @@ test "keeping away closes just the squares that would cost a pair its separation
 }
 
 test "keeping away all the way closes every square that's too close, even inside the circles" {
-  laid = route.lay(strait(), detour(3)) else panic("it was refused")
+  laid = fixtures.laid(strait(), detour(3))
   km = each(0, 10, 25, 60)
   tolls = keeping_away(strait(), :all_the_way, laid.touched, u8(km))
   for square in grid.every_square() {
