@@ -56,10 +56,7 @@ test "on a phone, nothing spills off the side, and the tables of cable types fit
 }
 
 test "a damaged saved chart gives way to the example" {
-  tab = test_tabs.open_blank_tab()
-  tab.store(:local, "chart", `{"name":"Torn","depths":[1,2,3]}`)
-  tab.visit("/")
-  pages.settle()
+  tab = pages.open_with_stored("chart", `{"name":"Torn","depths":[1,2,3]}`)
   expect tab.texts(css(".sea-name")) == ["The Marrow Sea"] and verdict(tab)[0] == "Independent"
 }
 

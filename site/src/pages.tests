@@ -1,6 +1,6 @@
 // Helpers for the tests that use the page.
 import json
-import test_tabs { BrowserTab, css, open_tab, wait }
+import test_tabs { BrowserTab, TestFile, css, open_tab, wait }
 import ./geometry { Point }
 import ./rules/chart { Chart }
 
@@ -13,16 +13,37 @@ pub fn open_example() -> BrowserTab {
   tab
 }
 
-pub fn open_with(sea: Chart) -> BrowserTab {
+// Sets up the browser before the page loads.
+fn open_after(prepare: fn(BrowserTab)) -> BrowserTab {
   tab = test_tabs.open_blank_tab()
-  tab.store(:local, "chart", json.encode(sea))
-  tab.resize(1400, 1000)
+  prepare(tab)
   tab.visit("/")
   settle()
   tab
 }
 
+pub fn open_with(sea: Chart) -> BrowserTab {
+  open_after(tab => {
+    tab.store(:local, "chart", json.encode(sea))
+    tab.resize(1400, 1000)
+  })
+}
+
+pub fn open_with_stored(key: Str, text: Str) -> BrowserTab {
+  open_after(tab => tab.store(:local, key, text))
+}
+
+pub fn open_on_phone() -> BrowserTab {
+  open_after(tab => {
+    tab.add_touch_screen()
+    tab.resize(390, 800)
+  })
+}
+
 pub fn verdict(tab: BrowserTab) -> List<Text> { tab.texts(css(".headline h2, .headline p")) }
+
+// The price of both routes, as it's printed.
+pub fn total(tab: BrowserTab) -> Text { tab.texts(css(".sum dd"))[1] }
 
 // Reads "$1,200" as 1200, and "37.5 km" as 375.
 pub fn digits(text: Str) -> Int {
@@ -30,6 +51,18 @@ pub fn digits(text: Str) -> Int {
 }
 
 pub fn choose_separation(tab: BrowserTab, name: Str) { tab.click(css(".rung .name", text: name)) }
+
+pub fn set_approach(tab: BrowserTab, km: Int) {
+  tab.type("Shore approach", "{km}")
+  tab.press("tab")
+  settle()
+}
+
+pub fn show_table(tab: BrowserTab, role: Str, title: Str) {
+  tab.click(css(".schedule.{role} [role=tab]", text: title))
+}
+
+pub fn show_sections(tab: BrowserTab, role: Str) { show_table(tab, role, "Section by section") }
 
 // The corners of a line on the chart.
 pub fn drawn_line(tab: BrowserTab, selector: Str) -> List<Point> {
@@ -80,11 +113,15 @@ pub fn choose_file(tab: BrowserTab, text: Str) {
   settle()
 }
 
+// Presses a button, and returns the file that it gives.
+pub fn download(tab: BrowserTab, button: Str) -> TestFile {
+  tab.click(button)
+  tab.downloads().last() else panic("nothing was downloaded")
+}
+
 pub fn save(tab: BrowserTab, item: Str) -> Text {
   tab.click("Save")
-  tab.click(item)
-  file = tab.downloads().last() else panic("nothing was downloaded")
-  file.text()
+  download(tab, item).text()
 }
 
 // Presses one of the buttons under Landings.

@@ -69,7 +69,7 @@ test "the CSV's miles are those in the tables" {
   role = each(Role.all)
   tab = open_example()
   tab.click("NM")
-  tab.click(css(".schedule.{role.name} [role=tab]", text: "Section by section"))
+  pages.show_sections(tab, role.name)
   rows = csv.rows(save(tab, "The cable sections, as CSV"), ',').filter(row => row[0] == role.label)
   expect rows.map(row => "{row[1]} NM") == tab.texts(css(".{role.name} td.from"))
   expect rows.map(row => "{row[6]} NM") == tab.texts(css(".{role.name} td.length"))

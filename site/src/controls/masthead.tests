@@ -1,9 +1,9 @@
-import json
 import random
 import test_tabs { BrowserTab, css }
-import ../pages { open_sea, open_with, saved_chart, settle, verdict }
+import ../pages { open_sea, open_with, saved_chart, verdict }
 import ../rules/chart { Chart }
 import ../rules/fixtures { strait }
+import ../sessions { Step, open_oldest, take_step }
 
 with test_tabs
 
@@ -43,52 +43,28 @@ test "seas that were only looked at aren't kept" {
   expect tab.is_visible("Invent a sea") and tab.count(css(".earlier")) == 0
 }
 
-type Step = work | example | invent | file | earlier | undo | reload
-
-fn take_step(tab: BrowserTab, step: Step, number: Int) {
-  match step {
-    :work => {
-      tab.click("Landings")
-      tab.type("First landing's name", "Work {number}")
-      tab.press("enter")
-    }
-    :example => open_sea(tab, "Open Water")
-    :invent => open_sea(tab, "Invent a sea")
-    :file => {
-      tab.add_file("{number}.json", "application/json", json.encode(strait()).bytes)
-      tab.type("Open", "{number}.json")
-      settle()
-    }
-    :earlier => {
-      tab.click(css(".sea-name"))
-      has_earlier = tab.count(css(".earlier")) > 0
-      if has_earlier { tab.click(css(".earlier:last-of-type")) } else { tab.press("escape") }
-    }
-    :undo => if tab.is_enabled("Undo") { tab.click("Undo") }
-    :reload => tab.reload()
-  }
-}
-
 // Opens the oldest of the earlier charts until it has seen them all.
 fn reachable_charts(tab: BrowserTab) -> List<Chart> {
   var charts: List<Chart> = [saved_chart(tab)]
   loop {
-    take_step(tab, :earlier, 0)
+    open_oldest(tab)
     if charts[1..].has(saved_chart(tab)) { return charts }
     charts.push(saved_chart(tab))
   }
 }
 
-// Each run takes every kind of step, in its own order.
+const kinds_of_step: List<Step> = [:work, :example, :invent, :file, :earlier, :undo, :reload]
+
+// Each run takes every one of those, in its own order.
 test "work that's replaced by another chart is never lost" {
   set_time_limit(120s)
-  var rng = random.new(each(0..6)), steps: List<Step> = Step.all[..] + List.filled(3, Step.work)
+  var rng = random.new(each(0..6)), steps = kinds_of_step + List.filled(3, Step.work)
   rng.shuffle(edit steps)
   tab = open_with(strait())
   var replaced = List<Chart>()
   for number, step in [Step.work] + steps {
     before = saved_chart(tab)
-    take_step(tab, step, number)
+    take_step(tab, step, "Work {number}")
     is_replaced = step is :example | :invent | :file | :earlier and saved_chart(tab) != before
     if is_replaced and before.start.name.starts_with("Work") { replaced.push(before) }
   }

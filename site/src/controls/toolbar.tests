@@ -1,6 +1,6 @@
 import test_tabs { BrowserTab, css }
 import ../pages {
-  change_landings, digits, open_sea, open_with, point_at, saved_chart, settle, verdict,
+  change_landings, digits, open_sea, open_with, point_at, saved_chart, settle, total, verdict,
 }
 import ../rules/chart { Landing }
 import ../rules/fixtures { at, block, double_strait, hazard, strait }
@@ -20,13 +20,11 @@ test "a landing's new name is on the chart and the profiles" {
 test "a wider approach is drawn, and makes the same separation cheaper" {
   tab = open_with(strait())
   pages.choose_separation(tab, "50 km")
-  before = digits(tab.texts(css(".sum dd"))[1])
+  before = digits(total(tab))
   tab.click("Landings")
-  tab.type("Shore approach", "80")
-  tab.press("tab")
-  settle()
+  pages.set_approach(tab, 80)
   expect tab.count(css(".approach[r='80']")) == 2
-  expect digits(tab.texts(css(".sum dd"))[1]) < before
+  expect digits(total(tab)) < before
 }
 
 test "landings that are close together get no credit for separation" {
@@ -56,7 +54,7 @@ test "the line under the chart says what a cable would need where the pointer is
 
 fn standing(tab: BrowserTab) -> (Text, Int) {
   settle()
-  (verdict(tab)[0], digits(tab.texts(css(".sum dd"))[1]))
+  (verdict(tab)[0], digits(total(tab)))
 }
 
 test "a second landing solves Gullet Narrows, and adding or removing it is one step to undo" {

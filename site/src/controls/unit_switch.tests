@@ -1,6 +1,8 @@
 import json
 import test_tabs { BrowserTab, css }
-import ../pages { choose_file, digits, open_example, open_with, save, saved_chart, settle, verdict }
+import ../pages {
+  choose_file, digits, open_example, open_with, save, saved_chart, settle, show_sections, verdict,
+}
 import ../rules/fixtures { at, block, double_strait, hazard, slant }
 import ../rules/chart
 
@@ -9,10 +11,6 @@ with test_tabs
 fn chosen(tab: BrowserTab) -> List<Text> { tab.texts(css(".unit-switch [aria-pressed=true]")) }
 
 fn figures(tab: BrowserTab) -> List<Text> { tab.texts(css(".figures dd")) }
-
-fn show_sections(tab: BrowserTab, role: Str) {
-  tab.click(css(".schedule.{role} [role=tab]", text: "Section by section"))
-}
 
 fn cells(tab: BrowserTab, role: Str, column: Str) -> List<Text> {
   tab.texts(css(".schedule.{role} td.{column}"))
@@ -38,7 +36,7 @@ test "the switch starts at km, gives both routes in miles, and goes back" {
     == ["202.5 NM", "$19,500,000", "202.5 NM", "$19,500,000", "405.0 NM", "$39,000,000"]
   for role in ["main", "backup"] {
     for detail in ["Section by section", "By cable type"] {
-      tab.click(css(".schedule.{role} [role=tab]", text: detail))
+      pages.show_table(tab, role, detail)
       expect cells(tab, role, "length") + cells(tab, role, "price") == ["202.5 NM", "$19,500,000"]
       expect tab.texts(css(".{role} .total span")) == ["Total", "202.5 NM", "$19,500,000"]
     }

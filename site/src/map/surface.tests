@@ -1,7 +1,8 @@
 import json
 import test_tabs { BrowserTab, css, open_tab }
 import ../pages {
-  drag, drawn_line, open_with, point_at, samples, saved_chart, settle, start_drag, verdict,
+  drag, drawn_line, open_on_phone, open_with, point_at, samples, saved_chart, settle, start_drag,
+  total, verdict,
 }
 import ../rules/chart { Chart }
 import ../rules/grid
@@ -76,15 +77,6 @@ test "Escape or Undo in the middle of a stroke takes back just that stroke" {
     tab.pointer_up()
     expect hazard_count(tab) == 1 and saved_chart(tab).hazards.size == 1
   }
-}
-
-fn open_on_phone() -> BrowserTab {
-  tab = test_tabs.open_blank_tab()
-  tab.add_touch_screen()
-  tab.resize(390, 800)
-  tab.visit("/")
-  settle()
-  tab
 }
 
 // Fingers go by the frame's pixels, since the chart moves under them.
@@ -363,7 +355,7 @@ test "a zone that's painted across an island has no hole once the island is dug 
   if not is_zone_first { use_tool(tab, tool, (48, 0), (48, 59)) }
   use_tool(tab, "Depth", (42, 30), (54, 30))
   if tool == "Fault" {
-    expect verdict(tab)[0] == "Not independent" and tab.texts(css(".sum dd"))[1] == "$20,954,800"
+    expect verdict(tab)[0] == "Not independent" and total(tab) == "$20,954,800"
   } else {
     expect verdict(tab)[0] == "No route"
   }

@@ -1,11 +1,11 @@
 import test_tabs { BrowserTab, css }
 import ../geometry { Point }
-import ../pages { choose_separation, digits, drawn_line, open_with, samples, settle, verdict }
+import ../pages {
+  choose_separation, digits, drawn_line, open_with, samples, settle, total, verdict,
+}
 import ../rules/fixtures { block, channel, channel_sides, hazard, narrow, strait }
 
 with test_tabs
-
-fn total(tab: BrowserTab) -> Int { digits(tab.texts(css(".sum dd"))[1]) }
 
 fn offshore_points(tab: BrowserTab, selector: Str) -> List<Point> {
   landings = [Point { x: 52.5, y: 152.5 }, Point { x: 427.5, y: 152.5 }]
@@ -14,11 +14,11 @@ fn offshore_points(tab: BrowserTab, selector: Str) -> List<Point> {
 
 test "each wider separation costs what its row said, and the lines drawn are that far apart" {
   tab = open_with(strait())
-  (base, quoted) = (total(tab), tab.texts(css(".rung .price")))
+  (base, quoted) = (digits(total(tab)), tab.texts(css(".rung .price")))
   expect digits(quoted[2]) == base and quoted[0].starts_with("−")
   for rung in 3..=6 {
     choose_separation(tab, "{rung * 10} km")
-    expect quoted[rung].starts_with("+") and total(tab) == base + digits(quoted[rung])
+    expect quoted[rung].starts_with("+") and digits(total(tab)) == base + digits(quoted[rung])
     backup = offshore_points(tab, ".backup .core")
     expect offshore_points(tab, ".main .core")
       .all(a => backup.all(b => a.distance(b) >= F64(rung * 10)))

@@ -1,5 +1,5 @@
 import test_tabs { BoundingBox, BrowserTab, css }
-import ../pages { digits, drawn_line, open_example, open_with }
+import ../pages { digits, drawn_line, open_example, open_with, show_sections }
 import ../rules/chart { Chart }
 import ../rules/fixtures { block, corridor, hazard, open_only, set_depth, strait }
 import ../rules/grid
@@ -12,10 +12,6 @@ fn open_corridor() -> BrowserTab {
   set_depth(edit sea, block(30, 0, 49, 59), 2000)
   sea.hazards = [hazard("Roads", :anchorage, block(60, 30, 61, 30))]
   open_with(sea)
-}
-
-fn show_sections(tab: BrowserTab, role: Str) {
-  tab.click(css(".schedule.{role} [role=tab]", text: "Section by section"))
 }
 
 fn rows(tab: BrowserTab, width: Size) -> List<Text> {
@@ -172,7 +168,7 @@ fn expect_whole_figures(tab: BrowserTab) {
 
 fn expect_whole_tables(tab: BrowserTab, widths: [Int]) {
   for detail in ["Section by section", "By cable type"] {
-    for role in ["main", "backup"] { tab.click(css(".schedule.{role} [role=tab]", text: detail)) }
+    for role in ["main", "backup"] { pages.show_table(tab, role, detail) }
     for width in widths {
       tab.resize(width, 900)
       expect_whole_figures(tab)
@@ -206,7 +202,7 @@ test "the largest figures are whole at every width, wherever they're shown" {
   set_time_limit(300s)
   tab = open_with(maze())
   tab.click(each("km", "NM"))
-  expect digits(tab.texts(css(".sum dd"))[1]) > 1_000_000_000
+  expect digits(pages.total(tab)) > 1_000_000_000
 
   // These are on both sides of each width at which the layout changes.
   widths = [1920, 1440, 1280, 1220, 1200, 1000, 990, 768, 660, 645, 640, 600, 480, 390]

@@ -2,7 +2,8 @@ import json
 import test_tabs { BrowserTab, css }
 import ../geometry
 import ../pages {
-  choose_file, choose_separation, enter_name, names, open_example, open_with, verdict,
+  choose_file, choose_separation, enter_name, names, open_example, open_with, set_approach, total,
+  verdict,
 }
 import ../rules/chart { HazardKind }
 import ../rules/fixtures { at, block, double_strait, hazard, strait }
@@ -52,12 +53,6 @@ test "one warning names all that meet, even if another hazard is shared" {
   expect verdict(tab)[0] == "Not independent"
   expect tab.texts(css(".meeting")).map(it => Text(it.cut('.').0))
     == ["North and Outer, on the main route, meet South, on the backup"]
-}
-
-fn set_approach(tab: BrowserTab, km: Int) {
-  tab.type("Shore approach", "{km}")
-  tab.press("tab")
-  pages.settle()
 }
 
 fn has_pair_and_no_hint(tab: BrowserTab) -> Bool {
@@ -208,8 +203,6 @@ test "no pair that shares a landing is shown while the search catches up with a 
 }
 
 fn gap_lines(tab: BrowserTab) -> List<Text> { tab.texts(css(".apart, .edge")) }
-
-fn total(tab: BrowserTab) -> Text { tab.texts(css(".sum dd"))[1] }
 
 test "a cable offshore that's closer to the other inside a circle gets a line of its own" {
   set_time_limit(120s)

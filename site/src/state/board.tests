@@ -2,9 +2,11 @@ import json
 import random
 import test_tabs { BrowserTab, css }
 import ../pages {
-  choose_file, names, open_example, open_sea, open_with, saved_chart, settle, verdict,
+  choose_file, download, names, open_example, open_sea, open_with, open_with_stored, saved_chart,
+  settle, verdict,
 }
 import ../rules/fixtures { block, hazard, strait }
+import ../sessions { Step, take_step }
 
 with test_tabs
 
@@ -60,21 +62,7 @@ test "a chart with twins that's only looked at is still one chart in the menu, w
 
 const torn = `{"name":"Mine","depths":[1,2`
 
-fn open_with_stored(key: Str, text: Str) -> BrowserTab {
-  tab = test_tabs.open_blank_tab()
-  tab.store(:local, key, text)
-  tab.visit("/")
-  settle()
-  tab
-}
-
 fn notices(tab: BrowserTab) -> List<Text> { tab.texts(css(".notice p")) }
-
-fn download(tab: BrowserTab) -> Text {
-  tab.click("Save it as a file")
-  file = tab.downloads().last() else panic("nothing was downloaded")
-  file.text()
-}
 
 test "a saved chart that can't be read is named, and offered as a file even after a stroke" {
   set_time_limit(120s)
@@ -83,7 +71,7 @@ test "a saved chart that can't be read is named, and offered as a file even afte
   expect notices(tab).size == 1 and notices(tab)[0].contains("Mine, couldn't be read")
   pages.drag(tab, (60, 5), (70, 5))
   expect saved_chart(tab).hazards.size == 6 and notices(tab).size == 1
-  expect download(tab) == torn and notices(tab).size == 1
+  expect download(tab, "Save it as a file").text() == torn and notices(tab).size == 1
 }
 
 test "a first visit has no notice" { expect open_example().count(css(".notice, .toast")) == 0 }
@@ -107,7 +95,7 @@ test "a chart that an eleventh pushes out is named, and its file opens as that c
   tab = open_with_stored("drawer", json.encode(waiting(10)))
   paint_and_open_another(tab)
   expect notices(tab).size == 1 and notices(tab)[0].starts_with("First was pushed out")
-  choose_file(tab, download(tab))
+  choose_file(tab, download(tab, "Save it as a file").text())
   expect saved_chart(tab) == waiting(10).charts[9]
 }
 
@@ -198,7 +186,7 @@ test "a chart that there's no room to put away is named, and its file opens as t
   open_sea(tab, "Open Water")
   expect tab.texts(css(".sea-name")) == ["Open Water"] and saved_chart(tab).name == "Open Water"
   expect notices(tab).size == 1 and notices(tab)[0].starts_with("The Marrow Sea couldn't be kept")
-  choose_file(tab, download(tab))
+  choose_file(tab, download(tab, "Save it as a file").text())
   expect saved_chart(tab) == painted and names(tab).size == 6
 }
 
@@ -239,42 +227,11 @@ test "another tab's chart is offered as a file when a tab whose save had failed 
   expect offered_files(tab) == List.filled(if has_other_tab { 1 } else { 0 }, json.encode(strait()))
 }
 
-type Step = work | example | earlier | undo | redo | reload | another_tab
-
-// Each piece of work is known by the name that it gives the first landing.
-fn work_on_screen(tab: BrowserTab) -> Text { tab.value("First landing's name") }
+fn work_on_screen(tab: BrowserTab) -> Text { tab.texts(css(".landing"))[0] }
 
 fn work_put_away(tab: BrowserTab) -> List<Text> {
   stored = drawer.read_drawer(tab.stored(:local, "drawer") else "") else return []
   stored.charts.map(it => it.start.name)
-}
-
-fn take_step(tab: BrowserTab, step: Step, work: Str) {
-  match step {
-    :work => {
-      tab.type("First landing's name", work)
-      tab.press("enter")
-    }
-    :example => open_sea(tab, "Open Water")
-    :earlier => {
-      tab.click(css(".sea-name"))
-      has_earlier = tab.count(css(".earlier")) > 0
-      if has_earlier { tab.click(css(".earlier:last-of-type")) } else { tab.press("escape") }
-    }
-    :undo => if tab.is_enabled("Undo") { tab.click("Undo") }
-    :redo => if tab.is_enabled("Redo") { tab.click("Redo") }
-    :reload => {
-      tab.reload()
-      tab.click("Landings")
-    }
-    :another_tab => {
-      var theirs = saved_chart(tab)
-      theirs.start.name = work
-      tab.store(:local, "chart", json.encode(theirs))
-    }
-  }
-
-  test_tabs.wait(1s)
 }
 
 // Each run takes these in its own order, with its own amount of room for each step.
@@ -292,13 +249,13 @@ test "however full the storage is, work that leaves the screen is stored, or off
   var rng = random.new(each(0..8)), order = copy errands
   rng.shuffle(edit order)
   tab = open_with(strait())
-  tab.click("Landings")
   var owed = List<Text>(), offered = List<Text>()
   for number, step in order.flat_map(it => it) {
     leave_room(tab, [1000, 20_000, 50_000, 1_000_000][rng.below(4)])
     tab.set_storage_full(rng.below(3) == 0 and step != :another_tab)
     (before, work, downloaded) = (work_on_screen(tab), "Work {number}", tab.downloads().size)
     take_step(tab, step, work)
+    test_tabs.wait(1s)
     tab.set_storage_full(false)
     (shown, kept) = (work_on_screen(tab), work_put_away(tab))
     is_replaced = step is :example | :earlier and shown != before
