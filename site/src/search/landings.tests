@@ -3,10 +3,9 @@ import ../rules/chart { ApproachKm, Chart, Landing, Station }
 import ../rules/fixtures { Patch, at, block, hazard, patched_strait }
 import ../rules/grid { Row, Square }
 import ../rules/offer
-import ../rules/pair
 import ./network { Network }
 import ./pairs { seek }
-import ./reach { has_way, room_beside }
+import ./reach { expect_partners, has_way }
 
 type Doubled = west | east | both
 
@@ -84,22 +83,9 @@ test "however they're paired, a cheapest route's partner is found, and a safe on
   (offers, prices) = (offer.judge(sea, seek(sea).proposals), Network(sea))
   for (one, other) in open_pairings(sea) {
     path = prices.between(one.0, one.1).cheapest(network.no_tolls()) else panic("there's a way")
-    cheapest = fixtures.laid(sea, path)
-    room = room_beside(sea, cheapest)
-    crossed = sea.hazards.filter(it => pair.touches(it, cheapest))
-    avoidable = crossed.filter(it => has_way(sea, other, square => it.area.has(square)))
-    for offered in offers {
-      is_close =
-        room.map(it => it is some(km_squared) and km_squared < Int(offered.km) * offered.km)
-      if not has_way(sea, other, square => is_close[square.index()]) { continue }
-      found = offered.pair else panic("no pair was found at {offered.km} km")
-      if has_way(
-        sea,
-        other,
-        square => is_close[square.index()] or avoidable.any(it => it.area.has(square)),
-      ) {
-        expect found.shared_count() <= crossed.size - avoidable.size
-      }
+    for safe in expect_partners(sea, offers, fixtures.laid(sea, path), other) {
+      // Another way of pairing the landings may share fewer.
+      expect safe.found_shares <= safe.partner_shares
     }
   }
 }

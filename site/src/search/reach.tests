@@ -1,8 +1,8 @@
 // What the search is sure to find, by a flood of the chart that shares no code with it.
 import ../rules/chart { ApproachKm, Chart }
-import ../rules/fixtures { Patch, at, patched_strait }
+import ../rules/fixtures { Patch, at, laid, patched_strait }
 import ../rules/grid { Row, Square }
-import ../rules/offer
+import ../rules/offer { Offer }
 import ../rules/pair
 import ../rules/route { Route }
 import ../rules/separation { clearance_km_squared, is_offshore }
@@ -50,6 +50,40 @@ pub fn room_beside(sea: Chart, laid: Route) -> List<Int?> {
   })
 }
 
+// How many hazards the pair that was found shares, and how many a route and its safe partner do.
+pub data Safe { found_shares: Int, partner_shares: Int }
+
+// Expects a pair at each separation that leaves room for a route's partner between two squares.
+// Returns a Safe for each at which that partner can also miss all the route's avoidable hazards.
+pub fn expect_partners(
+  sea: Chart,
+  offers: [Offer],
+  fixed: Route,
+  ends: (Square, Square),
+) -> List<Safe> {
+  room = room_beside(sea, fixed)
+  crossed = sea.hazards.filter(hazard => pair.touches(hazard, fixed))
+  avoidable = crossed.filter(hazard => has_way(sea, ends, square => hazard.area.has(square)))
+  var safe = List<Safe>()
+  for offered in offers {
+    is_close = room.map(it => it is some(km_squared) and km_squared < Int(offered.km) * offered.km)
+    if not has_way(sea, ends, square => is_close[square.index()]) { continue }
+    found = offered.pair else panic("no pair was found at {offered.km} km")
+    is_safe = has_way(sea, ends, square => {
+      is_close[square.index()] or avoidable.any(it => it.area.has(square))
+    })
+
+    if is_safe {
+      safe.push(Safe {
+        found_shares: found.shared_count(),
+        partner_shares: crossed.size - avoidable.size,
+      })
+    }
+  }
+
+  safe
+}
+
 test "a way is called closed, or a hazard unavoidable, just when it is" (layout: Layout) {
   set_time_limit(120s)
   sea = layout.chart()
@@ -68,20 +102,9 @@ test "at each separation, the cheapest route's partner is found, and a safe one 
   set_time_limit(120s)
   sea = layout.chart()
   path = Network(sea).cheapest(network.no_tolls()) else return
-  cheapest = fixtures.laid(sea, path)
-  room = room_beside(sea, cheapest)
-
-  // Every pair shares the hazards that no route can avoid, and a safe pair shares no others.
-  crossed = sea.hazards.filter(hazard => pair.touches(hazard, cheapest))
-  avoidable = crossed.filter(hazard => has_route(sea, square => hazard.area.has(square)))
-  for offered in offer.judge(sea, seek(sea).proposals) {
-    is_close = room.map(it => it is some(km_squared) and km_squared < Int(offered.km) * offered.km)
-    if has_route(sea, square => is_close[square.index()]) { expect offered.pair is not none }
-    if has_route(
-      sea,
-      square => is_close[square.index()] or avoidable.any(it => it.area.has(square)),
-    ) {
-      expect offered.pair?.shared_count() == crossed.size - avoidable.size
-    }
+  offers = offer.judge(sea, seek(sea).proposals)
+  for safe in expect_partners(sea, offers, laid(sea, path), (sea.start.square, sea.finish.square)) {
+    // With one landing at each end, no pair can share fewer.
+    expect safe.found_shares == safe.partner_shares
   }
 }
