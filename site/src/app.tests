@@ -1,6 +1,6 @@
 import test_tabs { css }
 import ./pages { open_example, open_with, verdict }
-import ./rules/fixtures { block, corridor, hazard, set_depth, strait }
+import ./rules/fixtures { block, corridor, hazard, strait }
 
 with test_tabs
 
@@ -32,20 +32,6 @@ test "the figures and the line are those of the route, and a narrow channel is o
     == List.filled_by(76, i => "{52 + 5 * i}.5 152.5").join(" ")
   expect tab.texts(css(".apart"))
     == ["No pair 20 km apart was found. These run side by side in places, even offshore."]
-}
-
-test "a sea with no way across says why, and draws no cable" {
-  var sea = strait()
-  sea.protected = block(47, 0, 47, 59)
-  tab = open_with(sea)
-  expect verdict(tab)[0] == "No route" and verdict(tab)[1].contains("every way from West to East")
-  expect tab.count(css(".core")) == 0
-}
-
-test "a sea with no land says that there's no shore" {
-  var sea = strait()
-  set_depth(edit sea, block(0, 0, 95, 59), 100)
-  expect verdict(open_with(sea))[1].starts_with("West has no open shore")
 }
 
 test "on a phone, nothing spills off the side, and the tables of cable types fit" {

@@ -27,13 +27,6 @@ test "a wider approach is drawn, and makes the same separation cheaper" {
   expect digits(total(tab)) < before
 }
 
-test "landings that are close together get no credit for separation" {
-  var sea = strait()
-  sea.finish.square = at(10, 34)
-  tab = open_with(sea)
-  expect tab.texts(css(".apart.warning"))[0].starts_with("The landings are too close")
-}
-
 test "the line under the chart says what a cable would need where the pointer is" {
   var sea = strait()
   sea.protected = block(40, 5, 40, 5)

@@ -3,7 +3,7 @@ import ../geometry { Point }
 import ../pages {
   choose_separation, digits, drawn_line, open_with, samples, settle, total, verdict,
 }
-import ../rules/fixtures { block, channel, channel_sides, hazard, narrow, strait }
+import ../rules/fixtures { channel, channel_sides, hazard, narrow, strait }
 
 with test_tabs
 
@@ -80,22 +80,6 @@ test "each row says how many hazards its pair shares, and only an independent on
     == [true, true, true, true, false, false]
 }
 
-test "the verdict looks good only while the pair is independent" {
-  tab = open_with(fixtures.pinched_strait())
-  expect tab.attribute(css(".headline"), "class") == "headline good"
-  choose_separation(tab, "40 km")
-  expect tab.attribute(css(".headline"), "class") == "headline bad"
-}
-
-test "the gap that's printed is the pair's own, and is a warning only if it falls short" {
-  tab = open_with(fixtures.two_corridors())
-  expect tab.texts(css(".apart")) == ["Offshore, these stay at least 35 km apart."]
-  expect tab.texts(css(".gap text")) == ["≥ 35 km"] and tab.count(css(".apart.warning")) == 0
-  choose_separation(tab, "40 km")
-  expect tab.texts(css(".apart.warning"))
-    == ["No pair 40 km apart was found. Offshore, these stay at least 35 km apart."]
-}
-
 fn quotes(tab: BrowserTab) -> List<Text> { tab.texts(css(".rung .price")) }
 
 // What the rows read, with 20 km chosen, if the first `count` of them have one price.
@@ -117,29 +101,14 @@ test "in a narrow strait, two straight cables count for every separation, and mi
       == ["60.0 km", "$3,120,000", "60.0 km", "$3,120,000", "120.0 km", "$6,240,000"]
     expect [".main .core", ".backup .core"].map(it => drawn_line(tab, it).map(at => at.square()))
       == [fixtures.along(10, 40, 52), fixtures.along(40, 40, 52)]
-    expect tab.texts(css(".apart")) == ["These stay at least 145 km apart all the way."]
-    expect tab.count(css(".verdict .warning, .hint")) == 0
   }
 }
 
 test "a pair inside the circles counts up to its gap, and for nothing if it shares its landings" {
   tab = open_with(narrow(second_row: 20))
   expect quotes(tab)[..5] == alike(5, "$6,240,000") and not quotes(tab)[5..].has("same price")
-  expect tab.texts(css(".apart")) == ["These stay at least 45 km apart all the way."]
   for name in ["West 2", "East 2"] { pages.change_landings(tab, "Remove {name}") }
   expect quotes(tab) == ["$6,364,800"] + List<Text>.filled(6, "no pair found")
-  expect tab.texts(css(".apart.warning")) == [
-    "The landings are too close for both routes to leave the shore approaches, so nothing keeps them apart.",
-  ]
-}
-
-test "a gap all the way that falls short of the separation is a warning" {
-  var sea = narrow(second_row: 20)
-  sea.protected = block(40, 0, 52, 9).union(block(40, 21, 52, 59))
-  tab = open_with(sea)
-  choose_separation(tab, "50 km")
-  expect tab.texts(css(".apart.warning"))
-    == ["No pair 50 km apart was found. These stay at least 45 km apart all the way."]
 }
 
 test "a large approach doesn't make a wider strait dearer" {

@@ -6,10 +6,17 @@ import ../pages {
   verdict,
 }
 import ../rules/chart { HazardKind }
-import ../rules/fixtures { at, block, double_strait, hazard, strait }
+import ../rules/fixtures { at, block, double_strait, hazard, narrow, set_depth, strait }
 import ../seas/examples { Example }
 
 with test_tabs
+
+test "the verdict looks good only while the pair is independent" {
+  tab = open_with(fixtures.pinched_strait())
+  expect tab.attribute(css(".headline"), "class") == "headline good"
+  choose_separation(tab, "40 km")
+  expect tab.attribute(css(".headline"), "class") == "headline bad"
+}
 
 fn open_three_in_a_line(middle: HazardKind) -> BrowserTab {
   var sea = Example.blank.chart()
@@ -166,6 +173,20 @@ test "a second landing's circle overlaps any of the other end's" {
   expect hint(sea, 20)?.contains("overlap") == true
 }
 
+test "a sea with no way across says why, and draws no cable" {
+  var sea = strait()
+  sea.protected = block(47, 0, 47, 59)
+  tab = open_with(sea)
+  expect verdict(tab)[0] == "No route" and verdict(tab)[1].contains("every way from West to East")
+  expect tab.count(css(".core")) == 0
+}
+
+test "a sea with no land says that there's no shore" {
+  var sea = strait()
+  set_depth(edit sea, block(0, 0, 95, 59), 100)
+  expect verdict(open_with(sea))[1].starts_with("West has no open shore")
+}
+
 test "a landing that's walled in is named alone, and the cables share the other only once it's gone" {
   var sea = double_strait()
   sea.protected = Set.of([at(84, 39), at(84, 40), at(84, 41), at(85, 39), at(85, 41)])
@@ -200,6 +221,53 @@ test "no pair that shares a landing is shown while the search catches up with a 
   tab.click("Landings")
   tab.click("Add a second landing at East")
   expect verdict(tab) == ["Seeking routes…"] and tab.count(css(".core, .standing")) == 0
+}
+
+test "the gap that's printed is the pair's own, and is a warning only if it falls short" {
+  tab = open_with(fixtures.two_corridors())
+  expect tab.texts(css(".apart")) == ["Offshore, these stay at least 35 km apart."]
+  expect tab.texts(css(".gap text")) == ["≥ 35 km"] and tab.count(css(".apart.warning")) == 0
+  choose_separation(tab, "40 km")
+  expect tab.texts(css(".apart.warning"))
+    == ["No pair 40 km apart was found. Offshore, these stay at least 35 km apart."]
+}
+
+test "cables that stay inside the circles have a gap all the way, even with a fault between them" {
+  tab = open_with(narrow())
+  for is_painted in [false, true] {
+    if is_painted {
+      tab.click("Fault")
+      pages.drag(tab, (38, 25), (54, 25))
+    }
+
+    expect tab.texts(css(".apart")) == ["These stay at least 145 km apart all the way."]
+    expect tab.count(css(".verdict .warning, .hint")) == 0
+  }
+}
+
+test "nothing keeps cables apart inside the circles once they share their landings" {
+  tab = open_with(narrow(second_row: 20))
+  expect tab.texts(css(".apart")) == ["These stay at least 45 km apart all the way."]
+  for name in ["West 2", "East 2"] { pages.change_landings(tab, "Remove {name}") }
+  expect tab.texts(css(".apart.warning")) == [
+    "The landings are too close for both routes to leave the shore approaches, so nothing keeps them apart.",
+  ]
+}
+
+test "a gap all the way that falls short of the separation is a warning" {
+  var sea = narrow(second_row: 20)
+  sea.protected = block(40, 0, 52, 9).union(block(40, 21, 52, 59))
+  tab = open_with(sea)
+  choose_separation(tab, "50 km")
+  expect tab.texts(css(".apart.warning"))
+    == ["No pair 50 km apart was found. These stay at least 45 km apart all the way."]
+}
+
+test "landings that are close together get no credit for separation" {
+  var sea = strait()
+  sea.finish.square = at(10, 34)
+  tab = open_with(sea)
+  expect tab.texts(css(".apart.warning"))[0].starts_with("The landings are too close")
 }
 
 fn gap_lines(tab: BrowserTab) -> List<Text> { tab.texts(css(".apart, .edge")) }
