@@ -36,6 +36,17 @@ test "the narrowest gap is marked with its width" {
   expect 25.0 <= from.distance(to) <= 28.0
 }
 
+test "the chart marks a gap that's offshore, and not one that holds all the way" {
+  tab = open_with(fixtures.narrow())
+  expect tab.texts(css(".apart")) == ["These stay at least 145 km apart all the way."]
+  expect tab.count(css(".gap")) == 0 and pages.total(tab) == "$6,240,000"
+  tab.click("Landings")
+  pages.set_approach(tab, 20)
+  expect tab.texts(css(".apart")) == ["Offshore, these stay at least 145 km apart."]
+  expect tab.texts(css(".gap text")) == ["≥ 145 km"] and tab.count(css(".gap polyline")) == 1
+  expect pages.total(tab) == "$6,240,000"
+}
+
 test "each approach is drawn round its own landing, at the chart's radius" {
   var sea = strait()
   sea.finish.square = at(85, 12)

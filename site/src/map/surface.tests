@@ -115,6 +115,19 @@ test "a pinch zooms the chart and changes nothing, and then one finger works as 
   expect hazard_count(tab) == if tool == "Landslide" { 6 } else { 5 }
 }
 
+test "a touch that the browser cancels paints nothing, and the next one paints as usual" {
+  set_time_limit(120s)
+  tab = open_on_phone()
+  put_finger(tab, 1, Point { x: 180.0, y: 20.0 })
+  expect hazard_count(tab) == 6
+  tab.cancel_touch()
+  expect hazard_count(tab) == 5 and tab.is_disabled("Undo")
+  put_finger(tab, 1, Point { x: 180.0, y: 20.0 })
+  slide_finger(tab, 1, Point { x: 220.0, y: 20.0 })
+  tab.finger_up()
+  expect saved_chart(tab).hazards.size == 6 and hazard_count(tab) == 6 and scale(tab) == 1.0
+}
+
 // The first finger goes from one point to another before the second lands.
 data Pinch { first_from: Point, first: Point, second: Point, is_zoomed: Bool = false }
 

@@ -177,3 +177,14 @@ test "a hazard that one cable can avoid isn't called unavoidable" {
   pages.choose_separation(tab, "40 km")
   expect tab.texts(css(".advice")) == ["There's an independent pair at 30 km."]
 }
+
+test "a shared hazard's row says so if only cables with no gap to keep can avoid it" {
+  var sea = channel(28, 31)
+  sea.hazards = [hazard("Slide", :landslide, channel_sides(28, 31, 1))]
+  tab = open_with(sea)
+  pages.choose_separation(tab, "10 km")
+  expect verdict(tab)[0] == "Not independent" and pages.total(tab) == "$40,514,400"
+  expect tab.texts(css(".advice")) == ["There's an independent pair if any gap will do."]
+  pages.choose_separation(tab, "Any gap")
+  expect verdict(tab)[0] == "Independent" and pages.total(tab) == "$39,124,800"
+}

@@ -153,6 +153,23 @@ test "the ends get their lines only while the chart has a second landing" {
   expect lines[1].starts_with("Near Kingsferry and Kingsferry 2, the cables stay at least")
 }
 
+// This is README.md's example.
+test "a second landing makes Gullet Narrows independent, and gets these lines in this order" {
+  set_time_limit(120s)
+  tab = open_example()
+  pages.open_sea(tab, "Gullet Narrows")
+  expect verdict(tab) == ["Not independent", "Kingsferry Roads could cut both routes."]
+  expect total(tab) == "$31,779,200"
+  pages.change_landings(tab, "Add a second landing at Kingsferry")
+  expect verdict(tab)[0] == "Independent" and total(tab) == "$29,511,000"
+  expect tab.texts(css(".figures ~ p")) == [
+    "Offshore, these stay at least 25 km apart.",
+    "At the edge of an approach, they stay at least 15 km apart.",
+    "Both cables share the landing at Saltgate.",
+    "Near Kingsferry and Kingsferry 2, the cables stay at least 45 km apart.",
+  ]
+}
+
 test "landings side by side get a warning, and their circles don't count as overlapping" {
   var sea = Chart { ..double_strait(), second_finish: none, approach_km: 20 }
   sea.move_landing(:second_start, at(10, 21))
@@ -184,6 +201,30 @@ test "a sea with no way across says why, and draws no cable" {
 test "a sea with no land says that there's no shore" {
   var sea = strait()
   set_depth(edit sea, block(0, 0, 95, 59), 100)
+  expect verdict(open_with(sea))[1].starts_with("West has no open shore")
+}
+
+test "only the first landing that has no shore is named, unless the chart has a second landing" {
+  tab = open_example()
+  remedy = "no open shore to land on. Paint some land with water beside it."
+  var sea = strait()
+  sea.protected.add(at(85, 30))
+  choose_file(tab, json.encode(sea))
+  expect verdict(tab) == ["No route", "East has {remedy}"]
+  sea.protected.add(at(10, 30))
+  choose_file(tab, json.encode(sea))
+  expect verdict(tab) == ["No route", "West has {remedy}"]
+  sea.second_start = chart.Landing { name: "West 2", square: at(10, 40) }
+  choose_file(tab, json.encode(sea))
+  expect verdict(tab) == [
+    "No route",
+    "West, West 2 and East have no way to the other end. West and East have {remedy}",
+  ]
+}
+
+test "if both ends land on one square, the first is said to have no shore" {
+  var sea = strait()
+  sea.finish.square = sea.start.square
   expect verdict(open_with(sea))[1].starts_with("West has no open shore")
 }
 

@@ -74,6 +74,11 @@ test "a saved chart that can't be read is named, and offered as a file even afte
   expect download(tab, "Save it as a file").text() == torn and notices(tab).size == 1
 }
 
+test "the file of a chart that can't be read is named for that chart" {
+  tab = open_with_stored("chart", torn)
+  expect download(tab, "Save it as a file").name == "Mine (unreadable).json"
+}
+
 test "a first visit has no notice" { expect open_example().count(css(".notice, .toast")) == 0 }
 
 // The oldest is named First.
@@ -190,6 +195,19 @@ test "a chart that there's no room to put away is named, and its file opens as t
   expect saved_chart(tab) == painted and names(tab).size == 6
 }
 
+test "a file opens with no room to keep the last chart, whose own file is named for it" {
+  set_time_limit(120s)
+  tab = open_example()
+  pages.drag(tab, (60, 5), (70, 5))
+  painted = saved_chart(tab)
+  leave_room(tab, 20_000)
+  choose_file(tab, json.encode(strait()))
+  expect tab.texts(css(".sea-name")) == ["Test Strait"]
+  expect notices(tab).size == 1 and notices(tab)[0].starts_with("The Marrow Sea couldn't be kept")
+  file = download(tab, "Save it as a file")
+  expect file.name == "The Marrow Sea.json" and json.decode<Chart>(file.text()) == painted
+}
+
 test "with room to put it away, a painted chart gets no notice, and outlasts a reload" {
   set_time_limit(120s)
   tab = open_example()
@@ -272,4 +290,20 @@ test "however full the storage is, work that leaves the screen is stored, or off
     expect owed.filter(it => not safe.has(it)) == []
     expect files.filter(it => kept.has(it)) == []
   }
+}
+
+test "Undo keeps the last 100 steps" {
+  set_time_limit(300s)
+  tab = open_with(strait())
+  tab.click("Landings")
+  for step in 0..101 {
+    pages.set_approach(tab, if step % 2 == 0 { 45 } else { 50 })
+  }
+
+  for _ in 0..100 {
+    expect tab.is_enabled("Undo")
+    tab.click("Undo")
+  }
+
+  expect tab.is_disabled("Undo") and tab.value("Shore approach") == "45"
 }

@@ -1,5 +1,5 @@
 import test_tabs { BrowserTab, css }
-import ../pages { drag, enter_name, names, open_with, saved_chart, verdict }
+import ../pages { drag, enter_name, names, open_with, saved_chart, total, verdict }
 import ../rules/fixtures { at, block, hazard, strait }
 import ../seas/examples { Example }
 
@@ -58,6 +58,25 @@ test "twins are joined in the earlier one's place, whichever was renamed" {
   enter_name(tab, renamed, typed)
   expect names(tab).join(" ") == listed
   expect saved_chart(tab).hazards[0].area == Set.of([at(20, 0), at(30, 0)])
+}
+
+test "names that differ in their inner spaces don't join, but those that differ in capitals do" {
+  var sea = strait()
+  sea.protected = block(47, 29, 47, 30)
+  sea.hazards = [
+    hazard("Tern Slide", :landslide, block(47, 0, 47, 28)),
+    hazard("Other", :landslide, block(47, 31, 47, 59)),
+  ]
+  tab = open_with(sea)
+  expect total(tab) == "$39,814,000"
+  enter_name(tab, "Other", "Tern  Slide")
+  expect names(tab) == ["Tern Slide", "Tern  Slide"]
+  expect verdict(tab)[0] == "Independent" and total(tab) == "$39,814,000"
+  tab.type(css("li:nth-child(2) .hazard-name"), "tern slide")
+  tab.press("enter")
+  pages.settle()
+  expect names(tab) == ["Tern Slide"] and total(tab) == "$39,814,000"
+  expect verdict(tab) == ["Not independent", "Tern Slide could cut both routes."]
 }
 
 test "a hazard of another kind may have the same name" {
