@@ -76,13 +76,13 @@ fn save(next: Chart) {
   // After a save has failed, the slot takes no other tab's chart, and just writes over it.
   if stored is some(theirs) and theirs != @last_stored and theirs != next {
     if not @saved.has_failed and not is_safely_put_away(theirs) {
-      losses.report_overwritten(theirs)
+      losses.report(:overwritten, theirs)
     }
   }
 
   // The menu of seas now lists this one, whether or not there was room for it.
   if @put_away.value.charts.has(leaving) and not is_safely_put_away(leaving) {
-    losses.report_not_kept(leaving)
+    losses.report(:not_kept, leaving)
   }
 }
 
@@ -90,7 +90,7 @@ fn save(next: Chart) {
 pub fn open(next: Chart) {
   current = @saved.value
   check_put_away()
-  for lost in @put_away.change(it => it.swap(current, next)) { losses.report_pushed_out(lost) }
+  for lost in @put_away.change(it => it.swap(current, next)) { losses.report(:pushed_out, lost) }
   commit(next)
 }
 

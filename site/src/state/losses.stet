@@ -13,38 +13,30 @@ var next_id = 0
 // Unreadable text stays in the browser until it's overwritten, and is reported just once.
 var reported = Set<Text>()
 
-pub fn report_pushed_out(sea: Chart) {
-  offer(
-    "{sea.name} was pushed out of the menu of seas, which keeps the last {drawer.capacity} charts.",
-    "{sea.name}.json",
-    json.encode(sea),
-  )
+// The ways that a chart which can be read may go.
+pub type Loss = pushed_out | not_kept | overwritten
+
+fn explain(loss: Loss, name: Str) -> Text {
+  match loss {
+    :pushed_out => "{name} was pushed out of the menu of seas, which keeps the last {drawer.capacity} charts."
+    :not_kept => "{name} couldn't be kept in the browser, whose storage may be full. It may be gone after a reload."
+    :overwritten => "{name}, as another tab left it, couldn't be kept in the browser. This tab's chart has taken its place."
+  }
 }
 
-// A chart can come back on the screen and leave it again, and one notice of it at a time will do.
-pub fn report_not_kept(sea: Chart) {
+pub fn report(loss: Loss, sea: Chart) {
   contents = json.encode(sea)
-  if @notices.any(it => it.contents == contents) { return }
-  offer(
-    "{sea.name} couldn't be kept in the browser, whose storage may be full. It may be gone after a reload.",
-    "{sea.name}.json",
-    contents,
-  )
-}
 
-pub fn report_overwritten(sea: Chart) {
-  offer(
-    "{sea.name}, as another tab left it, couldn't be kept in the browser. This tab's chart has taken its place.",
-    "{sea.name}.json",
-    json.encode(sea),
-  )
+  // A chart can come back on the screen and leave it again, and one notice of it at a time will do.
+  if loss == :not_kept and @notices.any(it => it.contents == contents) { return }
+  post(explain(loss, sea.name), "{sea.name}.json", contents)
 }
 
 pub fn report_unreadable_chart(text: Str) {
   if not @reported.add(text) { return }
   name = chart_names(text).first()
   named = name.map(it => ", {it},") else ""
-  offer(
+  post(
     "The saved chart{named} couldn't be read, so another has taken its place.",
     "{name else "Chart"} (unreadable).json",
     text,
@@ -55,14 +47,14 @@ pub fn report_unreadable_drawer(text: Str) {
   if not @reported.add(text) { return }
   names = chart_names(text.cut_text(`"opened":`).0)
   named = if names.is_empty() { "" } else { " It had {wording.list(names)}." }
-  offer(
+  post(
     "The list of earlier charts couldn't be read, so it has gone from the menu of seas.{named}",
     "Earlier charts (unreadable).json",
     text,
   )
 }
 
-fn offer(words: Text, file_name: Text, contents: Text) {
+fn post(words: Text, file_name: Text, contents: Text) {
   @notices.insert(0, Notice { id: @next_id, words, file_name, contents })
   @next_id += 1
 }
