@@ -57,7 +57,7 @@ view SeaMenu() {
     >
       <span class="choice">"Invent a sea"<small>"A new one every time"</small></span>
     </MenuItem>
-    for i, sea in board.earlier_charts key i {
+    for i, sea in board.others_in_drawer key i {
       <MenuItem
         class="earlier"
         aria-label="Earlier chart {i + 1}: {sea.name}"

@@ -18,7 +18,8 @@ pub type Loss = pushed_out | not_kept | overwritten
 
 fn explain(loss: Loss, name: Str) -> Text {
   match loss {
-    :pushed_out => "{name} was pushed out of the menu of seas, which keeps the last {drawer.capacity} charts."
+    :pushed_out =>
+      "{name} was pushed out of the menu of seas, which keeps the last {drawer.capacity} charts."
     :not_kept => "{name} couldn't be kept in the browser, whose storage may be full. It may be gone after a reload."
     :overwritten => "{name}, as another tab left it, couldn't be kept in the browser. This tab's chart has taken its place."
   }
