@@ -4,7 +4,7 @@ import ./cable { Dollars }
 import ./chart { Chart, End, Hazard }
 import ./grid { Square }
 import ./route { Route, passes, tip }
-import ./separation { Gap, clearance_km_squared, is_offshore }
+import ./separation { Gap, OwnSpan, Span, clearance_km_squared, is_offshore }
 import ./step
 
 pub data Proposal { first: List<Square>, second: List<Square> }
@@ -12,16 +12,13 @@ pub data Proposal { first: List<Square>, second: List<Square> }
 // Which of the two routes a hazard touches.
 pub type Exposure = neither | main | backup | both
 
-// How much of the two routes their gap covers. It's all of them if either stays inside the shore
-// approaches, and otherwise just the parts outside.
-pub type Span = offshore | all_the_way
-
 pub type Pair {
   pub readonly main: Route,
   pub readonly backup: Route,
   // There's one for each of the chart's hazards, in the chart's order.
   pub readonly exposures: List<Exposure>,
-  pub readonly span: Span,
+  // The gap holds all the way if either route stays inside the approaches, and otherwise offshore.
+  pub readonly span: OwnSpan,
   pub readonly gap: Gap,
 }
   claim @main.cost() <= @backup.cost()
@@ -57,9 +54,7 @@ pub fn Pair.km_apart_at(self, sea: Chart, end: End) -> Int {
   // It's never more than the least distance, and less only by rounding.
   claim result >= 0 and every a: Square {
     every b: Square {
-      if passes(@main.path, a)
-          and passes(@backup.path, b)
-          and separation.count_from(sea, :inshore(end), a, b) {
+      if passes(@main.path, a) and passes(@backup.path, b) and Span.near(end).covers(sea, a, b) {
         result * result <= clearance_km_squared(a, b)
       }
     }
@@ -69,12 +64,12 @@ pub fn Pair.km_apart_at(self, sea: Chart, end: End) -> Int {
     any b: Square {
       passes(@main.path, a)
         and passes(@backup.path, b)
-        and separation.count_from(sea, :inshore(end), a, b)
+        and Span.near(end).covers(sea, a, b)
         and clearance_km_squared(a, b) < (result + 1) * (result + 1)
     }
   }
 
-  gap = separation.gap_from(sea, :inshore(end), @main.touched, @backup.touched)
+  gap = separation.gap_in(sea, :near(end), @main.touched, @backup.touched)
     else panic("a route's landing is inside its own circle")
   gap.whole_km()
 }
@@ -85,9 +80,7 @@ pub fn Pair.km_apart_at_edge(self, sea: Chart) -> Int? {
   spec least = result else @gap.whole_km()
   claim every a: Square {
     every b: Square {
-      if passes(@main.path, a)
-          and passes(@backup.path, b)
-          and (is_offshore(sea, a) or is_offshore(sea, b)) {
+      if passes(@main.path, a) and passes(@backup.path, b) and Span.edge.covers(sea, a, b) {
         least * least <= clearance_km_squared(a, b)
       }
     }
@@ -98,13 +91,13 @@ pub fn Pair.km_apart_at_edge(self, sea: Chart) -> Int? {
       any b: Square {
         passes(@main.path, a)
           and passes(@backup.path, b)
-          and (is_offshore(sea, a) or is_offshore(sea, b))
+          and Span.edge.covers(sea, a, b)
           and clearance_km_squared(a, b) < (km + 1) * (km + 1)
       }
     }
   }
 
-  edge = try separation.gap_from(sea, :offshore, @main.touched, @backup.touched)
+  edge = try separation.gap_in(sea, :edge, @main.touched, @backup.touched)
   if edge.whole_km() < @gap.whole_km() { edge.whole_km() } else { none }
 }
 
@@ -129,7 +122,7 @@ pub spec fn may_both_be_laid(sea: Chart, proposal: Proposal) -> Bool {
     and land_apart(sea, proposal.first, proposal.second)
 }
 
-spec fn passes_in(sea: Chart, span: Span, path: [Square], square: Square) -> Bool {
+spec fn passes_in(sea: Chart, span: OwnSpan, path: [Square], square: Square) -> Bool {
   passes(path, square) and (span == :all_the_way or is_offshore(sea, square))
 }
 
@@ -137,13 +130,13 @@ spec fn goes_offshore(sea: Chart, path: [Square]) -> Bool {
   any square: Square { passes_in(sea, :offshore, path, square) }
 }
 
-spec fn span_of(sea: Chart, main: [Square], backup: [Square]) -> Span {
+spec fn span_of(sea: Chart, main: [Square], backup: [Square]) -> OwnSpan {
   if goes_offshore(sea, main) and goes_offshore(sea, backup) { :offshore } else { :all_the_way }
 }
 
 spec fn stay_apart(
   sea: Chart,
-  span: Span,
+  span: OwnSpan,
   main: [Square],
   backup: [Square],
   km_squared: Int,
@@ -175,7 +168,13 @@ pub spec fn is_true_to(pair: Pair, sea: Chart) -> Bool {
     and is_narrowest(pair.span, pair.gap, sea, main, backup)
 }
 
-spec fn is_narrowest(span: Span, gap: Gap, sea: Chart, main: [Square], backup: [Square]) -> Bool {
+spec fn is_narrowest(
+  span: OwnSpan,
+  gap: Gap,
+  sea: Chart,
+  main: [Square],
+  backup: [Square],
+) -> Bool {
   span == span_of(sea, main, backup)
     and passes_in(sea, span, main, gap.main)
     and passes_in(sea, span, backup, gap.backup)
@@ -224,19 +223,13 @@ fn join(sea: Chart, take main: Route, take backup: Route) -> Pair {
   Pair { main, backup, exposures, span, gap }
 }
 
-fn measure_gap(sea: Chart, main: Route, backup: Route) -> (Span, Gap) {
+fn measure_gap(sea: Chart, main: Route, backup: Route) -> (OwnSpan, Gap) {
   claim is_narrowest(result.0, result.1, sea, main.path, backup.path)
 
-  offshore = separation.narrowest_gap(
-    separation.offshore_squares(sea, main.touched),
-    separation.offshore_squares(sea, backup.touched),
-  )
-
+  offshore = separation.gap_in(sea, :offshore, main.touched, backup.touched)
   if offshore is some(gap) { return (:offshore, gap) }
-  whole = separation.narrowest_gap(
-    separation.listed(main.touched),
-    separation.listed(backup.touched),
-  ) else panic("a route touches its landings")
+  whole = separation.gap_in(sea, :all_the_way, main.touched, backup.touched)
+    else panic("a route touches its landings")
   (:all_the_way, whole)
 }
 

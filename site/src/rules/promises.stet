@@ -5,7 +5,7 @@ import ./grid { Square }
 import ./pair { Pair, gap_covers, is_true_to }
 import ./plane { Point, holds }
 import ./route { Route, tip }
-import ./separation { is_away_from_shore }
+import ./separation { Span, is_away_from_shore }
 import ./step
 
 // A place on a route, which is `part / grain` of the way along the step that ends at `path[step]`.
@@ -179,7 +179,7 @@ pub proof fn the_gap_at_an_end_is_real(
   on_backup: Place,
   grain: Int,
 ) {
-  require is_true_to(pair, sea) and separation.count_from(sea, :inshore(end), squares.0, squares.1)
+  require is_true_to(pair, sea) and Span.near(end).covers(sea, squares.0, squares.1)
   require lies_in(squares.0, pair.main, on_main, grain)
   require lies_in(squares.1, pair.backup, on_backup, grain)
 

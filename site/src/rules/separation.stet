@@ -53,21 +53,76 @@ pub fn approaches_overlap(sea: Chart) -> Bool {
   }))
 }
 
-pub fn offshore_squares(sea: Chart, squares: Set<Square>) -> List<Square> {
+// Which squares a gap covers. It's always between a square of one route and a square of the other.
+pub type Span =
+  | all_the_way  // Any two.
+  | offshore     // Two that are both offshore.
+  | edge         // Two of which at least one is offshore.
+  | near(End)    // Two of which at least one is inside that end's circles.
+
+// The spans over which a pair can earn a separation.
+pub type OwnSpan = Span where it is :all_the_way | :offshore
+
+pub spec fn Span.covers(self, sea: Chart, a: Square, b: Square) -> Bool {
+  match self {
+    :all_the_way => true
+    :offshore => is_offshore(sea, a) and is_offshore(sea, b)
+    :edge => is_offshore(sea, a) or is_offshore(sea, b)
+    :near(end) => is_inshore(sea, end, a) or is_inshore(sea, end, b)
+  }
+}
+
+// Whether a square is one of those that a span is measured from.
+pub fn Span.has(self, sea: Chart, square: Square) -> Bool {
+  claim result == @covers(sea, square, square)
+
+  match self {
+    :all_the_way => true
+    :offshore | :edge => is_offshore(sea, square)
+    :near(end) => is_inshore(sea, end, square)
+  }
+}
+
+fn Span.among(self, sea: Chart, squares: Set<Square>) -> List<Square> {
   claim every square: Square {
-    result.has(square) == (squares.has(square) and is_offshore(sea, square))
+    result.has(square) == (squares.has(square) and @has(sea, square))
   }
 
-  var offshore = List<Square>()
+  var found = List<Square>()
   for square in squares {
-    if is_offshore(sea, square) { offshore.push(square) }
+    if @has(sea, square) { found.push(square) }
   }
 
-  offshore
+  found
+}
+
+// Where two routes come closest in a span. Returns none if it covers no two of their squares.
+pub fn gap_in(sea: Chart, span: Span, main: Set<Square>, backup: Set<Square>) -> Gap? {
+  claim if result is some(gap) {
+    main.has(gap.main) and backup.has(gap.backup) and span.covers(sea, gap.main, gap.backup)
+  }
+
+  claim every a: Square {
+    every b: Square {
+      if main.has(a) and backup.has(b) and span.covers(sea, a, b) {
+        result is some(gap) and gap.km_squared() <= clearance_km_squared(a, b)
+      }
+    }
+  }
+
+  (of_main, of_backup) = (span.among(sea, main), span.among(sea, backup))
+  if span is :all_the_way | :offshore { return narrowest_gap(of_main, of_backup) }
+
+  // In the other spans, one of the two squares may be anywhere.
+  from_main = narrowest_gap(of_main, Span.all_the_way.among(sea, backup))
+  from_backup = narrowest_gap(Span.all_the_way.among(sea, main), of_backup)
+  first = from_main else return from_backup
+  second = from_backup else return first
+  if second.km_squared() < first.km_squared() { second } else { first }
 }
 
 // Returns none if either route has no squares to measure from.
-pub fn narrowest_gap(main: [Square], backup: [Square]) -> Gap? {
+fn narrowest_gap(main: [Square], backup: [Square]) -> Gap? {
   claim (result is none) == (main.is_empty() or backup.is_empty())
   claim if result is some(gap) {
     main.has(gap.main) and backup.has(gap.backup) and every a in main {
@@ -83,51 +138,6 @@ pub fn narrowest_gap(main: [Square], backup: [Square]) -> Gap? {
   }
 
   gap
-}
-
-// The squares inside one end's approach circles, or those outside them all.
-pub type Waters = inshore(End) | offshore
-
-fn is_in(sea: Chart, waters: Waters, square: Square) -> Bool {
-  match waters {
-    :inshore(end) => is_inshore(sea, end, square)
-    :offshore => is_offshore(sea, square)
-  }
-}
-
-// Whether the gap from some waters goes by these two squares, of which one is on each route.
-pub spec fn count_from(sea: Chart, waters: Waters, a: Square, b: Square) -> Bool {
-  is_in(sea, waters, a) or is_in(sea, waters, b)
-}
-
-// The narrowest gap from a square of either route in some waters to any of the other's.
-pub fn gap_from(sea: Chart, waters: Waters, main: Set<Square>, backup: Set<Square>) -> Gap? {
-  claim if result is some(gap) {
-    main.has(gap.main) and backup.has(gap.backup) and count_from(sea, waters, gap.main, gap.backup)
-  }
-
-  claim every a: Square {
-    every b: Square {
-      if main.has(a) and backup.has(b) and count_from(sea, waters, a, b) {
-        result is some(gap) and gap.km_squared() <= clearance_km_squared(a, b)
-      }
-    }
-  }
-
-  (all_main, all_backup) = (listed(main), listed(backup))
-  from_main = narrowest_gap(all_main.filter(it => is_in(sea, waters, it)), all_backup)
-  from_backup = narrowest_gap(all_main, all_backup.filter(it => is_in(sea, waters, it)))
-  first = from_main else return from_backup
-  second = from_backup else return first
-  if second.km_squared() < first.km_squared() { second } else { first }
-}
-
-pub fn listed(squares: Set<Square>) -> List<Square> {
-  claim every square: Square { result.has(square) == squares.has(square) }
-
-  var found = List<Square>()
-  for square in squares { found.push(square) }
-  found
 }
 
 // Wherever two cables lie in their squares, they're at least the clearance apart.

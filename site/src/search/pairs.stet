@@ -5,9 +5,9 @@
 import ../rules/cable { Dollars }
 import ../rules/chart { Chart, Hazard, Station }
 import ../rules/offer { separations }
-import ../rules/pair { Pair, Proposal, Span }
+import ../rules/pair { Pair, Proposal }
 import ../rules/route { Route }
-import ../rules/separation
+import ../rules/separation { OwnSpan }
 import ./network { Network }
 import ./tolls
 
@@ -40,7 +40,7 @@ data Crossing {
 
 // One way of pairing the landings, which gives each cable a crossing. If the cables share both of
 // their landings, there's just one. The span is where the search keeps the two apart.
-type Search { sea: read Chart, crossings: List<Crossing>, span: Span }
+type Search { sea: read Chart, crossings: List<Crossing>, span: OwnSpan }
 
 pub fn seek(sea: Chart) -> Findings {
   crossings = list_crossings(sea)
@@ -115,7 +115,7 @@ fn pairings(sea: Chart, crossings: [Crossing]) -> List<List<Crossing>> {
 
 // A route can stay inside the approach circles only if they overlap. Its partner then has to keep
 // away all the way, which it can't if they share a landing.
-fn spans(sea: Chart) -> List<Span> {
+fn spans(sea: Chart) -> List<OwnSpan> {
   shares_a_landing = sea.second_start is none or sea.second_finish is none
   if shares_a_landing or not separation.approaches_overlap(sea) { return [:offshore] }
   [:offshore, :all_the_way]

@@ -40,7 +40,7 @@ pub fn has_way(sea: Chart, ends: (Square, Square), is_barred: fn(Square) -> Bool
 
 // For each offshore square, the square of its distance in km from the offshore part of a route.
 pub fn room_beside(sea: Chart, laid: Route) -> List<Int?> {
-  offshore = separation.offshore_squares(sea, laid.touched)
+  offshore = laid.touched.keys().filter(it => is_offshore(sea, it))
   grid.every_square().map(square => {
     if is_offshore(sea, square) {
       offshore.map(it => clearance_km_squared(it, square)).min()

@@ -2,8 +2,7 @@
 import ../rules/cable { Dollars }
 import ../rules/chart { Chart, Hazard }
 import ../rules/grid { Square }
-import ../rules/pair { Span }
-import ../rules/separation
+import ../rules/separation { OwnSpan }
 import ./network { closed }
 
 // This is more than any route costs, so a search goes round a hazard if it possibly can.
@@ -31,16 +30,12 @@ pub fn closing(area: Set<Square>) -> List<Dollars> {
   tolls
 }
 
-fn is_in_span(sea: Chart, span: Span, square: Square) -> Bool {
-  span == :all_the_way or separation.is_offshore(sea, square)
-}
-
 // Closes the squares in a span that are less than `km` from the part of a route that's in it.
-pub fn keeping_away(sea: Chart, span: Span, touched: Set<Square>, km: u8) -> List<Dollars> {
+pub fn keeping_away(sea: Chart, span: OwnSpan, touched: Set<Square>, km: u8) -> List<Dollars> {
   var tolls = network.no_tolls()
   half_widths = half_widths_within(km)
   for center in touched {
-    if not is_in_span(sea, span, center) { continue }
+    if not span.has(sea, center) { continue }
     for y in max(center.y - half_widths.size + 1, 0)..min(center.y + half_widths.size, grid.rows) {
       reach = half_widths[(y - center.y).abs()]
       for x in max(center.x - reach, 0)..=min(center.x + reach, grid.columns - 1) {
@@ -50,7 +45,7 @@ pub fn keeping_away(sea: Chart, span: Span, touched: Set<Square>, km: u8) -> Lis
   }
 
   for index in 0..grid.square_count {
-    if tolls[index] == closed and not is_in_span(sea, span, Square.at(index)) { tolls[index] = 0 }
+    if tolls[index] == closed and not span.has(sea, Square.at(index)) { tolls[index] = 0 }
   }
 
   for square in touched { charge(edit tolls, square, crowding_toll) }
@@ -61,13 +56,13 @@ pub fn keeping_away(sea: Chart, span: Span, touched: Set<Square>, km: u8) -> Lis
 pub fn push_away(
   edit tolls: List<Dollars>,
   sea: Chart,
-  span: Span,
+  span: OwnSpan,
   touched: Set<Square>,
   km: u8,
   toll: Dollars,
 ) {
   for square in touched {
-    if is_in_span(sea, span, square) { charge(edit tolls, square, toll) }
+    if span.has(sea, square) { charge(edit tolls, square, toll) }
   }
 
   for reach in grid.square_km..=Int(km) by grid.square_km {

@@ -5,7 +5,7 @@ test "keeping away closes just the squares that would cost a pair its separation
   sea.approach_km = each(20, 80)
   laid = fixtures.laid(sea, detour(each(-30, 3, 29)))
   km = each(0, 10, 25, 60)
-  offshore = separation.offshore_squares(sea, laid.touched)
+  offshore = laid.touched.keys().filter(it => separation.is_offshore(sea, it))
   tolls = keeping_away(sea, :offshore, laid.touched, u8(km))
   for square in grid.every_square() {
     is_too_close = separation.is_offshore(sea, square)
