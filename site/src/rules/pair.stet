@@ -122,7 +122,7 @@ pub spec fn may_both_be_laid(sea: Chart, proposal: Proposal) -> Bool {
     and land_apart(sea, proposal.first, proposal.second)
 }
 
-spec fn passes_in(sea: Chart, span: OwnSpan, path: [Square], square: Square) -> Bool {
+pub spec fn passes_in(sea: Chart, span: OwnSpan, path: [Square], square: Square) -> Bool {
   passes(path, square) and (span == :all_the_way or is_offshore(sea, square))
 }
 
@@ -130,11 +130,11 @@ spec fn goes_offshore(sea: Chart, path: [Square]) -> Bool {
   any square: Square { passes_in(sea, :offshore, path, square) }
 }
 
-spec fn span_of(sea: Chart, main: [Square], backup: [Square]) -> OwnSpan {
+pub spec fn span_of(sea: Chart, main: [Square], backup: [Square]) -> OwnSpan {
   if goes_offshore(sea, main) and goes_offshore(sea, backup) { :offshore } else { :all_the_way }
 }
 
-spec fn stay_apart(
+pub spec fn stay_apart(
   sea: Chart,
   span: OwnSpan,
   main: [Square],
@@ -326,25 +326,4 @@ pub fn best(pairs: [Pair], km: u8) -> Size? {
   }
 
   found
-}
-
-// A pair gets the credit for a separation just when it has earned it.
-pub proof fn credit_is_never_withheld(pair: Pair, sea: Chart, km: u8) {
-  require is_true_to(pair, sea)
-
-  spec (main, backup) = (pair.main.path, pair.backup.path)
-  claim pair.keeps(km) == stay_apart(sea, span_of(sea, main, backup), main, backup, km * km)
-}
-
-// The gap covers any two squares that are offshore, and any two at all if it holds all the way.
-pub proof fn gap_covers(pair: Pair, sea: Chart, a: Square, b: Square) {
-  require is_true_to(pair, sea) and passes(pair.main.path, a) and passes(pair.backup.path, b)
-  claim if pair.span == :all_the_way or (is_offshore(sea, a) and is_offshore(sea, b)) {
-    pair.gap.km_squared() <= clearance_km_squared(a, b)
-  }
-
-  if pair.span == :all_the_way or (is_offshore(sea, a) and is_offshore(sea, b)) {
-    prove passes_in(sea, pair.span, pair.main.path, a)
-      and passes_in(sea, pair.span, pair.backup.path, b)
-  }
 }

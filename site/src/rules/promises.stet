@@ -2,10 +2,10 @@
 // painted. Each holds of every pair from `judge_all`, and so of whichever one the page shows.
 import ./chart { Chart, End }
 import ./grid { Square }
-import ./pair { Pair, gap_covers, is_true_to }
+import ./pair { Pair, is_true_to, passes_in, span_of, stay_apart }
 import ./plane { Point, holds }
-import ./route { Route, tip }
-import ./separation { Span, is_away_from_shore }
+import ./route { Route, passes, tip }
+import ./separation { Span, clearance_km_squared, is_away_from_shore, is_offshore }
 import ./step
 
 // A place on a route, which is `part / grain` of the way along the step that ends at `path[step]`.
@@ -74,6 +74,27 @@ spec fn landing_of(route: Route, end: End) -> chart.Landing {
   if end == :start { route.from } else { route.to }
 }
 
+// A pair gets the credit for a separation just when it has earned it.
+pub proof fn credit_is_never_withheld(pair: Pair, sea: Chart, km: u8) {
+  require is_true_to(pair, sea)
+
+  spec (main, backup) = (pair.main.path, pair.backup.path)
+  claim pair.keeps(km) == stay_apart(sea, span_of(sea, main, backup), main, backup, km * km)
+}
+
+// The gap covers any two squares that are offshore, and any two at all if it holds all the way.
+pub proof fn gap_covers(pair: Pair, sea: Chart, a: Square, b: Square) {
+  require is_true_to(pair, sea) and passes(pair.main.path, a) and passes(pair.backup.path, b)
+  claim if pair.span == :all_the_way or (is_offshore(sea, a) and is_offshore(sea, b)) {
+    pair.gap.km_squared() <= clearance_km_squared(a, b)
+  }
+
+  if pair.span == :all_the_way or (is_offshore(sea, a) and is_offshore(sea, b)) {
+    prove passes_in(sea, pair.span, pair.main.path, a)
+      and passes_in(sea, pair.span, pair.backup.path, b)
+  }
+}
+
 // This covers a separation that the pair is credited with, and the gap that's printed for it.
 pub proof fn the_separation_is_real(
   pair: Pair,
@@ -106,7 +127,7 @@ pub proof fn the_separation_is_real(
   }
 
   separation.clearance_is_never_overstated(under_a, under_b, a, b, grain)
-  clearance = separation.clearance_km_squared(under_a, under_b)
+  clearance = clearance_km_squared(under_a, under_b)
   if pair.keeps(km) { plane.less_is_kept_too(a, b, km * km, clearance, grain) }
   plane.less_is_kept_too(a, b, pair.gap.whole_km() * pair.gap.whole_km(), clearance, grain)
 }
@@ -141,7 +162,7 @@ pub proof fn the_gap_at_the_edge_is_real(
   }
 
   separation.clearance_is_never_overstated(under_a, under_b, a, b, grain)
-  plane.less_is_kept_too(a, b, km * km, separation.clearance_km_squared(under_a, under_b), grain)
+  plane.less_is_kept_too(a, b, km * km, clearance_km_squared(under_a, under_b), grain)
 }
 
 // No planner pays for a separation that a cheaper pair already keeps from shore to shore.
@@ -149,8 +170,8 @@ pub proof fn keeping_apart_all_the_way_counts(pair: Pair, sea: Chart, km: u8) {
   require is_true_to(pair, sea)
   require every a: Square {
     every b: Square {
-      if route.passes(pair.main.path, a) and route.passes(pair.backup.path, b) {
-        km * km <= separation.clearance_km_squared(a, b)
+      if passes(pair.main.path, a) and passes(pair.backup.path, b) {
+        km * km <= clearance_km_squared(a, b)
       }
     }
   }
@@ -191,21 +212,15 @@ pub proof fn the_gap_at_an_end_is_real(
   is_passed(squares.1, pair.backup, on_backup, grain)
   separation.clearance_is_never_overstated(squares.0, squares.1, a, b, grain)
   km = pair.km_apart_at(sea, end)
-  plane.less_is_kept_too(
-    a,
-    b,
-    km * km,
-    separation.clearance_km_squared(squares.0, squares.1),
-    grain,
-  )
+  plane.less_is_kept_too(a, b, km * km, clearance_km_squared(squares.0, squares.1), grain)
 }
 
 // Nothing falls between the figures: nowhere are the cables closer than the least of the three.
 pub proof fn no_place_is_left_out(pair: Pair, sea: Chart, a: Square, b: Square) {
   require is_true_to(pair, sea)
-  require route.passes(pair.main.path, a) and route.passes(pair.backup.path, b)
+  require passes(pair.main.path, a) and passes(pair.backup.path, b)
 
-  spec clearance = separation.clearance_km_squared(a, b)
+  spec clearance = clearance_km_squared(a, b)
   claim if pair.km_apart_at(sea, :start) returns first
       and pair.km_apart_at(sea, :finish) returns second {
     first * first <= clearance
@@ -224,7 +239,7 @@ spec fn square_at(route: Route, place: Place, grain: Int) -> Square {
 
 proof fn is_passed(square: Square, laid: Route, place: Place, grain: Int) {
   require every i in 1..laid.path.size { step.is_step(laid.path[i - 1], laid.path[i]) }
-  claim if lies_in(square, laid, place, grain) { route.passes(laid.path, square) }
+  claim if lies_in(square, laid, place, grain) { passes(laid.path, square) }
 
   if lies_in(square, laid, place, grain) {
     (from, to) = (laid.path[place.step - 1], laid.path[place.step])
