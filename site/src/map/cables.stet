@@ -1,12 +1,11 @@
 // The two routes and their landings.
-import ../geometry { Point, center }
+import ../geometry { center }
 import ../rules/chart { Landing }
 import ../rules/grid { Square }
 import ../rules/pair { Pair }
 import ../rules/route { Route }
-import ../rules/separation { Gap }
 import ../state/focus { Role }
-import ./labels { NameSite }
+import ./labels { GapMark, NameSite }
 
 pub fn line(path: [Square]) -> Text { path.map(square => center(square).written()).join(" ") }
 
@@ -33,13 +32,15 @@ pub view Preview(pair: Pair) {
   <polyline class="preview backup" points={line(pair.backup.path)}/>
 }
 
-pub view NarrowestGap(gap: Gap, label_site: Point?, label_size: F64) {
+pub view NarrowestGap(mark: GapMark, label_size: F64) {
+  live gap = mark.gap
+
   <g class="gap">
-    <polyline points={line([gap.main, gap.backup])}/>
-    if label_site is some(site) {
-      (from, to) = (labels.middle_of(gap), labels.pointer_end(gap, site, label_size))
+    <polyline points={line([@gap.main, @gap.backup])}/>
+    if mark.label is some(site) {
+      (from, to) = (labels.middle_of(@gap), labels.pointer_end(@gap, site, label_size))
       <line x1={from.x} y1={from.y} x2={to.x} y2={to.y}/>
-      <text x={site.x} y={site.y} dy="0.35em">{labels.gap_words(gap)}</text>
+      <text x={site.x} y={site.y} dy="0.35em">{labels.gap_words(@gap)}</text>
     }
   </g>
 }

@@ -168,7 +168,10 @@ pub fn pointer_end(gap: Gap, site: Point, size: F64) -> Point {
   gap_bounds(gap, site, size * 0.7).nearest(middle_of(gap))
 }
 
-pub data Sites { landings: List<NameSite>, gap: Point?, hazards: List<Square?> }
+// The line across a pair's narrowest gap, and where its label goes if there's room for one.
+pub data GapMark { gap: Gap, label: Point? }
+
+pub data Sites { landings: List<NameSite>, gap: GapMark?, hazards: List<Square?> }
 
 pub fn place(sea: Chart, shown: Pair?, size: F64) -> Sites {
   var taken = List.filled(grid.square_count, false)
@@ -183,11 +186,11 @@ pub fn place(sea: Chart, shown: Pair?, size: F64) -> Sites {
     site.bounds(width_of(landings[i].name, site.size)).occupy(edit taken)
   }
 
-  if shown is some(pair)
-      and pair.span == :offshore
-      and gap_site(pair.gap, size, taken) is some(site) {
-    gap_bounds(pair.gap, site, size).occupy(edit taken)
-    sites.gap = site
+  // The chart marks only an offshore gap.
+  if shown is some(pair) and pair.span == :offshore {
+    label = gap_site(pair.gap, size, taken)
+    if label is some(site) { gap_bounds(pair.gap, site, size).occupy(edit taken) }
+    sites.gap = GapMark { gap: pair.gap, label }
   }
 
   for hazard in sea.hazards {

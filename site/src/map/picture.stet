@@ -38,10 +38,8 @@ pub view Picture() {
       <Cable route={role.route_in(pair)} role={role} is_cut={drill.accident?.cuts(role) == true}/>
     }
     for i, hazard in board.sea.hazards key i { <Contacts pair={pair} hazard={hazard}/> }
-    if pair.span == :offshore {
-      <NarrowestGap gap={pair.gap} label_site={@sites.gap} label_size={@label_size}/>
-    }
   }
+  if @sites.gap is some(mark) { <NarrowestGap mark={mark} label_size={@label_size}/> }
   for i, hazard in board.sea.hazards key i {
     if @sites.hazards[i] is some(site) { <HazardLabel hazard={hazard} site={site}/> }
   }
