@@ -76,17 +76,17 @@ fn sections_csv(pair: Pair, unit: Unit) -> Text {
   sheet.write_row(headings)
   for role in Role.all {
     route = role.route_in(pair)
-    shown = marks.along(route, unit)
-    for i, section in route.sections {
+    for shown in marks.shown_sections(route, unit) {
+      section = shown.stretch.section
       cable = section.ground.cable()
       sheet.write_row([
         role.label,
-        wording.bare_length(shown[i]),
+        wording.bare_length(shown.from),
         section.ground.terrain.label,
         section.ground.hazard?.label else "",
         cable.armor.label,
         cable.burial.label,
-        wording.bare_length(shown[i + 1] - shown[i]),
+        wording.bare_length(shown.length),
         "{section.price()}",
         route.from.name,
         route.to.name,

@@ -22,7 +22,7 @@ pub view Profile(sea: Chart, route: Route, role: Role, scale_depth: Int) {
       Point { x: across(route, along), y: top + drop * F64(depth) / F64(scale_depth) }.written()
     })
     .join(" ")
-  live shown_marks = marks.along(route, lengths.unit)
+  live sections = marks.shown_sections(route, lengths.unit)
 
   <svg
     class="profile"
@@ -41,9 +41,8 @@ pub view Profile(sea: Chart, route: Route, role: Role, scale_depth: Int) {
       </text>
     }
     <polyline class="seabed" points={@seabed}/>
-    for stretch in route.stretches() {
-      length = @shown_marks[stretch.number] - @shown_marks[stretch.number - 1]
-      <Band route={route} role={role} stretch={stretch} length={length}/>
+    for shown in @sections key shown.stretch.number {
+      <Band route={route} role={role} stretch={shown.stretch} length={shown.length}/>
     }
     for stretch in focus.lit_stretches(role, route) {
       <rect

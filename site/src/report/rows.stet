@@ -38,29 +38,14 @@ pub fn section_lines(laid: Route, unit: Unit) -> List<Line> {
     every i, section in laid.sections { result[i].length == section.length }
   }
 
-  shown = marks.along(laid, unit)
-  var lines = List<Line>()
-  for i, section in laid.sections {
-    invariant lines.size == i and lines.sum(it => it.length) == shown[i]
-    invariant every j, line in lines {
-      line.from == shown[j]
-        and line.from == lines[..j].sum(it => it.length)
-        and line.length == shown[j + 1] - shown[j]
-        and line.cable == laid.sections[j].ground.cable()
-        and line.price == laid.sections[j].cost()
-    }
-
-    lines.push(Line {
-      number: i + 1,
-      from: shown[i],
-      ground: wording.ground(section.ground),
-      cable: section.ground.cable(),
-      length: shown[i + 1] - shown[i],
-      price: section.price(),
-    })
-  }
-
-  lines
+  marks.shown_sections(laid, unit).map(shown => Line {
+    number: shown.stretch.number,
+    from: shown.from,
+    ground: wording.ground(shown.stretch.section.ground),
+    cable: shown.stretch.section.ground.cable(),
+    length: shown.length,
+    price: shown.stretch.section.price(),
+  })
 }
 
 // How much of one kind of cable these rows show.

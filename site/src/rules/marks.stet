@@ -1,11 +1,44 @@
 // Rounds a route's sections to tenths of a unit. Rounded one by one, they wouldn't add up to its
 // length. So it's the marks between them that are rounded, and a section runs from one to the next.
-import ./route { Route, Section, start_of }
+import ./route { Route, Section, Stretch, start_of }
 import ./step { Hectometers }
 import ./units { Tenths, Unit }
 
+// A section, with where it begins and how long it is as those are shown.
+pub data Shown { stretch: Stretch, from: Tenths, length: Tenths }
+
+// The tables, the profile's tips and the CSV all take their lengths from here.
+pub fn shown_sections(laid: Route, unit: Unit) -> List<Shown> {
+  claim result.size == laid.sections.size
+  claim units.is_nearest(unit, result.sum(it => it.length), laid.length)
+  claim every i, shown in result {
+    shown.stretch.number == i + 1
+      and shown.stretch.section == laid.sections[i]
+      and shown.from == result[..i].sum(it => it.length)
+      and units.is_within_a_tenth(unit, shown.from, start_of(laid.sections, i))
+      and (unit != :km or shown.length == laid.sections[i].length)
+  }
+
+  stretches = laid.stretches()
+  marks = along(laid, unit)
+  var found = List<Shown>()
+  for i, stretch in stretches {
+    invariant found.size == i and found.sum(it => it.length) == marks[i]
+    invariant every j, shown in found {
+      shown.stretch == stretches[j]
+        and shown.from == marks[j]
+        and shown.from == found[..j].sum(it => it.length)
+        and shown.length == marks[j + 1] - marks[j]
+    }
+
+    found.push(Shown { stretch, from: marks[i], length: marks[i + 1] - marks[i] })
+  }
+
+  found
+}
+
 // Where each section begins, and then where the last one ends.
-pub fn along(laid: Route, unit: Unit) -> List<Tenths> {
+fn along(laid: Route, unit: Unit) -> List<Tenths> {
   claim result.size == laid.sections.size + 1 and result[0] == 0
   claim units.is_nearest(unit, result[laid.sections.size], laid.length)
   claim every i, mark in result {
