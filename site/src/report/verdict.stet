@@ -15,7 +15,9 @@ pub view Verdict() {
       <Independence pair={pair}/>
       <Meetings pair={pair}/>
       <Figures pair={pair}/>
-      <Shortfall pair={pair}/>
+      <OwnGap pair={pair}/>
+      <EdgeGap pair={pair}/>
+      if not pair.keeps(planning.wanted_km) { <Hint/> }
       if board.sea.has_second_landing() {
         for end in End.all { <Landfall pair={pair} end={end}/> }
       }
@@ -26,36 +28,34 @@ pub view Verdict() {
     } else {
       <div class="headline bad" role="status">
         <h2><Icon name={icons.ban}/>"No route"</h2>
-        <p>{why_no_route()}</p>
+        <p>{why_no_route(board.sea, planning.cut_off)}</p>
       </div>
     }
   </section>
 }
 
-fn why_no_route() -> Text {
-  sea = board.sea
-  if sea.has_second_landing() { return why_cut_off(sea, planning.cut_off) }
-  for end in End.all {
-    landing = sea.first_landing(end)
-    if not sea.is_shore(landing.square) or sea.start.square == sea.finish.square {
-      return "{landing.name} has no open shore to land on. Paint some land with water beside it."
+// This names no landing that has a way to the other end.
+fn why_no_route(sea: Chart, cut_off: [Station]) -> Text {
+  adrift =
+    Station.all.filter(it => sea.square_of(it) is some(square) and not sea.has_room(it, square))
+  if sea.has_second_landing() {
+    remedy: Text = if adrift.is_empty() {
+      "Open a passage through the land or protected areas, or move a landing."
+    } else {
+      lack_a_shore(sea, adrift)
     }
-  }
 
-  "Land or protected areas close every way from {sea.start.name} to {sea.finish.name}. Open a "
-    + "passage, or move a landing."
+    "{have(sea, cut_off)} no way to the other end. {remedy}"
+  } else if adrift.first() is some(station) {
+    lack_a_shore(sea, [station])
+  } else {
+    "Land or protected areas close every way from {sea.start.name} to {sea.finish.name}. Open a "
+      + "passage, or move a landing."
+  }
 }
 
-// This names no landing that has a way to the other end.
-fn why_cut_off(sea: Chart, cut_off: [Station]) -> Text {
-  adrift = cut_off.filter(it => sea.square_of(it) is some(square) and not sea.has_room(it, square))
-  remedy: Text = if adrift.is_empty() {
-    "Open a passage through the land or protected areas, or move a landing."
-  } else {
-    "{have(sea, adrift)} no open shore to land on. Paint some land with water beside it."
-  }
-
-  "{have(sea, cut_off)} no way to the other end. {remedy}"
+fn lack_a_shore(sea: Chart, stations: [Station]) -> Text {
+  "{have(sea, stations)} no open shore to land on. Paint some land with water beside it."
 }
 
 // As in "West has", or "West and East have".
@@ -134,14 +134,16 @@ view Figures(pair: Pair) {
   </dl>
 }
 
-view Shortfall(pair: Pair) {
+// The gap that counts for a separation.
+view OwnGap(pair: Pair) {
   live km = pair.gap.whole_km()
+  live falls_short = not pair.keeps(planning.wanted_km)
 
-  <p class="apart" class.warning={not pair.keeps(planning.wanted_km)}>
+  <p class="apart" class.warning={@falls_short}>
     if pair.span == :all_the_way and @km == 0 {
       "The landings are too close for both routes to leave the shore approaches, so nothing keeps them apart."
     } else {
-      if not pair.keeps(planning.wanted_km) { "No pair {planning.wanted_km} km apart was found. " }
+      if @falls_short { "No pair {planning.wanted_km} km apart was found. " }
       if @km == 0 {
         "These run side by side in places, even offshore."
       } else if pair.span == :offshore {
@@ -151,18 +153,14 @@ view Shortfall(pair: Pair) {
       }
     }
   </p>
-  if pair.km_apart_at_edge(board.sea) is some(edge_km) {
-    <p class="edge" class.warning={edge_km == 0}>
+}
+
+view EdgeGap(pair: Pair) {
+  if pair.km_apart_at_edge(board.sea) is some(km) {
+    <p class="edge" class.warning={km == 0}>
       "At the edge of an approach, "
-      if edge_km == 0 {
-        "they run side by side in places."
-      } else {
-        "they stay at least {edge_km} km apart."
-      }
+      if km == 0 { "they run side by side in places." } else { "they stay at least {km} km apart." }
     </p>
-  }
-  if not pair.keeps(planning.wanted_km) and hint(board.sea, planning.wanted_km) is some(words) {
-    <p class="hint">{words}</p>
   }
 }
 
@@ -186,6 +184,10 @@ view Landfall(pair: Pair, end: End) {
 }
 
 const least_approach_km: ApproachKm = 20
+
+view Hint() {
+  if hint(board.sea, planning.wanted_km) is some(words) { <p class="hint">{words}</p> }
+}
 
 // The shore approach is often why a separation isn't found.
 fn hint(sea: Chart, wanted_km: u8) -> Text? {
