@@ -140,8 +140,8 @@ view LandingSettings() {
     <input
       type="range"
       aria-label="Shore approach"
-      min="20"
-      max="80"
+      min={chart.least_approach_km}
+      max={chart.most_approach_km}
       step="5"
       value={board.sea.approach_km}
       on.change={edits.set_approach(value)}

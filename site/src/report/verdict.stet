@@ -1,6 +1,6 @@
 // Says whether the pair is independent and what it costs, or else why there's no pair.
 import icons { Icon }
-import ../rules/chart { ApproachKm, Chart, End, Station }
+import ../rules/chart { Chart, End, Station, least_approach_km }
 import ../rules/meetings
 import ../rules/pair { Pair }
 import ../rules/separation
@@ -182,8 +182,6 @@ view Landfall(pair: Pair, end: End) {
     </p>
   }
 }
-
-const least_approach_km: ApproachKm = 20
 
 view Hint() {
   if hint(board.sea, planning.wanted_km) is some(words) { <p class="hint">{words}</p> }

@@ -5,7 +5,7 @@ import ../pages {
   choose_file, choose_separation, enter_name, names, open_example, open_with, set_approach, total,
   verdict,
 }
-import ../rules/chart { HazardKind }
+import ../rules/chart { ApproachKm, HazardKind }
 import ../rules/fixtures { at, block, double_strait, hazard, narrow, set_depth, strait }
 import ../seas/examples { Example }
 

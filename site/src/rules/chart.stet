@@ -13,7 +13,10 @@ pub const deepest_sea = 6000
 pub const steep_drop = 500
 
 // The two cables may share a landing, so they needn't be kept apart this close to one.
-pub type ApproachKm = Int where 20 <= it <= 80
+pub type ApproachKm = Int where least_approach_km <= it <= most_approach_km
+
+pub const least_approach_km = 20
+pub const most_approach_km = 80
 
 pub table HazardKind | label: Str     | accident: Str {
   anchorage          | "Anchorage"    | "A ship drags its anchor"
