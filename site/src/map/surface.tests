@@ -88,6 +88,14 @@ fn slide_finger(tab: BrowserTab, finger: Int, to: Point) {
   tab.finger_move(css("#stage"), to.x, to.y, finger: finger)
 }
 
+// They end up twice as far apart as they came down, and stay on the chart.
+fn spread_two_fingers(tab: BrowserTab) {
+  put_finger(tab, 1, Point { x: 165.0, y: 115.0 })
+  put_finger(tab, 2, Point { x: 205.0, y: 115.0 })
+  slide_finger(tab, 1, Point { x: 145.0, y: 115.0 })
+  slide_finger(tab, 2, Point { x: 225.0, y: 115.0 })
+}
+
 fn scale(tab: BrowserTab) -> F64 {
   (tab.bounding_box(css("#chart")).width / tab.bounding_box(css("#stage")).width).round_to(2)
 }
@@ -97,10 +105,7 @@ test "a pinch zooms the chart and changes nothing, and then one finger works as 
   tab = open_on_phone()
   tool = each("Landslide", "Protect", "Landings")
   if tool != "Landslide" { tab.click(tool) }
-  put_finger(tab, 1, Point { x: 165.0, y: 115.0 })
-  put_finger(tab, 2, Point { x: 205.0, y: 115.0 })
-  slide_finger(tab, 1, Point { x: 145.0, y: 115.0 })
-  slide_finger(tab, 2, Point { x: 225.0, y: 115.0 })
+  spread_two_fingers(tab)
   expect scale(tab) == 2.0
   tab.finger_up(finger: 2)
   slide_finger(tab, 1, Point { x: 145.0, y: 150.0 })
@@ -126,6 +131,31 @@ test "a touch that the browser cancels paints nothing, and the next one paints a
   slide_finger(tab, 1, Point { x: 220.0, y: 20.0 })
   tab.finger_up()
   expect saved_chart(tab).hazards.size == 6 and hazard_count(tab) == 6 and scale(tab) == 1.0
+}
+
+test "fingers don't disturb a stroke that the keys began" {
+  set_time_limit(120s)
+  tab = open_on_phone()
+  tab.focus(css("#chart"))
+  tab.key_down("space")
+  spread_two_fingers(tab)
+  expect scale(tab) == 1.0
+  for finger in [1, 2] { tab.finger_up(finger: finger) }
+  expect hazard_count(tab) == 6 and tab.is_disabled("Undo")
+  tab.key_up("space")
+  expect saved_chart(tab).hazards.size == 6
+}
+
+test "the keys paint nothing during a pinch" {
+  set_time_limit(120s)
+  tab = open_on_phone()
+  tab.focus(css("#chart"))
+  spread_two_fingers(tab)
+  tab.press("space")
+  expect hazard_count(tab) == 5 and tab.is_disabled("Undo")
+  for finger in [1, 2] { tab.finger_up(finger: finger) }
+  tab.press("space")
+  expect hazard_count(tab) == 6
 }
 
 // The first finger goes from one point to another before the second lands.
