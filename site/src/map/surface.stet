@@ -1,12 +1,10 @@
 // The chart as something to paint on, with a pointer or with the keys.
-import page
 import extra/gestures { Pointers }
-import extra/zoomable { Zoom, Zoomable }
-import extra/zoomable/zoom { Extent }
 import ../geometry { Point, height, width }
 import ../state/board
 import ../state/edits
 import ../state/tools
+import ./frame { Frame }
 import ./picture { Picture }
 
 // What's making the current stroke.
@@ -16,12 +14,9 @@ type Hand = pointer(Int) | keyboard
 // stroke. Otherwise it has missed that finger, so the pinch is followed here.
 type Touch = with_frame | painting | pinching
 
-const most_zoom = 5.0
-
 var hand: Hand? = none
 var touch: Touch? = none
 var fingers = Pointers()
-var zoom = Zoom()
 
 // Where the keys take up the brush, if it isn't showing.
 var resting = Point { x: width / 2.0, y: height / 2.0 }
@@ -50,18 +45,6 @@ fn point_of(event: PointerEvent) -> Point {
   Point { x: event.x * width / event.width, y: event.y * height / event.height }
 }
 
-// The chart moves under the fingers in a pinch, so they're measured from its frame.
-fn in_frame(event: PointerEvent) -> PointerEvent {
-  frame = page.rect("#stage .zoomable-frame") else panic("the chart is in its frame")
-  PointerEvent {
-    ..event,
-    x: event.client_x - frame.x,
-    y: event.client_y - frame.y,
-    width: frame.width,
-    height: frame.height,
-  }
-}
-
 // A press that isn't for painting goes on to the frame, which pans.
 fn press(event: PointerEvent) {
   if event.touch and @touch is not none { return add_finger(event) }
@@ -70,12 +53,12 @@ fn press(event: PointerEvent) {
   if has_begun { event.stop_propagation() }
   if event.touch {
     @touch = if has_begun { :painting } else { :with_frame }
-    @fingers.press(in_frame(event))
+    @fingers.press(frame.measure(event))
   }
 }
 
 fn add_finger(event: PointerEvent) {
-  @fingers.press(in_frame(event))
+  @fingers.press(frame.measure(event))
   if @touch == :with_frame { return }
   event.stop_propagation()
   board.cancel_stroke()
@@ -86,11 +69,8 @@ fn add_finger(event: PointerEvent) {
 fn slide(event: PointerEvent) {
   if @touch != :pinching { move(:pointer(event.id), point_of(event)) }
   if not event.touch { return }
-  finger = in_frame(event)
-  if @fingers.move(finger) is some(motion) and @touch == :pinching {
-    (across, down) = (Extent(finger.width, finger.width), Extent(finger.height, finger.height))
-    @zoom.follow(motion, across, down, most_zoom)
-  }
+  finger = frame.measure(event)
+  if @fingers.move(finger) is some(motion) and @touch == :pinching { frame.follow(motion, finger) }
 }
 
 fn release(event: PointerEvent) {
@@ -113,7 +93,7 @@ fn press_key(event: KeyEvent) {
   stride = geometry.square_size * if event.shift { 5.0 } else { 1.0 }
   match event.key {
     " " => if not event.repeat and not board.is_painting {
-      bring_into_view(here)
+      frame.bring_into_view(here)
       begin(:keyboard, here)
     }
     "ArrowLeft" => nudge(here, -stride, 0.0)
@@ -130,21 +110,7 @@ fn press_key(event: KeyEvent) {
 fn nudge(from: Point, dx: F64, dy: F64) {
   to = geometry.center(Point { x: from.x + dx, y: from.y + dy }.square())
   move(:keyboard, to)
-  if tools.cursor == to { bring_into_view(to) }
-}
-
-fn bring_into_view(point: Point) {
-  @zoom = Zoom(
-    scale: @zoom.scale,
-    x: middle_showing(point.x / width, @zoom.x, @zoom.scale),
-    y: middle_showing(point.y / height, @zoom.y, @zoom.scale),
-  )
-}
-
-// Moves the frame's middle just far enough to show a place with a margin, short of the chart's
-// edge.
-fn middle_showing(place: F64, middle: F64, scale: F64) -> F64 {
-  middle.clamp(place - 0.4 / scale, place + 0.4 / scale).clamp(0.5 / scale, 1.0 - 0.5 / scale)
+  if tools.cursor == to { frame.bring_into_view(to) }
 }
 
 // The line under the chart goes back to the key once the brush is put down.
@@ -155,7 +121,7 @@ fn leave() {
 }
 
 pub view Surface() {
-  <Zoomable label="The chart's frame" zoom={edit @zoom} most={most_zoom}>
+  <Frame>
     <svg
       id="chart"
       viewBox="0 0 {width} {height}"
@@ -179,7 +145,7 @@ pub view Surface() {
       <Picture/>
       <Cursor/>
     </svg>
-  </Zoomable>
+  </Frame>
 }
 
 view Cursor() {
