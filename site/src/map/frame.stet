@@ -14,9 +14,13 @@ pub view Frame(children: view()) {
   <Zoomable label="The chart's frame" zoom={edit @zoom} most={most_zoom}>children()</Zoomable>
 }
 
+fn bounds() -> page.Rect {
+  page.rect("#stage .zoomable-frame") else panic("the chart is in its frame")
+}
+
 // The chart moves under the fingers in a pinch, so they're measured from its frame.
 pub fn measure(event: PointerEvent) -> PointerEvent {
-  frame = page.rect("#stage .zoomable-frame") else panic("the chart is in its frame")
+  frame = bounds()
   PointerEvent {
     ..event,
     x: event.client_x - frame.x,
@@ -26,9 +30,10 @@ pub fn measure(event: PointerEvent) -> PointerEvent {
   }
 }
 
-// Follows a pinch whose presses didn't reach the frame. `finger` is from `measure`.
-pub fn follow(motion: Motion, finger: PointerEvent) {
-  (across, down) = (Extent(finger.width, finger.width), Extent(finger.height, finger.height))
+// Follows a pinch whose presses didn't reach the frame.
+pub fn follow(motion: Motion) {
+  frame = bounds()
+  (across, down) = (Extent(frame.width, frame.width), Extent(frame.height, frame.height))
   @zoom.follow(motion, across, down, most_zoom)
 }
 

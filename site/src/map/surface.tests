@@ -1,5 +1,6 @@
 import json
 import test_tabs { BrowserTab, css, open_tab }
+import ../geometry { Point }
 import ../pages {
   drag, drawn_line, open_on_phone, open_with, point_at, samples, saved_chart, settle, start_drag,
   total, verdict,
