@@ -24,12 +24,6 @@ pub fn shown_sections(laid: Route, unit: Unit) -> List<Shown> {
   var found = List<Shown>()
   for i, stretch in stretches {
     invariant found.size == i and found.sum(it => it.length) == marks[i]
-    invariant every j, shown in found {
-      shown.stretch == stretches[j]
-        and shown.from == marks[j]
-        and shown.from == found[..j].sum(it => it.length)
-        and shown.length == marks[j + 1] - marks[j]
-    }
 
     found.push(Shown { stretch, from: marks[i], length: marks[i + 1] - marks[i] })
   }

@@ -127,6 +127,9 @@ pub proof fn the_separation_is_real(
   }
 
   separation.clearance_is_never_overstated(under_a, under_b, a, b, grain)
+
+  // The pair's gap covers the two squares that the points are in.
+  gap_covers(pair, sea, under_a, under_b)
   clearance = clearance_km_squared(under_a, under_b)
   if pair.keeps(km) { plane.less_is_kept_too(a, b, km * km, clearance, grain) }
   plane.less_is_kept_too(a, b, pair.gap.whole_km() * pair.gap.whole_km(), clearance, grain)

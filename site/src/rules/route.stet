@@ -131,6 +131,7 @@ fn touched_squares(path: [Square]) -> Set<Square> {
 
   var touched = Set<Square>()
   for i in 1..path.size {
+    // It has just the squares that the steps so far meet.
     invariant every square: Square {
       touched.has(square) == any j in 1..i { step.meets(path[j - 1], path[j], square) }
     }
@@ -165,6 +166,8 @@ fn divide(sea: Chart, path: [Square]) -> List<Section> {
   var sections = List<Section>()
   for i in 1..path.size {
     invariant sections.sum(section => section.length) == path_length(path[..i])
+
+    // Each piece keeps this, and so each step does.
     invariant follow_the_ground(sections, sea, path)
 
     pieces = step.pieces(path[i - 1], path[i])

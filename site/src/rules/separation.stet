@@ -185,6 +185,7 @@ pub proof fn approach_is_never_overstated(sea: Chart, square: Square, point: Poi
   }
 
   if sea.second_finish is some(landing) {
+    // This is the last of the four circles.
     far_corner_is_furthest(square, point, landing.square, sea.approach_km, grain)
   }
 }
